@@ -1,0 +1,98 @@
+// How a file's name is read, and how a numbered one is written. "4b Tango.mp3" has the label 4b,
+// the title " Tango" and the extension ".mp3".
+import unicode
+
+pub type Kind = track | notes
+
+const track_extensions: List<Text> = [
+  ".aac", ".aif", ".aiff", ".flac", ".m4a", ".mp3", ".mp4", ".oga", ".ogg", ".opus", ".wav", ".wma",
+]
+
+const notes_extensions: List<Text> = [".doc", ".docx", ".md", ".odt", ".pdf", ".rtf", ".txt"]
+
+const digits = ascii_set("0123456789")
+const separators = ascii_set(" -_.)")
+
+// The number at the start of a name. The suffix is empty, a letter as in 4b, or a fraction as in
+// 4.5. Suffixes sort as text.
+pub data Label { number: Int, suffix: Text = "" }
+
+// What follows a label, up to the extension. It starts with its separator, so that renumbering
+// keeps her way of writing names.
+pub type Title = Text where not it.contains("/")
+
+pub data Parts { label: Label?, title: Title }
+
+// Returns the name without its extension.
+pub fn stem(name: Str) -> Str { name[..name.find_last('.') else name.size] }
+
+// Returns the extension with its dot, or nothing if there's none.
+pub fn extension(name: Str) -> Str { name[stem(name).size..] }
+
+// Returns none for a file that's no part of the show. That includes hidden files.
+pub fn kind_of(name: Str) -> Kind? {
+  if name.starts_with(".") { return none }
+  ending = extension(name).lower_ascii()
+  if track_extensions.has(ending) { return :track }
+  if notes_extensions.has(ending) { :notes } else { none }
+}
+
+// How many digits the numbers of a show have. They all have as many, so that they sort as text.
+pub fn width(track_count: Size) -> Size { max(2, "{track_count}".size) }
+
+// Splits a name in a show of that many tracks. Four digits are a year, as in "1999.mp3", unless the
+// show is long enough to need them.
+pub fn parse(name: Str, track_count: Size) -> Parts {
+  text = stem(name)
+  split_label(text, max(3, width(track_count))) else Parts { label: none, title: " {text}" }
+}
+
+fn split_label(text: Str, max_digits: Size) -> Parts? {
+  number_end = text.skip(0, digits)
+  if number_end > max_digits { return none }
+  number = try text[..number_end].to_int()
+  suffix = leading_suffix(text[number_end..])
+  title = text[text.skip(number_end + suffix.size, "~")..]
+
+  // Neither "3rd Act" nor "01.09.2027 rehearsal" has a label.
+  if title.get(0) is some(first) and not separators.has(first) { return none }
+  if starts_with_fraction(title) { return none }
+  Parts { label: Label { number, suffix: suffix.lower_ascii() }, title }
+}
+
+fn starts_with_fraction(text: Str) -> Bool { text.bytes is ['.', '0'..='9', ..] }
+
+fn leading_suffix(text: Str) -> Str {
+  if starts_with_fraction(text) { return text[..text.skip(1, digits)] }
+
+  // An s makes a decade, as in "80s Medley".
+  if text.get(0) is some(letter) and letter.is_letter() and letter.lower_ascii() != 's' {
+    return text[..1]
+  }
+
+  ""
+}
+
+// Returns the stem of the track at that position, counting from 0.
+pub fn numbered(position: Size, track_count: Size, title: Str) -> Text {
+  "{(position + 1).zero_pad(width(track_count))}{title}"
+}
+
+// Returns a name for a file to wait under until its numbered name is free, such as "05~ Tango.mp3".
+// If a crash leaves it there, it can still be seen and played, and sorts in the right place.
+pub fn parked(numbered_name: Str, mark_count: Size) -> Text {
+  number_end = numbered_name.skip(0, digits)
+  "{numbered_name[..number_end]}{"~".repeat(mark_count)}{numbered_name[number_end..]}"
+}
+
+// Returns a title as a person would say it, without its separator.
+pub fn bare_title(title: Str) -> Str { title[title.skip(0, separators)..] }
+
+// Names with the same key count as one name, as they do on a USB stick.
+pub fn key(name: Str) -> Text { unicode.name_key(name) }
+
+// Returns a key for comparing titles, or none if there's no title to compare.
+pub fn title_key(title: Str) -> Text? {
+  bare = bare_title(title)
+  if bare.is_empty() { none } else { key(bare) }
+}
