@@ -1,0 +1,92 @@
+// Works out the order that she meant. Her numbers refer to the order that she saw, which is the one
+// that was last settled, and they count from 1.
+import ./names { Label }
+
+pub type Request =
+  | stay(number: Int)           // She left the track where it was.
+  | move(from: Int, to: Label)  // She gave it another label.
+  | insert(at: Label)           // It's new, and has a label.
+  | append                      // It's new, and has none.
+
+// `index` says which of the caller's tracks this is.
+pub data Entry { index: Size, request: Request }
+
+// Where a track goes among those that have the same number. One that comes from further down the
+// list goes before the holder of that number, and one from further up goes after it. Either way it
+// ends up with the number that she typed.
+const before_holder = 0
+const holder = 1
+const after_holder = 2
+const with_suffix = 3
+
+// Places are compared field by field. `from` keeps the old order of tracks that tie on the rest.
+data Place is Ordered {
+  is_at_end: Bool = false,
+  number: Int = 0,
+  rank: Int = holder,
+  suffix: Text = "",
+  from: Int = 0,
+}
+
+fn place_of(request: Request) -> Place {
+  match request {
+    :stay(number) => Place { number }
+    :move(from, to) =>
+      place_at(to, if from < to.number { after_holder } else { before_holder }, from)
+    :insert(at) => place_at(at, before_holder, 0)
+    :append => Place { is_at_end: true }
+  }
+}
+
+fn place_at(label: Label, plain_rank: Int, from: Int) -> Place {
+  rank = if label.suffix.is_empty() { plain_rank } else { with_suffix }
+  Place { number: label.number, rank, suffix: label.suffix, from }
+}
+
+// The number that she sees on a track.
+spec fn number_seen(request: Request) -> Int? {
+  match request {
+    :stay(number) => number
+    :move(_, label) | :insert(label) => label.number
+    :append => none
+  }
+}
+
+// Whether she'd object to hearing `first` anywhere before `second`.
+spec fn is_out_of_order(first: Request, second: Request) -> Bool {
+  later = number_seen(second) else return false
+  earlier = number_seen(first) else return true
+  earlier > later
+}
+
+// Returns the entries in their new order. Those that tie stay in the order that they came in.
+pub fn arrange(entries: [Entry]) -> List<Entry> {
+  // No track is lost or played twice.
+  claim is_permutation(result, entries)
+
+  // Tracks that she didn't touch keep their order.
+  claim every j in 0..result.size {
+    every i in 0..j {
+      if result[i].request is :stay(first) and result[j].request is :stay(second) {
+        first <= second
+      }
+    }
+  }
+
+  // A lower number always plays before a higher one, and new tracks without a number come last.
+  claim every j in 0..result.size {
+    every i in 0..j { not is_out_of_order(result[i].request, result[j].request) }
+  }
+
+  // 4b comes after the track that was left at 4.
+  claim every j in 0..result.size {
+    every i in 0..j {
+      if result[i].request is :move(_, label) | :insert(label)
+          and result[j].request is :stay(number) {
+        label.suffix.is_empty() or label.number < number
+      }
+    }
+  }
+
+  entries.sorted_by(entry => place_of(entry.request))
+}
