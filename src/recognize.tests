@@ -1,0 +1,59 @@
+import system { FileTime }
+import ./show { Stamp }
+
+fn file(name: Str, inode: Int, written: Int) -> File {
+  File { name, stamp: Stamp { inode, size: 100, modified: FileTime.from_seconds(written) } }
+}
+
+fn paired(known: [File], found: [File]) -> Text {
+  pair(known, found, 9).map(index => index.map(at => "{at}") else "new").join(" ")
+}
+
+test "a renamed file is recognized, even under the name that another had" {
+  known = [file("01.mp3", 1, 10), file("02.mp3", 2, 10)]
+  expect paired(known, [file("01.mp3", 2, 10), file("02.mp3", 1, 10)]) == "1 0"
+}
+
+test "a new file that gets a deleted one's inode is new" {
+  expect paired([file("01 Tango.mp3", 1, 10)], [file("05 Waltz.mp3", 1, 20)]) == "new"
+}
+
+test "a new cut takes the place of a file with its name or its title" {
+  found = file(each("01 Tango.mp3", "4b tango.mp3", "Tango.wav"), 7, 20)
+  expect paired([file("01 Tango.mp3", 1, 10)], [found]) == "0"
+}
+
+test "a new cut is new if the file that had its name is still there" {
+  found = [file("01 Tango.mp3", 7, 20), file("01 Old tango.mp3", 1, 10)]
+  expect paired([file("01 Tango.mp3", 1, 10)], found) == "new 0"
+}
+
+test "a title that two files have is no clue" {
+  known = [file("01 Break.mp3", 1, 10), file("05 Break.mp3", 2, 11)]
+  expect paired(known, [file("03 Break.mp3", 7, 20)]) == "new"
+}
+
+test "files are recognized on a stick that has dealt out its inodes again" {
+  known = [file("01 Tango.wav", 1, 10), file("02 Waltz.wav", 2, 10), file("03.wav", 3, 11)]
+  found = [file("01 Tango.wav", 2, 10), file("02 Waltz.wav", 1, 10), file("0.wav", 4, 11)]
+  expect paired(known, found) == "0 1 2"
+}
+
+test "hard links are told apart by their names" {
+  known = [file("01.mp3", 1, 10), file("05.mp3", 1, 10)]
+  expect paired(known, [file("3b.mp3", 1, 10), file("01.mp3", 1, 10)]) == "1 0"
+}
+
+test "a file that was edited after the watcher renamed it is recognized" {
+  known = File { ..file("4b.mp3", 1, 10), next: "05.mp3" }
+  expect paired([known], [file("05.mp3", 7, 20)]) == "0"
+}
+
+type Few = Int where 0 <= it <= 2
+
+test "no file is taken for two" (before: List<(Few, Few, Few)>, now: List<(Few, Few, Few)>) {
+  known = before.map(((name, inode, written)) => file("{name} {inode}.mp3", inode, written))
+  found = now.map(((name, inode, written)) => file("{name} {written}.mp3", inode, written))
+  indexes = pair(known, found, 9).filter_map(index => index)
+  expect Set.of(indexes).size == indexes.size
+}

@@ -1,0 +1,23 @@
+// The show as the watcher knows it. It's saved in the folder, and her requests are the differences
+// between it and what's there now.
+import json { Json }
+import system { FileTime }
+import ./names { Title }
+
+// What stays the same about a file when it's renamed. An inode wouldn't do alone, since a new file
+// often gets the number of one that was just deleted.
+pub data Stamp { inode: Int, size: Int, modified: FileTime }
+
+// `next` is the name that the watcher is about to give the file. It's saved before the rename, so
+// after a crash the file may have either name.
+pub data File { name: Text, stamp: Stamp, next: Text? = none }
+
+pub data Track { file: File, title: Title }
+
+// The tracks are in running order, even while their names don't say so yet.
+pub data Show { tracks: List<Track> = [] }
+
+pub Show is Json { is_saved = true }
+
+// Whether the watcher left the file under this name, or gave it this name itself.
+pub fn File.is_known_as(self, name: Str) -> Bool { @name == name or @next == name }
