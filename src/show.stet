@@ -21,3 +21,21 @@ pub Show is Json { is_saved = true }
 
 // Whether the watcher left the file under this name, or gave it this name itself.
 pub fn File.is_known_as(self, name: Str) -> Bool { @name == name or @next == name }
+
+pub data Rename { from: Text, to: Text, stamp: Stamp }
+
+pub fn Show.files(self) -> List<File> { @tracks.map(track => track.file) }
+
+// The renames that have been planned.
+pub fn Show.renames(self) -> List<Rename> {
+  @files().filter_map(file => Rename { from: file.name, to: try file.next, stamp: file.stamp })
+}
+
+// Records that all of those have been made.
+pub fn Show.finish_renames(edit self) {
+  for edit track in @tracks { track.file.finish_rename() }
+}
+
+fn File.finish_rename(edit self) {
+  if @next.take() is some(name) { @name = name }
+}
