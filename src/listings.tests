@@ -14,7 +14,11 @@ pub fn Listing.new(names: Str) -> Listing {
 // Saves a new file, and replaces any that has the name.
 pub fn Listing.write(edit self, name: Str) {
   @write_count += 1
-  @files[name] = Stamp { inode: @write_count, size: 1, modified: FileTime.from_seconds(@write_count) }
+  @files[name] = Stamp {
+    inode: @write_count,
+    size: 1,
+    modified: FileTime.from_seconds(@write_count),
+  }
 }
 
 pub fn Listing.remove(edit self, name: Str) { expect @files.swap_remove(name) is not none }

@@ -1,0 +1,117 @@
+// Reads the show's folder, and makes the planned renames in it.
+import io
+import json
+import ./names
+import ./renumber
+import ./requests
+import ./show { File, Rename, Show, Stamp }
+
+pub const saved_name = ".running-order.json"
+
+pub type Trouble = changed_meanwhile | damaged_memory
+
+pub Trouble is Shown {
+  fn text(self) -> LogLine {
+    match self {
+      :changed_meanwhile => "the folder is still changing"
+      :damaged_memory =>
+        "{saved_name} is damaged. Delete it to start again from the numbers in the names"
+    }
+  }
+}
+
+data Contents { saved: Show, files: List<File>, non_files: List<Text> }
+
+// `renames` go from the names that she left to the final ones.
+pub data Settled { show: Show, renames: List<Rename> }
+
+// Renumbers the folder as she has asked. That also finishes what an earlier call left undone. The
+// caller has to hold the folder's lock.
+pub fn settle(folder: io.Folder) -> Settled {
+  contents = read_at_rest(folder)
+  var show = requests.interpret(contents.saved, contents.files), saved = contents.saved
+  found = show.files()
+  loop {
+    show = renumber.plan_step(show, contents.non_files)
+    if show.renames().is_empty() { break }
+    make_step(folder, show)
+    saved = show
+    show.finish_renames()
+  }
+
+  if show != saved { save(folder, show) }
+
+  var renames = List<Rename>()
+  for index, file in show.files() {
+    from = found[index].name
+    if file.name != from {
+      renames.push(Rename { from, to: file.name, stamp: file.stamp })
+    }
+  }
+
+  Settled { show, renames }
+}
+
+fn make_step(folder: io.Folder, step: Show) {
+  // No rename is made until the plan that has it is on the disk.
+  claim before make_rename(_, _) { save(_, step) returned _ }
+
+  save(folder, step)
+  for rename in step.renames() { make_rename(folder, rename) }
+}
+
+// She may be renaming too, and Linux can only rename by name. So this checks that it has the right
+// file, both before and after. Otherwise the file that it moved would look like a request of hers.
+fn make_rename(folder: io.Folder, rename: Rename) {
+  if stamp_at(folder, rename.from) != rename.stamp { fail Trouble.changed_meanwhile }
+  folder.rename_new(rename.from, rename.to, durable: false) catch e {
+    if e.reason is :missing | :exists { fail Trouble.changed_meanwhile }
+    fail e
+  }
+
+  if stamp_at(folder, rename.to) is some(moved) and moved != rename.stamp {
+    folder.rename_new(rename.to, rename.from)
+    fail Trouble.changed_meanwhile
+  }
+}
+
+fn save(folder: io.Folder, show: Show) {
+  // The names that the show has, hers too, must reach the disk first. If a power cut undid one, the
+  // old name would look like a request.
+  folder.sync()
+  folder.save(saved_name, json.encode(show))
+}
+
+// A listing can miss a file that's being renamed, so this only trusts one that it gets twice.
+fn read_at_rest(folder: io.Folder) -> Contents {
+  contents = read_contents(folder)
+  if read_contents(folder) != contents { fail Trouble.changed_meanwhile }
+  contents
+}
+
+fn read_contents(folder: io.Folder) -> Contents {
+  var contents = Contents { saved: load(folder), files: [], non_files: [] }
+  for entry in folder.list() {
+    if names.kind_of(entry.name) is none { continue }
+    if entry.stat.kind is :file | :link {
+      contents.files.push(File { name: entry.name, stamp: stamp_of(entry.stat) })
+    } else {
+      contents.non_files.push(entry.name)
+    }
+  }
+
+  contents
+}
+
+fn load(folder: io.Folder) -> Show {
+  bytes = folder.read(saved_name) catch io.Error { reason: :missing, .. } { return Show {} }
+  json.decode_saved<Show>(bytes) catch _ { fail Trouble.damaged_memory }
+}
+
+fn stamp_at(folder: io.Folder, name: Str) -> Stamp? {
+  folder.stat(name).map(stat => stamp_of(stat))
+}
+
+fn stamp_of(stat: io.Stat) -> Stamp {
+  Stamp { inode: stat.inode, size: stat.size, modified: stat.modified }
+}

@@ -1,0 +1,34 @@
+// Plays the coach on a simulated machine. The show is in the folder "show".
+import io
+import server/scenarios { main_host, read_file, wait, write_file }
+
+fn in_show<R: Owned>(act: fn(io.Folder) -> R fails io.Error) -> R {
+  main_host().run_function(() => {
+    act(io.Folder.open_or_create("show")) catch e { panic("the coach failed: {e}") }
+  })
+}
+
+// Each file holds the name that it was first given, so that a test can tell where it has gone.
+pub fn drop_in(names: Str) {
+  for name in names.split_text(", ") { write(name, name) }
+}
+
+pub fn write(name: Str, text: Str) {
+  wait(10ms)  // No two files are written at the same instant.
+  in_show(show => show.save(name, text))
+}
+
+pub fn rename(from: Str, to: Str) { in_show(show => show.rename_new(from, to)) }
+
+pub fn remove(name: Str) { in_show(show => show.remove(name)) }
+
+pub fn visible_names() -> List<Text> {
+  in_show(show => show.list_names()).filter(name => not name.starts_with("."))
+}
+
+pub fn contents(name: Str) -> Text { in_show(show => show.read_text(name)) }
+
+pub fn listing() -> Text { visible_names().join(", ") }
+
+// What the files were first called, in the order of their names now.
+pub fn origins() -> Text { visible_names().map(name => contents(name)).join(", ") }
