@@ -85,6 +85,11 @@ pub fn parked(numbered_name: Str, mark_count: Size) -> Text {
   "{numbered_name[..number_end]}{"~".repeat(mark_count)}{numbered_name[number_end..]}"
 }
 
+// Returns a name for notes that belong to no track. It has no number, so no track will need it.
+pub fn set_aside(name: Str, attempt: Size) -> Text {
+  if attempt == 0 { "unused {name}" } else { "unused ({attempt + 1}) {name}" }
+}
+
 // Returns a title as a person would say it, without its separator.
 pub fn bare_title(title: Str) -> Str { title[title.skip(0, separators)..] }
 

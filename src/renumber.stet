@@ -45,13 +45,27 @@ pub fn plan_step(show: Show, non_files: [Text]) -> Show {
   var space = Space { taken: Set.of(show.files().map(file => names.key(file.name))), fixed }
   space.taken.add_all(fixed)
 
-  var tracks = List<Track>()
+  var tracks = List<Track>(), stems = Set<Text>()
   for position, track in show.tracks {
     stem = names.numbered(position, show.tracks.size, track.title)
-    tracks.push(Track { ..track, file: space.aim(track.file, stem) })
+    file = space.aim(track.file, stem)
+    var notes = List<File>()
+    for notes_file in track.notes { notes.push(space.aim(notes_file, stem)) }
+    tracks.push(Track { file, title: track.title, notes })
+    stems.add(names.key(stem))
   }
 
-  Show { tracks }
+  // Stray notes are left alone, unless they'd pass for a track's.
+  var strays = List<File>()
+  for stray in show.strays {
+    if stems.has(names.key(names.stem(stray.name))) {
+      strays.push(space.reserve(stray, attempt => names.set_aside(stray.name, attempt)))
+    } else {
+      strays.push(stray)
+    }
+  }
+
+  Show { tracks, strays }
 }
 
 spec fn is_numbered(name: Str, number: Int, track_count: Size) -> Bool {

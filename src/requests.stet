@@ -1,6 +1,7 @@
 // Reads her requests from the differences between the show that was saved and the folder as it is.
 // Events play no part in that, so what she did while the watcher was off counts just the same.
 import ./names
+import ./notes
 import ./order { Entry, Request }
 import ./recognize
 import ./show { File, Show, Track }
@@ -27,7 +28,9 @@ pub fn interpret(saved: Show, files: [File]) -> Show {
     tracks.push(track)
   }
 
-  Show { tracks: order.arrange(entries).map(entry => tracks[entry.index]) }
+  found_notes = files.filter(file => names.kind_of(file.name) is some(:notes))
+  strays = notes.attach(edit tracks, positions, saved, found_notes, track_count)
+  Show { tracks: order.arrange(entries).map(entry => tracks[entry.index]), strays }
 }
 
 // What she asks for, if the track that was saved at `number` is now called `name`.

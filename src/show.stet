@@ -12,10 +12,11 @@ pub data Stamp { inode: Int, size: Int, modified: FileTime }
 // after a crash the file may have either name.
 pub data File { name: Text, stamp: Stamp, next: Text? = none }
 
-pub data Track { file: File, title: Title }
+pub data Track { file: File, title: Title, notes: List<File> = [] }
 
-// The tracks are in running order, even while their names don't say so yet.
-pub data Show { tracks: List<Track> = [] }
+// The tracks are in running order, even while their names don't say so yet. `strays` are the
+// notes that belong to no track.
+pub data Show { tracks: List<Track> = [], strays: List<File> = [] }
 
 pub Show is Json { is_saved = true }
 
@@ -24,7 +25,16 @@ pub fn File.is_known_as(self, name: Str) -> Bool { @name == name or @next == nam
 
 pub data Rename { from: Text, to: Text, stamp: Stamp }
 
-pub fn Show.files(self) -> List<File> { @tracks.map(track => track.file) }
+pub fn Show.files(self) -> List<File> {
+  var files = List<File>()
+  for track in @tracks {
+    files.push(track.file)
+    files.extend(track.notes)
+  }
+
+  files.extend(@strays)
+  files
+}
 
 // The renames that have been planned.
 pub fn Show.renames(self) -> List<Rename> {
@@ -33,7 +43,12 @@ pub fn Show.renames(self) -> List<Rename> {
 
 // Records that all of those have been made.
 pub fn Show.finish_renames(edit self) {
-  for edit track in @tracks { track.file.finish_rename() }
+  for edit track in @tracks {
+    track.file.finish_rename()
+    for edit file in track.notes { file.finish_rename() }
+  }
+
+  for edit file in @strays { file.finish_rename() }
 }
 
 fn File.finish_rename(edit self) {
