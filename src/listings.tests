@@ -2,7 +2,7 @@
 import system { FileTime }
 import ./show { File, Stamp }
 
-pub type Listing { files: Map<Text, Stamp> = Map(), write_count: Int = 0 }
+pub data Listing { files: Map<Text, Stamp> = Map(), write_count: Int = 0 }
 
 // The names have a comma and a space between them.
 pub fn Listing.new(names: Str) -> Listing {

@@ -37,3 +37,121 @@ test "nothing is planned if a number would make a name too long" {
   expect steps("{"x".repeat(248)}.mp3").size == 255
   expect steps("{"x".repeat(249)}.mp3") fails :too_long(_)
 }
+
+// The model is a plain list of the tracks, in the order that she means. It knows a file by its
+// inode.
+data ModelTrack { audio: Int, notes: Int?, title: Text }
+
+// With so few titles, tracks often need each other's names.
+table FewTitles | text: Str {
+  untitled      | ""
+  tango         | " Tango"
+  waltz         | " Waltz"
+}
+
+type Spot = Int where 0 <= it <= 7
+
+type Change =
+  | insert_after(track: Spot, number: Spot)
+  | give_number(track: Spot, number: Spot)
+  | swap(Spot, Spot)
+  | drop_in(title: FewTitles, number: Spot?)
+  | delete(Spot)
+
+// A run that crashes. Each bit says whether one of its renames reaches the disk.
+data Crash { is_in_second_step: Bool, renames_made: u16 }
+
+data Round { change: Change, crashes: List<Crash> }
+
+fn name_of(listing: Listing, inode: Int) -> Text {
+  listing.files.keys().first_where(name => listing.files[name].inode == inode)
+    else panic("a file was lost")
+}
+
+fn make_change(edit model: List<ModelTrack>, edit listing: Listing, change: Change) {
+  match change {
+    :insert_after(at, number) if at < model.size => {
+      track = model[at]
+      listing.rename(name_of(listing, track.audio), "{number}b{track.title}.mp3")
+      model.insert(min(number, model.size), track)
+      model.remove(if number <= at { at + 1 } else { at })
+    }
+    :give_number(at, number) if at < model.size => {
+      track = model.remove(at)
+      listing.rename(name_of(listing, track.audio), "{number + 1}{track.title}.mp3")
+      model.insert(min(number, model.size), track)
+    }
+    :swap(first, second) if first < model.size and second < model.size => {
+      model.swap(first, second)
+      for at in Set.of([first, second]) {
+        listing.rename(name_of(listing, model[at].audio), "{at + 1}{model[at].title}.mp3")
+      }
+    }
+    :drop_in(title, number) => {
+      // It has a title of its own, or it could be the new cut of a track that was deleted.
+      own_title = if title is :untitled { "" } else { "{title.text} {listing.write_count}" }
+      name = if number is some(at) { "{at + 1}{own_title}.mp3" } else { "New{own_title}.mp3" }
+      listing.write(name)
+      track = ModelTrack {
+        audio: listing.write_count,
+        notes: none,
+        title: if number is none { " New{own_title}" } else { own_title },
+      }
+
+      model.insert(min(number else model.size, model.size), track)
+    }
+    :delete(at) if at < model.size => listing.remove(name_of(listing, model.remove(at).audio))
+    else => {}
+  }
+}
+
+// Runs the watcher's steps as src/folder.stet does. `saved` is what it leaves on the disk.
+fn run(edit saved: Show, edit listing: Listing, crash: Crash?) {
+  var show = requests.interpret(saved, listing.sorted_files())
+  for is_second_step in [false, true] {
+    show = plan_step(show, [])
+    saved = copy show
+    stop = if crash?.is_in_second_step == is_second_step { crash } else { none }
+    for index, rename in show.renames() {
+      if stop is some(now) and ((now.renames_made >> (index % 16)) & 1) == 0 { continue }
+      listing.rename(rename.from, rename.to)
+    }
+
+    if stop is not none { return }
+    show.finish_renames()
+  }
+
+  expect plan_step(show, []).renames().is_empty()
+  saved = show
+}
+
+test "the folder agrees with a plain list, however often the renumbering is cut short" (
+  start: [(FewTitles, Bool); 5],
+  rounds: List<Round>,
+) {
+  var listing = Listing {}, model = List<ModelTrack>(), saved = Show {}
+  for index, (title, has_notes) in start {
+    listing.write("0{index + 1}{title.text}.mp3")
+    var track = ModelTrack { audio: listing.write_count, notes: none, title: title.text }
+    if has_notes {
+      listing.write("0{index + 1}{title.text}.txt")
+      track.notes = listing.write_count
+    }
+
+    model.push(track)
+  }
+
+  run(edit saved, edit listing, none)
+  for round in rounds.first_items(8) {
+    make_change(edit model, edit listing, round.change)
+    for crash in round.crashes.first_items(3) { run(edit saved, edit listing, crash) }
+    run(edit saved, edit listing, none)
+
+    expect listing.files.count((name, _) => name.ends_with(".mp3")) == model.size
+    for index, track in model {
+      stem = "{(index + 1).zero_pad(2)}{track.title}"
+      expect listing.files.get("{stem}.mp3")?.inode == track.audio
+      expect listing.files.get("{stem}.txt")?.inode == track.notes
+    }
+  }
+}
