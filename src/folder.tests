@@ -1,0 +1,116 @@
+// What happens to a renumbering when the machine fails, or when she's busy in the folder too.
+import sim
+import tasks
+import server/scenarios { kill, main_host, power_loss, run_command }
+import ./main
+import ./scenes { contents, drop_in, listing, origins, rename, visible_names, write }
+
+with scenarios
+
+// She has moved the last track to the front. Every file has to be renamed, and some need a name
+// that another one holds.
+fn with_request(scene: fn()) {
+  scenarios.run(main.main, autostart: false, () => {
+    drop_in("01.mp3, 01.txt, 02.mp3, 02.txt, 03 C.mp3, 03 C.txt")
+    settle_again()
+    rename("03 C.mp3", "01 C.mp3")
+    scene()
+  })
+}
+
+fn settle_again() { expect run_command("settle show").exit_code == 0 }
+
+fn expect_request_met() {
+  expect listing() == "01 C.mp3, 01 C.txt, 02.mp3, 02.txt, 03.mp3, 03.txt"
+  expect origins() == "03 C.mp3, 03 C.txt, 01.mp3, 01.txt, 02.mp3, 02.txt"
+}
+
+test "whatever fails, the next run finishes with the order that she asked for" {
+  with_request(() => {
+    _ = simulate(() => run_command("settle show"))
+    expect visible_names().size == 6
+    settle_again()
+    expect_request_met()
+  })
+}
+
+test "a renumbering that has finished outlasts a power cut" {
+  with_request(() => {
+    settle_again()
+    power_loss()
+    expect_request_met()
+    expect run_command("settle show").stdout == ""
+  })
+}
+
+const operation_count = 120
+
+// Does something just before one of a run's file operations, and tries that for each of them.
+fn during_a_run(act: concurrent fn()) {
+  operation = each(1..=operation_count)
+  (_, acted) =
+    sim.pause_at_file_operation(operation, 1m, () => run_command("settle show"), _ => act())
+  if operation == operation_count { expect acted is none }  // So none was left out.
+  if acted is none { act() }
+}
+
+fn name_now(origin: Str) -> Text {
+  visible_names().first_where(name => contents(name) == origin) else panic("{origin} was lost")
+}
+
+test "what she does after a crash counts too" {
+  with_request(() => {
+    during_a_run(() => kill())
+    rename(name_now("02.mp3"), "0 B.mp3")
+    write(name_now("01.txt"), "edited")
+    settle_again()
+    expect listing() == "01 B.mp3, 01 B.txt, 02 C.mp3, 02 C.txt, 03.mp3, 03.txt"
+    expect origins() == "02.mp3, 02.txt, 03 C.mp3, 03 C.txt, 01.mp3, edited"
+  })
+}
+
+test "a rename of hers in the middle of a renumbering is a request" {
+  with_request(() => {
+    during_a_run(() => rename(name_now("02.mp3"), "0 B.mp3"))
+    settle_again()
+    expect origins() == "02.mp3, 02.txt, 03 C.mp3, 03 C.txt, 01.mp3, 01.txt"
+  })
+}
+
+test "a file that she drops in under a name that's about to be used isn't overwritten" {
+  with_request(() => {
+    during_a_run(() => drop_in(if visible_names().has("03.mp3") { "9.mp3" } else { "03.mp3" }))
+    settle_again()
+    tracks = visible_names().filter(name => name.ends_with(".mp3")).map(name => contents(name))
+    expect tracks.size == 4
+    expect tracks.filter(origin => origin is not "03.mp3" | "9.mp3").join(", ")
+      == "03 C.mp3, 01.mp3, 02.mp3"
+  })
+}
+
+test "a file that she puts in another's place at the last moment isn't moved by mistake" {
+  scenarios.run(main.main, autostart: false, () => {
+    drop_in("01 A.mp3, 02 B.mp3, 03 C.mp3, 04 D.mp3")
+    settle_again()
+    rename("04 D.mp3", "0 D.mp3")
+    during_a_run(() => {
+      rename(name_now("01 A.mp3"), "9 A.mp3")
+      rename(name_now("03 C.mp3"), "01 A.mp3")
+    })
+
+    settle_again()
+
+    // If D has become 01 by then, in the folder or in the plan, C goes before it.
+    expect origins() is "04 D.mp3, 03 C.mp3, 02 B.mp3, 01 A.mp3"
+      | "03 C.mp3, 04 D.mp3, 02 B.mp3, 01 A.mp3"
+  })
+}
+
+test "two runs at once make the request once" {
+  with_request(() => {
+    results = simulate(only: [], () => tasks.map_index(2, _ => run_command("settle show")))
+    expect results.any(result => result.exit_code == 0)
+    expect results.all(result => result.exit_code == 0 or result.stderr.contains("another"))
+    expect_request_met()
+  })
+}
