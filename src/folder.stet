@@ -20,7 +20,14 @@ pub Trouble is Shown {
   }
 }
 
-data Contents { saved: Show, files: List<File>, non_files: List<Text> }
+// A disk such as NFS renames by making a link and then removing the old name, so a crash can leave
+// both. Those renames are `half_made`, and `files` has only their new names.
+data Contents {
+  saved: Show,
+  files: List<File> = [],
+  non_files: List<Text> = [],
+  half_made: List<Rename> = [],
+}
 
 // `renames` go from the names that she left to the final ones.
 pub data Settled { show: Show, renames: List<Rename> }
@@ -29,6 +36,8 @@ pub data Settled { show: Show, renames: List<Rename> }
 // caller has to hold the folder's lock.
 pub fn settle(folder: io.Folder) -> Settled {
   contents = read_at_rest(folder)
+  for rename in contents.half_made { remove_old_name(folder, rename) }
+
   var show = requests.interpret(contents.saved, contents.files), saved = contents.saved
   found = show.files()
   loop {
@@ -75,6 +84,13 @@ fn make_rename(folder: io.Folder, rename: Rename) {
   }
 }
 
+fn remove_old_name(folder: io.Folder, rename: Rename) {
+  folder.sync()  // The new name has to last before the old one goes.
+  stamp = stamp_at(folder, rename.from) else fail Trouble.changed_meanwhile
+  if stamp_at(folder, rename.to) != stamp { fail Trouble.changed_meanwhile }
+  folder.remove(rename.from)
+}
+
 fn save(folder: io.Folder, show: Show) {
   // The names that the show has, hers too, must reach the disk first. If a power cut undid one, the
   // old name would look like a request.
@@ -90,7 +106,7 @@ fn read_at_rest(folder: io.Folder) -> Contents {
 }
 
 fn read_contents(folder: io.Folder) -> Contents {
-  var contents = Contents { saved: load(folder), files: [], non_files: [] }
+  var contents = Contents { saved: load(folder) }
   for entry in folder.list() {
     if names.kind_of(entry.name) is none { continue }
     if entry.stat.kind is :file | :link {
@@ -100,6 +116,13 @@ fn read_contents(folder: io.Folder) -> Contents {
     }
   }
 
+  stamps = Map.of(contents.files, file => (file.name, file.stamp))
+  contents.half_made = contents.saved.renames().filter(rename => {
+    stamps.get(rename.from) is some(stamp) and stamps.get(rename.to) == stamp
+  })
+
+  old_names = Set.of(contents.half_made.map(rename => rename.from))
+  contents.files.retain(file => not old_names.has(file.name))
   contents
 }
 

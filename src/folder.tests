@@ -34,6 +34,15 @@ test "whatever fails, the next run finishes with the order that she asked for" {
   })
 }
 
+test "that holds on a disk that renames by making a link, as NFS does" {
+  with_request(() => {
+    main_host().edit_disk((edit disk) => { disk.supports_new_renames = false })
+    _ = simulate(() => run_command("settle show"))
+    settle_again()
+    expect_request_met()
+  })
+}
+
 test "a renumbering that has finished outlasts a power cut" {
   with_request(() => {
     settle_again()

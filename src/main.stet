@@ -4,7 +4,8 @@ import io
 import ./folder
 import ./report
 
-// Nothing is ever removed or replaced, apart from the saved show.
+// No file is ever written or replaced, apart from the saved show. The only name that's ever removed
+// is the old one of a file that a crash left with two.
 claim never uses files except [
   files.read,
   io.Folder.open_to_edit,
@@ -12,6 +13,7 @@ claim never uses files except [
   io.Folder.sync,
   io.Folder.rename_new,
   io.Folder.save,
+  folder.remove_old_name,
 ]
 
 claim before io.Folder.save(_, name, _, _, _) { name == ".running-order.json" }
