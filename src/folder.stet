@@ -3,8 +3,9 @@ import io
 import json
 import ./names
 import ./renumber
+import ./report { TrackNotes }
 import ./requests
-import ./show { File, Rename, Show, Stamp }
+import ./show { File, Rename, Show, Stamp, Track }
 
 pub const saved_name = ".running-order.json"
 
@@ -59,6 +60,32 @@ pub fn settle(folder: io.Folder) -> Settled {
   }
 
   Settled { show, renames }
+}
+
+// Returns the show that she means, and changes nothing.
+pub fn preview(folder: io.Folder) -> Show {
+  contents = read_at_rest(folder)
+  requests.interpret(contents.saved, contents.files)
+}
+
+pub fn running_order(folder: io.Folder, show: Show) -> Text {
+  report.running_order(show, show.tracks.map(track => read_notes(folder, track)))
+}
+
+// One file that can't be read shouldn't cost her the running order, so that's part of the result.
+fn read_notes(folder: io.Folder, track: Track) -> TrackNotes {
+  var notes = TrackNotes {}
+  for file in track.notes {
+    if not names.is_plain_text(file.name) { continue }
+    bytes = folder.read(file.name) catch e {
+      notes.unread.push(e.unquoted())
+      continue
+    }
+
+    notes.cast.add_notes(bytes.utf8_lossy().trim_prefix("\u{feff}"))
+  }
+
+  notes
 }
 
 fn make_step(folder: io.Folder, step: Show) {

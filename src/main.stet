@@ -1,4 +1,4 @@
-// running-order settle FOLDER
+// running-order settle|print FOLDER
 import cli
 import io
 import ./folder
@@ -21,6 +21,7 @@ claim before io.Folder.save(_, name, _, _, _) { name == ".running-order.json" }
 // Keeps a folder of numbered tracks in sequence.
 type Command =
   | settle(folder: cli.File)  // renumber the folder once, now
+  | print(folder: cli.File)   // print the running order, and change nothing
 
 Command is cli.Cli
 
@@ -41,6 +42,10 @@ fn run(command: Command) {
       opened = io.Folder.open_to_edit(place.path())
       _lock = lock(opened)
       io.write_stdout(report.renames(folder.settle(opened).renames))
+    }
+    :print(place) => {
+      opened = io.Folder.open_to_read(place.path())
+      io.write_stdout(folder.running_order(opened, folder.preview(opened)))
     }
   }
 }

@@ -1,5 +1,6 @@
 // These tests run the real main on a simulated machine.
-import server/scenarios { CommandResult, run_command }
+import file_details
+import server/scenarios { CommandResult, main_host, run_command }
 import ./scenes { drop_in, listing, origins, remove, rename, write }
 
 with scenarios
@@ -66,5 +67,70 @@ test "a missing folder and a wrong command line are reported" {
     }
 
     expect run_command("settle").exit_code == 2
+  })
+}
+
+test "the running order flags quick changes, and says what it couldn't check" {
+  with_settled(
+    "01 Opening.mp3, 02 Tango.mp3, 03 Duet.mp3, 04.mp3, 05 Finale.mp3, 05 Finale.pdf",
+    () => {
+      write("01 Opening.txt", "\u{feff}Dancers: Ava, Bea, Cleo\r\nCostume: red\r\n")
+      write("02 Tango.md", "Dancers: Ava, Cleo, Di\nCostume: black")
+      write("03 Duet.txt", "Dancers: Ava, Di\nCostume: black")
+      write("05 Finale.txt", "Dancers: everyone")
+      drop_in("09 Waltz.txt, Program.txt")
+      expect run_command("print show") == CommandResult {
+        stdout: """
+          Running order
+          #   Track       Costume  Dancers
+          01  Opening     red      Ava, Bea, Cleo
+            !! Quick change for Ava, Cleo: red -> black
+          02  Tango       black    Ava, Cleo, Di
+          03  Duet        black    Ava, Di
+          04  (untitled)  ?        (none listed)
+          05  Finale      ?        everyone
+          Notes without a track: 09 Waltz.txt
+
+          """,
+      }
+    },
+  )
+}
+
+test "print shows the order that she has asked for, and renames nothing" {
+  with_settled("01 A.mp3, 02 B.mp3, 03 C.mp3", () => {
+    for name in ["01 A.txt", "03 C.txt"] { write(name, "Dancers: Ava") }
+    rename("03 C.mp3", "1b C.mp3")
+    expect run_command("print show").stdout == """
+      Running order
+      #   Track  Costume  Dancers
+      01  A      ?        Ava
+        !! Quick change for Ava: ? -> ?
+      02  C      ?        Ava
+      03  B      ?        (none listed)
+      The files haven't been renumbered to this order yet.
+
+      """
+    expect listing() == "01 A.mp3, 01 A.txt, 02 B.mp3, 03 C.txt, 1b C.mp3"
+  })
+}
+
+test "notes that can't be read are named in the running order" {
+  with_settled("01 A.mp3, 01 A.txt", () => {
+    main_host().run_function(() => {
+      file_details.chmod("show/01 A.txt", 0) catch e { panic("{e}") }
+    })
+
+    expect run_command("print show").stdout.contains("!! Not checked: show/01 A.txt")
+  })
+}
+
+test "a name can't garble the terminal" {
+  with_settled("01 A.mp3", () => {
+    drop_in("B\u{1b}[2J\n.mp3, 7 \u{1b}.txt")
+    for command in ["print", "settle"] {
+      printed = run_command("{command} show").stdout
+      expect printed.contains("[2J") and not printed.contains("\u{1b}")
+    }
   })
 }

@@ -37,6 +37,9 @@ pub fn kind_of(name: Str) -> Kind? {
   if notes_extensions.has(ending) { :notes } else { none }
 }
 
+// Other notes travel with their track too, but aren't read.
+pub fn is_plain_text(name: Str) -> Bool { extension(name).lower_ascii() is ".md" | ".txt" }
+
 // How many digits the numbers of a show have. They all have as many, so that they sort as text.
 pub fn width(track_count: Size) -> Size { max(2, "{track_count}".size) }
 
