@@ -1,8 +1,11 @@
-// running-order settle|print FOLDER
+// running-order watch|settle|print FOLDER
 import cli
 import io
+import sockets
+import tasks
 import ./folder
 import ./report
+import ./watcher
 
 // No file is ever written or replaced, apart from the saved show. The only name that's ever removed
 // is the old one of a file that a crash left with two.
@@ -20,10 +23,21 @@ claim before io.Folder.save(_, name, _, _, _) { name == ".running-order.json" }
 
 // Keeps a folder of numbered tracks in sequence.
 type Command =
-  | settle(folder: cli.File)  // renumber the folder once, now
-  | print(folder: cli.File)   // print the running order, and change nothing
+  | watch(folder: cli.File, Watch)  // renumber the folder whenever its changes pause
+  | settle(folder: cli.File)        // renumber the folder once, now
+  | print(folder: cli.File)         // print the running order, and change nothing
+
+data Watch {
+  pause: Pause = 10s,  // how long the folder has to be quiet
+}
+
+type Pause = Duration where it > 0s, "must be more than 0s"
 
 Command is cli.Cli
+Watch is cli.Cli { pause as "--pause DURATION" }
+
+// How long a renumbering has to finish after a signal. If it's cut short, the next run finishes it.
+const grace = 30s
 
 data AlreadyRunning {}
 
@@ -38,10 +52,18 @@ fn lock(opened: io.Folder) -> io.Lock {
 
 fn run(command: Command) {
   match command {
+    :watch(place, options) => {
+      opened = io.Folder.open_to_edit(place.path())
+      _lock = lock(opened)
+      watcher.watch(place.path(), opened, options.pause)
+    }
     :settle(place) => {
       opened = io.Folder.open_to_edit(place.path())
       _lock = lock(opened)
-      io.write_stdout(report.renames(folder.settle(opened).renames))
+      tasks.uncanceled(
+        forever,
+        () => io.write_stdout(report.renames(folder.settle(opened).renames)),
+      )
     }
     :print(place) => {
       opened = io.Folder.open_to_read(place.path())
@@ -52,6 +74,11 @@ fn run(command: Command) {
 
 fn main() -> u8 {
   command = cli.read<Command>("running-order") catch e { return cli.report(e) }
-  run(command) catch e { return io.report(1, "running-order: {e}") }
-  0
+  (exit_code, received) = sockets.until_signal([:int, :term, :hup], grace, () => {
+    run(command) catch e { return io.report(1, "running-order: {e}") }
+    0
+  })
+
+  if received is some(signal) { Signals.exit_with_signal(signal) }
+  exit_code
 }

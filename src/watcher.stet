@@ -1,0 +1,89 @@
+// Waits for her to pause, and then settles the folder. Events only say when to look. What she asked
+// for comes from the folder itself, so a lost event, or one of the watcher's own, can't mislead it.
+import file_details
+import file_watch
+import io
+import system
+import tasks
+import unix
+import ./folder
+import ./names
+import ./report
+
+type Watcher {
+  path: Path,
+  locked: unix.Metadata,
+  pause: Duration,
+  due: MonotonicTime?,  // when to settle the folder, or none if nothing has happened
+  last_order: Text = "",
+  last_complaint: Text = "",
+}
+
+// Runs until the task is canceled, or fails if the folder goes away. `locked` is that folder, and
+// the caller holds its lock.
+pub fn watch(path: Path, locked: io.Folder, pause: Duration) {
+  // The watch begins before the first look, so that no change can slip in between the two.
+  var events = file_watch.watch_tree_filtered(path, [], is_subfolder)
+  var watcher = Watcher {
+    path,
+    locked: file_details.metadata_of(locked),
+    pause,
+    due: Clock.monotonic(),
+  }
+
+  while not tasks.is_canceled() {
+    time_left = watcher.due.map(due => due - Clock.monotonic()) else forever
+    if time_left <= 0s {
+      // Ctrl-C waits for this, so that it never leaves the folder half renumbered.
+      tasks.uncanceled(forever, () => watcher.settle())
+      continue
+    }
+
+    changes = tasks.limit_waits(time_left, () => events.next_skipping(is_subfolder)) else continue
+    if changes.any(change => change.kind is :watch_ended) { fail io.error(path, :missing) }
+    if changes.any(change => is_activity(change)) { watcher.start_pause() }
+  }
+}
+
+fn is_subfolder(_path: [u8], is_folder: Bool) -> Bool { is_folder }
+
+// A download such as "Tango.mp3.part" counts too. Other files don't, or a log that's kept in the
+// folder could put the renumbering off for ever.
+fn is_activity(change: unix.Change) -> Bool {
+  name = system.decode_file_name(change.name)
+  change.kind is :events_lost
+    or names.kind_of(name) is not none
+    or names.kind_of(names.stem(name)) is not none
+}
+
+fn Watcher.start_pause(edit self) { @due = Clock.monotonic() + @pause }
+
+// A failure to renumber doesn't end the watch. It's tried again after each pause.
+fn Watcher.settle(edit self) {
+  (renames, order) = @try_to_settle() catch e {
+    complaint = "{e}"
+    if e is not folder.Trouble(:changed_meanwhile) and complaint != @last_complaint {
+      Log.line("running-order: can't renumber yet: {e}")
+      @last_complaint = complaint
+    }
+
+    return @start_pause()
+  }
+
+  (@due, @last_complaint) = (none, "")
+  if order != @last_order or not renames.is_empty() {
+    io.write_stdout("{renames}{order}\n")
+    @last_order = order
+  }
+}
+
+// Returns the report of the renames, and the running order.
+fn Watcher.try_to_settle(self) -> (Text, Text) {
+  // Once a sync has failed, so do all later ones on that handle. So each try opens its own, and
+  // checks that the path still leads to the folder that's locked.
+  opened = io.Folder.open_to_edit(@path)
+  if not file_details.metadata_of(opened).is_same_file(@locked) { fail io.error(@path, :changed) }
+
+  settled = folder.settle(opened)
+  (report.renames(settled.renames), folder.running_order(opened, settled.show))
+}

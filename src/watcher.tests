@@ -1,0 +1,132 @@
+import io
+import sim
+import server/scenarios { HostProcess, main_host, run_command, start_command, wait }
+import ./main
+import ./scenes { drop_in, listing, origins, remove, rename, write }
+
+with scenarios
+
+const three_tracks = "01 A.mp3, 02 B.mp3, 03 C.mp3"
+
+fn watching(names: Str, scene: fn(HostProcess)) {
+  scenarios.run(main.main, autostart: false, () => {
+    drop_in(names)
+    process = start_command("watch show")
+    wait(1m)
+    scene(process)
+  })
+}
+
+test "it renumbers after a pause, prints the new order once, and then leaves the folder alone" {
+  watching(three_tracks, process => {
+    first_order = process.stdout()
+    expect first_order.starts_with("Running order\n")
+
+    rename("03 C.mp3", "1b C.mp3")
+    wait(9s)
+    expect listing() == "01 A.mp3, 02 B.mp3, 1b C.mp3"
+    wait(2s)
+    expect listing() == "01 A.mp3, 02 C.mp3, 03 B.mp3"
+    wait(5m)
+    expect listing() == "01 A.mp3, 02 C.mp3, 03 B.mp3"
+    expect process.stdout().trim_prefix(first_order) == """
+      Renamed 1b C.mp3 -> 02 C.mp3
+      Renamed 02 B.mp3 -> 03 B.mp3
+      Running order
+      #   Track  Costume  Dancers
+      01  A      ?        (none listed)
+      02  C      ?        (none listed)
+      03  B      ?        (none listed)
+
+
+      """
+    expect process.stderr() == ""
+  })
+}
+
+test "each change starts the pause again, so a slow swap is still a swap" {
+  watching("01.mp3, 02.mp3, 03.mp3", _ => {
+    for (from, to) in [("01.mp3", "x.mp3"), ("03.mp3", "01.mp3"), ("x.mp3", "03.mp3")] {
+      rename(from, to)
+      wait(8s)
+    }
+
+    wait(1m)
+    expect origins() == "03.mp3, 02.mp3, 01.mp3"
+  })
+}
+
+test "a download puts the renumbering off, and an unrelated file doesn't" {
+  is_download = each(true, false)
+  watching(three_tracks, _ => {
+    remove("01 A.mp3")
+    for _ in 0..5 {
+      write(if is_download { "D.mp3.part" } else { "watcher.log" }, "")
+      wait(5s)
+    }
+
+    expect listing().starts_with(if is_download { "02 B.mp3" } else { "01 B.mp3" })
+  })
+}
+
+test "an edit of the notes prints the order again" {
+  watching(three_tracks, process => {
+    for name in ["01 A.txt", "02 B.txt"] { write(name, "Dancers: Ava") }
+    wait(11s)
+    expect process.stdout().count("Quick change for Ava") == 1
+  })
+}
+
+test "an obstacle is reported once, and the request is met when it has gone" {
+  watching(three_tracks, process => {
+    main_host().run_function(() => io.make_folders("show/02 C.mp3") catch e { panic("{e}") })
+    rename("03 C.mp3", "1b C.mp3")
+    wait(2m)
+    expect listing() == "01 A.mp3, 02 B.mp3, 02 C.mp3, 1b C.mp3"
+    expect process.stderr().count("isn't a file, and a track needs that name") == 1
+
+    remove("02 C.mp3")
+    wait(11s)
+    expect listing() == "01 A.mp3, 02 C.mp3, 03 B.mp3"
+  })
+}
+
+test "whatever fails while it watches, her request is met once" {
+  watching("01.mp3, 01.txt, 02.mp3, 03.mp3", process => {
+    rename("01.mp3", "2b.mp3")
+    simulate(() => wait(25s))
+    if process.exit_code() is not none { _ = start_command("watch show") }
+    wait(1m)
+    expect listing() == "01.mp3, 02.mp3, 02.txt, 03.mp3"
+    expect origins() == "02.mp3, 01.mp3, 01.txt, 03.mp3"
+  })
+}
+
+test "a signal doesn't leave the folder half renumbered" {
+  watching("01.mp3, 02.mp3", process => {
+    drop_in("0.mp3")
+    operation = each(1..=100)
+    (_, signaled) =
+      sim.pause_at_file_operation(operation, 1m, () => wait(11s), _ => { process.signal(:term) })
+    if operation == 100 { expect signaled is none }  // So none was left out.
+    if signaled is none { process.signal(:term) }
+    expect process.wait_for_exit(1m) == 143
+    expect listing() is "0.mp3, 01.mp3, 02.mp3" | "01.mp3, 02.mp3, 03.mp3"
+  })
+}
+
+test "nothing else may renumber a folder that's being watched, but it can be printed" {
+  watching(three_tracks, _ => {
+    refusal = run_command(each("watch show", "settle show"))
+    expect refusal.exit_code == 1 and refusal.stderr.contains("another running-order")
+    expect run_command("print show").exit_code == 0
+    expect run_command("watch show --pause 0s").exit_code == 2
+  })
+}
+
+test "the watch ends when the folder is moved away" {
+  watching(three_tracks, process => {
+    main_host().run_function(() => io.rename("show", "old") catch e { panic("{e}") })
+    expect process.wait_for_exit(1m) == 1
+  })
+}
