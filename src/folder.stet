@@ -9,12 +9,13 @@ import ./show { File, Rename, Show, Stamp, Track }
 
 pub const saved_name = ".running-order.json"
 
-pub type Trouble = changed_meanwhile | damaged_memory
+pub type Trouble = changed_meanwhile | being_written(Text) | damaged_memory
 
 pub Trouble is Shown {
   fn text(self) -> LogLine {
     match self {
       :changed_meanwhile => "the folder is still changing"
+      :being_written(name) => "{name} is still being written"
       :damaged_memory =>
         "{saved_name} is damaged. Delete it to start again from the numbers in the names"
     }
@@ -40,6 +41,7 @@ pub fn settle(folder: io.Folder) -> Settled {
   for rename in contents.half_made { remove_old_name(folder, rename) }
 
   var show = requests.interpret(contents.saved, contents.files), saved = contents.saved
+  check_copies_are_finished(folder, saved, show)
   found = show.files()
   loop {
     show = renumber.plan_step(show, contents.non_files)
@@ -86,6 +88,16 @@ fn read_notes(folder: io.Folder, track: Track) -> TrackNotes {
   }
 
   notes
+}
+
+// A copy from a slow phone can stall for longer than the pause, and may yet use the file's name.
+fn check_copies_are_finished(folder: io.Folder, saved: Show, show: Show) {
+  unchanged = Set.of(saved.tracks.map(track => track.file.stamp))
+  for track in show.tracks {
+    if not unchanged.has(track.file.stamp) and folder.is_open_for_writing(track.file.name) == true {
+      fail Trouble.being_written(track.file.name)
+    }
+  }
 }
 
 fn make_step(folder: io.Folder, step: Show) {
