@@ -134,3 +134,13 @@ test "a name can't garble the terminal" {
     }
   })
 }
+
+test "names that differ only in case don't collide on a disk that ignores it" {
+  with_settled("01 tango.mp3, 02 Tango.mp3, 02 TANGO.txt", () => {
+    main_host().edit_disk((edit disk) => { disk.ignores_case = true })
+    rename("02 Tango.mp3", "0 Tango.mp3")
+    settle()
+    expect listing() == "01 Tango.mp3, 01 Tango.txt, 02 tango.mp3"
+    expect origins() == "02 Tango.mp3, 02 TANGO.txt, 01 tango.mp3"
+  })
+}

@@ -36,7 +36,8 @@ pub fn attach(
     if pairs[index] is some(at) and known[at].0.is_known_as(file.name) {
       if known[at].1 is some(position) {
         if index_of_position.get(position) is some(owner) {
-          owners[owner].now.notes.push(file)
+          edit track = owners[owner].now
+          if has_notes_like(track, file) { strays.push(file) } else { track.notes.push(file) }
           continue
         }
 
@@ -101,9 +102,14 @@ fn Owner.key(self, way: Match) -> Text? {
 // It takes something that she did to bring a track and notes together. A name that the watcher gave
 // the track never does.
 fn Owner.may_adopt(self, notes: Loose, way: Match) -> Bool {
-  if @now.notes.any(file => extension_key(file) == extension_key(notes.file)) { return false }
+  if has_notes_like(@now, notes.file) { return false }
   before = @before else return true
   notes.is_fresh or (way is :name and not before.is_known_as(@now.file.name))
+}
+
+// A track can't have two files with one extension, since they'd need the same name.
+fn has_notes_like(track: Track, file: File) -> Bool {
+  track.notes.any(other => extension_key(other) == extension_key(file))
 }
 
 fn stem_key(file: File) -> Text { names.key(names.stem(file.name)) }

@@ -70,3 +70,11 @@ test "a deleted track's notes never pass to the track that gets its number" {
 test "notes that could be for either of two tracks are left alone" {
   expect after("01 A.mp3, 02 A.mp3", "+A.txt") == "01 A.mp3, 02 A.mp3, A.txt"
 }
+
+test "a track never gets two files that need one name, even if the saved show says so" {
+  var listing = Listing("01 A.mp3, 01 A.txt, other.txt"), show = Show {}
+  settle(edit show, edit listing)
+  show.tracks[0].notes.push(show.strays.remove(0))
+  settle(edit show, edit listing)
+  expect listing.names() == "01 A.mp3, 01 A.txt, other.txt"
+}
