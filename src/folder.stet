@@ -131,6 +131,8 @@ fn remove_old_name(folder: io.Folder, rename: Rename) {
 }
 
 fn save(folder: io.Folder, show: Show) {
+  claim if succeeds { io.Folder.save returned _ }
+
   // The names that the show has, hers too, must reach the disk first. If a power cut undid one, the
   // old name would look like a request.
   folder.sync()

@@ -19,6 +19,7 @@ claim never uses files except [
   folder.remove_old_name,
 ]
 
+claim never uses io.Folder.rename_new except [folder.make_step]
 claim before io.Folder.save(_, name, _, _, _) { name == ".running-order.json" }
 
 // Keeps a folder of numbered tracks in sequence.

@@ -19,7 +19,7 @@ pub data Label { number: Int, suffix: Text = "" }
 
 // What follows a label, up to the extension. It starts with its separator, so that renumbering
 // keeps her way of writing names.
-pub type Title = Text where not it.contains("/")
+pub type Title = Text where not it.contains("/") and (it.is_empty() or separators.has(it[0]))
 
 pub data Parts { label: Label?, title: Title }
 

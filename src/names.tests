@@ -40,9 +40,11 @@ test numbered {
   0, 100, "-Tango" => "001-Tango"
 }
 
+type NamePart = Text where not it.contains("/")
+
 test "a numbered or parked name reads back with its number and its title" (
   number: u8,
-  rest: Title,
+  rest: NamePart,
   position: u16,
   later: u16,
 ) {

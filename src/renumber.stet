@@ -27,17 +27,20 @@ type Space { taken: Set<Text>, fixed: Set<Text> }
 // Returns the show with the next step's renames planned. There are none once it has settled.
 // `non_files` are the names of the subfolders and the like.
 pub fn plan_step(show: Show, non_files: [Text]) -> Show {
-  // A plan keeps every track, in its place.
+  // A plan keeps every track in its place, with as many notes as it had.
   claim if succeeds {
     result.tracks.size == show.tracks.size and every position, track in result.tracks {
       track.file.name == show.tracks[position].file.name
+        and track.notes.size == show.tracks[position].notes.size
     }
   }
 
-  // When no track is left to rename, their numbers run from one without gaps.
+  // When nothing is left to rename, the numbers run from one without gaps, and each track's notes
+  // have its number and its title.
   claim if succeeds {
     every position, track in result.tracks {
-      if track.file.next is none { is_numbered(track.file.name, position + 1, show.tracks.size) }
+      number = (position + 1).zero_pad(names.width(show.tracks.size))
+      is_settled_as(track, number.bytes + show.tracks[position].title.bytes)
     }
   }
 
@@ -48,10 +51,7 @@ pub fn plan_step(show: Show, non_files: [Text]) -> Show {
   var tracks = List<Track>(), stems = Set<Text>()
   for position, track in show.tracks {
     stem = names.numbered(position, show.tracks.size, track.title)
-    file = space.aim(track.file, stem)
-    var notes = List<File>()
-    for notes_file in track.notes { notes.push(space.aim(notes_file, stem)) }
-    tracks.push(Track { file, title: track.title, notes })
+    tracks.push(space.aim_track(track, stem))
     stems.add(names.key(stem))
   }
 
@@ -68,14 +68,33 @@ pub fn plan_step(show: Show, non_files: [Text]) -> Show {
   Show { tracks, strays }
 }
 
-spec fn is_numbered(name: Str, number: Int, track_count: Size) -> Bool {
-  name.starts_with(number.zero_pad(names.width(track_count)))
+// Each of the track's files either has a rename to come, or has that stem.
+spec fn is_settled_as(track: Track, stem: [u8]) -> Bool {
+  has_stem_or_rename(track.file, stem)
+    and every file in track.notes { has_stem_or_rename(file, stem) }
+}
+
+spec fn has_stem_or_rename(file: File, stem: [u8]) -> Bool {
+  file.next is not none or file.name.bytes == stem + names.extension(file.name).bytes
+}
+
+fn Space.aim_track(edit self, track: Track, stem: Str) -> Track {
+  claim if succeeds {
+    result.file.name == track.file.name and result.notes.size == track.notes.size
+  }
+
+  claim if succeeds { is_settled_as(result, stem.bytes) }
+
+  file = @aim(track.file, stem)
+  var notes = List<File>()
+  for notes_file in track.notes { notes.push(@aim(notes_file, stem)) }
+  Track { file, title: track.title, notes }
 }
 
 // Returns the file with its next rename on the way to having that stem.
 fn Space.aim(edit self, file: File, stem: Str) -> File {
   claim if succeeds { result.name == file.name }
-  claim if succeeds and result.next is none { file.name.starts_with(stem) }
+  claim if succeeds { has_stem_or_rename(result, stem.bytes) }
 
   goal = "{stem}{names.extension(file.name)}"
   if file.name == goal { return File { ..file, next: none } }
