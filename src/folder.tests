@@ -115,6 +115,23 @@ test "a file that she puts in another's place at the last moment isn't moved by 
   })
 }
 
+test "a file that was moved by mistake gets her name for it back" {
+  scenarios.run(main.main, autostart: false, () => {
+    drop_in("01 A.mp3, 02 B.mp3, 03 C.mp3")
+    settle_again()
+    rename("01 A.mp3", "9 A.mp3")
+
+    // If C were left as "03 A.mp3", which was meant for A, it would play before A.
+    during_a_run(() => {
+      rename(name_now("01 A.mp3"), "8 Z.mp3")
+      rename(name_now("03 C.mp3"), "9 A.mp3")
+    })
+
+    settle_again()
+    expect origins() == "02 B.mp3, 01 A.mp3, 03 C.mp3"
+  })
+}
+
 test "two runs at once make the request once" {
   with_request(() => {
     results = simulate(only: [], () => tasks.map_index(2, _ => run_command("settle show")))
