@@ -20,3 +20,40 @@ The spec is a short brief. These are the readings that the owner is most likely 
 5. After a crash or a power cut, the next run finishes with the order that I asked for.
 6. The watcher never takes one of its own renames for a request of mine.
 7. Every dancer who has to change costume between one track and the next is flagged.
+
+## Other rules
+Names
+- A track is a file or a symbolic link that ends in .aac, .aif, .aiff, .flac, .m4a, .mp3, .mp4, .oga,
+  .ogg, .opus, .wav or .wma. Notes end in .txt, .md, .pdf, .doc, .docx, .odt or .rtf, and only the
+  first two are read. Hidden files, subfolders and everything else are left alone.
+- A number ends at a space, `-`, `_`, `.`, `)` or the extension, and what follows it is kept as it is.
+  `3rd Act` and `80s Medley` have no number. Nor has `1999`, in a show of under 1,000 tracks.
+- Settled numbers have two digits, or as many as the last one needs.
+- A track that loses its number, or only gets a new title, keeps its place.
+- If several tracks ask for one number, new ones come first, then those that moved up, the track that
+  had it, and those that moved down. New tracks without a number go last, in filename order.
+- A new file takes the place and the notes of a track that was deleted in the same pause, if it has
+  that track's name or title. A number of its own still moves it.
+
+Notes
+- New or renamed notes go to the one track that has their name, or else had it, or else has their
+  title. If two tracks fit, neither gets them. A track has at most one file of each kind.
+- A deleted track's notes stay in the folder, and a new cut with the same title picks them up. If they
+  would pass for another track's, they're renamed to `unused 04 Tango.txt`.
+- Dancers are separated by commas, semicolons, `&`, `/` or "and", or listed on the lines below
+  `Dancers:`. Case and remarks in brackets don't count. "Everyone but Ava" counts as everyone.
+- If either of two tracks names no costume, or several, the dancers that they share are flagged. A
+  track that lists no dancers counts as a break, and the running order shows "(none listed)" for it.
+
+Renumbering
+- The watcher settles the folder as soon as it starts. Only one `watch` or `settle` can run in it.
+- A file whose name is still taken waits under one like `05~ Tango.mp3`. After a crash it can be seen
+  and played under that name, until the next run.
+- A rename that she makes during a renumbering, or after a crash in one, refers to the new numbers.
+  If it just puts back a name that the unfinished renumbering had changed, it isn't noticed.
+- Nothing is renumbered while a new cut is open for writing, a subfolder has a name that's needed, a
+  name would exceed 255 bytes, or `.running-order.json` is damaged. `settle` says so and exits with 1.
+  `watch` says so once, and tries again after each pause.
+- Ctrl-C, SIGTERM and SIGHUP let a renumbering finish. The watcher exits with 1 if its folder is
+  moved or removed.
+- On a network disk the watcher only hears of changes that are made on this machine.
