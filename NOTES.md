@@ -40,8 +40,12 @@ Notes
   title. If two tracks fit, neither gets them. A track has at most one file of each kind.
 - A deleted track's notes stay in the folder, and a new cut with the same title picks them up. If they
   would pass for another track's, they're renamed to `unused 04 Tango.txt`.
-- Dancers are separated by commas, semicolons, `&`, `/` or "and", or listed on the lines below
-  `Dancers:`. Case and remarks in brackets don't count. "Everyone but Ava" counts as everyone.
+- Dancers are separated by commas, semicolons, colons, `&`, `/`, `+`, a dash between spaces or "and",
+  or listed on the lines below `Dancers:`, with bullets, numbers or neither. Case and remarks in
+  brackets don't count, even in `Dancers (6):`. "Everyone but Ava" counts as everyone.
+- A list of dancers ends at the next heading with a colon, such as `Lights: blue`. After a blank line,
+  or after names on the `Dancers:` line itself, it also ends at a line without a bullet that reads
+  like a sentence or starts with `#`. A short remark such as `Blackout` can be taken for a dancer.
 - If either of two tracks names no costume, or several, the dancers that they share are flagged. A
   track that lists no dancers counts as a break, and the running order shows "(none listed)" for it.
 

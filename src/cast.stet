@@ -10,38 +10,82 @@ const words_for_everyone: List<Text> = [
   "all", "all dancers", "everybody", "everyone", "full cast", "full team", "whole team",
 ]
 
+const separators = ascii_set(",;:&/+")
+
+// How far a list of dancers has got. Where it's unclear whether the list goes on, it does, since a
+// needless flag does less harm than a missing one.
+type ListState =
+  | closed
+  | awaiting_names  // It has no names yet, or its last line ended in a separator.
+  | plain           // It's below its heading, without bullets, and goes on until a blank line.
+  | plain_with_gap  // After that, it goes on with any short line, as it may be double-spaced.
+  | bulleted        // It has bullets or numbers, and goes on until a blank line.
+  | likely_over     // It only goes on with a bullet, or a line that looks like names.
+
 // Adds what these notes say. They can have anything else in them too.
 pub fn Cast.add_notes(edit self, notes: Str) {
-  var is_list_open = false
-  for raw_line in notes.lines() {
-    line = without_marks(raw_line)
-    (heading, value) = line.cut(':')
-    word = without_marks(heading).lower_ascii()
+  var state = ListState.closed, list_heading = ""
+  for line in notes.replace("\r\n", "\n").split_in(ascii_set("\r\n")) {
+    text = without_remarks(line)
+    (heading, value) = text.cut(':')
+    word = without_bullet(heading).lower_ascii()
     if word is "dancer" | "dancers" {
-      // The list goes on in the next lines if it hasn't begun yet, or if it ends in a comma.
       list = without_marks(value else "")
-      is_list_open = list.is_empty() or list.ends_with(",")
       @add_dancers(list)
+      list_heading = line
+      state = if list.is_empty() or ends_in_separator(list) {
+        :awaiting_names
+      } else {
+        :likely_over
+      }
     } else if word is "costume" | "costumes" {
-      is_list_open = false
-      if name_of(value else "") is some(costume) { add_new(edit @costumes, costume) }
-    } else if without_remarks(line).has(':') {
-      is_list_open = false
-    } else if line.is_empty() {
-      if @is_everyone or not @dancers.is_empty() { is_list_open = false }
-    } else if is_list_open {
-      @add_dancers(line)
+      state = :closed
+      if name_of(line.cut(':').1 else "") is some(costume) { add_new(edit @costumes, costume) }
+    } else if without_marks(text).is_empty() {
+      if state is :plain { state = :plain_with_gap }
+      if state is :bulleted { state = :likely_over }
+    } else if continues_list(state, list_heading, text) {
+      @add_dancers(text)
+      if ends_in_separator(text) {
+        state = :awaiting_names
+      } else if state is :awaiting_names {
+        state = if has_bullet(text) { :bulleted } else { :plain }
+      }
+    } else {
+      state = :closed
     }
   }
 }
 
-fn Cast.add_dancers(edit self, list: Str) {
-  for text in without_remarks(list).replace(" and ", ",").split_in(ascii_set(",;&/")) {
-    dancer = name_of(text) else continue
+fn continues_list(state: ListState, list_heading: Str, line: Str) -> Bool {
+  if state is :closed { return false }
 
-    // "Everyone but Ava" counts as everyone, since a needless flag does less harm than a missing
-    // one.
-    opening = dancer.key.cut_text(" but ").0.cut_text(" except ").0
+  // "- Ava: solo" is an item of the list, unless the heading is an item on the same level.
+  if line.has(':') {
+    return has_bullet(line)
+      and (not has_bullet(list_heading) or indent(line) > indent(list_heading))
+  }
+
+  if has_bullet(line) { return true }
+  match state {
+    :plain_with_gap => looks_like_names(line, max_words: 2)
+    :likely_over => looks_like_names(line, max_words: 1)
+    else => true
+  }
+}
+
+// A name of more than `max_words` needs its capitals, as "Mary Jo" has and "Enter left" hasn't.
+fn looks_like_names(line: Str, max_words: Size) -> Bool {
+  not line.starts_with("#") and split_names(line).all(name => {
+    words = unicode.words(name.text)
+    words.size <= max_words or words.all(word => not unicode.is_lower(word.char_list()[0]))
+  })
+}
+
+fn Cast.add_dancers(edit self, list: Str) {
+  for dancer in split_names(list) {
+    // "Everyone but Ava" counts as everyone.
+    opening = unicode.words(dancer.key).split_where(word => word is "but" | "except")[0].join(" ")
     if words_for_everyone.has(opening) {
       @is_everyone = true
     } else {
@@ -50,27 +94,77 @@ fn Cast.add_dancers(edit self, list: Str) {
   }
 }
 
+fn split_names(list: Str) -> List<Name> {
+  var names = List<Name>()
+  for piece in without_bullet(list).split_in(separators) {
+    for words in unicode.words(piece).split_where(is_joining_word) {
+      if name_of(without_bullet(words.join(" "))) is some(name) { names.push(name) }
+    }
+  }
+
+  names
+}
+
+fn is_joining_word(word: Str) -> Bool { word.lower_ascii() is "and" | "-" | "–" | "—" }
+
+fn ends_in_separator(line: Str) -> Bool {
+  last_word = unicode.words(line).last() else return false
+  last_word.lower_ascii() == "and" or separators.has(last_word[last_word.size - 1])
+}
+
 fn add_new(edit names: List<Name>, name: Name) {
   if not names.any(known => known.key == name.key) { names.push(name) }
 }
 
 fn name_of(written: Str) -> Name? {
-  words = unicode.split_where(without_marks(written), char => char.is_space())
-  text = words.filter(word => not word.is_empty()).join(" ")
+  text = unicode.words(without_marks(written)).join(" ")
   if text.is_empty() { none } else { Name { key: unicode.name_key(text), text } }
 }
 
 // Takes off spaces, a full stop, and the marks of a Markdown heading, list or bold type.
 fn without_marks(text: Str) -> Str {
-  unicode.trim_where(text, char => char.is_space() or char is '#' | '*' | '-' | '_' | '.' | '•')
+  unicode.trim_where(text, char => char.is_space() or is_bullet(char) or char is '#' | '_' | '.')
 }
 
-// "Ava (solo)" is Ava. A bracket that's never closed hides no names.
-fn without_remarks(text: Str) -> Text {
+fn is_bullet(char: Char) -> Bool { char is '*' | '-' | '–' | '—' | '•' | '◦' | '·' | '>' }
+
+// Also takes off a list's number, as in "1. Ava" or "a) Ava". A number alone may be a dancer's.
+fn without_bullet(text: Str) -> Str {
+  bare = without_marks(unicode.trim(text).trim_prefix("+"))
+  rest = without_marks(bare[number_size(bare)..])
+  if rest.is_empty() { bare } else { rest }
+}
+
+// Returns the size of the list's number that the text starts with, or 0 if there's none.
+fn number_size(text: Str) -> Size {
+  if text.bytes is ['a'..='z' | 'A'..='Z', ')', ..] { return 2 }
+  end = text.skip(0, ascii_set("0123456789"))
+  if end > 0 and text.get(end) is some(' ' | '\t' | '.' | ')' | '-') { end + 1 } else { 0 }
+}
+
+fn has_bullet(line: Str) -> Bool {
+  text = unicode.trim(line)
+  first = text.char_list().first() else return false
+  (is_bullet(first) and not text.starts_with("**")) or first == '+' or number_size(text) > 0
+}
+
+fn indent(line: Str) -> Size { line.skip(0, ascii_set(" \t")) }
+
+// "Ava (solo)" is Ava. A bracket that's never closed hides no names, and nor does "[Ava, Bea]".
+fn without_remarks(line: Str) -> Text {
+  (opening, rest) = line.cut('[')
+  if without_marks(opening).ends_with(":") and rest is some(list) and list.trim().ends_with("]") {
+    if not list.has('[') { return without_remarks(opening + list.replace("]", "")) }
+  }
+
   var kept = ""
-  for index, piece in text.split('(').list() {
-    (_, after_remark) = piece.cut(')')
-    if index == 0 { kept.add(piece) } else { kept.add(after_remark else ",{piece}") }
+  for index, piece in line.split_in(ascii_set("([")).list() {
+    remark_end = piece.find_in(ascii_set(")]"))
+    if index == 0 {
+      kept.add(piece)
+    } else {
+      kept.add(remark_end.map(end => "{piece[end + 1..]}") else ",{piece}")
+    }
   }
 
   kept

@@ -8,14 +8,94 @@ fn dancers(notes: Str) -> Text { cast_of(notes).dancers.map(dancer => dancer.tex
 
 test dancers {
   "Lights: blue\r\nDancers: Ava, Bea; Cleo & Di and Mary  Jo.\r\nEnter left" => "Ava|Bea|Cleo|Di|Mary Jo"
-  "**DANCERS:** Ava (solo, front), Bea, and Cleo"  => "Ava|Bea|Cleo"
-  "## Dancers:\n\n- Ava\n- Bea\n\nEnter left"      => "Ava|Bea"
-  "Dancers: Ava,\n  Bea\nCostume: red\nEnter left" => "Ava|Bea"
-  "Dancer: Zoë\nDancers: ZOË, Bea"                 => "Zoë|Bea"
-  "Dancers: Ava (solo, Bea"                        => "Ava|solo|Bea"
-  "Dancers: Ava (enters at 0:30), Bea"             => "Ava|Bea"
-  "Dancers:\n- Ava (enters at 0:30)\n- Bea"        => "Ava|Bea"
-  "The dancers enter left"                         => ""
+  "**DANCERS:** Ava (solo, front), Bea, and Cleo"             => "Ava|Bea|Cleo"
+  "## Dancers:\n\n- Ava\n- Bea\n\nEnter left"                 => "Ava|Bea"
+  "Dancers: Ava,\n  Bea\nCostume: red\nEnter left"            => "Ava|Bea"
+  "Dancer: Zoë\nDancers: ZOË, Bea"                            => "Zoë|Bea"
+  "Dancers: Ava (solo, Bea"                                   => "Ava|solo|Bea"
+  "Dancers: Ava (enters at 0:30), Bea"                        => "Ava|Bea"
+  "Dancers:\n- Ava (enters at 0:30)\n- Bea"                   => "Ava|Bea"
+  "The dancers enter left"                                    => ""
+  "Dancers: Bea AND Ava"                                      => "Bea|Ava"
+  "Dancers (6): Ava, Bea"                                     => "Ava|Bea"
+  "Dancers:\n1. Bea\n2. Ava"                                  => "Bea|Ava"
+  "Dancers:\n- Bea\n\n- Ava"                                  => "Bea|Ava"
+  "Dancers: Andrea, Ava 2, 8th graders, 7, Mary-Jo"           => "Andrea|Ava 2|8th graders|7|Mary-Jo"
+  "Dancers: Bea and\nAva lee"                                 => "Bea|Ava lee"
+  "Dancers: Bea\nAva\nEnter left\nBlackout"                   => "Bea|Ava"
+  "Dancers: Bea\nDancers:\n\nava lee"                         => "Bea|ava lee"
+  "Dancers:\n- Bea: solo\n- Ava - duet\nLights: blue\n- Spot" => "Bea|solo|Ava|duet"
+  "1. Dancers: Bea\n   - Ava: solo\n2. Lights: blue"          => "Bea|Ava|solo"
+  "## Dancers\n- Bea\n\n## Props\n- Chair"                    => "Bea"
+  "Dancers: [Bea, Ava]"                                       => "Bea|Ava"
+}
+
+// The ways of writing a list that NOTES.md allows. Each test below tries every combination.
+const headings: List<Text> = [
+  "Dancers:",
+  "DANCER :",
+  "Dancers (6):",
+  "Dancers (from 0:30):",
+  "**Dancers:**",
+  "## Dancers:",
+  "- Dancers [all six]:",
+  "2. Dancers:",
+]
+
+const spellings: List<Text> = [
+  "Ava Lee",
+  "AVA\u{a0} lee.",
+  "Ava Lee (solo, and 0:30)",
+  "Ava Lee [solo]",
+]
+
+// Ava is one of three dancers, and she's the first, the second or the last.
+fn with_ava(spelling: Str, place: Size) -> List<Text> {
+  var team: List<Text> = ["Bea", "Cleo"]
+  team.insert(place, spelling)
+  team
+}
+
+fn expect_whole_team(notes: Str) {
+  expect cast_of(notes).dancers.map(dancer => dancer.key).sorted() == ["ava lee", "bea", "cleo"]
+  expect flagged("{notes}\nCostume: red", "Dancers: Ava Lee\nCostume: gold") == "Ava Lee"
+}
+
+test "every dancer on the heading's line is read, and nobody else" {
+  separators = [",", ", ", "; ", " & ", "/", " + ", " and ", " AND ", ", And ", "\tand\t", ",\n"]
+  for heading in headings {
+    for separator in separators {
+      for spelling in spellings {
+        for place in 0..3 {
+          expect_whole_team("{heading} {with_ava(spelling, place).join(separator)}")
+        }
+      }
+    }
+  }
+}
+
+test "every dancer on the lines below is read, and nobody else" {
+  // An N stands for the line's number.
+  bullet =
+    each("", "- ", "* ", "+ ", "• ", "– ", "  - [x] ", "N. ", "N) ", "N.", "N ", "(N) ", "a) ")
+  line_break = each("\n", "\r\n", "\r", "\n\n", "\r\n \r\n\r\n")
+  for heading in headings {
+    for spelling in spellings {
+      for place in 0..3 {
+        var lines: List<Text> = ["Lights: blue", heading]
+        for index, name in with_ava(spelling, place) {
+          lines.push(bullet.replace("N", "{index + 9}") + name)
+        }
+
+        expect_whole_team(lines.join(line_break) + "\n\nEnter from the left")
+      }
+    }
+  }
+}
+
+test "nothing before or after a list of dancers hides them" (before: Text, after: Text) {
+  list = each("Dancers: Bea, Ava", "Dancers:\n\n1. Bea\n\n2. Ava")
+  expect cast_of("{before}\n{list}\n{after}").dancers.any(dancer => dancer.key == "ava")
 }
 
 fn flagged(first: Str, second: Str) -> Text {
@@ -33,5 +113,6 @@ test flagged {
   "Dancers: Ava, Bea", "Dancers: Everyone"                   => "Ava|Bea"
   "Dancers: all but Cleo", "Dancers: Ava"                    => "Ava"
   "Dancers: all", "Dancers: full team"                       => "everyone"
+  "Dancers: Everyone EXCEPT: Cleo", "Dancers: Ava"           => "Ava"
   "Dancers: all", ""                                         => ""
 }
