@@ -46,8 +46,10 @@ Notes
 - A list of dancers ends at the next heading with a colon, such as `Lights: blue`. After a blank line,
   or after names on the `Dancers:` line itself, it also ends at a line without a bullet that reads
   like a sentence or starts with `#`. A short remark such as `Blackout` can be taken for a dancer.
-- If either of two tracks names no costume, or several, the dancers that they share are flagged. A
-  track that lists no dancers counts as a break, and the running order shows "(none listed)" for it.
+- If either of two tracks names no costume, or several, the dancers that they share are flagged.
+  `Costumes: red, gold` names two and `Costume: red, gold` one. "?", "TBA" and "TBD" name none.
+- A track that lists no dancers counts as a break, and the running order shows "(none listed)" for it.
+- Notes are read as UTF-8, or as UTF-16 if they say so. A line that's neither is read as Latin-1.
 
 Renumbering
 - The watcher settles the folder as soon as it starts. Only one `watch` or `settle` can run in it.

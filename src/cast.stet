@@ -10,7 +10,10 @@ const words_for_everyone: List<Text> = [
   "all", "all dancers", "everybody", "everyone", "full cast", "full team", "whole team",
 ]
 
+const words_for_undecided: List<Text> = ["?", "tba", "tbd"]
+
 const separators = ascii_set(",;:&/+")
+const opening_brackets = ascii_set("([")
 
 // How far a list of dancers has got. Where it's unclear whether the list goes on, it does, since a
 // needless flag does less harm than a missing one.
@@ -21,6 +24,19 @@ type ListState =
   | plain_with_gap  // After that, it goes on with any short line, as it may be double-spaced.
   | bulleted        // It has bullets or numbers, and goes on until a blank line.
   | likely_over     // It only goes on with a bullet, or a line that looks like names.
+
+// Returns the text of a file of notes. Notepad may have saved it as UTF-16, or in an older
+// encoding.
+pub fn decode(bytes: [u8]) -> Text {
+  if bytes is [0xff, 0xfe, ..] | [0xfe, 0xff, ..] {
+    units = bytes[2..].chunks(2)
+      .filter_map(pair => if bytes[0] == 0xff { pair.le16(0) } else { pair.be16(0) })
+    return Text.from_utf16(units)
+  }
+
+  lines = (bytes.strip_prefix("\u{feff}") else bytes).split('\n')
+  lines.map(line => line.utf8().map(text => "{text}") else Text.from_latin1(line)).join("\n")
+}
 
 // Adds what these notes say. They can have anything else in them too.
 pub fn Cast.add_notes(edit self, notes: Str) {
@@ -40,7 +56,7 @@ pub fn Cast.add_notes(edit self, notes: Str) {
       }
     } else if word is "costume" | "costumes" {
       state = :closed
-      if name_of(line.cut(':').1 else "") is some(costume) { add_new(edit @costumes, costume) }
+      @add_costumes(line, is_plural: word == "costumes")
     } else if without_marks(text).is_empty() {
       if state is :plain { state = :plain_with_gap }
       if state is :bulleted { state = :likely_over }
@@ -91,6 +107,18 @@ fn Cast.add_dancers(edit self, list: Str) {
     } else {
       add_new(edit @dancers, dancer)
     }
+  }
+}
+
+// Remarks count here, since "red (with hat)" isn't "red", and "Costume (Ava): red" isn't
+// everyone's.
+fn Cast.add_costumes(edit self, line: Str, is_plural: Bool) {
+  (heading, value) = line.cut(':')
+  remark = heading[heading.find_in(opening_brackets) else heading.size..]
+  written = "{remark} {without_marks(value else "")}"
+  costumes = if is_plural { split_names(written) } else { [name_of(written) else return] }
+  for costume in costumes {
+    if not words_for_undecided.has(costume.key) { add_new(edit @costumes, costume) }
   }
 }
 
@@ -158,7 +186,7 @@ fn without_remarks(line: Str) -> Text {
   }
 
   var kept = ""
-  for index, piece in line.split_in(ascii_set("([")).list() {
+  for index, piece in line.split_in(opening_brackets).list() {
     remark_end = piece.find_in(ascii_set(")]"))
     if index == 0 {
       kept.add(piece)

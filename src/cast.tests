@@ -116,3 +116,33 @@ test flagged {
   "Dancers: Everyone EXCEPT: Cleo", "Dancers: Ava"           => "Ava"
   "Dancers: all", ""                                         => ""
 }
+
+fn needs_change(first: Str, second: Str) -> Bool {
+  flagged("Dancers: Ava\n{first}", "Dancers: Ava\n{second}") == "Ava"
+}
+
+test needs_change {
+  "Costume: red, with a hat", "**Costumes:** RED"            => true
+  "Costume: red, with a hat", "**Costume:** red, with a hat" => false
+  "Costumes: red", "Costume: red"                            => false
+  "Costumes: red, gold", "Costumes: red, gold"               => true
+  "Costume: red (with hat)", "Costume: red"                  => true
+  "Costume: red\nCostume (Ava): gold", "Costume: red"        => true
+  "Costume (Bea): red", "Costume: red"                       => true
+  "Costume: TBD", "Costume: TBD"                             => true
+  "Costume: ?", "Costume: ?"                                 => true
+}
+
+test "a dancer is the same whichever way the notes were saved" {
+  text = "Dancers: Zoë\r\n"
+  var little_endian: List<u8> = [0xff, 0xfe], big_endian: List<u8> = [0xfe, 0xff]
+  for unit in text.to_utf16() {
+    little_endian.put_le16(unit)
+    big_endian.put_be16(unit)
+  }
+
+  latin1 = concat(["Dancers: Zo", [0xeb], "\r\n"])
+  for saved in [concat([text]), concat(["\u{feff}", text]), little_endian, big_endian, latin1] {
+    expect decode(saved) == text
+  }
+}

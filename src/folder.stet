@@ -1,6 +1,7 @@
 // Reads the show's folder, and makes the planned renames in it.
 import io
 import json
+import ./cast
 import ./names
 import ./renumber
 import ./report { TrackNotes }
@@ -84,7 +85,7 @@ fn read_notes(folder: io.Folder, track: Track) -> TrackNotes {
       continue
     }
 
-    notes.cast.add_notes(bytes.utf8_lossy().trim_prefix("\u{feff}"))
+    notes.cast.add_notes(cast.decode(bytes))
   }
 
   notes
