@@ -207,16 +207,24 @@ spec fn is_named(dancers: [Name], key: Text) -> Bool {
 
 spec fn dances(cast: Cast, key: Text) -> Bool { cast.is_everyone or is_named(cast.dancers, key) }
 
-// Unless the notes rule a change out, there may be one.
+// Whether a dancer is in both tracks, and those don't have one and the same costume. Unless the
+// notes rule a change out, there may be one.
+pub spec fn may_have_to_change(first: Cast, second: Cast, key: Text) -> Bool {
+  keeps_costume = first.costumes.size == 1
+    and second.costumes.size == 1
+    and first.costumes[0].key == second.costumes[0].key
+  dances(first, key) and dances(second, key) and not keeps_costume
+}
+
 pub fn quick_change(first: Cast, second: Cast) -> QuickChange? {
-  // A dancer is flagged exactly if they're in both tracks, unless those have one and the same
-  // costume.
+  // Exactly those dancers are flagged, each as one of the two tracks spells the name.
   claim every key: Text {
     is_flagged = result is some(change) and (change.is_everyone or is_named(change.dancers, key))
-    keeps_costume = first.costumes.size == 1
-      and second.costumes.size == 1
-      and first.costumes[0].key == second.costumes[0].key
-    is_flagged == (dances(first, key) and dances(second, key) and not keeps_costume)
+    is_flagged == may_have_to_change(first, second, key)
+  }
+
+  claim if result is some(change) {
+    every dancer in change.dancers { first.dancers.has(dancer) or second.dancers.has(dancer) }
   }
 
   if first.costumes is [worn] and second.costumes is [next] and worn.key == next.key { return none }

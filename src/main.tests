@@ -97,6 +97,48 @@ test "the running order flags quick changes, and says what it couldn't check" {
   )
 }
 
+type Dancer = ava | bea | cleo
+type Costume = red | gold
+
+// `dancers` has a Bool for each Dancer.
+data Act { dancers: [Bool; 3], is_everyone: Bool, costume: Costume? }
+
+fn Act.has(self, dancer: Dancer) -> Bool { @is_everyone or @dancers[Int(dancer)] }
+
+test "the page flags exactly those who have to change, between the right two tracks" (
+  acts: [Act; 5],
+) {
+  with_settled("01 T0.mp3, 02 T1.mp3, 03 T2.mp3, 04 T3.mp3, 05 T4.mp3", () => {
+    for index, act in acts {
+      team = Dancer.all.filter(dancer => act.has(dancer)).map(dancer => dancer.name).join(", ")
+      write("0{index + 1} T{index}.txt", "Dancers: {if act.is_everyone { "all" } else { team }}")
+      if act.costume is some(worn) { write("0{index + 1} T{index}.md", "Costume: {worn.name}") }
+    }
+
+    settle()
+    rename("05 T4.mp3", "2b T4.mp3")
+    var expected = List<Text>()
+    playing = [0, 1, 4, 2, 3]
+    for position, index in playing {
+      (first, second) = (acts[playing[max(position - 1, 0)]], acts[index])
+      shared = Dancer.all.filter(dancer => first.has(dancer) and second.has(dancer))
+      keeps_costume = first.costume is not none and first.costume == second.costume
+      if position > 0 and not shared.is_empty() and not keeps_costume {
+        named = shared.map(dancer => dancer.name).join(", ")
+        who = if first.is_everyone and second.is_everyone { "everyone" } else { named }
+        expected.push("  !! Quick change for {who}:")
+      }
+
+      expected.push("0{position + 1}  T{index} ")
+    }
+
+    page = run_command("print show").stdout
+    lines = page.lines()
+    expect lines.size == expected.size + 3
+    for index, start in expected { expect lines[index + 2].starts_with(start) }
+  })
+}
+
 test "print shows the order that she has asked for, and renames nothing" {
   with_settled("01 A.mp3, 02 B.mp3, 03 C.mp3", () => {
     for name in ["01 A.txt", "03 C.txt"] { write(name, "Dancers: Ava") }

@@ -3,7 +3,7 @@ import printf
 import unicode
 import ./cast { Cast, Name }
 import ./names
-import ./show { Rename, Show }
+import ./show { Rename, Show, Track }
 
 // What a track's notes say. `unread` has a message for each file that couldn't be read.
 pub data TrackNotes { cast: Cast = Cast {}, unread: List<Text> = [] }
@@ -15,17 +15,87 @@ pub fn renames(made: [Rename]) -> Text {
 pub fn running_order(show: Show, notes: [TrackNotes]) -> Text {
   require notes.size == show.tracks.size
 
-  var rows: List<List<Text>> = [["#", "Track", "Costume", "Dancers"]]
-  for position in 0..show.tracks.size { rows.push(row(show, position, notes[position].cast)) }
-  table_text = unicode.format_table(rows, [])
-  table_lines = table_text.lines()
-
-  var sheet = "Running order\n{table_lines[0]}\n"
-  for position, track_notes in notes {
-    if position > 0 { sheet.add(flag(notes[position - 1].cast, track_notes.cast)) }
-    sheet.add("{table_lines[position + 1]}\n")
-    for message in track_notes.unread { sheet.add(line("  !! Not checked: {message}")) }
+  // Each flag is printed between the lines of its two tracks, with nothing else in between.
+  claim every position in 1..notes.size {
+    appears_in(result, changeover(position, table_rows(show, notes), notes))
   }
+
+  rows = table_rows(show, notes)
+  var sheet = "Running order\n{"#".pad_end(names.width(notes.size))}  {rows[0]}\n"
+  for position, track_notes in notes {
+    invariant position == 0 or sheet.ends_with(track_lines(position - 1, rows, notes))
+    invariant every done in 1..position { appears_in(sheet, changeover(done, rows, notes)) }
+
+    spec earlier = sheet
+    if position > 0 { sheet.add(flag(notes[position - 1].cast, track_notes.cast)) }
+    sheet.add(track_lines(position, rows, notes))
+
+    prove every done in 1..position { appears_in(sheet, changeover(done, rows, notes)) } by {
+      still_appears(earlier, changeover(done, rows, notes), sheet, 0)
+    }
+
+    prove if position > 0 { appears_in(sheet, changeover(position, rows, notes)) } by {
+      ending_appears(sheet, changeover(position, rows, notes))
+    }
+  }
+
+  page = sheet + footnotes(show)
+  prove every done in 1..notes.size { appears_in(page, changeover(done, rows, notes)) } by {
+    still_appears(sheet, changeover(done, rows, notes), page, 0)
+  }
+
+  page
+}
+
+// What the page has to say about the track at that position and the one before it.
+spec fn changeover(position: Size, rows: [Text], notes: [TrackNotes]) -> [u8] {
+  require 1 <= position < notes.size
+
+  track_lines(position - 1, rows, notes).bytes
+    + flag(notes[position - 1].cast, notes[position].cast).bytes
+    + track_lines(position, rows, notes).bytes
+}
+
+spec fn appears_in(text: [u8], part: [u8]) -> Bool {
+  opaque
+  any at in 0..=text.size { appears_at(text, part, at) }
+}
+
+proof fn ending_appears(text: [u8], part: [u8]) {
+  require text.ends_with(part)
+  claim appears_in(text, part)
+
+  prove appears_at(text, part, text.size - part.size)
+}
+
+proof fn still_appears(text: [u8], part: [u8], longer: [u8], start: Int) {
+  require appears_in(text, part), appears_at(longer, text, start)
+  claim appears_in(longer, part)
+
+  prove every at in 0..=text.size {
+    if appears_at(text, part, at) { appears_at(longer, part, start + at) }
+  }
+}
+
+// Returns the headings and then a row for each track, without their numbers.
+fn table_rows(show: Show, notes: [TrackNotes]) -> List<Text> {
+  var rows: List<List<Text>> = [["Track", "Costume", "Dancers"]]
+  for position, track in show.tracks { rows.push(row(track, notes[position].cast)) }
+  unicode.format_table(rows, []).lines().map(text => "{text}")
+}
+
+// Returns a track's row, and a warning for each file of its notes that couldn't be read.
+fn track_lines(position: Size, rows: [Text], notes: [TrackNotes]) -> Text {
+  claim result.starts_with((position + 1).zero_pad(names.width(notes.size)).bytes + "  ")
+  claim result.ends_with("\n")
+
+  var text = "{names.numbered(position, notes.size, "")}  {rows[position + 1]}\n"
+  for message in notes[position].unread { text.add(line("  !! Not checked: {message}")) }
+  text
+}
+
+fn footnotes(show: Show) -> Text {
+  var sheet = ""
 
   // Notes without a number may be about anything, so they aren't worth a warning.
   for stray in show.strays {
@@ -41,32 +111,67 @@ pub fn running_order(show: Show, notes: [TrackNotes]) -> Text {
   sheet
 }
 
-fn row(show: Show, position: Size, performers: Cast) -> List<Text> {
-  title = names.bare_title(show.tracks[position].title)
+fn row(track: Track, performers: Cast) -> List<Text> {
+  title = names.bare_title(track.title)
   dancers = if performers.is_everyone {
     "everyone"
   } else {
     listed(performers.dancers, "(none listed)")
   }
 
-  [
-    names.numbered(position, show.tracks.size, ""),
-    if title.is_empty() { "(untitled)" } else { title },
-    listed(performers.costumes, "?"),
-    dancers,
-  ]
+  [if title.is_empty() { "(untitled)" } else { title }, listed(performers.costumes, "?"), dancers]
 }
 
 // Returns the line that goes between two tracks, or nothing if nobody has to change.
 fn flag(first: Cast, second: Cast) -> Text {
+  // It names each dancer who may have to change, or else says "everyone".
+  claim every key: Text {
+    if cast.may_have_to_change(first, second, key) {
+      result.starts_with("  !! Quick change for everyone:")
+        or (result.starts_with("  !! Quick change for ")
+          and any dancer in first.dancers + second.dancers {
+            dancer.key == key and appears_in(result, printf.replace_control_chars(dancer.text))
+          })
+    }
+  }
+
   change = cast.quick_change(first, second) else return ""
-  dancers = listed(change.dancers, "everyone")
-  costumes = "{listed(first.costumes, "?")} -> {listed(second.costumes, "?")}"
-  line("  !! Quick change for {dancers}: {costumes}")
+  dancers = if change.is_everyone { "everyone" } else { listed(change.dancers, "") }
+  text = "  !! Quick change for {dancers}: {listed(first.costumes, "?")} -> {listed(second.costumes, "?")}\n"
+  prove every dancer in change.dancers {
+    change.is_everyone or appears_in(text, printf.replace_control_chars(dancer.text))
+  } by {
+    if not change.is_everyone {
+      still_appears(dancers, printf.replace_control_chars(dancer.text), text, 22)
+    }
+  }
+
+  text
 }
 
 fn listed(items: [Name], if_empty: Str) -> Text {
-  if items.is_empty() { if_empty } else { items.map(item => item.text).join(", ") }
+  claim every item in items { appears_in(result, printf.replace_control_chars(item.text)) }
+
+  if items.is_empty() { return if_empty }
+  var text = ""
+  for index, item in items {
+    invariant every done in items[..index] {
+      appears_in(text, printf.replace_control_chars(done.text))
+    }
+
+    spec earlier = text
+    if index > 0 { text.add(", ") }
+    text.add(printf.replace_control_chars(item.text))
+
+    proof ending_appears(text, printf.replace_control_chars(item.text))
+    prove every done in items[..index] {
+      appears_in(text, printf.replace_control_chars(done.text))
+    } by {
+      still_appears(earlier, printf.replace_control_chars(done.text), text, 0)
+    }
+  }
+
+  text
 }
 
 fn is_numbered(show: Show) -> Bool {
