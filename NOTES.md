@@ -11,6 +11,8 @@ The spec is a short brief. These are the readings that the owner is most likely 
   tell us. `12 7 rings.mp3` keeps it.
 - **What are a track's notes, and where do dancers come from?** Notes are files with the track's
   name, as `04 Tango.txt` is for `04 Tango.mp3`. Their `Dancers:` and `Costume:` lines are read.
+- **If two tracks share a title, and she deletes one and gives the other its number, whose notes are
+  those?** The other's, if it has none, since that's also how she'd put a new cut in the old one's place.
 
 ## Rules that must always hold
 1. Renumbering never overwrites or loses one of my files.
@@ -39,7 +41,9 @@ Notes
 - New or renamed notes go to the one track that has their name, or else had it, or else has their
   title. If two tracks fit, neither gets them. A track has at most one file of each kind.
 - A deleted track's notes stay in the folder, and a new cut with the same title picks them up. If they
-  would pass for another track's, they're renamed to `unused 04 Tango.txt`.
+  would pass for another track's, they're renamed to `unused 04 Tango.txt`. A track that she renames
+  to their very name, title and all, picks them up too. If they have no title, no track gets them
+  until she renames or edits them.
 - Dancers are separated by commas, semicolons, colons, `&`, `/`, `+`, a dash between spaces or "and",
   or listed on the lines below `Dancers:`, with bullets, numbers or neither. Case and remarks in
   brackets don't count, even in `Dancers (6):`. "Everyone but Ava" counts as everyone.
@@ -56,7 +60,7 @@ Renumbering
 - A file whose name is still taken waits under one like `05~ Tango.mp3`. After a crash it can be seen
   and played under that name, until the next run.
 - A rename that she makes during a renumbering, or after a crash in one, refers to the new numbers.
-  If it just puts back a name that the unfinished renumbering had changed, it isn't noticed.
+  If it gives a track the number that the unfinished renumbering found it with, it isn't a move.
 - Nothing is renumbered while a new cut is open for writing, a subfolder has a name that's needed, a
   name would exceed 255 bytes, or `.running-order.json` is damaged. `settle` says so and exits with 1.
   `watch` says so once, and tries again after each pause.

@@ -1,6 +1,8 @@
 // A folder as plain values, for the tests of the modules that don't touch the disk.
 import system { FileTime }
-import ./show { File, Stamp }
+import ./renumber
+import ./requests
+import ./show { File, Show, Stamp }
 
 pub data Listing { files: Map<Text, Stamp> = Map(), write_count: Int = 0 }
 
@@ -21,6 +23,12 @@ pub fn Listing.write(edit self, name: Str) {
   }
 }
 
+// Changes a file in place, as a tag editor does.
+pub fn Listing.change(edit self, name: Str) {
+  @write_count += 1
+  @files[name].modified = FileTime.from_seconds(@write_count)
+}
+
 pub fn Listing.remove(edit self, name: Str) { expect @files.swap_remove(name) is not none }
 
 pub fn Listing.rename(edit self, from: Str, to: Str) {
@@ -33,3 +41,31 @@ pub fn Listing.sorted_files(self) -> List<File> {
 }
 
 pub fn Listing.names(self) -> Text { @files.keys().sorted().join(", ") }
+
+pub fn name_of(listing: Listing, inode: Int) -> Text {
+  listing.files.keys().first_where(name => listing.files[name].inode == inode)
+    else panic("a file was lost")
+}
+
+// A run that crashes. Each bit says whether one of its renames reaches the disk.
+pub data Crash { is_in_second_step: Bool, renames_made: u16 }
+
+// Runs the watcher's steps as src/folder.stet does. `saved` is what it leaves on the disk.
+pub fn run(edit saved: Show, edit listing: Listing, crash: Crash?) {
+  var show = requests.interpret(saved, listing.sorted_files())
+  for is_second_step in [false, true] {
+    show = renumber.plan_step(show, [])
+    saved = copy show
+    stop = if crash?.is_in_second_step == is_second_step { crash } else { none }
+    for index, rename in show.renames() {
+      if stop is some(now) and ((now.renames_made >> (index % 16)) & 1) == 0 { continue }
+      listing.rename(rename.from, rename.to)
+    }
+
+    if stop is not none { return }
+    show.finish_renames()
+  }
+
+  expect renumber.plan_step(show, []).renames().is_empty()
+  saved = show
+}

@@ -43,9 +43,12 @@ pub fn attach(
 
         // Their track has gone, and a bare number doesn't show that another one replaces it.
         if title_key(file, track_count) is none {
-          strays.push(file)
+          strays.push(File { ..file, is_left_behind: true })
           continue
         }
+      } else if known[at].0.is_left_behind and file.has_contents_of(known[at].0) {
+        strays.push(File { ..file, is_left_behind: true })
+        continue
       }
 
       loose.push(Loose { file, is_fresh: false })

@@ -67,6 +67,14 @@ test "a deleted track's notes never pass to the track that gets its number" {
     == "01.mp3, 01.txt, unused (2) 01.txt, unused 01.txt"
 }
 
+test "nor do they pass to one that gets its number in a later pause, unless she edits or renames them" {
+  start = "01.mp3, 02.mp3, 03.mp3, 03.txt"
+  expect after(start, "-03.mp3, pause, pause, 01.mp3>03.mp3") == "01.mp3, 02.mp3, 03.txt"
+  expect after(start, "-03.mp3, pause, +03.mp3") == "01.mp3, 02.mp3, 03.mp3, unused 03.txt"
+  expect after(start, "-03.mp3, pause, +03.mp3, +03.txt") == "01.mp3, 02.mp3, 03.mp3, 03.txt"
+  expect after(start, "-03.mp3, pause, 03.txt>01.txt") == "01.mp3, 01.txt, 02.mp3"
+}
+
 test "notes that could be for either of two tracks are left alone" {
   expect after("01 A.mp3, 02 A.mp3", "+A.txt") == "01 A.mp3, 02 A.mp3, A.txt"
 }

@@ -1,4 +1,4 @@
-import ./listings { Listing }
+import ./listings { Crash, Listing, name_of, run }
 import ./requests
 
 // Returns the folder's names after each step.
@@ -58,15 +58,7 @@ type Change =
   | drop_in(title: FewTitles, number: Spot?)
   | delete(Spot)
 
-// A run that crashes. Each bit says whether one of its renames reaches the disk.
-data Crash { is_in_second_step: Bool, renames_made: u16 }
-
 data Round { change: Change, crashes: List<Crash> }
-
-fn name_of(listing: Listing, inode: Int) -> Text {
-  listing.files.keys().first_where(name => listing.files[name].inode == inode)
-    else panic("a file was lost")
-}
 
 fn make_change(edit model: List<ModelTrack>, edit listing: Listing, change: Change) {
   match change {
@@ -103,26 +95,6 @@ fn make_change(edit model: List<ModelTrack>, edit listing: Listing, change: Chan
     :delete(at) if at < model.size => listing.remove(name_of(listing, model.remove(at).audio))
     else => {}
   }
-}
-
-// Runs the watcher's steps as src/folder.stet does. `saved` is what it leaves on the disk.
-fn run(edit saved: Show, edit listing: Listing, crash: Crash?) {
-  var show = requests.interpret(saved, listing.sorted_files())
-  for is_second_step in [false, true] {
-    show = plan_step(show, [])
-    saved = copy show
-    stop = if crash?.is_in_second_step == is_second_step { crash } else { none }
-    for index, rename in show.renames() {
-      if stop is some(now) and ((now.renames_made >> (index % 16)) & 1) == 0 { continue }
-      listing.rename(rename.from, rename.to)
-    }
-
-    if stop is not none { return }
-    show.finish_renames()
-  }
-
-  expect plan_step(show, []).renames().is_empty()
-  saved = show
 }
 
 test "the folder agrees with a plain list, however often the renumbering is cut short" (

@@ -1,6 +1,6 @@
 // Reads her requests from the differences between the show that was saved and the folder as it is.
 // Events play no part in that, so what she did while the watcher was off counts just the same.
-import ./names
+import ./names { Label }
 import ./notes
 import ./order { Entry, Request }
 import ./recognize
@@ -42,6 +42,9 @@ fn request_for(known: File, number: Int, name: Str, track_count: Size) -> Reques
 
   // If she only changed the title, or typed over the whole name, she didn't ask for another place.
   label = names.parse(name, track_count).label else return :stay(number)
-  if label == names.parse(known.name, track_count).label { return :stay(number) }
+  if label == Label { number } or label == names.parse(known.name, track_count).label {
+    return :stay(number)
+  }
+
   :move(number, label)
 }

@@ -45,3 +45,12 @@ test "a rename of the watcher's asks for nothing, whether or not it was made" {
   if each(true, false) { listing.rename("02 B.mp3", "03 B.mp3") }
   expect titles(saved, listing) == "A 1999 B"
 }
+
+test "a track that's retitled after a crash doesn't keep another from its number" {
+  var listing = Listing("01 A.mp3, 1b B.mp3, 03 C.mp3")
+  var saved = first_look(listing)
+  saved.tracks[1].file.next = "02 B.mp3"
+  listing.rename("1b B.mp3", "02 Z.mp3")
+  listing.rename("03 C.mp3", "02 C.mp3")
+  expect titles(saved, listing) == "A C Z"
+}

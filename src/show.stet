@@ -9,8 +9,9 @@ import ./names { Title }
 pub data Stamp { inode: Int, size: Int, modified: FileTime }
 
 // `next` is the name that the watcher is about to give the file. It's saved before the rename, so
-// after a crash the file may have either name.
-pub data File { name: Text, stamp: Stamp, next: Text? = none }
+// after a crash the file may have either name. `is_left_behind` marks the notes of a deleted track
+// that had no title, which mustn't pass to a later track with that number.
+pub data File { name: Text, stamp: Stamp, next: Text? = none, is_left_behind: Bool = false }
 
 pub data Track { file: File, title: Title, notes: List<File> = [] }
 
@@ -22,6 +23,10 @@ pub Show is Json { is_saved = true }
 
 // Whether the watcher left the file under this name, or gave it this name itself.
 pub fn File.is_known_as(self, name: Str) -> Bool { @name == name or @next == name }
+
+pub fn File.has_contents_of(self, other: File) -> Bool {
+  @stamp.size == other.stamp.size and @stamp.modified == other.stamp.modified
+}
 
 pub data Rename { from: Text, to: Text, stamp: Stamp }
 
