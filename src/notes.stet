@@ -77,7 +77,7 @@ fn known_notes(saved: Show) -> List<(File, Size?)> {
 
 // Gives away the notes that match exactly one track in this way, and returns the rest.
 fn adopt(edit owners: List<Owner>, loose: [Loose], way: Match, track_count: Size) -> List<Loose> {
-  owners_by_key = recognize.index_by(owners.size, index => owners[index].key(way))
+  owners_by_key = index_by(owners.size, index => owners[index].key(way))
   var rest = List<Loose>()
   for notes in loose {
     key = if way is :title { title_key(notes.file, track_count) } else { stem_key(notes.file) }
@@ -92,6 +92,16 @@ fn adopt(edit owners: List<Owner>, loose: [Loose], way: Match, track_count: Size
   }
 
   rest
+}
+
+// Groups the indexes below `count` by their keys, and leaves out those that have none.
+fn index_by(count: Size, key_of: fn(Size) -> Text?) -> Map<Text, List<Size>> {
+  var groups = Map<Text, List<Size>>()
+  for index in 0..count {
+    if key_of(index) is some(key) { groups.get_or_insert(key, []).push(index) }
+  }
+
+  groups
 }
 
 fn Owner.key(self, way: Match) -> Text? {

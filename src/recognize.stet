@@ -1,8 +1,11 @@
 // Tells which of the files in the folder are ones that were there before, whatever they're called.
+import system { FileTime }
 import ./names
-import ./show { File }
+import ./show { File, Stamp }
 
 type Clue =
+  | same_file_and_name
+  | same_file_and_next_name
   | contents_and_title
   | same_file
   | contents  // A copied folder has new inodes, and so does a USB stick each time it's plugged in.
@@ -10,68 +13,259 @@ type Clue =
   | name   // She edited the file, or saved a new cut over it.
   | title  // She did that and gave it another number too.
 
-// The surest clue comes first. Hard links share a stamp, so `same_file` gets a second turn once the
-// links that kept their names are out of the way.
-const clues: List<Clue> = [
-  :contents_and_title,
-  :same_file,
-  :contents,
-  :next_name,
-  :name,
-  :same_file,
-  :title,
-]
+// What two files have in common if a clue fits them.
+data Mark { size: Int = 0, modified: FileTime? = none, inode: Int = 0, text: Text = "" }
+
+// The pairs so far, looked up from either side.
+type Pairing { of_known: List<Size?>, of_found: List<Size?> }
+  claim every index, at in @of_found {
+    if at is some(k) { k < @of_known.size and @of_known[k] == index }
+  }
+  claim every at, index in @of_known {
+    if index is some(i) { i < @of_found.size and @of_found[i] == at }
+  }
+
+// Whether `found[index]` is just as the watcher left `known[at]`, or as it planned to, and nothing
+// else could pass for either.
+pub spec fn is_untouched(known: [File], at: Int, found: [File], index: Int) -> Bool {
+  0 <= at < known.size
+    and 0 <= index < found.size
+    and (every other, file in known { file.was_left_as(found[index]) == (other == at) })
+    and (every other, file in found { known[at].was_left_as(file) == (other == index) })
+}
+
+// Whether those two have the same size and time of writing, and no other file has.
+pub spec fn is_only_renamed(known: [File], at: Int, found: [File], index: Int) -> Bool {
+  0 <= at < known.size
+    and 0 <= index < found.size
+    and (every other, file in known { file.has_contents_of(found[index]) == (other == at) })
+    and (every other, file in found { known[at].has_contents_of(file) == (other == index) })
+}
 
 // Returns, for each file that was found, its index in `known`, or none if it's new. A clue only
 // counts if it fits exactly one file on each side.
 pub fn pair(known: [File], found: [File], track_count: Size) -> List<Size?> {
-  var pairs = List<Size?>(), is_paired = List.filled(known.size, false)
-  pairs.grow_to(found.size, none)
-  for clue in clues {
-    known_by_key = index_by(known.size, index => {
-      if is_paired[index] { none } else { known_key(clue, known[index], track_count) }
-    })
+  claim result.size == found.size
+  claim every at in result {
+    if at is some(k) { k < known.size }
+  }
 
-    found_by_key = index_by(found.size, index => {
-      if pairs[index] is none { found_key(clue, found[index], track_count) } else { none }
-    })
+  // No file is taken for two.
+  claim every j in 0..result.size {
+    every i in 0..j { result[i] is none or result[i] != result[j] }
+  }
 
-    for key, candidates in found_by_key {
-      if candidates is [index] and known_by_key.get(key) is some([known_index]) {
-        pairs[index] = known_index
-        is_paired[known_index] = true
+  // A file that she hasn't touched is recognized, whatever she has done to the others.
+  claim every index in 0..found.size {
+    every at in 0..known.size {
+      if is_untouched(known, at, found, index) { result[index] == at }
+    }
+  }
+
+  // So is one that she has renamed, whatever she has called it.
+  claim every index in 0..found.size {
+    every at in 0..known.size {
+      if is_only_renamed(known, at, found, index) { result[index] == at }
+    }
+  }
+
+  var pairing = Pairing {
+    of_known: List.filled_by(known.size, _ => none),
+    of_found: List.filled_by(found.size, _ => none),
+  }
+
+  // The surest clue comes first. Hard links share a stamp, so `same_file` gets a second turn once
+  // the links that kept their names are out of the way.
+  pairing.follow(:same_file_and_name, known, found, track_count)
+  pairing.follow(:same_file_and_next_name, known, found, track_count)
+  pairing.follow(:contents_and_title, known, found, track_count)
+  pairing.follow(:same_file, known, found, track_count)
+  pairing.follow(:contents, known, found, track_count)
+  pairing.follow(:next_name, known, found, track_count)
+  pairing.follow(:name, known, found, track_count)
+  pairing.follow(:same_file, known, found, track_count)
+  pairing.follow(:title, known, found, track_count)
+  pairing.of_found
+}
+
+// What a clue shows about two files. For the clues that aren't listed, nothing is claimed.
+spec fn fits(clue: Clue, known: File, found: File) -> Bool {
+  match clue {
+    :same_file_and_name => known.stamp == found.stamp and known.name == found.name
+    :same_file_and_next_name => known.stamp == found.stamp and known.next == found.name
+    :contents_and_title | :same_file | :contents => known.has_contents_of(found)
+    else => true
+  }
+}
+
+fn Pairing.follow(edit self, clue: Clue, known: [File], found: [File], track_count: Size) {
+  proved require @of_known.size == known.size and @of_found.size == found.size
+  claim @of_known.size == known.size and @of_found.size == found.size
+  claim every index, at in old @of_found { at is none or @of_found[index] == at }
+  claim every index, at in @of_found {
+    if at is some(k) {
+      (old @of_found)[index] == k or fits(clue, known[k], found[index])
+    }
+  }
+
+  claim every index in 0..found.size {
+    every at in 0..known.size {
+      if clue is :same_file_and_name | :same_file_and_next_name | :contents
+          and (old @of_found)[index] is none
+          and (old @of_known)[at] is none
+          and (every other, file in known { fits(clue, file, found[index]) == (other == at) })
+          and (every other, file in found { fits(clue, known[at], file) == (other == index) }) {
+        @of_found[index] == at
       }
     }
   }
 
-  pairs
+  known_marks = marks(clue, known, @of_known, true, track_count)
+  found_marks = marks(clue, found, @of_found, false, track_count)
+  @match_marks(known_marks, found_marks)
 }
 
-// Groups the indexes below `count` by their keys, and leaves out those that have none.
-pub fn index_by(count: Size, key_of: fn(Size) -> Text?) -> Map<Text, List<Size>> {
-  var groups = Map<Text, List<Size>>()
-  for index in 0..count {
-    if key_of(index) is some(key) { groups.get_or_insert(key, []).push(index) }
+// Pairs the files whose mark appears once on each side.
+fn Pairing.match_marks(edit self, known: [Mark?], found: [Mark?]) {
+  proved require @of_known.size == known.size and @of_found.size == found.size
+  claim @of_known.size == known.size and @of_found.size == found.size
+  claim every index, at in old @of_found { at is none or @of_found[index] == at }
+  claim every index, at in @of_found {
+    if at is some(k) {
+      (old @of_found)[index] == k or (found[index] is not none and known[k] == found[index])
+    }
   }
 
-  groups
+  claim every index in 0..found.size {
+    every at in 0..known.size {
+      if found[index] is some(mark)
+          and is_only(found, index, mark)
+          and is_only(known, at, mark)
+          and (old @of_found)[index] is none
+          and (old @of_known)[at] is none {
+        @of_found[index] == at
+      }
+    }
+  }
+
+  (known_indexes, found_indexes) = (only_indexes(known), only_indexes(found))
+  for index, found_mark in found {
+    invariant @of_known.size == known.size and @of_found.size == found.size
+    invariant every i, at in @of_found {
+      if at is some(k) { k < @of_known.size and @of_known[k] == i }
+    }
+
+    invariant every at, i in @of_known {
+      if i is some(j) { j < @of_found.size and @of_found[j] == at }
+    }
+
+    invariant every i, at in old @of_found { at is none or @of_found[i] == at }
+    invariant every i, at in @of_found {
+      if at is some(k) {
+        (old @of_found)[i] == k or (i < index and found[i] is not none and known[k] == found[i])
+      }
+    }
+
+    invariant every i in 0..index {
+      every at in 0..known.size {
+        if found[i] is some(m)
+            and is_only(found, i, m)
+            and is_only(known, at, m)
+            and (old @of_found)[i] is none
+            and (old @of_known)[at] is none {
+          @of_found[i] == at
+        }
+      }
+    }
+
+    mark = found_mark else continue
+    if found_indexes.get(mark) is some(some(_)) and known_indexes.get(mark) is some(some(at)) {
+      if @of_found[index] is none and @of_known[at] is none {
+        @of_found[index] = at
+        @of_known[at] = index
+      }
+    }
+  }
 }
 
-fn known_key(clue: Clue, file: File, track_count: Size) -> Text? {
-  if clue is :next_name { file.next } else { found_key(clue, file, track_count) }
+spec fn is_only(marks: [Mark?], index: Int, mark: Mark) -> Bool {
+  0 <= index < marks.size
+    and every other, each_mark in marks { (each_mark == mark) == (other == index) }
 }
 
-fn found_key(clue: Clue, file: File, track_count: Size) -> Text? {
+// Returns each mark's index, or none for a mark that's there several times.
+fn only_indexes(marks: [Mark?]) -> Map<Mark, Size?> {
+  claim every mark, index in result {
+    if index is some(i) { i < marks.size and marks[i] == mark }
+  }
+
+  claim every index, found in marks {
+    if found is some(mark) and is_only(marks, index, mark) {
+      result.get(mark) is some(some(i)) and i == index
+    }
+  }
+
+  var indexes = Map<Mark, Size?>()
+  for index, found in marks {
+    invariant every m, i in indexes {
+      (any j in 0..index { marks[j] == m }) and if i is some(j) { j < marks.size and marks[j] == m }
+    }
+
+    invariant every i in 0..index {
+      if marks[i] is some(m) and is_only(marks, i, m) { indexes.get(m) is some(some(j)) and j == i }
+    }
+
+    mark = found else continue
+    indexes[mark] = if indexes.has(mark) { none } else { index }
+  }
+
+  indexes
+}
+
+// Files that have been paired get no mark.
+fn marks(
+  clue: Clue,
+  files: [File],
+  pairs: [Size?],
+  is_known: Bool,
+  track_count: Size,
+) -> List<Mark?> {
+  proved require pairs.size == files.size
+  claim result.size == files.size
+  claim every index, mark in result {
+    mark
+      == if pairs[index] is none {
+        mark_of(clue, files[index], is_known, track_count)
+      } else {
+        none
+      }
+  }
+
+  var all = List<Mark?>()
+  for index, file in files {
+    all.push(if pairs[index] is none { mark_of(clue, file, is_known, track_count) } else { none })
+  }
+
+  all
+}
+
+fn mark_of(clue: Clue, file: File, is_known: Bool, track_count: Size) -> Mark? {
+  Stamp { inode, size, modified } = file.stamp
+  name: Text = if is_known and clue is :same_file_and_next_name | :next_name {
+    try file.next
+  } else {
+    file.name
+  }
+
   match clue {
-    :contents_and_title => "{contents_key(file)} {try title_key(file, track_count)}"
-    :same_file => "{contents_key(file)} {file.stamp.inode}"
-    :contents => contents_key(file)
-    :next_name | :name => file.name
-    :title => title_key(file, track_count)
+    :same_file_and_name | :same_file_and_next_name => Mark { size, modified, inode, text: name }
+    :contents_and_title => Mark { size, modified, text: try title_key(file, track_count) }
+    :same_file => Mark { size, modified, inode }
+    :contents => Mark { size, modified }
+    :next_name | :name => Mark { text: name }
+    :title => Mark { text: try title_key(file, track_count) }
   }
 }
-
-fn contents_key(file: File) -> Text { "{file.stamp.size} {file.stamp.modified}" }
 
 fn title_key(file: File, track_count: Size) -> Text? {
   names.title_key(names.parse(file.name, track_count).title)

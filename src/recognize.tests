@@ -1,6 +1,3 @@
-import system { FileTime }
-import ./show { Stamp }
-
 fn file(name: Str, inode: Int, written: Int) -> File {
   File { name, stamp: Stamp { inode, size: 100, modified: FileTime.from_seconds(written) } }
 }
@@ -47,6 +44,15 @@ test "hard links are told apart by their names" {
 test "a file that was edited after the watcher renamed it is recognized" {
   known = File { ..file("4b.mp3", 1, 10), next: "05.mp3" }
   expect paired([known], [file("05.mp3", 7, 20)]) == "0"
+}
+
+test "notes that were written at once aren't mixed up when the watcher gives one the other's title" {
+  known = [
+    File { ..file("01 A.txt", 1, 10), next: "02 B.txt" },
+    File { ..file("03 B.txt", 2, 10), next: "04 C.txt" },
+  ]
+
+  expect paired(known, [file("02 B.txt", 1, 10), file("04 C.txt", 2, 10)]) == "0 1"
 }
 
 type Few = Int where 0 <= it <= 2

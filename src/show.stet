@@ -24,6 +24,11 @@ pub Show is Json { is_saved = true }
 // Whether the watcher left the file under this name, or gave it this name itself.
 pub fn File.is_known_as(self, name: Str) -> Bool { @name == name or @next == name }
 
+// Whether `found` is this file, with nothing done to it but what the watcher planned.
+pub spec fn File.was_left_as(self, found: File) -> Bool {
+  @stamp == found.stamp and (@name == found.name or @next == found.name)
+}
+
 pub fn File.has_contents_of(self, other: File) -> Bool {
   @stamp.size == other.stamp.size and @stamp.modified == other.stamp.modified
 }
