@@ -50,6 +50,8 @@ pub fn parse(name: Str, track_count: Size) -> Parts {
   split_label(text, max(3, width(track_count))) else Parts { label: none, title: " {text}" }
 }
 
+pub fn label_of(name: Str, track_count: Size) -> Label? { parse(name, track_count).label }
+
 fn split_label(text: Str, max_digits: Size) -> Parts? {
   number_end = text.skip(0, digits)
   if number_end > max_digits { return none }

@@ -22,6 +22,9 @@ pub fn attach(
   found: [File],
   track_count: Size,
 ) -> List<File> {
+  claim tracks.size == old tracks.size
+  claim every index, track in tracks { track.file == (old tracks)[index].file }
+
   var owners = List<Owner>(), index_of_position = Map<Size, Size>()
   for index, track in tracks {
     before = positions[index].map(position => saved.tracks[position].file)

@@ -59,6 +59,32 @@ spec fn is_out_of_order(first: Request, second: Request) -> Bool {
   earlier > later
 }
 
+spec fn suffix_seen(request: Request) -> [u8] {
+  if request is :move(_, label) | :insert(label) { label.suffix.bytes } else { [] }
+}
+
+// Among the tracks that ask for one plain number, new ones come first, then those that moved up,
+// the track that had it, and those that moved down.
+spec fn turn(request: Request) -> Int {
+  match request {
+    :insert(_) | :append => 0
+    :move(from, to) => if from >= to.number { 1 } else { 3 }
+    :stay(_) => 2
+  }
+}
+
+// Whether she has asked for `first` to play before `second`.
+pub spec fn must_precede(first: Request, second: Request) -> Bool {
+  number = number_seen(first) else return false
+  other_number = number_seen(second) else return true
+  if number != other_number { return number < other_number }
+  if suffix_seen(first) != suffix_seen(second) {
+    return suffix_seen(first).less(suffix_seen(second))
+  }
+
+  suffix_seen(first).is_empty() and turn(first) < turn(second)
+}
+
 // Returns the entries in their new order. Those that tie stay in the order that they came in.
 pub fn arrange(entries: [Entry]) -> List<Entry> {
   // No track is lost or played twice.
@@ -85,6 +111,15 @@ pub fn arrange(entries: [Entry]) -> List<Entry> {
           and result[j].request is :stay(number) {
         label.suffix.is_empty() or label.number < number
       }
+    }
+  }
+
+  // Every request is met, as long as moves come from real numbers.
+  claim if every entry in entries {
+    if entry.request is :move(from, _) { from > 0 }
+  } {
+    every j in 0..result.size {
+      every i in 0..j { not must_precede(result[j].request, result[i].request) }
     }
   }
 

@@ -1,5 +1,7 @@
 // Reads her requests from the differences between the show that was saved and the folder as it is.
 // Events play no part in that, so what she did while the watcher was off counts just the same.
+part request_rules
+
 import ./names { Label }
 import ./notes
 import ./order { Entry, Request }
@@ -9,40 +11,153 @@ import ./show { File, Show, Track }
 // Returns the show that she means, with its files under the names that they have now. `files` are
 // sorted by name.
 pub fn interpret(saved: Show, files: [File]) -> Show {
-  found = files.filter(file => names.kind_of(file.name) is some(:track))
-  track_count = max(found.size, saved.tracks.size)
-  positions = recognize.pair(saved.tracks.map(track => track.file), found, track_count)
+  spec heard = of_kind(files, :track)
+  spec count = max(heard.size, saved.tracks.size)
 
-  var entries = List<Entry>(), tracks = List<Track>()
-  for index, file in found {
-    parts = names.parse(file.name, track_count)
-    var track = Track { file, title: parts.title }
-    var request: Request = if parts.label is some(label) { :insert(label) } else { :append }
-    if positions[index] is some(position) {
-      known = saved.tracks[position]
-      request = request_for(known.file, position + 1, file.name, track_count)
-      if known.file.is_known_as(file.name) { track.title = known.title }
-    }
+  // Each track in the folder is in the show once.
+  claim is_permutation(result.tracks.map(track => track.file), heard)
 
-    entries.push(Entry { index, request })
-    tracks.push(track)
+  // No track plays after one that she asked to have after it.
+  claim if heard.all_distinct(file => file.name) {
+    meets(result.tracks, heard, read_requests(saved, heard, count).1)
   }
 
-  found_notes = files.filter(file => names.kind_of(file.name) is some(:notes))
-  strays = notes.attach(edit tracks, positions, saved, found_notes, track_count)
-  Show { tracks: order.arrange(entries).map(entry => tracks[entry.index]), strays }
+  // Two tracks that she didn't touch keep their order, whatever she has done to the others.
+  claim if heard.all_distinct(file => file.name) {
+    keeps_untouched_order(saved, heard, result.tracks)
+  }
+
+  // A track that she gave a new number is on the right side of each one that she didn't touch.
+  claim if heard.all_distinct(file => file.name) { makes_moves(saved, heard, result.tracks, count) }
+
+  found = of_kind(files, :track)
+  track_count = max(found.size, saved.tracks.size)
+  (positions, requests) = read_requests(saved, found, track_count)
+  var tracks = List.filled_by(found.size, index => {
+    Track {
+      file: found[index],
+      title: title_of(saved, positions[index], found[index].name, track_count),
+    }
+  })
+
+  strays = notes.attach(edit tracks, positions, saved, of_kind(files, :notes), track_count)
+  ordered = in_order(tracks, requests)
+  prove tracks.map(track => track.file) == found
+  proof permutation_map(ordered, tracks, track => track.file)
+  prove if found.all_distinct(file => file.name) {
+    keeps_untouched_order(saved, found, ordered) and makes_moves(saved, found, ordered, track_count)
+  } by {
+    requests_give_order(saved, found, requests, ordered, track_count)
+  }
+
+  Show { tracks: ordered, strays }
 }
 
-// What she asks for, if the track that was saved at `number` is now called `name`.
-fn request_for(known: File, number: Int, name: Str, track_count: Size) -> Request {
-  // The watcher's own renames are never requests, whether it has made them yet or not.
-  claim if name == known.name or known.next == name { result == :stay(number) }
+// Returns where each track was saved, or none if it's new, and what she asks for with it.
+fn read_requests(saved: Show, found: [File], track_count: Size) -> (List<Size?>, List<Request>) {
+  claim result.0 == recognize.pair(saved.tracks.map(track => track.file), found, track_count)
+  claim result.0.size == found.size and result.1.size == found.size
+  claim every index, request in result.1 {
+    request == request_of(saved, result.0[index], found[index].name, track_count)
+  }
 
+  claim every request in result.1 {
+    if request is :move(from, _) { from > 0 }
+  }
+
+  claim every index, request in result.1 {
+    is_fair_reading(saved, found, index, request, track_count)
+  }
+
+  positions = recognize.pair(saved.tracks.map(track => track.file), found, track_count)
+  var requests = List<Request>()
+  for index, file in found {
+    invariant requests.size == index
+    invariant every done, request in requests {
+      request == request_of(saved, positions[done], found[done].name, track_count)
+        and is_fair_reading(saved, found, done, request, track_count)
+        and if request is :move(from, _) { from > 0 }
+    }
+
+    request = request_of(saved, positions[index], file.name, track_count)
+    prove is_fair_reading(saved, found, index, request, track_count)
+    requests.push(request)
+  }
+
+  (positions, requests)
+}
+
+fn in_order(tracks: [Track], requests: [Request]) -> List<Track> {
+  proved require requests.size == tracks.size
+  proved require every request in requests {
+    if request is :move(from, _) { from > 0 }
+  }
+
+  claim is_permutation(result, tracks)
+  claim if tracks.all_distinct(track => track.file.name) {
+    meets(result, tracks.map(track => track.file), requests)
+  }
+
+  entries = List.filled_by(tracks.size, index => Entry { index, request: requests[index] })
+  arranged = order.arrange(entries)
+  prove every entry in arranged {
+    entry.index < tracks.size and requests[entry.index] == entry.request
+  }
+
+  ordered = arranged.map(entry => tracks[entry.index])
+  proof permutation_map(arranged, entries, entry => tracks.get(entry.index) else tracks[0])
+  prove entries.map(entry => tracks[entry.index]) == tracks
+  ordered
+}
+
+fn of_kind(files: [File], kind: names.Kind) -> List<File> {
+  files.filter(file => names.kind_of(file.name) == kind)
+}
+
+fn title_of(saved: Show, position: Size?, name: Str, track_count: Size) -> names.Title {
+  if position is some(at) and saved.tracks[at].file.is_known_as(name) {
+    return saved.tracks[at].title
+  }
+
+  names.parse(name, track_count).title
+}
+
+// What she asks for with a track that's now called `name`. `position` is where it was saved, or
+// none if it's new.
+fn request_of(saved: Show, position: Size?, name: Str, track_count: Size) -> Request {
+  spec typed = names.label_of(name, track_count)
+
+  // A new track goes in at its number, or else last.
+  claim if position is none {
+    if typed is some(label) { result == :insert(label) } else { result == :append }
+  }
+
+  // The watcher's own renames are never requests, whether it has made them yet or not.
+  claim if position is some(at)
+      and (name == saved.tracks[at].file.name or saved.tracks[at].file.next == name) {
+    result == :stay(at + 1)
+  }
+
+  // Any other name is a move, exactly if it has a number that's new for that track.
+  claim if position is some(at)
+      and name != saved.tracks[at].file.name
+      and saved.tracks[at].file.next != name {
+    had = names.label_of(saved.tracks[at].file.name, track_count)
+    if typed is some(label) and typed != had and (label.number != at + 1 or label.suffix != "") {
+      result == :move(at + 1, label)
+    } else {
+      result == :stay(at + 1)
+    }
+  }
+
+  typed_label = names.label_of(name, track_count)
+  at = position else return if typed_label is some(label) { :insert(label) } else { :append }
+  (known, number) = (saved.tracks[at].file, at + 1)
   if known.is_known_as(name) { return :stay(number) }
 
   // If she only changed the title, or typed over the whole name, she didn't ask for another place.
-  label = names.parse(name, track_count).label else return :stay(number)
-  if label == Label { number } or label == names.parse(known.name, track_count).label {
+  label = typed_label else return :stay(number)
+  if label == Label { number } or label == names.label_of(known.name, track_count) {
     return :stay(number)
   }
 
