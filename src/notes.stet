@@ -1,17 +1,29 @@
 // Decides which track each file of notes belongs to. Notes that she hasn't renamed stay with their
 // track. Only the others are matched by name.
+part notes_rules
+
 import ./names
 import ./recognize
 import ./show { File, Show, Track }
 
-// Notes that are looking for a track. They're fresh if she has just made or renamed them.
-data Loose { file: File, is_fresh: Bool }
+// Saved notes, and their track's position if they had one.
+data Known { file: File, position: Size? }
+
+type Status =
+  | kept(owner: Size)  // They were saved with that track, and she hasn't renamed them.
+  | fresh              // She has just made or renamed them.
+  | stray
+  | left_behind  // Their track has gone, and a bare number doesn't show what replaces it.
 
 // A track as it is now, and the file that it was saved with, which is none if it's new.
 data Owner { now: Track, before: File? }
 
 // The ways that notes can match a track, with the surest first.
 type Match = name | former_name | title
+
+// Which track has each file of notes so far. `kinds` has each track with the extensions of its
+// notes. It can't have two with one extension, since they'd need the same name.
+data Deal { holders: List<Size?>, kinds: Set<(Size, Text)> }
 
 // Gives the tracks their notes, and returns the notes that are left over. `positions` says where
 // each track is in `saved`.
@@ -22,89 +34,326 @@ pub fn attach(
   found: [File],
   track_count: Size,
 ) -> List<File> {
+  proved require positions.size == tracks.size and every track in tracks { track.notes.is_empty() }
+  proved require has_no_repeats(positions)
   claim tracks.size == old tracks.size
-  claim every index, track in tracks { track.file == (old tracks)[index].file }
-
-  var owners = List<Owner>(), index_of_position = Map<Size, Size>()
-  for index, track in tracks {
-    before = positions[index].map(position => saved.tracks[position].file)
-    owners.push(Owner { now: track, before })
-    if positions[index] is some(position) { index_of_position[position] = index }
+  claim every owner, track in tracks {
+    track.file == (old tracks)[owner].file and track.title == (old tracks)[owner].title
   }
 
+  // Each file of notes is with one track, or else left over.
+  claim tracks.sum(track => track.notes.size) + result.size == found.size
+  claim every file in found {
+    (any track in tracks { track.notes.has(file) })
+      or any stray in result { stray.name == file.name }
+  }
+
+  // Notes that she hasn't touched stay with their track, and no other gets them.
+  claim if found.all_distinct(file => file.name) {
+    every owner, track in tracks { has_own_notes(track, owner, positions, saved, found) }
+  }
+
+  statuses = read_statuses(positions, saved, found, track_count)
+  owners = List.filled_by(tracks.size, owner => {
+    Owner { now: tracks[owner], before: positions[owner].map(at => saved.tracks[at].file) }
+  })
+
+  holders = choose_holders(owners, statuses, found, track_count)
+  strays = hand_out(edit tracks, holders, statuses, found)
+  prove every owner, track in tracks {
+    if found.all_distinct(file => file.name) {
+      has_own_notes(track, owner, positions, saved, found)
+    }
+  } by {
+    kept_notes_are_own(track, owner, positions, saved, found, statuses, holders)
+  }
+
+  strays
+}
+
+fn read_statuses(
+  positions: [Size?],
+  saved: Show,
+  found: [File],
+  track_count: Size,
+) -> List<Status> {
+  proved require has_no_repeats(positions)
+  claim result.size == found.size
+  claim every index, status in result { is_fair_status(status, index, positions, saved, found) }
+
+  owner_at = owners_by_position(positions)
   known = known_notes(saved)
-  pairs = recognize.pair(known.map(((file, _)) => file), found, track_count)
-  var loose = List<Loose>(), strays = List<File>()
+  pairs = recognize.pair(known.map(notes => notes.file), found, track_count)
+  var statuses = List<Status>()
   for index, file in found {
-    if pairs[index] is some(at) and known[at].0.is_known_as(file.name) {
-      if known[at].1 is some(position) {
-        if index_of_position.get(position) is some(owner) {
-          edit track = owners[owner].now
-          if has_notes_like(track, file) { strays.push(file) } else { track.notes.push(file) }
-          continue
-        }
+    invariant statuses.size == index
+    invariant every done, status in statuses {
+      is_fair_status(status, done, positions, saved, found)
+    }
 
-        // Their track has gone, and a bare number doesn't show that another one replaces it.
-        if title_key(file, track_count) is none {
-          strays.push(File { ..file, is_left_behind: true })
-          continue
-        }
-      } else if known[at].0.is_left_behind and file.has_contents_of(known[at].0) {
-        strays.push(File { ..file, is_left_behind: true })
-        continue
-      }
-
-      loose.push(Loose { file, is_fresh: false })
+    status: Status = if pairs[index] is some(at) {
+      status_of(file, known[at], owner_at, track_count)
     } else {
-      loose.push(Loose { file, is_fresh: true })
+      :fresh
+    }
+
+    prove is_fair_status(status, index, positions, saved, found)
+    statuses.push(status)
+  }
+
+  statuses
+}
+
+fn owners_by_position(positions: [Size?]) -> Map<Size, Size> {
+  proved require has_no_repeats(positions)
+  claim every position, owner in result { owner < positions.size and positions[owner] == position }
+  claim every owner, position in positions {
+    if position is some(at) { result.get(at) == owner }
+  }
+
+  var owner_at = Map<Size, Size>()
+  for owner, position in positions {
+    invariant every at, done in owner_at { done < owner and positions[done] == at }
+    invariant every done in 0..owner {
+      if positions[done] is some(at) { owner_at.get(at) == done }
+    }
+
+    if position is some(at) { owner_at[at] = owner }
+  }
+
+  owner_at
+}
+
+fn known_notes(saved: Show) -> List<Known> {
+  // It lists each track's notes with that track's position.
+  claim every notes in result {
+    if notes.position is some(at) {
+      at < saved.tracks.size and saved.tracks[at].notes.has(notes.file)
+    } else {
+      saved.strays.has(notes.file)
     }
   }
 
-  for way in Match.all { loose = adopt(edit owners, loose, way, track_count) }
-
-  // The order is fixed, so that a folder that hasn't changed gives an equal show.
-  tracks = owners.map(owner => Track { ..owner.now, notes: by_name(owner.now.notes) })
-  by_name(strays + loose.map(notes => notes.file))
-}
-
-// Returns each file of notes, with its track's position if it has one.
-fn known_notes(saved: Show) -> List<(File, Size?)> {
-  var known = List<(File, Size?)>()
-  for position, track in saved.tracks {
-    for file in track.notes { known.push((file, position)) }
+  claim every position, track in saved.tracks {
+    every file in track.notes { result.has(Known { file, position }) }
   }
 
-  for file in saved.strays { known.push((file, none)) }
-  known
+  claim result.size == saved.tracks.sum(track => track.notes.size) + saved.strays.size
+
+  var known = List<Known>()
+  for position, track in saved.tracks {
+    invariant known.size == saved.tracks[..position].sum(done => done.notes.size)
+    invariant every notes in known {
+      notes.position is some(at)
+        and at < saved.tracks.size
+        and saved.tracks[at].notes.has(notes.file)
+    }
+
+    invariant every at in 0..position {
+      every file in saved.tracks[at].notes { known.has(Known { file, position: at }) }
+    }
+
+    known += track.notes.map(file => Known { file, position })
+  }
+
+  known + saved.strays.map(file => Known { file, position: none })
 }
 
-// Gives away the notes that match exactly one track in this way, and returns the rest.
-fn adopt(edit owners: List<Owner>, loose: [Loose], way: Match, track_count: Size) -> List<Loose> {
-  owners_by_key = index_by(owners.size, index => owners[index].key(way))
-  var rest = List<Loose>()
-  for notes in loose {
-    key = if way is :title { title_key(notes.file, track_count) } else { stem_key(notes.file) }
-    if key is some(text) and owners_by_key.get(text) is some(matching) {
-      if matching.filter(index => owners[index].may_adopt(notes, way)) is [index] {
-        owners[index].now.notes.push(notes.file)
-        continue
+fn status_of(file: File, known: Known, owner_at: Map<Size, Size>, track_count: Size) -> Status {
+  if not known.file.is_known_as(file.name) { return :fresh }
+  if known.position is some(position) {
+    if owner_at.get(position) is some(owner) { return :kept(owner) }
+    return if title_key(file, track_count) is none { :left_behind } else { :stray }
+  }
+
+  if known.file.is_left_behind and file.has_contents_of(known.file) { :left_behind } else { :stray }
+}
+
+// Returns the track that gets each file of notes, or none if it's left over.
+fn choose_holders(
+  owners: [Owner],
+  statuses: [Status],
+  found: [File],
+  track_count: Size,
+) -> List<Size?> {
+  proved require statuses.size == found.size
+  proved require every status in statuses {
+    if status is :kept(owner) { owner < owners.size }
+  }
+
+  claim honors(result, statuses, found)
+
+  // Other notes only go to a track that has their name, or had it, or has their title.
+  claim every index, holder in result {
+    if holder is some(owner) {
+      owner < owners.size
+        and (statuses[index] is :kept(_) or is_match(owners[owner], found[index], track_count))
+    }
+  }
+
+  var deal = keep(statuses, found)
+  for way in Match.all {
+    invariant honors(deal.holders, statuses, found)
+    invariant every index, holder in deal.holders {
+      if holder is some(owner) {
+        owner < owners.size
+          and (statuses[index] is :kept(_) or is_match(owners[owner], found[index], track_count))
       }
     }
 
-    rest.push(notes)
+    deal.adopt(way, owners, statuses, found, track_count)
   }
 
-  rest
+  deal.holders
 }
 
-// Groups the indexes below `count` by their keys, and leaves out those that have none.
-fn index_by(count: Size, key_of: fn(Size) -> Text?) -> Map<Text, List<Size>> {
+fn keep(statuses: [Status], found: [File]) -> Deal {
+  proved require statuses.size == found.size
+  claim honors(result.holders, statuses, found)
+  claim every index, holder in result.holders { holder is none or statuses[index] is :kept(_) }
+
+  var deal = Deal { holders: [], kinds: Set() }
+  for index, status in statuses {
+    invariant deal.holders.size == index
+    invariant every done, holder in deal.holders {
+      if statuses[done] is :kept(owner) {
+        holder == owner or (holder is none and has_twin(done, statuses, found))
+      } else {
+        holder is none
+      }
+    }
+
+    invariant every kind in deal.kinds {
+      any done in 0..index {
+        statuses[done] == :kept(kind.0) and extension_key(found[done]) == kind.1
+      }
+    }
+
+    is_held = status is :kept(owner) and deal.kinds.add((owner, extension_key(found[index])))
+    deal.holders.push(if is_held and status is :kept(owner) { owner } else { none })
+  }
+
+  deal
+}
+
+// Gives away the loose notes that match exactly one track in this way.
+fn Deal.adopt(
+  edit self,
+  way: Match,
+  owners: [Owner],
+  statuses: [Status],
+  found: [File],
+  track_count: Size,
+) {
+  proved require statuses.size == found.size and @holders.size == found.size
+  claim @holders.size == found.size
+  claim every index, holder in @holders {
+    holder == (old @holders)[index]
+      or (statuses[index] is :fresh | :stray
+        and holder is some(owner)
+        and owner < owners.size
+        and is_match(owners[owner], found[index], track_count))
+  }
+
+  owners_by_key = index_by(owners.map(owner => owner.key(way)))
+  for index, file in found {
+    invariant @holders.size == found.size
+    invariant every done, holder in @holders {
+      holder == (old @holders)[done]
+        or (statuses[done] is :fresh | :stray
+          and holder is some(owner)
+          and owner < owners.size
+          and is_match(owners[owner], found[done], track_count))
+    }
+
+    if @holders[index] is not none or statuses[index] is not :fresh | :stray { continue }
+    key = notes_key(file, way, track_count) else continue
+    matching = owners_by_key.get(key) else continue
+    kind = extension_key(file)
+    willing = matching.filter(owner => {
+      not @kinds.has((owner, kind)) and owners[owner].may_adopt(statuses[index], way)
+    })
+
+    if willing is [owner] {
+      prove matching.has(owner) and owners[owner].key(way) == key
+      @holders[index] = owner
+      @kinds.add((owner, kind))
+    }
+  }
+}
+
+// Groups the indexes by their keys, and leaves out those that have none.
+fn index_by(keys: [Text?]) -> Map<Text, List<Size>> {
+  claim every key, group in result {
+    every index in group { index < keys.size and keys[index] == key }
+  }
+
   var groups = Map<Text, List<Size>>()
-  for index in 0..count {
-    if key_of(index) is some(key) { groups.get_or_insert(key, []).push(index) }
+  for index, key in keys {
+    if key is some(text) { groups.get_or_insert(text, []).push(index) }
   }
 
   groups
+}
+
+// The notes keep the order of `found`, so that a folder that hasn't changed gives an equal show.
+fn hand_out(
+  edit tracks: List<Track>,
+  holders: [Size?],
+  statuses: [Status],
+  found: [File],
+) -> List<File> {
+  proved require holders.size == found.size and every track in tracks { track.notes.is_empty() }
+  claim tracks.size == old tracks.size
+  claim every owner, track in tracks {
+    track.file == (old tracks)[owner].file and track.title == (old tracks)[owner].title
+  }
+
+  claim tracks.sum(track => track.notes.size) + result.size == found.size
+  claim every index, file in found {
+    if holders[index] is some(owner) {
+      owner < tracks.size and tracks[owner].notes.has(file)
+    } else {
+      any stray in result { stray.name == file.name }
+    }
+  }
+
+  claim every owner, track in tracks {
+    every file in track.notes {
+      any index in 0..found.size { found[index] == file and holders[index] == owner }
+    }
+  }
+
+  var strays = List<File>()
+  for index, file in found {
+    invariant tracks.size == old tracks.size
+    invariant every owner, track in tracks {
+      track.file == (old tracks)[owner].file and track.title == (old tracks)[owner].title
+    }
+
+    invariant tracks.sum(track => track.notes.size) + strays.size == index
+    invariant every done in 0..index {
+      if holders[done] is some(owner) {
+        owner < tracks.size and tracks[owner].notes.has(found[done])
+      } else {
+        any stray in strays { stray.name == found[done].name }
+      }
+    }
+
+    invariant every owner, track in tracks {
+      every held in track.notes {
+        any done in 0..found.size { found[done] == held and holders[done] == owner }
+      }
+    }
+
+    if holders[index] is some(owner) {
+      tracks[owner].notes.push(file)
+    } else {
+      strays.push(File { ..file, is_left_behind: statuses[index] is :left_behind })
+    }
+  }
+
+  strays
 }
 
 fn Owner.key(self, way: Match) -> Text? {
@@ -115,17 +364,15 @@ fn Owner.key(self, way: Match) -> Text? {
   }
 }
 
-// It takes something that she did to bring a track and notes together. A name that the watcher gave
-// the track never does.
-fn Owner.may_adopt(self, notes: Loose, way: Match) -> Bool {
-  if has_notes_like(@now, notes.file) { return false }
-  before = @before else return true
-  notes.is_fresh or (way is :name and not before.is_known_as(@now.file.name))
+fn notes_key(file: File, way: Match, track_count: Size) -> Text? {
+  if way is :title { title_key(file, track_count) } else { stem_key(file) }
 }
 
-// A track can't have two files with one extension, since they'd need the same name.
-fn has_notes_like(track: Track, file: File) -> Bool {
-  track.notes.any(other => extension_key(other) == extension_key(file))
+// It takes something that she did to bring a track and notes together. A name that the watcher gave
+// the track never does.
+fn Owner.may_adopt(self, status: Status, way: Match) -> Bool {
+  before = @before else return true
+  status is :fresh or (way is :name and not before.is_known_as(@now.file.name))
 }
 
 fn stem_key(file: File) -> Text { names.key(names.stem(file.name)) }
@@ -135,5 +382,3 @@ fn extension_key(file: File) -> Text { names.key(names.extension(file.name)) }
 fn title_key(file: File, track_count: Size) -> Text? {
   names.title_key(names.parse(file.name, track_count).title)
 }
-
-fn by_name(files: [File]) -> List<File> { files.sorted_by(file => file.name[..]) }

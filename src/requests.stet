@@ -12,6 +12,7 @@ import ./show { File, Show, Track }
 // sorted by name.
 pub fn interpret(saved: Show, files: [File]) -> Show {
   spec heard = of_kind(files, :track)
+  spec written = of_kind(files, :notes)
   spec count = max(heard.size, saved.tracks.size)
 
   // Each track in the folder is in the show once.
@@ -29,6 +30,21 @@ pub fn interpret(saved: Show, files: [File]) -> Show {
 
   // A track that she gave a new number is on the right side of each one that she didn't touch.
   claim if heard.all_distinct(file => file.name) { makes_moves(saved, heard, result.tracks, count) }
+
+  // Notes that she hasn't touched stay with their track, wherever it goes, and no other gets them.
+  claim if heard.all_distinct(file => file.name) and written.all_distinct(file => file.name) {
+    every track in result.tracks {
+      heard.find(track.file) is some(index)
+        and notes.has_own_notes(track, index, read_requests(saved, heard, count).0, saved, written)
+    }
+  }
+
+  // Each file of notes is in the show once.
+  claim result.tracks.sum(track => track.notes.size) + result.strays.size == written.size
+  claim every file in written {
+    (any track in result.tracks { track.notes.has(file) })
+      or any stray in result.strays { stray.name == file.name }
+  }
 
   found = of_kind(files, :track)
   track_count = max(found.size, saved.tracks.size)
@@ -50,12 +66,19 @@ pub fn interpret(saved: Show, files: [File]) -> Show {
     requests_give_order(saved, found, requests, ordered, track_count)
   }
 
+  prove every track in tracks { ordered.has(track) }
+  prove every track in ordered { tracks.has(track) }
+  prove every owner, track in tracks {
+    if found.all_distinct(file => file.name) { found.find(track.file) == owner }
+  }
+
   Show { tracks: ordered, strays }
 }
 
 // Returns where each track was saved, or none if it's new, and what she asks for with it.
 fn read_requests(saved: Show, found: [File], track_count: Size) -> (List<Size?>, List<Request>) {
   claim result.0 == recognize.pair(saved.tracks.map(track => track.file), found, track_count)
+  claim notes.has_no_repeats(result.0)
   claim result.0.size == found.size and result.1.size == found.size
   claim every index, request in result.1 {
     request == request_of(saved, result.0[index], found[index].name, track_count)

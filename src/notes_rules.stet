@@ -1,0 +1,113 @@
+// The words that the claims on `attach` use. `found` are the files of notes in the folder, and
+// `positions` says where each track was saved.
+part of notes
+
+// Whether a track has all its untouched notes, and none of another track's that's still there. The
+// one exception is a saved show that gives it two files of one kind, when it gets just one.
+pub spec fn has_own_notes(
+  track: Track,
+  owner: Int,
+  positions: [Size?],
+  saved: Show,
+  found: [File],
+) -> Bool {
+  0 <= owner < positions.size and every index, file in found {
+    every rightful, place in positions {
+      if place is some(position) and is_untouched(saved, position, found, index) {
+        if rightful == owner {
+          track.notes.has(file) or any other, twin in found {
+            other != index
+              and extension_key(twin) == extension_key(file)
+              and was_saved_with(saved, position, twin)
+          }
+        } else {
+          not track.notes.has(file)
+        }
+      }
+    }
+  }
+}
+
+// Whether `found[index]` was saved with the track at `position`, and she hasn't touched it.
+spec fn is_untouched(saved: Show, position: Int, found: [File], index: Int) -> Bool {
+  opaque
+  known = known_notes(saved)
+  any at in 0..known.size {
+    known[at].position == position
+      and recognize.is_untouched(known.map(notes => notes.file), at, found, index)
+  }
+}
+
+spec fn was_saved_with(saved: Show, position: Int, file: File) -> Bool {
+  opaque
+  0 <= position < saved.tracks.size and any notes in saved.tracks[position].notes {
+    notes.name == file.name or notes.next == file.name
+  }
+}
+
+pub spec fn has_no_repeats(positions: [Size?]) -> Bool {
+  every j in 0..positions.size {
+    every i in 0..j { positions[i] is none or positions[i] != positions[j] }
+  }
+}
+
+// Whether untouched notes count as kept by their track, and no notes count as another track's.
+spec fn is_fair_status(
+  status: Status,
+  index: Int,
+  positions: [Size?],
+  saved: Show,
+  found: [File],
+) -> Bool {
+  0 <= index < found.size
+    and (if status is :kept(owner) {
+      owner < positions.size
+        and positions[owner] is some(position)
+        and was_saved_with(saved, position, found[index])
+    })
+    and every rightful, place in positions {
+      if place is some(position) and is_untouched(saved, position, found, index) {
+        status is :kept(owner) and owner == rightful
+      }
+    }
+}
+
+// Whether kept notes are with their track, and those that were left behind are with none.
+spec fn honors(holders: [Size?], statuses: [Status], found: [File]) -> Bool {
+  holders.size == found.size and statuses.size == found.size and every index, holder in holders {
+    match statuses[index] {
+      :kept(owner) => holder == owner or (holder is none and has_twin(index, statuses, found))
+      :left_behind => holder is none
+      :fresh | :stray => true
+    }
+  }
+}
+
+spec fn has_twin(index: Int, statuses: [Status], found: [File]) -> Bool {
+  0 <= index < found.size and statuses.size == found.size and any other in 0..index {
+    statuses[other] == statuses[index]
+      and extension_key(found[other]) == extension_key(found[index])
+  }
+}
+
+spec fn is_match(owner: Owner, file: File, track_count: Size) -> Bool {
+  opaque
+  any way: Match {
+    owner.key(way) is some(key) and notes_key(file, way, track_count) == key
+  }
+}
+
+proof fn kept_notes_are_own(
+  track: Track,
+  owner: Int,
+  positions: [Size?],
+  saved: Show,
+  found: [File],
+  statuses: [Status],
+  holders: [Size?],
+) {
+  require 0 <= owner < positions.size, honors(holders, statuses, found)
+  require every index, status in statuses { is_fair_status(status, index, positions, saved, found) }
+  require every index, file in found { track.notes.has(file) == (holders[index] == owner) }
+  claim has_own_notes(track, owner, positions, saved, found)
+}
