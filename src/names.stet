@@ -29,6 +29,16 @@ pub fn stem(name: Str) -> Str { name[..name.find_last('.') else name.size] }
 // Returns the extension with its dot, or nothing if there's none.
 pub fn extension(name: Str) -> Str { name[stem(name).size..] }
 
+// Returns the name with another stem.
+pub fn with_stem(name: Str, new_stem: Str) -> Text {
+  claim result.bytes == new_stem.bytes + extension(name).bytes
+  claim if name.has('.') {
+    result.has('.') and stem(result) == new_stem and extension(result) == extension(name)
+  }
+
+  "{new_stem}{extension(name)}"
+}
+
 // Returns none for a file that's no part of the show. That includes hidden files.
 pub fn kind_of(name: Str) -> Kind? {
   if name.starts_with(".") { return none }
@@ -100,6 +110,13 @@ pub fn bare_title(title: Str) -> Str { title[title.skip(0, separators)..] }
 
 // Names with the same key count as one name, as they do on a USB stick.
 pub fn key(name: Str) -> Text { unicode.name_key(name) }
+
+pub data FileKey { stem: Text, extension: Text }
+
+// The same for a file's name, whose stem and extension can then be compared separately.
+pub fn file_key(name: Str) -> FileKey {
+  FileKey { stem: key(stem(name)), extension: key(extension(name)) }
+}
 
 // Returns a key for comparing titles, or none if there's no title to compare.
 pub fn title_key(title: Str) -> Text? {

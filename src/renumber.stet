@@ -4,7 +4,9 @@
 // don't depend on each other, and whichever of them a crash leaves out, each name that the step
 // mentions can only belong to one file. A file whose name is still taken is parked in the first
 // step, and gets its name in the second.
-import ./names
+part renumber_rules
+
+import ./names { FileKey }
 import ./show { File, Show, Track }
 
 const max_name_bytes = 255  // Linux allows no more.
@@ -21,19 +23,21 @@ pub Obstacle is Shown {
   }
 }
 
-// Both sets hold `names.key`s. `fixed` are the names that no step will free.
-type Space { taken: Set<Text>, fixed: Set<Text> }
+// The names that are in use when a step begins. `fixed` are those that no step will free, and
+// `stems` are the `names.key`s of the tracks' stems once they've settled.
+data Space { present: Set<FileKey>, fixed: Set<FileKey>, stems: Set<Text> }
+
+// The names that are spoken for, each with the present name of the file that it's for.
+type Reserved = Map<FileKey, Text>
 
 // Returns the show with the next step's renames planned. There are none once it has settled.
 // `non_files` are the names of the subfolders and the like.
 pub fn plan_step(show: Show, non_files: [Text]) -> Show {
-  // A plan keeps every track in its place, with as many notes as it had.
-  claim if succeeds {
-    result.tracks.size == show.tracks.size and every position, track in result.tracks {
-      track.file.name == show.tracks[position].file.name
-        and track.notes.size == show.tracks[position].notes.size
-    }
-  }
+  // A plan keeps every track in its place, with its title and with the very notes that it had.
+  claim if succeeds { has_same_files(show, result) }
+
+  // Every planned name is free, and no two files are given the same one.
+  claim if succeeds { uses_free_names(result, non_files) }
 
   // When nothing is left to rename, the numbers run from one without gaps, and each track's notes
   // have its number and its title.
@@ -44,28 +48,132 @@ pub fn plan_step(show: Show, non_files: [Text]) -> Show {
     }
   }
 
-  fixed = Set.of(non_files.map(name => names.key(name)))
-  var space = Space { taken: Set.of(show.files().map(file => names.key(file.name))), fixed }
-  space.taken.add_all(fixed)
+  stems = final_stems(show)
+  space = survey(show, stems, non_files)
+  var reserved = reserve_goals(show.tracks, stems)
 
-  var tracks = List<Track>(), stems = Set<Text>()
+  var tracks = List<Track>()
   for position, track in show.tracks {
-    stem = names.numbered(position, show.tracks.size, track.title)
-    tracks.push(space.aim_track(track, stem))
-    stems.add(names.key(stem))
+    invariant tracks.size == position and has_goals(reserved, show.tracks, stems)
+    invariant every done, planned in tracks {
+      is_same_track(show.tracks[done], planned)
+        and is_settled_as(planned, stems[done].bytes)
+        and every file: File {
+          if planned.has(file) { space.allows(file, reserved) }
+        }
+    }
+
+    tracks.push(space.aim_track(track, stems[position], edit reserved))
   }
 
-  // Stray notes are left alone, unless they'd pass for a track's.
-  var strays = List<File>()
-  for stray in show.strays {
-    if stems.has(names.key(names.stem(stray.name))) {
-      strays.push(space.reserve(stray, attempt => names.set_aside(stray.name, attempt)))
-    } else {
-      strays.push(stray)
+  strays = space.clear_strays(show.strays, edit reserved)
+  plan = Show { tracks, strays }
+  prove every file: File {
+    if plan.has(file) { space.allows(file, reserved) }
+  }
+
+  prove has_same_files(show, plan)
+  prove every file: File {
+    if plan.has(file) { space.present.has(names.file_key(file.name)) }
+  } by {
+    prove any earlier: File { show.has(earlier) and earlier.name == file.name } by {
+      has_earlier_self(show, plan, file)
     }
   }
 
-  Show { tracks, strays }
+  plan
+}
+
+fn final_stems(show: Show) -> List<Text> {
+  claim result.size == show.tracks.size
+  claim every position, stem in result {
+    stem.bytes
+      == (position + 1).zero_pad(names.width(show.tracks.size)).bytes
+        + show.tracks[position].title.bytes
+  }
+
+  List.filled_by(
+    show.tracks.size,
+    position => names.numbered(position, show.tracks.size, show.tracks[position].title),
+  )
+}
+
+fn survey(show: Show, stems: [Text], non_files: [Text]) -> Space {
+  claim every key: FileKey {
+    result.present.has(key)
+      == any file: File { show.has(file) and names.file_key(file.name) == key }
+  }
+
+  claim every key: FileKey {
+    result.fixed.has(key) == any name in non_files { names.file_key(name) == key }
+  }
+
+  claim every key: Text {
+    result.stems.has(key) == any stem in stems { names.key(stem) == key }
+  }
+
+  Space {
+    present: Set.of(show.files().map(file => names.file_key(file.name))),
+    fixed: Set.of(non_files.map(name => names.file_key(name))),
+    stems: Set.of(stems.map(stem => names.key(stem))),
+  }
+}
+
+// Reserves each file's final name for it.
+fn reserve_goals(tracks: [Track], stems: [Text]) -> Reserved {
+  proved require stems.size == tracks.size
+  claim has_goals(result, tracks, stems)
+
+  var reserved = Reserved()
+  for position, track in tracks {
+    invariant has_goals(reserved, tracks[..position], stems[..position])
+
+    reserve_goal(edit reserved, track.file, stems[position])
+    for index, file in track.notes {
+      invariant has_goals(reserved, tracks[..position], stems[..position])
+      invariant has_goal(reserved, track.file, stems[position])
+      invariant every done in 0..index { has_goal(reserved, track.notes[done], stems[position]) }
+
+      reserve_goal(edit reserved, file, stems[position])
+    }
+  }
+
+  reserved
+}
+
+fn reserve_goal(edit reserved: Reserved, file: File, stem: Str) {
+  claim extends(reserved, old reserved) and has_goal(reserved, file, stem)
+
+  // Tracks differ in their numbers, and a track's files in their extensions.
+  key = names.file_key(names.with_stem(file.name, stem))
+  if reserved.has(key) or not file.name.has('.') { panic("each file has a final name of its own") }
+  reserved[key] = file.name
+}
+
+spec fn has_goals(reserved: Reserved, tracks: [Track], stems: [Text]) -> Bool {
+  stems.size == tracks.size and every position, track in tracks {
+    has_goal(reserved, track.file, stems[position])
+      and every file in track.notes { has_goal(reserved, file, stems[position]) }
+  }
+}
+
+spec fn has_goal(reserved: Reserved, file: File, stem: Str) -> Bool {
+  file.name.has('.') and reserved.get(names.file_key(names.with_stem(file.name, stem))) == file.name
+}
+
+spec fn extends(reserved: Reserved, earlier: Reserved) -> Bool {
+  every key: FileKey {
+    earlier.get(key) is none or reserved.get(key) == earlier.get(key)
+  }
+}
+
+spec fn Space.allows(self, file: File, reserved: Reserved) -> Bool {
+  if file.next is some(next) {
+    key = names.file_key(next)
+    not @present.has(key) and not @fixed.has(key) and reserved.get(key) == file.name
+  } else {
+    true
+  }
 }
 
 // Each of the track's files either has a rename to come, or has that stem.
@@ -78,38 +186,105 @@ spec fn has_stem_or_rename(file: File, stem: [u8]) -> Bool {
   file.next is not none or file.name.bytes == stem + names.extension(file.name).bytes
 }
 
-fn Space.aim_track(edit self, track: Track, stem: Str) -> Track {
+fn Space.aim_track(self, track: Track, stem: Str, edit reserved: Reserved) -> Track {
+  proved require has_goal(reserved, track.file, stem)
+    and every file in track.notes { has_goal(reserved, file, stem) }
+  claim extends(reserved, old reserved)
   claim if succeeds {
-    result.file.name == track.file.name and result.notes.size == track.notes.size
+    is_same_track(track, result) and is_settled_as(result, stem.bytes)
   }
 
-  claim if succeeds { is_settled_as(result, stem.bytes) }
+  claim if succeeds {
+    every file: File {
+      if result.has(file) { @allows(file, reserved) }
+    }
+  }
 
-  file = @aim(track.file, stem)
+  file = @aim(track.file, stem, edit reserved)
   var notes = List<File>()
-  for notes_file in track.notes { notes.push(@aim(notes_file, stem)) }
+  for index, notes_file in track.notes {
+    invariant extends(reserved, old reserved) and @allows(file, reserved) and notes.size == index
+    invariant every done, planned in notes {
+      is_same_file(track.notes[done], planned)
+        and has_stem_or_rename(planned, stem.bytes)
+        and @allows(planned, reserved)
+    }
+
+    notes.push(@aim(notes_file, stem, edit reserved))
+  }
+
   Track { file, title: track.title, notes }
 }
 
 // Returns the file with its next rename on the way to having that stem.
-fn Space.aim(edit self, file: File, stem: Str) -> File {
-  claim if succeeds { result.name == file.name }
+fn Space.aim(self, file: File, stem: Str, edit reserved: Reserved) -> File {
+  proved require has_goal(reserved, file, stem)
+  claim extends(reserved, old reserved)
+  claim if succeeds { is_same_file(file, result) and @allows(result, reserved) }
   claim if succeeds { has_stem_or_rename(result, stem.bytes) }
 
-  goal = "{stem}{names.extension(file.name)}"
+  goal = names.with_stem(file.name, stem)
   if file.name == goal { return File { ..file, next: none } }
-  if @fixed.has(names.key(goal)) { fail Obstacle.in_the_way(goal) }
-  @reserve(file, attempt => names.parked(goal, attempt))
+  key = names.file_key(goal)
+  if @fixed.has(key) { fail Obstacle.in_the_way(goal) }
+  if not @present.has(key) { return renaming(file, goal) }
+  @put_aside(file, attempt => names.parked(stem, attempt + 1), edit reserved)
 }
 
-// Plans to rename the file to the first free name of `candidate(0)`, `candidate(1)` and so on.
-fn Space.reserve(edit self, file: File, candidate: fn(Size) -> Text) -> File {
-  claim if succeeds { result.name == file.name and result.next is not none }
+// Stray notes are left alone, unless they'd pass for a track's.
+fn Space.clear_strays(self, strays: [File], edit reserved: Reserved) -> List<File> {
+  claim extends(reserved, old reserved)
+  claim if succeeds {
+    are_same_files(strays, result) and every file in result { @allows(file, reserved) }
+  }
+
+  var planned = List<File>()
+  for index, stray in strays {
+    invariant extends(reserved, old reserved) and planned.size == index
+    invariant every done, file in planned {
+      is_same_file(strays[done], file) and @allows(file, reserved)
+    }
+
+    if @stems.has(names.file_key(stray.name).stem) {
+      planned.push(
+        @put_aside(
+          stray,
+          attempt => names.set_aside(names.stem(stray.name), attempt),
+          edit reserved,
+        )
+      )
+    } else {
+      planned.push(File { ..stray, next: none })
+    }
+  }
+
+  planned
+}
+
+// Plans to give the file the first stem of `candidate(0)`, `candidate(1)` and so on that makes a
+// free name, and that no track will have.
+fn Space.put_aside(self, file: File, candidate: fn(Size) -> Text, edit reserved: Reserved) -> File {
+  claim extends(reserved, old reserved)
+  claim if succeeds {
+    is_same_file(file, result) and @allows(result, reserved) and result.next is not none
+  }
 
   var attempt = 0
-  while @taken.has(names.key(candidate(attempt))) { attempt += 1 }
-  next = candidate(attempt)
+  loop {
+    invariant identical(reserved, old reserved)
+
+    next = names.with_stem(file.name, candidate(attempt))
+    key = names.file_key(next)
+    if not (@present.has(key) or @fixed.has(key) or reserved.has(key) or @stems.has(key.stem)) {
+      reserved[key] = file.name
+      return renaming(file, next)
+    }
+
+    attempt += 1
+  }
+}
+
+fn renaming(file: File, next: Text) -> File {
   if next.size > max_name_bytes { fail Obstacle.too_long(file.name) }
-  @taken.add(names.key(next))
   File { ..file, next }
 }

@@ -35,9 +35,21 @@ pub fn File.has_contents_of(self, other: File) -> Bool {
 
 pub data Rename { from: Text, to: Text, stamp: Stamp }
 
+pub spec fn Track.has(self, file: File) -> Bool { @file == file or @notes.has(file) }
+
+pub spec fn Show.has(self, file: File) -> Bool {
+  (any track in @tracks { track.has(file) }) or @strays.has(file)
+}
+
 pub fn Show.files(self) -> List<File> {
+  claim every file: File { result.has(file) == @has(file) }
+
   var files = List<File>()
-  for track in @tracks {
+  for position, track in @tracks {
+    invariant every file: File {
+      files.has(file) == any done in 0..position { @tracks[done].has(file) }
+    }
+
     files.push(track.file)
     files.extend(track.notes)
   }
@@ -48,19 +60,68 @@ pub fn Show.files(self) -> List<File> {
 
 // The renames that have been planned.
 pub fn Show.renames(self) -> List<Rename> {
+  claim every rename in result {
+    any file: File {
+      @has(file)
+        and file.name == rename.from
+        and file.next == rename.to
+        and file.stamp == rename.stamp
+    }
+  }
+
+  claim every file: File {
+    if @has(file) and file.next is some(to) {
+      result.has(Rename { from: file.name, to, stamp: file.stamp })
+    }
+  }
+
   @files().filter_map(file => Rename { from: file.name, to: try file.next, stamp: file.stamp })
 }
 
 // Records that all of those have been made.
 pub fn Show.finish_renames(edit self) {
-  for edit track in @tracks {
+  claim @is_outcome_of(old self)
+
+  for position, edit track in @tracks {
+    invariant @tracks.size == old @tracks.size and @strays == old @strays
+    invariant every at, now in @tracks {
+      if at < position { now.is_outcome_of((old @tracks)[at]) } else { now == (old @tracks)[at] }
+    }
+
     track.file.finish_rename()
-    for edit file in track.notes { file.finish_rename() }
+    finish_each(edit track.notes)
   }
 
-  for edit file in @strays { file.finish_rename() }
+  finish_each(edit @strays)
+}
+
+fn finish_each(edit files: List<File>) {
+  claim are_outcomes_of(files, old files)
+
+  for edit file in files { file.finish_rename() }
 }
 
 fn File.finish_rename(edit self) {
+  claim self == (old self).renamed()
+
   if @next.take() is some(name) { @name = name }
 }
+
+// Whether each file has the name that was planned for it, and is with the same track as before.
+pub spec fn Show.is_outcome_of(self, plan: Show) -> Bool {
+  @tracks.size == plan.tracks.size
+    and are_outcomes_of(@strays, plan.strays)
+    and every position, track in @tracks { track.is_outcome_of(plan.tracks[position]) }
+}
+
+pub spec fn Track.is_outcome_of(self, planned: Track) -> Bool {
+  @title == planned.title
+    and @file == planned.file.renamed()
+    and are_outcomes_of(@notes, planned.notes)
+}
+
+spec fn are_outcomes_of(files: [File], planned: [File]) -> Bool {
+  files.size == planned.size and every index, file in files { file == planned[index].renamed() }
+}
+
+pub spec fn File.renamed(self) -> File { File { ..self, name: @next else @name, next: none } }
