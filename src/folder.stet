@@ -38,6 +38,14 @@ pub data Settled { show: Show, renames: List<Rename> }
 // Renumbers the folder as she has asked. That also finishes what an earlier call left undone. The
 // caller has to hold the folder's lock.
 pub fn settle(folder: io.Folder) -> Settled {
+  // It takes at most two steps, each of them just as it was planned, and then nothing is left to
+  // do.
+  claim make_step.calls.size <= 2
+  claim before make_step(_, step) { last renumber.plan_step returned plan and plan == step }
+  claim if succeeds {
+    result.show.has_no_renames() and last renumber.plan_step returned plan and plan == result.show
+  }
+
   contents = read_at_rest(folder)
   for rename in contents.half_made { remove_old_name(folder, rename) }
 
@@ -45,11 +53,16 @@ pub fn settle(folder: io.Folder) -> Settled {
   check_copies_are_finished(folder, saved, show)
   found = show.files()
   loop {
+    invariant make_step.calls.size <= 2
+    invariant make_step.calls.size < 1 or (show.has_no_renames() and renumber.ends_clear(show))
+    invariant make_step.calls.size < 2 or renumber.ends_settled(show)
+
     show = renumber.plan_step(show, contents.non_files)
     if show.renames().is_empty() { break }
     make_step(folder, show)
     saved = show
     show.finish_renames()
+    proof renumber.outcome_is_as_planned(saved, show)
   }
 
   if show != saved { save(folder, show) }
@@ -105,6 +118,9 @@ fn make_step(folder: io.Folder, step: Show) {
   // No rename is made until the plan that has it is on the disk.
   claim before make_rename(_, _) { save(_, step) returned _ }
 
+  // It makes no renames but those in the plan.
+  claim before make_rename(_, rename) { step.renames().has(rename) }
+
   save(folder, step)
   for rename in step.renames() { make_rename(folder, rename) }
 }
@@ -133,6 +149,7 @@ fn remove_old_name(folder: io.Folder, rename: Rename) {
 
 fn save(folder: io.Folder, show: Show) {
   claim if succeeds { io.Folder.save returned _ }
+  claim before io.Folder.save(_, _, _, _, _) { io.Folder.sync returned _ }
 
   // The names that the show has, hers too, must reach the disk first. If a power cut undid one, the
   // old name would look like a request.

@@ -43,36 +43,35 @@ pub fn plan_step(show: Show, non_files: [Text]) -> Show {
   // have its number and its title.
   claim if succeeds {
     every position, track in result.tracks {
-      number = (position + 1).zero_pad(names.width(show.tracks.size))
-      is_settled_as(track, number.bytes + show.tracks[position].title.bytes)
+      number = zero_padded(position + 1, names.width(show.tracks.size))
+      is_settled_as(track, number + show.tracks[position].title.bytes)
     }
   }
+
+  // Two steps are enough: the first clears the way, the second settles the show, and then there's
+  // nothing left to rename.
+  claim if succeeds { ends_clear(result) }
+  claim if succeeds and show.has_no_renames() and ends_clear(show) { ends_settled(result) }
+  claim if succeeds and show.has_no_renames() and ends_settled(show) { result.has_no_renames() }
 
   stems = final_stems(show)
   space = survey(show, stems, non_files)
   var reserved = reserve_goals(show.tracks, stems)
 
-  var tracks = List<Track>()
-  for position, track in show.tracks {
-    invariant tracks.size == position and has_goals(reserved, show.tracks, stems)
-    invariant every done, planned in tracks {
-      is_same_track(show.tracks[done], planned)
-        and is_settled_as(planned, stems[done].bytes)
-        and every file: File {
-          if planned.has(file) { space.allows(file, reserved) }
-        }
-    }
-
-    tracks.push(space.aim_track(track, stems[position], edit reserved))
-  }
-
+  tracks = space.aim_tracks(show.tracks, stems, edit reserved)
   strays = space.clear_strays(show.strays, edit reserved)
   plan = Show { tracks, strays }
+
+  prove has_same_files(show, plan)
+  prove has_goals(reserved, show.tracks, stems)
+  prove every stray in plan.strays { space.is_cleared(stray) }
+  proof step_gets_closer(show, plan, stems, space, reserved)
+  proof stems_decide(show, stems)
+  proof stems_decide(plan, stems)
   prove every file: File {
     if plan.has(file) { space.allows(file, reserved) }
   }
 
-  prove has_same_files(show, plan)
   prove every file: File {
     if plan.has(file) { space.present.has(names.file_key(file.name)) }
   } by {
@@ -85,12 +84,7 @@ pub fn plan_step(show: Show, non_files: [Text]) -> Show {
 }
 
 fn final_stems(show: Show) -> List<Text> {
-  claim result.size == show.tracks.size
-  claim every position, stem in result {
-    stem.bytes
-      == (position + 1).zero_pad(names.width(show.tracks.size)).bytes
-        + show.tracks[position].title.bytes
-  }
+  claim are_final_stems(result, show)
 
   List.filled_by(
     show.tracks.size,
@@ -105,11 +99,15 @@ fn survey(show: Show, stems: [Text], non_files: [Text]) -> Space {
   }
 
   claim every key: FileKey {
+    if result.present.has(key) { is_present(show, key) }
+  }
+
+  claim every key: FileKey {
     result.fixed.has(key) == any name in non_files { names.file_key(name) == key }
   }
 
   claim every key: Text {
-    result.stems.has(key) == any stem in stems { names.key(stem) == key }
+    result.stems.has(key) == any stem in stems { key_of(stem) == key }
   }
 
   Space {
@@ -158,7 +156,9 @@ spec fn has_goals(reserved: Reserved, tracks: [Track], stems: [Text]) -> Bool {
 }
 
 spec fn has_goal(reserved: Reserved, file: File, stem: Str) -> Bool {
-  file.name.has('.') and reserved.get(names.file_key(names.with_stem(file.name, stem))) == file.name
+  file.name.has('.') and any key: FileKey {
+    is_key(key, file.name, stem) and reserved.get(key) == file.name
+  }
 }
 
 spec fn extends(reserved: Reserved, earlier: Reserved) -> Bool {
@@ -186,10 +186,43 @@ spec fn has_stem_or_rename(file: File, stem: [u8]) -> Bool {
   file.next is not none or file.name.bytes == stem + names.extension(file.name).bytes
 }
 
+fn Space.aim_tracks(self, tracks: [Track], stems: [Text], edit reserved: Reserved) -> List<Track> {
+  proved require has_goals(reserved, tracks, stems)
+  claim extends(reserved, old reserved)
+  claim if succeeds {
+    result.size == tracks.size and every position, planned in result {
+      is_same_track(tracks[position], planned)
+        and is_settled_as(planned, stems[position].bytes)
+        and @is_aimed_track(planned, stems[position])
+        and every file: File {
+          if planned.has(file) { @allows(file, reserved) }
+        }
+    }
+  }
+
+  var aimed = List<Track>()
+  for position, track in tracks {
+    invariant aimed.size == position and extends(reserved, old reserved)
+    invariant every done, planned in aimed {
+      is_same_track(tracks[done], planned)
+        and is_settled_as(planned, stems[done].bytes)
+        and @is_aimed_track(planned, stems[done])
+        and every file: File {
+          if planned.has(file) { @allows(file, reserved) }
+        }
+    }
+
+    aimed.push(@aim_track(track, stems[position], edit reserved))
+  }
+
+  aimed
+}
+
 fn Space.aim_track(self, track: Track, stem: Str, edit reserved: Reserved) -> Track {
   proved require has_goal(reserved, track.file, stem)
     and every file in track.notes { has_goal(reserved, file, stem) }
   claim extends(reserved, old reserved)
+  claim if succeeds { @is_aimed_track(result, stem) }
   claim if succeeds {
     is_same_track(track, result) and is_settled_as(result, stem.bytes)
   }
@@ -210,6 +243,8 @@ fn Space.aim_track(self, track: Track, stem: Str, edit reserved: Reserved) -> Tr
         and @allows(planned, reserved)
     }
 
+    invariant every planned in notes { @is_aimed(planned, stem) }
+
     notes.push(@aim(notes_file, stem, edit reserved))
   }
 
@@ -221,7 +256,9 @@ fn Space.aim(self, file: File, stem: Str, edit reserved: Reserved) -> File {
   proved require has_goal(reserved, file, stem)
   claim extends(reserved, old reserved)
   claim if succeeds { is_same_file(file, result) and @allows(result, reserved) }
-  claim if succeeds { has_stem_or_rename(result, stem.bytes) }
+  claim if succeeds {
+    has_stem_or_rename(result, stem.bytes) and @is_aimed(result, stem)
+  }
 
   goal = names.with_stem(file.name, stem)
   if file.name == goal { return File { ..file, next: none } }
@@ -238,12 +275,18 @@ fn Space.clear_strays(self, strays: [File], edit reserved: Reserved) -> List<Fil
     are_same_files(strays, result) and every file in result { @allows(file, reserved) }
   }
 
+  claim if succeeds {
+    every file in result { @is_cleared(file) }
+  }
+
   var planned = List<File>()
   for index, stray in strays {
     invariant extends(reserved, old reserved) and planned.size == index
     invariant every done, file in planned {
       is_same_file(strays[done], file) and @allows(file, reserved)
     }
+
+    invariant every file in planned { @is_cleared(file) }
 
     if @stems.has(names.file_key(stray.name).stem) {
       planned.push(
@@ -268,6 +311,8 @@ fn Space.put_aside(self, file: File, candidate: fn(Size) -> Text, edit reserved:
   claim if succeeds {
     is_same_file(file, result) and @allows(result, reserved) and result.next is not none
   }
+
+  claim if succeeds { not @needs(result.renamed().name) }
 
   var attempt = 0
   loop {

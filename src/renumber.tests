@@ -38,6 +38,30 @@ test "nothing is planned if a number would make a name too long" {
   expect steps("{"x".repeat(249)}.mp3") fails :too_long(_)
 }
 
+type Choice = Int where 0 <= it <= 5
+
+test "any folder settles in filename order, even if its names differ only in case or spacing" (
+  drawn: List<(Choice, Choice, Choice)>,
+) {
+  labels = ["", "0", "01", "01~", "02", "unused 01"]
+  titles = ["", " ", " é", " É", " e\u{301}", ".5.x"]
+  extensions = [".mp3", ".MP3", ".wav", ".txt", ".TXT", ".md"]
+  var listing = Listing {}, saved = Show {}
+  for (label, title, extension) in drawn.first_items(30) {
+    listing.write("{labels[label]}{titles[title]}{extensions[extension]}")
+  }
+
+  run(edit saved, edit listing, none)
+  tracks = listing.files.keys().sorted().filter(name => names.kind_of(name) == :track)
+  expect tracks == saved.tracks.map(track => track.file.name)
+  for index, name in tracks { expect name.starts_with((index + 1).zero_pad(2)) }
+
+  // What the watcher did asks for nothing more.
+  settled = listing.names()
+  run(edit saved, edit listing, none)
+  expect listing.names() == settled
+}
+
 // The model is a plain list of the tracks, in the order that she means. It knows a file by its
 // inode.
 data ModelTrack { audio: Int, notes: Int?, title: Text }

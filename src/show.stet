@@ -41,6 +41,12 @@ pub spec fn Show.has(self, file: File) -> Bool {
   (any track in @tracks { track.has(file) }) or @strays.has(file)
 }
 
+pub spec fn Show.has_no_renames(self) -> Bool {
+  every file: File {
+    if @has(file) { file.next is none }
+  }
+}
+
 pub fn Show.files(self) -> List<File> {
   claim every file: File { result.has(file) == @has(file) }
 
