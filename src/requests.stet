@@ -1,11 +1,12 @@
 // Reads her requests from the differences between the show that was saved and the folder as it is.
 // Events play no part in that, so what she did while the watcher was off counts just the same.
-part request_rules
+part recovery, request_rules
 
 import ./names { Label }
 import ./notes
 import ./order { Entry, Request }
 import ./recognize
+import ./renumber
 import ./show { File, Show, Track }
 
 // Returns the show that she means, with its files under the names that they have now. `files` are
@@ -31,6 +32,17 @@ pub fn interpret(saved: Show, files: [File]) -> Show {
   // A track that she gave a new number is on the right side of each one that she didn't touch.
   claim if heard.all_distinct(file => file.name) { makes_moves(saved, heard, result.tracks, count) }
 
+  // A track that she didn't touch keeps its title, even while it's parked under another name.
+  claim if heard.all_distinct(file => file.name) {
+    every track in result.tracks {
+      every position, known in saved.tracks {
+        if heard.find(track.file) is some(index) and is_untouched(saved, position, heard, index) {
+          track.title == known.title
+        }
+      }
+    }
+  }
+
   // Notes that she hasn't touched stay with their track, wherever it goes, and no other gets them.
   claim if heard.all_distinct(file => file.name) and written.all_distinct(file => file.name) {
     every track in result.tracks {
@@ -55,6 +67,15 @@ pub fn interpret(saved: Show, files: [File]) -> Show {
       title: title_of(saved, positions[index], found[index].name, track_count),
     }
   })
+
+  prove every index, track in tracks {
+    every position, known in saved.tracks {
+      if is_untouched(saved, position, found, index) { track.title == known.title }
+    }
+  } by {
+    prove positions[index] == position
+    prove saved.tracks.map(each_track => each_track.file)[position].was_left_as(found[index])
+  }
 
   strays = notes.attach(edit tracks, positions, saved, of_kind(files, :notes), track_count)
   ordered = in_order(tracks, requests)
