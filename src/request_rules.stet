@@ -103,3 +103,17 @@ proof fn requests_give_order(
   claim keeps_untouched_order(saved, found, tracks)
   claim makes_moves(saved, found, tracks, count)
 }
+
+proof fn reordering(arranged: [Entry], entries: [Entry], tracks: [Track]) {
+  require is_permutation(arranged, entries), entries.size == tracks.size
+  require every index, entry in entries { entry.index == index }
+  require every entry in arranged { entry.index < tracks.size }
+  claim is_permutation(arranged.map(entry => tracks[entry.index]), tracks)
+
+  if tracks.first() is some(first) {
+    permutation_map(arranged, entries, entry => tracks.get(entry.index) else first)
+    prove entries.map(entry => tracks.get(entry.index) else first) == tracks
+    prove arranged.map(entry => tracks.get(entry.index) else first)
+      == arranged.map(entry => tracks[entry.index])
+  }
+}

@@ -148,9 +148,18 @@ fn in_order(tracks: [Track], requests: [Request]) -> List<Track> {
     entry.index < tracks.size and requests[entry.index] == entry.request
   }
 
-  ordered = arranged.map(entry => tracks[entry.index])
-  proof permutation_map(arranged, entries, entry => tracks.get(entry.index) else tracks[0])
-  prove entries.map(entry => tracks[entry.index]) == tracks
+  var ordered = List<Track>()
+  for entry in arranged { ordered.push(tracks[entry.index]) }
+  prove ordered == arranged.map(entry => tracks[entry.index])
+  proof reordering(arranged, entries, tracks)
+  prove every index, track in ordered {
+    if tracks.all_distinct(each_track => each_track.file.name) {
+      tracks.map(each_track => each_track.file).find(track.file) == arranged[index].index
+    }
+  } by {
+    prove tracks.map(each_track => each_track.file)[arranged[index].index] == track.file
+  }
+
   ordered
 }
 
