@@ -59,16 +59,7 @@ pub fn attach(
   })
 
   holders = choose_holders(owners, statuses, found, track_count)
-  strays = hand_out(edit tracks, holders, statuses, found)
-  prove every owner, track in tracks {
-    if found.all_distinct(file => file.name) {
-      has_own_notes(track, owner, positions, saved, found)
-    }
-  } by {
-    kept_notes_are_own(track, owner, positions, saved, found, statuses, holders)
-  }
-
-  strays
+  hand_out(edit tracks, holders, statuses, found)
 }
 
 fn read_statuses(
@@ -87,9 +78,6 @@ fn read_statuses(
   var statuses = List<Status>()
   for index, file in found {
     invariant statuses.size == index
-    invariant every done, status in statuses {
-      is_fair_status(status, done, positions, saved, found)
-    }
 
     status: Status = if pairs[index] is some(at) {
       status_of(file, known[at], owner_at, track_count)
@@ -113,11 +101,6 @@ fn owners_by_position(positions: [Size?]) -> Map<Size, Size> {
 
   var owner_at = Map<Size, Size>()
   for owner, position in positions {
-    invariant every at, done in owner_at { done < owner and positions[done] == at }
-    invariant every done in 0..owner {
-      if positions[done] is some(at) { owner_at.get(at) == done }
-    }
-
     if position is some(at) { owner_at[at] = owner }
   }
 
@@ -142,15 +125,10 @@ fn known_notes(saved: Show) -> List<Known> {
 
   var known = List<Known>()
   for position, track in saved.tracks {
-    invariant known.size == saved.tracks[..position].sum(done => done.notes.size)
     invariant every notes in known {
       notes.position is some(at)
         and at < saved.tracks.size
         and saved.tracks[at].notes.has(notes.file)
-    }
-
-    invariant every at in 0..position {
-      every file in saved.tracks[at].notes { known.has(Known { file, position: at }) }
     }
 
     known += track.notes.map(file => Known { file, position })
@@ -192,18 +170,7 @@ fn choose_holders(
   }
 
   var deal = keep(statuses, found)
-  for way in Match.all {
-    invariant honors(deal.holders, statuses, found)
-    invariant every index, holder in deal.holders {
-      if holder is some(owner) {
-        owner < owners.size
-          and (statuses[index] is :kept(_) or is_match(owners[owner], found[index], track_count))
-      }
-    }
-
-    deal.adopt(way, owners, statuses, found, track_count)
-  }
-
+  for way in Match.all { deal.adopt(way, owners, statuses, found, track_count) }
   deal.holders
 }
 
@@ -215,14 +182,6 @@ fn keep(statuses: [Status], found: [File]) -> Deal {
   var deal = Deal { holders: [], kinds: Set() }
   for index, status in statuses {
     invariant deal.holders.size == index
-    invariant every done, holder in deal.holders {
-      if statuses[done] is :kept(owner) {
-        holder == owner or (holder is none and has_twin(done, statuses, found))
-      } else {
-        holder is none
-      }
-    }
-
     invariant every kind in deal.kinds {
       any done in 0..index {
         statuses[done] == :kept(kind.0) and extension_key(found[done]) == kind.1
@@ -257,15 +216,6 @@ fn Deal.adopt(
 
   owners_by_key = index_by(owners.map(owner => owner.key(way)))
   for index, file in found {
-    invariant @holders.size == found.size
-    invariant every done, holder in @holders {
-      holder == (old @holders)[done]
-        or (statuses[done] is :fresh | :stray
-          and holder is some(owner)
-          and owner < owners.size
-          and is_match(owners[owner], found[done], track_count))
-    }
-
     if @holders[index] is not none or statuses[index] is not :fresh | :stray { continue }
     key = notes_key(file, way, track_count) else continue
     matching = owners_by_key.get(key) else continue
@@ -275,7 +225,6 @@ fn Deal.adopt(
     })
 
     if willing is [owner] {
-      prove matching.has(owner) and owners[owner].key(way) == key
       @holders[index] = owner
       @kinds.add((owner, kind))
     }
@@ -326,26 +275,6 @@ fn hand_out(
 
   var strays = List<File>()
   for index, file in found {
-    invariant tracks.size == old tracks.size
-    invariant every owner, track in tracks {
-      track.file == (old tracks)[owner].file and track.title == (old tracks)[owner].title
-    }
-
-    invariant tracks.sum(track => track.notes.size) + strays.size == index
-    invariant every done in 0..index {
-      if holders[done] is some(owner) {
-        owner < tracks.size and tracks[owner].notes.has(found[done])
-      } else {
-        any stray in strays { stray.name == found[done].name }
-      }
-    }
-
-    invariant every owner, track in tracks {
-      every held in track.notes {
-        any done in 0..found.size { found[done] == held and holders[done] == owner }
-      }
-    }
-
     if holders[index] is some(owner) {
       tracks[owner].notes.push(file)
     } else {

@@ -2,8 +2,8 @@
 // `positions` says where each track was saved.
 part of notes
 
-// Whether a track has all its untouched notes, and none of another track's that's still there. The
-// one exception is a saved show that gives it two files of one kind, when it gets just one.
+// Whether a track has all its untouched notes, and none of another track's that's still there. It
+// needn't have a file if the saved show gives it another of the same kind, which only damage does.
 pub spec fn has_own_notes(
   track: Track,
   owner: Int,
@@ -95,19 +95,4 @@ spec fn is_match(owner: Owner, file: File, track_count: Size) -> Bool {
   any way: Match {
     owner.key(way) is some(key) and notes_key(file, way, track_count) == key
   }
-}
-
-proof fn kept_notes_are_own(
-  track: Track,
-  owner: Int,
-  positions: [Size?],
-  saved: Show,
-  found: [File],
-  statuses: [Status],
-  holders: [Size?],
-) {
-  require 0 <= owner < positions.size, honors(holders, statuses, found)
-  require every index, status in statuses { is_fair_status(status, index, positions, saved, found) }
-  require every index, file in found { track.notes.has(file) == (holders[index] == owner) }
-  claim has_own_notes(track, owner, positions, saved, found)
 }

@@ -150,34 +150,6 @@ fn Pairing.match_marks(edit self, known: [Mark?], found: [Mark?]) {
 
   (known_indexes, found_indexes) = (only_indexes(known), only_indexes(found))
   for index, found_mark in found {
-    invariant @of_known.size == known.size and @of_found.size == found.size
-    invariant every i, at in @of_found {
-      if at is some(k) { k < @of_known.size and @of_known[k] == i }
-    }
-
-    invariant every at, i in @of_known {
-      if i is some(j) { j < @of_found.size and @of_found[j] == at }
-    }
-
-    invariant every i, at in old @of_found { at is none or @of_found[i] == at }
-    invariant every i, at in @of_found {
-      if at is some(k) {
-        (old @of_found)[i] == k or (i < index and found[i] is not none and known[k] == found[i])
-      }
-    }
-
-    invariant every i in 0..index {
-      every at in 0..known.size {
-        if found[i] is some(m)
-            and is_only(found, i, m)
-            and is_only(known, at, m)
-            and (old @of_found)[i] is none
-            and (old @of_known)[at] is none {
-          @of_found[i] == at
-        }
-      }
-    }
-
     mark = found_mark else continue
     if found_indexes.get(mark) is some(some(_)) and known_indexes.get(mark) is some(some(at)) {
       if @of_found[index] is none and @of_known[at] is none {
@@ -209,10 +181,6 @@ fn only_indexes(marks: [Mark?]) -> Map<Mark, Size?> {
   for index, found in marks {
     invariant every m, i in indexes {
       (any j in 0..index { marks[j] == m }) and if i is some(j) { j < marks.size and marks[j] == m }
-    }
-
-    invariant every i in 0..index {
-      if marks[i] is some(m) and is_only(marks, i, m) { indexes.get(m) is some(some(j)) and j == i }
     }
 
     mark = found else continue

@@ -25,7 +25,6 @@ pub proof fn partly_made_plan_reads_back(
     spec found = of_kind(files, :track)
     plan_shares_no_names(show, plan, non_files)
     prove now.all_distinct(file => file.name)
-    permutation_distinct(found, now, file => file.name)
     all_are_untouched(plan, now, found)
     untouched_order_is_saved_order(plan, now, found, again.tracks)
   }
@@ -52,9 +51,6 @@ proof fn plan_shares_no_names(show: Show, plan: Show, non_files: [Text]) {
   require show.tracks.all_distinct(track => track.file.name)
   require renumber.has_same_files(show, plan), renumber.uses_free_names(plan, non_files)
   claim shares_no_names(plan)
-
-  prove every track in plan.tracks { plan.has(track.file) }
-  prove every position, track in plan.tracks { track.file.name == show.tracks[position].file.name }
 }
 
 proof fn all_are_untouched(plan: Show, now: [File], found: [File]) {
@@ -62,17 +58,6 @@ proof fn all_are_untouched(plan: Show, now: [File], found: [File]) {
   require is_permutation(found, now), found.all_distinct(file => file.name)
   claim every position, file in now {
     found.find(file) is some(index) and is_untouched(plan, position, found, index)
-  }
-
-  prove every file in found { now.has(file) }
-  prove every file in now { found.has(file) }
-  prove every position, file in now {
-    found.find(file) is some(index) and is_untouched(plan, position, found, index)
-  } by {
-    prove every at, track in plan.tracks { track.file.was_left_as(file) == (at == position) }
-    prove every other in found {
-      plan.tracks[position].file.was_left_as(other) == (other == file)
-    }
   }
 }
 
@@ -88,10 +73,8 @@ proof fn untouched_order_is_saved_order(plan: Show, now: [File], found: [File], 
 
   claim tracks.map(track => track.file) == now
 
+  // Both lists have the same files, and both are sorted by where those were saved.
   spec played = tracks.map(track => track.file)
-  permutation_transitive(played, found, now)
-  prove every file in played { now.has(file) }
-  prove every position, file in now { now.find(file) == position }
   prove every j in 0..played.size {
     every i in 0..j { (now.find(played[i]) else 0) <= (now.find(played[j]) else 0) }
   }

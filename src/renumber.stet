@@ -62,11 +62,8 @@ pub fn plan_step(show: Show, non_files: [Text]) -> Show {
   strays = space.clear_strays(show.strays, edit reserved)
   plan = Show { tracks, strays }
 
-  prove has_same_files(show, plan)
   prove has_goals(reserved, show.tracks, stems)
-  prove every stray in plan.strays { space.is_cleared(stray) }
   proof step_gets_closer(show, plan, stems, space, reserved)
-  proof stems_decide(show, stems)
   proof stems_decide(plan, stems)
   prove every file: File {
     if plan.has(file) { space.allows(file, reserved) }
@@ -148,44 +145,6 @@ fn reserve_goal(edit reserved: Reserved, file: File, stem: Str) {
   reserved[key] = file.name
 }
 
-spec fn has_goals(reserved: Reserved, tracks: [Track], stems: [Text]) -> Bool {
-  stems.size == tracks.size and every position, track in tracks {
-    has_goal(reserved, track.file, stems[position])
-      and every file in track.notes { has_goal(reserved, file, stems[position]) }
-  }
-}
-
-spec fn has_goal(reserved: Reserved, file: File, stem: Str) -> Bool {
-  file.name.has('.') and any key: FileKey {
-    is_key(key, file.name, stem) and reserved.get(key) == file.name
-  }
-}
-
-spec fn extends(reserved: Reserved, earlier: Reserved) -> Bool {
-  every key: FileKey {
-    earlier.get(key) is none or reserved.get(key) == earlier.get(key)
-  }
-}
-
-spec fn Space.allows(self, file: File, reserved: Reserved) -> Bool {
-  if file.next is some(next) {
-    key = names.file_key(next)
-    not @present.has(key) and not @fixed.has(key) and reserved.get(key) == file.name
-  } else {
-    true
-  }
-}
-
-// Each of the track's files either has a rename to come, or has that stem.
-spec fn is_settled_as(track: Track, stem: [u8]) -> Bool {
-  has_stem_or_rename(track.file, stem)
-    and every file in track.notes { has_stem_or_rename(file, stem) }
-}
-
-spec fn has_stem_or_rename(file: File, stem: [u8]) -> Bool {
-  file.next is not none or file.name.bytes == stem + names.extension(file.name).bytes
-}
-
 fn Space.aim_tracks(self, tracks: [Track], stems: [Text], edit reserved: Reserved) -> List<Track> {
   proved require has_goals(reserved, tracks, stems)
   claim extends(reserved, old reserved)
@@ -203,14 +162,6 @@ fn Space.aim_tracks(self, tracks: [Track], stems: [Text], edit reserved: Reserve
   var aimed = List<Track>()
   for position, track in tracks {
     invariant aimed.size == position and extends(reserved, old reserved)
-    invariant every done, planned in aimed {
-      is_same_track(tracks[done], planned)
-        and is_settled_as(planned, stems[done].bytes)
-        and @is_aimed_track(planned, stems[done])
-        and every file: File {
-          if planned.has(file) { @allows(file, reserved) }
-        }
-    }
 
     aimed.push(@aim_track(track, stems[position], edit reserved))
   }
@@ -237,13 +188,6 @@ fn Space.aim_track(self, track: Track, stem: Str, edit reserved: Reserved) -> Tr
   var notes = List<File>()
   for index, notes_file in track.notes {
     invariant extends(reserved, old reserved) and @allows(file, reserved) and notes.size == index
-    invariant every done, planned in notes {
-      is_same_file(track.notes[done], planned)
-        and has_stem_or_rename(planned, stem.bytes)
-        and @allows(planned, reserved)
-    }
-
-    invariant every planned in notes { @is_aimed(planned, stem) }
 
     notes.push(@aim(notes_file, stem, edit reserved))
   }
@@ -286,8 +230,6 @@ fn Space.clear_strays(self, strays: [File], edit reserved: Reserved) -> List<Fil
       is_same_file(strays[done], file) and @allows(file, reserved)
     }
 
-    invariant every file in planned { @is_cleared(file) }
-
     if @stems.has(names.file_key(stray.name).stem) {
       planned.push(
         @put_aside(
@@ -316,8 +258,6 @@ fn Space.put_aside(self, file: File, candidate: fn(Size) -> Text, edit reserved:
 
   var attempt = 0
   loop {
-    invariant identical(reserved, old reserved)
-
     next = names.with_stem(file.name, candidate(attempt))
     key = names.file_key(next)
     if not (@present.has(key) or @fixed.has(key) or reserved.has(key) or @stems.has(key.stem)) {

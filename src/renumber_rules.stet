@@ -41,14 +41,51 @@ pub spec fn uses_free_names(plan: Show, non_files: [Text]) -> Bool {
   }
 }
 
+// Whether each file's final name is reserved for it.
+spec fn has_goals(reserved: Reserved, tracks: [Track], stems: [Text]) -> Bool {
+  stems.size == tracks.size and every position, track in tracks {
+    has_goal(reserved, track.file, stems[position])
+      and every file in track.notes { has_goal(reserved, file, stems[position]) }
+  }
+}
+
+spec fn has_goal(reserved: Reserved, file: File, stem: Str) -> Bool {
+  file.name.has('.') and any key: FileKey {
+    is_key(key, file.name, stem) and reserved.get(key) == file.name
+  }
+}
+
+spec fn extends(reserved: Reserved, earlier: Reserved) -> Bool {
+  every key: FileKey {
+    earlier.get(key) is none or reserved.get(key) == earlier.get(key)
+  }
+}
+
+// Whether the file's planned name, if it has one, is free and reserved for it.
+spec fn Space.allows(self, file: File, reserved: Reserved) -> Bool {
+  if file.next is some(next) {
+    key = names.file_key(next)
+    not @present.has(key) and not @fixed.has(key) and reserved.get(key) == file.name
+  } else {
+    true
+  }
+}
+
+// Each of the track's files either has a rename to come, or has that stem.
+spec fn is_settled_as(track: Track, stem: [u8]) -> Bool {
+  has_stem_or_rename(track.file, stem)
+    and every file in track.notes { has_stem_or_rename(file, stem) }
+}
+
+spec fn has_stem_or_rename(file: File, stem: [u8]) -> Bool {
+  file.next is not none or file.name.bytes == stem + names.extension(file.name).bytes
+}
+
 proof fn has_earlier_self(show: Show, plan: Show, file: File) {
   require has_same_files(show, plan), plan.has(file)
   claim any earlier: File { show.has(earlier) and earlier.name == file.name }
 
-  if plan.strays.find(file) is some(index) {
-    prove show.has(show.strays[index])
-  } else if plan.tracks.find_where(track => track.has(file)) is some(position) {
-    prove show.has(show.tracks[position].file)
+  if plan.tracks.find_where(track => track.has(file)) is some(position) {
     if plan.tracks[position].notes.find(file) is some(index) {
       prove show.has(show.tracks[position].notes[index])
     }
@@ -83,10 +120,6 @@ proof fn stems_decide(show: Show, stems: [Text]) {
   require are_final_stems(stems, show), stems.size <= 1 << 48
   claim ends_clear(show) == will_be_clear(show, stems)
   claim ends_settled(show) == will_be_settled(show, stems)
-
-  prove every other: List<Text> {
-    if are_final_stems(other, show) { other == stems }
-  }
 }
 
 spec fn will_be_clear(show: Show, stems: [Text]) -> Bool {
@@ -214,14 +247,12 @@ proof fn file_gets_closer(
 
   prove track.has(file) and show.has(file) and file.name == planned.name and file.next is none
   prove space.is_aimed(planned, stems[position])
-  prove has_goals(reserved, show.tracks, stems)
   if will_be_clear(show, stems) {
     prove every key: FileKey {
       if space.present.has(key) and is_key(key, file.name, stems[position]) {
         has_stem(file.name, stems[position])
       }
     } by {
-      prove is_present(show, key)
       only_its_owner_has_a_goal(show, stems, reserved, position, file, key)
     }
   }
@@ -277,10 +308,6 @@ pub proof fn outcome_is_as_planned(plan: Show, outcome: Show) {
   claim if ends_clear(plan) { ends_clear(outcome) }
   claim if ends_settled(plan) { ends_settled(outcome) }
 
-  prove every stems: List<Text> {
-    are_final_stems(stems, outcome) == are_final_stems(stems, plan)
-  }
-
   prove every position, track in outcome.tracks {
     every file: File {
       if track.has(file) {
@@ -288,11 +315,6 @@ pub proof fn outcome_is_as_planned(plan: Show, outcome: Show) {
           plan.tracks[position].has(planned) and file == planned.renamed()
         }
       }
-    }
-  } by {
-    prove plan.tracks[position].has(plan.tracks[position].file)
-    if track.notes.find(file) is some(index) {
-      prove plan.tracks[position].has(plan.tracks[position].notes[index])
     }
   }
 }

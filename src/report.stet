@@ -40,9 +40,6 @@ pub fn running_order(show: Show, notes: [TrackNotes]) -> Text {
   }
 
   page = sheet + footnotes(show)
-  prove every done in 1..notes.size { appears_in(page, changeover(done, rows, notes)) } by {
-    still_appears(sheet, changeover(done, rows, notes), page, 0)
-  }
 
   page
 }
@@ -155,10 +152,6 @@ fn listed(items: [Name], if_empty: Str) -> Text {
   if items.is_empty() { return if_empty }
   var text = ""
   for index, item in items {
-    invariant every done in items[..index] {
-      appears_in(text, printf.replace_control_chars(done.text))
-    }
-
     spec earlier = text
     if index > 0 { text.add(", ") }
     text.add(printf.replace_control_chars(item.text))

@@ -113,7 +113,5 @@ proof fn reordering(arranged: [Entry], entries: [Entry], tracks: [Track]) {
   if tracks.first() is some(first) {
     permutation_map(arranged, entries, entry => tracks.get(entry.index) else first)
     prove entries.map(entry => tracks.get(entry.index) else first) == tracks
-    prove arranged.map(entry => tracks.get(entry.index) else first)
-      == arranged.map(entry => tracks[entry.index])
   }
 }

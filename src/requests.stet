@@ -74,7 +74,6 @@ pub fn interpret(saved: Show, files: [File]) -> Show {
     }
   } by {
     prove positions[index] == position
-    prove saved.tracks.map(each_track => each_track.file)[position].was_left_as(found[index])
   }
 
   strays = notes.attach(edit tracks, positions, saved, of_kind(files, :notes), track_count)
@@ -87,7 +86,6 @@ pub fn interpret(saved: Show, files: [File]) -> Show {
     requests_give_order(saved, found, requests, ordered, track_count)
   }
 
-  prove every track in tracks { ordered.has(track) }
   prove every track in ordered { tracks.has(track) }
   prove every owner, track in tracks {
     if found.all_distinct(file => file.name) { found.find(track.file) == owner }
@@ -156,8 +154,6 @@ fn in_order(tracks: [Track], requests: [Request]) -> List<Track> {
     if tracks.all_distinct(each_track => each_track.file.name) {
       tracks.map(each_track => each_track.file).find(track.file) == arranged[index].index
     }
-  } by {
-    prove tracks.map(each_track => each_track.file)[arranged[index].index] == track.file
   }
 
   ordered

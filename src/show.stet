@@ -51,11 +51,7 @@ pub fn Show.files(self) -> List<File> {
   claim every file: File { result.has(file) == @has(file) }
 
   var files = List<File>()
-  for position, track in @tracks {
-    invariant every file: File {
-      files.has(file) == any done in 0..position { @tracks[done].has(file) }
-    }
-
+  for track in @tracks {
     files.push(track.file)
     files.extend(track.notes)
   }
@@ -88,12 +84,7 @@ pub fn Show.renames(self) -> List<Rename> {
 pub fn Show.finish_renames(edit self) {
   claim @is_outcome_of(old self)
 
-  for position, edit track in @tracks {
-    invariant @tracks.size == old @tracks.size and @strays == old @strays
-    invariant every at, now in @tracks {
-      if at < position { now.is_outcome_of((old @tracks)[at]) } else { now == (old @tracks)[at] }
-    }
-
+  for edit track in @tracks {
     track.file.finish_rename()
     finish_each(edit track.notes)
   }
