@@ -146,3 +146,8 @@ test "a dancer is the same whichever way the notes were saved" {
     expect decode(saved) == text
   }
 }
+
+test "bullets and dashes that Notepad saved as ANSI don't hide a dancer" {
+  notes = concat(["Dancers:\r\n", [0x95], " Bea\r\n", [0x95], " Ava ", [0x96], " solo"])
+  expect flagged(decode(notes), "Dancers: Ava, Bea") == "Ava|Bea"
+}
