@@ -53,7 +53,7 @@ Notes
 - If either of two tracks names no costume, or several, the dancers that they share are flagged.
   `Costumes: red, gold` names two and `Costume: red, gold` one. "?", "TBA" and "TBD" name none.
 - A track that lists no dancers counts as a break, and the running order shows "(none listed)" for it.
-- Notes are read as UTF-8, or as UTF-16 if they say so. A line that's neither is read as Latin-1.
+- Notes are read as UTF-8, or as UTF-16 if they say so. A line that's neither is read as Windows-1252.
 
 Renumbering
 - The watcher settles the folder as soon as it starts. Only one `watch` or `settle` can run in it.

@@ -1,4 +1,5 @@
 // Who dances in a track and what they wear, as its notes say, and who has to change in a hurry.
+import charset
 import unicode
 
 // Two spellings with the same `key` are the same dancer, or the same costume.
@@ -35,7 +36,8 @@ pub fn decode(bytes: [u8]) -> Text {
   }
 
   lines = (bytes.strip_prefix("\u{feff}") else bytes).split('\n')
-  lines.map(line => line.utf8().map(text => "{text}") else Text.from_latin1(line)).join("\n")
+  ansi = charset.table_for(:windows_1252)
+  lines.map(line => line.utf8().map(text => "{text}") else ansi.decode_lossy(line)).join("\n")
 }
 
 // Adds what these notes say. They can have anything else in them too.
