@@ -151,3 +151,9 @@ test "bullets and dashes that Notepad saved as ANSI don't hide a dancer" {
   notes = concat(["Dancers:\r\n", [0x95], " Bea\r\n", [0x95], " Ava ", [0x96], " solo"])
   expect flagged(decode(notes), "Dancers: Ava, Bea") == "Ava|Bea"
 }
+
+test "a mark beside a name doesn't hide the dancer" {
+  list = each("\n● Bea\n● Ava", "Bea | Ava", "Bea\tAva", "Bea or Ava", "Bea. Ava.", "Ava?", "“Ava”")
+  expect flagged("Dancers: {list}", "Dancers: Ava") == "Ava"
+  expect flagged("Dancers: D’Arcy", "Dancers: D'Arcy") == "D'Arcy"
+}
