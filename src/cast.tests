@@ -157,3 +157,27 @@ test "a mark beside a name doesn't hide the dancer" {
   expect flagged("Dancers: {list}", "Dancers: Ava") == "Ava"
   expect flagged("Dancers: D’Arcy", "Dancers: D'Arcy") == "D'Arcy"
 }
+
+// Every character but letters, accents, digits, the brackets of a remark and the colon of a
+// heading.
+fn all_marks() -> List<Char> {
+  codes = List.filled_by(0x1fb00, code => u32(code))
+  codes.filter_map(code => Char.of(code)).filter(char => {
+    kind = unicode.category(char).label
+    (kind[0] is 'C' | 'P' | 'S' | 'Z') and kind != "Cn" and char is not '(' | '[' | ':'
+  })
+}
+
+test "whatever mark is before or after her name, a dancer is flagged" {
+  for mark in all_marks() {
+    for entry in ["{mark} Ava", "Ava{mark}", "{mark}Ava{mark}"] {
+      expect flagged("Dancers:\n{entry}\nBea", "Dancers: Ava, Bea") == "Ava|Bea"
+    }
+  }
+}
+
+test "whatever symbol is between two names, both are flagged" {
+  for mark in all_marks().filter(char => unicode.category(char).label is "Sm" | "So") {
+    expect flagged("Dancers: Ava {mark} Bea", "Dancers: Ava, Bea") == "Ava|Bea"
+  }
+}
