@@ -44,9 +44,10 @@ Notes
   would pass for another track's, they're renamed to `unused 04 Tango.txt`. A track that she renames
   to their very name, title and all, picks them up too. If they have no title, no track gets them
   until she renames or edits them.
-- Dancers are separated by commas, semicolons, colons, `&`, `/`, `+`, a dash between spaces or "and",
-  or listed on the lines below `Dancers:`, with bullets, numbers or neither. Case and remarks in
-  brackets don't count, even in `Dancers (6):`. "Everyone but Ava" counts as everyone.
+- Dancers are separated by commas, semicolons, colons, full stops, tabs, symbols such as `&`, `/` and
+  `|`, a dash between spaces, "and" or "or", or listed on the lines below `Dancers:`, with bullets,
+  numbers or neither. Case, punctuation and remarks in brackets don't count, even in `Dancers (6):`.
+- "Everyone but Ava" counts as everyone.
 - A list of dancers ends at the next heading with a colon, such as `Lights: blue`. After a blank line,
   or after names on the `Dancers:` line itself, it also ends at a line without a bullet that reads
   like a sentence or starts with `#`. A short remark such as `Blackout` can be taken for a dancer.

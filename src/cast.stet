@@ -101,7 +101,9 @@ fn looks_like_names(line: Str, max_words: Size) -> Bool {
 }
 
 fn Cast.add_dancers(edit self, list: Str) {
-  for dancer in split_names(list) {
+  for name in split_names(with_commas(without_bullet(list))) {
+    dancer = Name { ..name, key: spelling(name.text) }
+
     // "Everyone but Ava" counts as everyone.
     opening = unicode.words(dancer.key).split_where(word => word is "but" | "except")[0].join(" ")
     if words_for_everyone.has(opening) {
@@ -110,6 +112,25 @@ fn Cast.add_dancers(edit self, list: Str) {
       add_new(edit @dancers, dancer)
     }
   }
+}
+
+// Puts a comma wherever else a dancer's name ends: at a tab, a symbol or the end of a sentence.
+fn with_commas(list: Str) -> Text {
+  pieces = unicode.split_where(list, char => {
+    char is '\t' | '•' | '·' | '—' or unicode.category(char) is :math_symbol | :other_symbol
+  })
+
+  unicode.words(pieces.join(","))
+    .map(word => if word.size > 2 and ends_sentence(word) { "{word}," } else { "{word}" })
+    .join(" ")
+}
+
+fn ends_sentence(word: Str) -> Bool { word.bytes is [.., last, '.'] and not last.is_digit() }
+
+// Only the letters and digits of a name say who it is, so "Ava?" is Ava and D’Arcy is D'Arcy.
+fn spelling(name: Str) -> Text {
+  words = unicode.split_where(name, char => unicode.category(char).label[0] is not 'L' | 'M' | 'N')
+  unicode.name_key(words.filter(word => not word.is_empty()).join(" "))
 }
 
 // Remarks count here, since "red (with hat)" isn't "red", and "Costume (Ava): red" isn't
@@ -135,7 +156,7 @@ fn split_names(list: Str) -> List<Name> {
   names
 }
 
-fn is_joining_word(word: Str) -> Bool { word.lower_ascii() is "and" | "-" | "–" | "—" }
+fn is_joining_word(word: Str) -> Bool { word.lower_ascii() is "and" | "or" | "-" | "–" | "—" }
 
 fn ends_in_separator(line: Str) -> Bool {
   last_word = unicode.words(line).last() else return false
