@@ -181,3 +181,5 @@ test "whatever symbol is between two names, both are flagged" {
     expect flagged("Dancers: Ava {mark} Bea", "Dancers: Ava, Bea") == "Ava|Bea"
   }
 }
+
+expect flagged("Dancers: the whole team", "Dancers: Ava") == "Ava"
