@@ -183,3 +183,25 @@ test "whatever symbol is between two names, both are flagged" {
 }
 
 expect flagged("Dancers: the whole team", "Dancers: Ava") == "Ava"
+
+test "any usual way to say the whole team counts as everyone" {
+  var phrases: List<Text> = ["All", "Everyone", "everybody", "all 12 dancers", "all of us"]
+  for article in ["", "The "] {
+    for extent in ["whole", "Full", "entire"] {
+      for group in ["team", "cast", "company", "squad", "dance team"] {
+        phrases.push("{article}{extent} {group}")
+      }
+    }
+  }
+
+  for phrase in phrases {
+    for ending in ["", "!", " else", " but Bea", " minus Bea", " on stage", " (12)"] {
+      expect flagged("Dancers: Cleo, {phrase}{ending}", "Dancers: Ava") == "Ava"
+    }
+  }
+}
+
+test "a name or a remark that only has such a word in it isn't everyone" {
+  entry = each("Allie", "Ava Fuller", "Ava - full turn", "Team captain", "Ava (all 8 counts)")
+  expect not cast_of("Dancers: {entry}").is_everyone
+}
