@@ -47,7 +47,8 @@ Notes
 - Dancers are separated by commas, semicolons, colons, full stops, tabs, symbols such as `&`, `/` and
   `|`, a dash between spaces, "and" or "or", or listed on the lines below `Dancers:`, with bullets,
   numbers or neither. Case, punctuation and remarks in brackets don't count, even in `Dancers (6):`.
-- "Everyone but Ava" counts as everyone.
+- An entry that starts with "all", "everyone" or "everybody", or with a phrase such as "the whole
+  team", counts as everyone. So do "everyone but Ava" and "all seniors".
 - A list of dancers ends at the next heading with a colon, such as `Lights: blue`. After a blank line,
   or after names on the `Dancers:` line itself, it also ends at a line without a bullet that reads
   like a sentence or starts with `#`. A short remark such as `Blackout` can be taken for a dancer.

@@ -7,10 +7,6 @@ pub data Name { text: Text, key: Text }
 
 pub data Cast { dancers: List<Name> = [], is_everyone: Bool = false, costumes: List<Name> = [] }
 
-const words_for_everyone: List<Text> = [
-  "all", "all dancers", "everybody", "everyone", "full cast", "full team", "whole team",
-]
-
 const words_for_undecided: List<Text> = ["?", "tba", "tbd"]
 
 const separators = ascii_set(",;:&/+")
@@ -103,14 +99,17 @@ fn looks_like_names(line: Str, max_words: Size) -> Bool {
 fn Cast.add_dancers(edit self, list: Str) {
   for name in split_names(with_commas(without_bullet(list))) {
     dancer = Name { ..name, key: spelling(name.text) }
+    if means_everyone(dancer.key) { @is_everyone = true } else { add_new(edit @dancers, dancer) }
+  }
+}
 
-    // "Everyone but Ava" counts as everyone.
-    opening = unicode.words(dancer.key).split_where(word => word is "but" | "except")[0].join(" ")
-    if words_for_everyone.has(opening) {
-      @is_everyone = true
-    } else {
-      add_new(edit @dancers, dancer)
-    }
+// Whatever follows is ignored, so "everyone but Ava" and "all seniors" count too.
+fn means_everyone(key: Str) -> Bool {
+  match unicode.words(key.trim_prefix("the ")) {
+    ["all" | "everybody" | "everyone", ..] => true
+    ["entire" | "full" | "whole", ..] =>
+      unicode.words(key).any(word => word is "cast" | "company" | "squad" | "team")
+    else => false
   }
 }
 
