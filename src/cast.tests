@@ -205,3 +205,13 @@ test "a name or a remark that only has such a word in it isn't everyone" {
   entry = each("Allie", "Ava Fuller", "Ava - full turn", "Team captain", "Ava (all 8 counts)")
   expect not cast_of("Dancers: {entry}").is_everyone
 }
+
+test "dancers are read when their line has the costume too" {
+  notes = each("Dancers: Bea, Ava  Costume: red", "Costume: red; Dancers: Ava", "Lead dancer: Ava")
+  expect flagged(notes, "Dancers: Ava\nCostume: gold") == "Ava"
+}
+
+test "details below one dancer don't hide the next" {
+  notes = each("Dancers:\n- Bea\n  - Costume: red\n- Ava", "Dancers:\n  Front: Bea\n  Back: Ava")
+  expect flagged(notes, "Dancers: Ava\nCostume: gold") == "Ava"
+}
