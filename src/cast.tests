@@ -215,3 +215,34 @@ test "details below one dancer don't hide the next" {
   notes = each("Dancers:\n- Bea\n  - Costume: red\n- Ava", "Dancers:\n  Front: Bea\n  Back: Ava")
   expect flagged(notes, "Dancers: Ava\nCostume: gold") == "Ava"
 }
+
+fn expect_flagged(notes: Str) {
+  expect flagged(notes, "Dancers: Ava, Bea, Cleo\nCostume: gold") == "Ava|Bea|Cleo"
+}
+
+test "whatever shares a line with the dancers, they're all flagged" {
+  gap = each(". ", "; ", ", ", " | ", " - ", "\t", "  ")
+  for heading in ["Dancers:", "**Dancers:**", "Dancers (3):"] {
+    for before in ["", "Tango{gap}", "Costume: red{gap}", "Lights: blue{gap}"] {
+      for after in ["", "{gap}Costume: red", "{gap}**Costumes:** red, blue"] {
+        expect_flagged("{before}{heading} Ava, Bea, Cleo{after}")
+      }
+    }
+  }
+}
+
+test "whatever is indented below a dancer, the whole list is flagged" {
+  bullet = each("", "- ", "1. ", "● ")
+  for margin in ["  ", "\t"] {
+    for detail in ["Costume: red", "Enters: left", "solo"] {
+      for detail_bullet in ["", "- "] {
+        below = "\n{margin}{detail_bullet}{detail}"
+        expect_flagged("Dancers:\n{bullet}Ava{below}\n{bullet}Bea{below}\n{bullet}Cleo")
+      }
+    }
+
+    expect_flagged("Dancers:\n{margin}{bullet}Front: Ava, Bea\n{margin}{bullet}Back: Cleo")
+  }
+}
+
+expect dancers("Notes for dancers: smile\nNumber of dancers: 6") == ""
