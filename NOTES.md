@@ -49,9 +49,11 @@ Notes
   numbers or neither. Case, punctuation and remarks in brackets don't count, even in `Dancers (6):`.
 - An entry that starts with "all", "everyone" or "everybody", or with a phrase such as "the whole
   team", counts as everyone. So do "everyone but Ava" and "all seniors".
-- A list of dancers ends at the next heading with a colon, such as `Lights: blue`. After a blank line,
-  or after names on the `Dancers:` line itself, it also ends at a line without a bullet that reads
-  like a sentence or starts with `#`. A short remark such as `Blackout` can be taken for a dancer.
+- A list of dancers may start in the middle of a line, as in `Lead dancer: Ava`, but a costume can't.
+- A list of dancers ends at the next heading with a colon, such as `Lights: blue`, unless that's
+  indented below it. After a blank line, or after names on the `Dancers:` line itself, it also ends
+  at a line without a bullet that reads like a sentence or starts with `#`. A short remark such as
+  `Blackout` can be taken for a dancer.
 - If either of two tracks names no costume, or several, the dancers that they share are flagged.
   `Costumes: red, gold` names two and `Costume: red, gold` one. "?", "TBA" and "TBD" name none.
 - A track that lists no dancers counts as a break, and the running order shows "(none listed)" for it.

@@ -43,8 +43,19 @@ pub fn Cast.add_notes(edit self, notes: Str) {
     text = without_remarks(line)
     (heading, value) = text.cut(':')
     word = without_bullet(heading).lower_ascii()
-    if word is "dancer" | "dancers" {
-      list = without_marks(value else "")
+    is_costume = word is "costume" | "costumes"
+    if is_costume { @add_costumes(line, is_plural: word == "costumes") }
+
+    is_item = continues_list(state, list_heading, text)
+    new_list: Str? = if word is "dancer" | "dancers" {
+      value else ""
+    } else if is_item and not is_costume {
+      none
+    } else {
+      list_within(text)
+    }
+
+    if new_list.map(list => without_marks(list)) is some(list) {
       @add_dancers(list)
       list_heading = line
       state = if list.is_empty() or ends_in_separator(list) {
@@ -52,13 +63,12 @@ pub fn Cast.add_notes(edit self, notes: Str) {
       } else {
         :likely_over
       }
-    } else if word is "costume" | "costumes" {
-      state = :closed
-      @add_costumes(line, is_plural: word == "costumes")
+    } else if is_costume {
+      if indent(line) <= indent(list_heading) { state = :closed }
     } else if without_marks(text).is_empty() {
       if state is :plain { state = :plain_with_gap }
       if state is :bulleted { state = :likely_over }
-    } else if continues_list(state, list_heading, text) {
+    } else if is_item {
       @add_dancers(text)
       if ends_in_separator(text) {
         state = :awaiting_names
@@ -71,13 +81,31 @@ pub fn Cast.add_notes(edit self, notes: Str) {
   }
 }
 
+// Returns what follows a heading that isn't first on its line, as in "Tango. Dancers: Ava" or "Lead
+// dancer: Ava". "Notes for dancers:" is no such heading.
+fn list_within(line: Str) -> Str? {
+  var rest = line
+  while rest.cut(':') is (heading, some(value)) {
+    key = spelling(heading)
+    words = unicode.words(key)
+    if words is [.., "dancer" | "dancers"] and words is not [.., "for" | "of" | "to", _] {
+      return value
+    }
+
+    rest = value
+  }
+
+  none
+}
+
 fn continues_list(state: ListState, list_heading: Str, line: Str) -> Bool {
   if state is :closed { return false }
 
-  // "- Ava: solo" is an item of the list, unless the heading is an item on the same level.
+  // "- Ava: solo" is an item of the list, unless the heading is an item on the same level. So is
+  // "Front: Ava", if it's indented.
   if line.has(':') {
-    return has_bullet(line)
-      and (not has_bullet(list_heading) or indent(line) > indent(list_heading))
+    return indent(line) > indent(list_heading)
+      or (has_bullet(line) and not has_bullet(list_heading))
   }
 
   if has_bullet(line) { return true }
@@ -113,18 +141,23 @@ fn means_everyone(key: Str) -> Bool {
   }
 }
 
-// Puts a comma wherever else a dancer's name ends: at a tab, a symbol or the end of a sentence.
+// Puts a comma wherever else a dancer's name ends: at a tab, a symbol, the end of a sentence or the
+// heading of a costume.
 fn with_commas(list: Str) -> Text {
   pieces = unicode.split_where(list, char => {
     char is '\t' | '•' | '·' | '—' or unicode.category(char) is :math_symbol | :other_symbol
   })
 
-  unicode.words(pieces.join(","))
-    .map(word => if word.size > 2 and ends_sentence(word) { "{word}," } else { "{word}" })
+  unicode.words(pieces.join(", "))
+    .map(word => {
+      if spelling(word) is "costume" | "costumes" { return "," }
+      if ends_sentence(word) { "{word}," } else { "{word}" }
+    })
     .join(" ")
 }
 
-fn ends_sentence(word: Str) -> Bool { word.bytes is [.., last, '.'] and not last.is_digit() }
+// An initial doesn't, and nor does a list's number.
+fn ends_sentence(word: Str) -> Bool { word.bytes is [.., _, last, '.'] and not last.is_digit() }
 
 // Only the letters and digits of a name say who it is, so "Ava?" is Ava and D’Arcy is D'Arcy.
 fn spelling(name: Str) -> Text {
@@ -195,7 +228,8 @@ fn number_size(text: Str) -> Size {
 fn has_bullet(line: Str) -> Bool {
   text = unicode.trim(line)
   first = text.char_list().first() else return false
-  (is_bullet(first) and not text.starts_with("**")) or first == '+' or number_size(text) > 0
+  is_symbol = first == '+' or unicode.category(first) is :other_symbol | :private_use
+  (is_bullet(first) and not text.starts_with("**")) or is_symbol or number_size(text) > 0
 }
 
 fn indent(line: Str) -> Size { line.skip(0, ascii_set(" \t")) }
