@@ -246,3 +246,9 @@ test "whatever is indented below a dancer, the whole list is flagged" {
 }
 
 expect dancers("Notes for dancers: smile\nNumber of dancers: 6") == ""
+
+test "a costume that's only partly known doesn't rule out a change" {
+  expect needs_change("Costumes: gold, TBD", "Costume: gold")
+  expect needs_change("Costume: TBD (ask Kim)", "Costume: TBD (ask Kim)")
+  expect needs_change("Costume: black top,\nred skirt", "Costume: black top,\ngold skirt")
+}
