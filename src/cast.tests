@@ -252,3 +252,36 @@ test "a costume that's only partly known doesn't rule out a change" {
   expect needs_change("Costume: TBD (ask Kim)", "Costume: TBD (ask Kim)")
   expect needs_change("Costume: black top,\nred skirt", "Costume: black top,\ngold skirt")
 }
+
+// The ways of writing a costume in two parts, where a % stands for each.
+const layouts: List<Text> = [
+  "Costume: %, %",
+  "Costume: % (%)",
+  "Costumes: %, %",
+  "Costume: %\nCostume: %",
+  "Costume: %,\n%",
+  "Costume: % and\n%",
+  "Costume: %\n  %",
+  "Costumes: %\n- %",
+  "Costume:\n- %\n- %",
+]
+
+fn costume_in(layout: Str, first: Str, second: Str) -> Text {
+  layout.replace_first("%", first).replace_first("%", second)
+}
+
+test "a change is flagged if any part of the costume differs or is undecided" {
+  layout = layouts[each(0..layouts.size)]
+  expect needs_change(costume_in(layout, "black", "red"), costume_in(layout, "black", "gold"))
+  expect needs_change(costume_in(layout, "black", "red"), "Costume: black")
+  for unknown in ["?", "???", "red?", "TBA", "t.b.d.", "TBC", "still TBD", "to be decided"] {
+    for written in [costume_in(layout, "black", unknown), costume_in(layout, unknown, "black")] {
+      expect needs_change(written, written) and needs_change(written, "Costume: black")
+    }
+  }
+}
+
+test "what comes after a costume isn't part of it" {
+  notes = each("Costume: red\nEnter left", "Costume: red\n\n- Chair", "- Costume: red\n- Chair")
+  expect not needs_change(notes, "Costume: red\n  Lights: blue")
+}
