@@ -55,7 +55,8 @@ Notes
   at a line without a bullet that reads like a sentence or starts with `#`. A short remark such as
   `Blackout` can be taken for a dancer.
 - If either of two tracks names no costume, or several, the dancers that they share are flagged.
-  `Costumes: red, gold` names two and `Costume: red, gold` one. "?", "TBA" and "TBD" name none.
+  `Costumes: red, gold` names two and `Costume: red, gold` one. They're flagged too if a costume
+  goes on to another line, or has "?", "TBA", "TBC", "TBD" or "to be decided" anywhere in it.
 - A track that lists no dancers counts as a break, and the running order shows "(none listed)" for it.
 - Notes are read as UTF-8, or as UTF-16 if they say so. A line that's neither is read as Windows-1252.
 

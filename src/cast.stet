@@ -5,9 +5,14 @@ import unicode
 // Two spellings with the same `key` are the same dancer, or the same costume.
 pub data Name { text: Text, key: Text }
 
-pub data Cast { dancers: List<Name> = [], is_everyone: Bool = false, costumes: List<Name> = [] }
+pub data Cast {
+  dancers: List<Name> = [],
+  is_everyone: Bool = false,
+  costumes: List<Name> = [],
+  is_costume_unsure: Bool = false,  // Part of it is undecided, or goes on to another line.
+}
 
-const words_for_undecided: List<Text> = ["?", "tba", "tbd"]
+const words_for_undecided: List<Text> = ["decided", "tba", "tbc", "tbd", "undecided"]
 
 const separators = ascii_set(",;:&/+")
 const opening_brackets = ascii_set("([")
@@ -38,13 +43,15 @@ pub fn decode(bytes: [u8]) -> Text {
 
 // Adds what these notes say. They can have anything else in them too.
 pub fn Cast.add_notes(edit self, notes: Str) {
-  var state = ListState.closed, list_heading = ""
+  var state = ListState.closed, list_heading = "", costume_above = ""
   for line in notes.replace("\r\n", "\n").split_in(ascii_set("\r\n")) {
     text = without_remarks(line)
     (heading, value) = text.cut(':')
     word = without_bullet(heading).lower_ascii()
     is_costume = word is "costume" | "costumes"
     if is_costume { @add_costumes(line, is_plural: word == "costumes") }
+    if continues_costume(costume_above, line) { @is_costume_unsure = true }
+    costume_above = if is_costume { line } else { "" }
 
     is_item = continues_list(state, list_heading, text)
     new_list: Str? = if word is "dancer" | "dancers" {
@@ -171,10 +178,22 @@ fn Cast.add_costumes(edit self, line: Str, is_plural: Bool) {
   (heading, value) = line.cut(':')
   remark = heading[heading.find_in(opening_brackets) else heading.size..]
   written = "{remark} {without_marks(value else "")}"
+  if is_undecided(written) { @is_costume_unsure = true }
   costumes = if is_plural { split_names(written) } else { [name_of(written) else return] }
-  for costume in costumes {
-    if not words_for_undecided.has(costume.key) { add_new(edit @costumes, costume) }
-  }
+  for costume in costumes { add_new(edit @costumes, costume) }
+}
+
+fn is_undecided(costume: Str) -> Bool {
+  key = spelling(costume.replace(".", ""))
+  costume.has('?') or unicode.words(key).any(word => words_for_undecided.has(word))
+}
+
+// `above` is the line before this one if that gave a costume, and is empty otherwise.
+fn continues_costume(above: Str, line: Str) -> Bool {
+  if above.is_empty() or line.is_blank() or without_remarks(line).has(':') { return false }
+  ends_in_separator(above)
+    or indent(line) > indent(above)
+    or (has_bullet(line) and not has_bullet(above))
 }
 
 fn split_names(list: Str) -> List<Name> {
@@ -269,6 +288,8 @@ pub spec fn may_have_to_change(first: Cast, second: Cast, key: Text) -> Bool {
   keeps_costume = first.costumes.size == 1
     and second.costumes.size == 1
     and first.costumes[0].key == second.costumes[0].key
+    and not first.is_costume_unsure
+    and not second.is_costume_unsure
   dances(first, key) and dances(second, key) and not keeps_costume
 }
 
@@ -283,7 +304,11 @@ pub fn quick_change(first: Cast, second: Cast) -> QuickChange? {
     every dancer in change.dancers { first.dancers.has(dancer) or second.dancers.has(dancer) }
   }
 
-  if first.costumes is [worn] and second.costumes is [next] and worn.key == next.key { return none }
+  is_sure = not (first.is_costume_unsure or second.is_costume_unsure)
+  if is_sure and first.costumes is [worn] and second.costumes is [next] and worn.key == next.key {
+    return none
+  }
+
   if first.is_everyone and second.is_everyone {
     return QuickChange { dancers: [], is_everyone: true }
   }
