@@ -86,3 +86,9 @@ test "a track never gets two files that need one name, even if the saved show sa
   settle(edit show, edit listing)
   expect listing.names() == "01 A.mp3, 01 A.txt, other.txt"
 }
+
+test "notes for a track that already has some don't go to another with its title" {
+  start = "01 T.mp3, 01 T.txt, 02 B.mp3, 03 T.mp3"
+  expect after(start, "01 T.mp3>2b T.mp3, pause, +01 T.txt")
+    == "01 B.mp3, 01 T.txt, 02 T.mp3, 02 T.txt, 03 T.mp3"
+}
