@@ -161,11 +161,12 @@ fn choose_holders(
 
   claim honors(result, statuses, found)
 
-  // Other notes only go to a track that has their name, or had it, or has their title.
+  // Other notes only go to the one track that has their name, or had it, or has their title.
   claim every index, holder in result {
     if holder is some(owner) {
       owner < owners.size
-        and (statuses[index] is :kept(_) or is_match(owners[owner], found[index], track_count))
+        and (statuses[index] is :kept(_)
+          or is_only_match(owners, owner, found[index], statuses[index], track_count))
     }
   }
 
@@ -211,7 +212,7 @@ fn Deal.adopt(
       or (statuses[index] is :fresh | :stray
         and holder is some(owner)
         and owner < owners.size
-        and is_match(owners[owner], found[index], track_count))
+        and is_only_match(owners, owner, found[index], statuses[index], track_count))
   }
 
   owners_by_key = index_by(owners.map(owner => owner.key(way)))
@@ -235,6 +236,10 @@ fn Deal.adopt(
 fn index_by(keys: [Text?]) -> Map<Text, List<Size>> {
   claim every key, group in result {
     every index in group { index < keys.size and keys[index] == key }
+  }
+
+  claim every index, key in keys {
+    if key is some(text) { result.get(text) is some(group) and group.has(index) }
   }
 
   var groups = Map<Text, List<Size>>()

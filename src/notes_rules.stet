@@ -90,9 +90,18 @@ spec fn has_twin(index: Int, statuses: [Status], found: [File]) -> Bool {
   }
 }
 
-spec fn is_match(owner: Owner, file: File, track_count: Size) -> Bool {
+// Whether the notes fit that track in some way that they fit no other, even one that has notes.
+spec fn is_only_match(
+  owners: [Owner],
+  owner: Int,
+  file: File,
+  status: Status,
+  track_count: Size,
+) -> Bool {
   opaque
   any way: Match {
-    owner.key(way) is some(key) and notes_key(file, way, track_count) == key
+    notes_key(file, way, track_count) is some(key) and every other, track in owners {
+      (track.key(way) == key and track.may_adopt(status, way)) == (other == owner)
+    }
   }
 }
