@@ -221,11 +221,8 @@ fn Deal.adopt(
     key = notes_key(file, way, track_count) else continue
     matching = owners_by_key.get(key) else continue
     kind = extension_key(file)
-    willing = matching.filter(owner => {
-      not @kinds.has((owner, kind)) and owners[owner].may_adopt(statuses[index], way)
-    })
-
-    if willing is [owner] {
+    willing = matching.filter(owner => owners[owner].may_adopt(statuses[index], way))
+    if willing is [owner] and not @kinds.has((owner, kind)) {
       @holders[index] = owner
       @kinds.add((owner, kind))
     }
