@@ -63,3 +63,15 @@ test "no file is taken for two" (before: List<(Few, Few, Few)>, now: List<(Few, 
   indexes = pair(known, found, 9).filter_map(index => index)
   expect Set.of(indexes).size == indexes.size
 }
+
+test "a copy isn't taken for a track that she has edited or retitled" {
+  known = [file("01 A.mp3", 1, 5), file("02 Tango.mp3", 2, 10), file("03 C.mp3", 3, 6)]
+  original = each(file("02 Tango.mp3", 2, 20), file("02 Tango JV.mp3", 2, 10))
+  expect paired(known, [known[0], original, known[2], file("4 Tango.mp3", 7, 10)]) == "0 1 2 new"
+}
+
+test "two copies of one track aren't exchanged when a stick deals out its inodes again" {
+  known = [file("01 A.mp3", 1, 5), file("02 Break.mp3", 2, 10), file("03 Break.mp3", 3, 10)]
+  found = [file("01 A.mp3", 4, 5), file("02 Break.mp3", 3, 10), file("03 Break.mp3", 2, 10)]
+  expect paired(known, found) == "0 1 2"
+}
