@@ -75,3 +75,51 @@ test "two copies of one track aren't exchanged when a stick deals out its inodes
   found = [file("01 A.mp3", 4, 5), file("02 Break.mp3", 3, 10), file("03 Break.mp3", 2, 10)]
   expect paired(known, found) == "0 1 2"
 }
+
+// A track that may share its title and its contents with others. She may copy it, and then she
+// either edits it, renames it or leaves it.
+data Drawn { title: Few, written: Few, copy_title: Few?, is_edited: Bool, new_title: Few? }
+
+fn titled(number: Int, title: Few) -> Text { "{number}{["", " Tango", " Waltz"][title]}.mp3" }
+
+// The drawn tracks come first, and then more than as many that she leaves alone.
+fn show_of(drawn: [Drawn]) -> List<File> {
+  List.filled_by(2 * drawn.size + 1, at => {
+    track = drawn.get(at) else return file("{at} Cut {at}.mp3", at, 10 + at)
+    file(titled(at, track.title), at, track.written)
+  })
+}
+
+test "on a disk that keeps its inodes, each track is itself and each copy is new" (
+  drawn: [Drawn; 3],
+) {
+  known = show_of(drawn)
+  var found = copy known, expected = "0 1 2 3 4 5 6"
+  for at, track in drawn {
+    if track.copy_title is some(title) {
+      found.push(file(titled(20 + at, title), 20 + at, track.written))
+      expected.add(" new")
+    }
+
+    if track.is_edited {
+      found[at] = file(known[at].name, at, 30 + at)
+    } else if track.new_title is some(title) {
+      found[at].name = titled(10 + at, title)
+    }
+  }
+
+  expect paired(known, found) == expected
+}
+
+test "when the inodes are dealt out again, each track is still itself" (drawn: [Drawn; 3]) {
+  known = show_of(drawn)
+  shift = each(1..7)
+  var found = copy known
+  for edit moved in found { moved.stamp.inode = (moved.stamp.inode + shift) % 7 }
+  expect paired(known, found) == "0 1 2 3 4 5 6"
+}
+
+test "a swap is seen on a stick that deals out the same inodes to the same names" {
+  known = List.filled_by(5, at => file("{at}.mp3", at, at))
+  expect paired(known, [file("0.mp3", 0, 1), file("1.mp3", 1, 0)] + known[2..]) == "1 0 2 3 4"
+}
