@@ -36,6 +36,8 @@ Names
   had it, and those that moved down. New tracks without a number go last, in filename order.
 - A new file takes the place and the notes of a track that was deleted in the same pause, if it has
   that track's name or title. A number of its own still moves it.
+- A copy of a track is a new track, even if she edits or renames the original in the same pause.
+  That needs a disk that keeps its inodes, and an editor that changes the file in place.
 
 Notes
 - New or renamed notes go to the one track that has their name, or else had it, or else has their

@@ -8,10 +8,14 @@ type Clue =
   | same_file_and_next_name
   | contents_and_title
   | same_file
+  | inode_and_name
   | contents  // A copied folder has new inodes, and so does a USB stick each time it's plugged in.
   | next_name
   | name   // She edited the file, or saved a new cut over it.
   | title  // She did that and gave it another number too.
+
+// What the disk has done with its inodes since the show was saved.
+type Inodes = kept | dealt_again | unknown
 
 // What two files have in common if a clue fits them.
 data Mark { size: Int = 0, modified: FileTime? = none, inode: Int = 0, text: Text = "" }
@@ -34,12 +38,19 @@ pub spec fn is_untouched(known: [File], at: Int, found: [File], index: Int) -> B
     and (every other, file in found { known[at].was_left_as(file) == (other == index) })
 }
 
-// Whether those two have the same size and time of writing, and no other file has.
+// Whether those two have the same size and time of writing, and no other file has. If the original
+// has been edited and is still there, `found[index]` is a copy.
 pub spec fn is_only_renamed(known: [File], at: Int, found: [File], index: Int) -> Bool {
   0 <= at < known.size
     and 0 <= index < found.size
     and (every other, file in known { file.has_contents_of(found[index]) == (other == at) })
     and (every other, file in found { known[at].has_contents_of(file) == (other == index) })
+    and every file in found { not is_edit(known, known[at], file) }
+}
+
+// Whether `found` has the inode and the name of `original`, and contents that no known file had.
+spec fn is_edit(known: [File], original: File, found: File) -> Bool {
+  fits(:inode_and_name, original, found) and every file in known { not file.has_contents_of(found) }
 }
 
 // Returns, for each file that was found, its index in `known`, or none if it's new. A clue only
@@ -69,23 +80,47 @@ pub fn pair(known: [File], found: [File], track_count: Size) -> List<Size?> {
     }
   }
 
-  var pairing = Pairing {
-    of_known: List.filled_by(known.size, _ => none),
-    of_found: List.filled_by(found.size, _ => none),
-  }
+  var pairing = Pairing.new(known.size, found.size)
 
-  // The surest clue comes first. Hard links share a stamp, so `same_file` gets a second turn once
-  // the links that kept their names are out of the way.
+  // The surest clue comes first. A copy can have the size, the time and the title of its original,
+  // so where inodes last they count for more.
+  inodes = judge_inodes(known, found, track_count)
   pairing.follow(:same_file_and_name, known, found, track_count)
   pairing.follow(:same_file_and_next_name, known, found, track_count)
+  if inodes is :kept {
+    pairing.follow(:same_file, known, found, track_count)
+    pairing.follow_edits(known, found, track_count)
+  }
+
   pairing.follow(:contents_and_title, known, found, track_count)
-  pairing.follow(:same_file, known, found, track_count)
+  if inodes is not :dealt_again { pairing.follow(:same_file, known, found, track_count) }
   pairing.follow(:contents, known, found, track_count)
   pairing.follow(:next_name, known, found, track_count)
   pairing.follow(:name, known, found, track_count)
+
+  // Hard links share a stamp, so they get another turn once those that kept their names are paired.
   pairing.follow(:same_file, known, found, track_count)
   pairing.follow(:title, known, found, track_count)
   pairing.of_found
+}
+
+// Goes by most of the files that can be told by their size and time alone.
+fn judge_inodes(known: [File], found: [File], track_count: Size) -> Inodes {
+  var pairing = Pairing.new(known.size, found.size), votes = 0
+  pairing.follow(:contents, known, found, track_count)
+  for index, file in found {
+    at = pairing.of_found[index] else continue
+    votes += if file.stamp.inode == known[at].stamp.inode { 1 } else { -1 }
+  }
+
+  if votes > 0 { :kept } else if votes < 0 { :dealt_again } else { :unknown }
+}
+
+fn Pairing.new(known_count: Size, found_count: Size) -> Pairing {
+  Pairing {
+    of_known: List.filled_by(known_count, _ => none),
+    of_found: List.filled_by(found_count, _ => none),
+  }
 }
 
 // What a clue shows about two files. For the clues that aren't listed, nothing is claimed.
@@ -94,6 +129,7 @@ spec fn fits(clue: Clue, known: File, found: File) -> Bool {
     :same_file_and_name => known.stamp == found.stamp and known.name == found.name
     :same_file_and_next_name => known.stamp == found.stamp and known.next == found.name
     :contents_and_title | :same_file | :contents => known.has_contents_of(found)
+    :inode_and_name => known.stamp.inode == found.stamp.inode and known.name == found.name
     else => true
   }
 }
@@ -122,6 +158,29 @@ fn Pairing.follow(edit self, clue: Clue, known: [File], found: [File], track_cou
 
   known_marks = marks(clue, known, @of_known, true, track_count)
   found_marks = marks(clue, found, @of_found, false, track_count)
+  @match_marks(known_marks, found_marks)
+}
+
+// Pairs the files that were edited where they are. One with another's contents wasn't, since a
+// stick may give it the inode that went with its new name.
+fn Pairing.follow_edits(edit self, known: [File], found: [File], track_count: Size) {
+  proved require @of_known.size == known.size and @of_found.size == found.size
+  claim @of_known.size == known.size and @of_found.size == found.size
+  claim every index, at in old @of_found { at is none or @of_found[index] == at }
+  claim every index, at in @of_found {
+    if at is some(k) {
+      (old @of_found)[index] == k or is_edit(known, known[k], found[index])
+    }
+  }
+
+  contents = Set.of(known.map(file => (file.stamp.size, file.stamp.modified)))
+  known_marks = marks(:inode_and_name, known, @of_known, true, track_count)
+  found_marks = List.filled_by(found.size, index => {
+    file = found[index]
+    if contents.has((file.stamp.size, file.stamp.modified)) { return none }
+    mark_of(:inode_and_name, file, false, track_count)
+  })
+
   @match_marks(known_marks, found_marks)
 }
 
@@ -229,6 +288,7 @@ fn mark_of(clue: Clue, file: File, is_known: Bool, track_count: Size) -> Mark? {
     :same_file_and_name | :same_file_and_next_name => Mark { size, modified, inode, text: name }
     :contents_and_title => Mark { size, modified, text: try title_key(file, track_count) }
     :same_file => Mark { size, modified, inode }
+    :inode_and_name => Mark { inode, text: name }
     :contents => Mark { size, modified }
     :next_name | :name => Mark { text: name }
     :title => Mark { text: try title_key(file, track_count) }
