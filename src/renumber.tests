@@ -1,3 +1,4 @@
+import system
 import ./listings { Crash, Listing, name_of, run }
 import ./requests
 
@@ -150,4 +151,10 @@ test "the folder agrees with a plain list, however often the renumbering is cut 
       expect listing.files.get("{stem}.txt")?.inode == track.notes
     }
   }
+}
+
+test "a name that isn't UTF-8 is measured by its bytes on the disk" {
+  title = system.decode_file_name(List.filled(248, u8(0xe0)))
+  expect steps("{title}.mp3") == "01 {title}.mp3"
+  expect steps("{title}x.mp3") fails :too_long(_)
 }
