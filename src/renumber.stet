@@ -6,6 +6,7 @@
 // step, and gets its name in the second.
 part renumber_rules
 
+import system
 import ./names { FileKey }
 import ./show { File, Show, Track }
 
@@ -270,6 +271,6 @@ fn Space.put_aside(self, file: File, candidate: fn(Size) -> Text, edit reserved:
 }
 
 fn renaming(file: File, next: Text) -> File {
-  if next.size > max_name_bytes { fail Obstacle.too_long(file.name) }
+  if system.raw_name_bytes(next).size > max_name_bytes { fail Obstacle.too_long(file.name) }
   File { ..file, next }
 }
