@@ -1,7 +1,7 @@
 // These tests run the real main on a simulated machine.
 import file_details
 import server/scenarios { CommandResult, main_host, run_command }
-import ./scenes { drop_in, listing, origins, remove, rename, write }
+import ./scenes { contents, drop_in, listing, origins, remove, rename, write }
 
 with scenarios
 
@@ -56,6 +56,15 @@ test "a damaged memory stops the renumbering until it's deleted" {
     remove(folder.saved_name)
     settle()
     expect listing() == "01 A.mp3, 02 B.mp3"
+  })
+}
+
+test "a memory with a slash in a name is damaged too" {
+  with_settled("01 A.mp3", () => {
+    write(folder.saved_name, contents(folder.saved_name).replace("01 A.mp3", "01 A/B.mp3"))
+    rename("01 A.mp3", "2 A.mp3")
+    refusal = run_command(each("settle show", "print show"))
+    expect refusal.exit_code == 1 and refusal.stderr.contains("is damaged")
   })
 }
 
