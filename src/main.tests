@@ -1,7 +1,9 @@
 // These tests run the real main on a simulated machine.
 import file_details
+import json
 import server/scenarios { CommandResult, main_host, run_command }
-import ./scenes { contents, drop_in, listing, origins, remove, rename, write }
+import ./scenes { contents, drop_in, listing, origins, remove, rename, visible_names, write }
+import ./show { Show }
 
 with scenarios
 
@@ -65,6 +67,31 @@ test "a memory with a slash in a name is damaged too" {
     rename("01 A.mp3", "2 A.mp3")
     refusal = run_command(each("settle show", "print show"))
     expect refusal.exit_code == 1 and refusal.stderr.contains("is damaged")
+  })
+}
+
+type Field = name | next | title | notes | stray
+
+test "whatever text the memory holds, it's refused as damaged exactly if no name could have that" {
+  text = each("", ".", "..", "/", "../x.mp3", "x/y.txt", "\u{0}", "02.mp3", "1.5~", "é\n")
+  field = each(Field.all)
+  with_settled("01 A.mp3, 01 A.txt, 02.mp3, B.txt", () => {
+    var saved = json.decode<Show>(contents(folder.saved_name))
+    match field {
+      :name => saved.tracks[0].file.name = text
+      :next => saved.tracks[0].file.next = text
+      :title => saved.tracks[0].title = " {text.replace("/", "\u{0}")}"
+      :notes => saved.tracks[0].notes[0].name = text
+      :stray => saved.strays[0].name = text
+    }
+
+    write(folder.saved_name, json.encode(saved))
+    rename("02.mp3", "0.mp3")
+    outcome = run_command("settle show")
+    is_damaged = text.contains("/") or text.contains("\u{0}")
+    expect outcome.stderr.contains("is damaged") == is_damaged
+    expect outcome.exit_code == if is_damaged { 1 } else { 0 }
+    expect visible_names().size == 4
   })
 }
 
