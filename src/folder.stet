@@ -187,8 +187,15 @@ fn read_contents(folder: io.Folder) -> Contents {
 
 fn load(folder: io.Folder) -> Show {
   bytes = folder.read(saved_name) catch io.Error { reason: :missing, .. } { return Show {} }
-  json.decode_saved<Show>(bytes) catch _ { fail Trouble.damaged_memory }
+  show = json.decode_saved<Show>(bytes) catch _ { fail Trouble.damaged_memory }
+  has_real_names = show.files()
+      .all(file => fits_in_name(file.name) and fits_in_name(file.next else ""))
+    and show.tracks.all(track => fits_in_name(track.title))
+  if not has_real_names { fail Trouble.damaged_memory }
+  show
 }
+
+fn fits_in_name(text: Str) -> Bool { not text.has('/') and not text.has(0) }
 
 fn stamp_at(folder: io.Folder, name: Str) -> Stamp? {
   folder.stat(name).map(stat => stamp_of(stat))
