@@ -3,7 +3,7 @@ import sim
 import tasks
 import server/scenarios { kill, main_host, power_loss, run_command }
 import ./main
-import ./scenes { contents, drop_in, listing, origins, rename, visible_names, write }
+import ./scenes { contents, drop_in, hard_link, listing, origins, rename, visible_names, write }
 
 with scenarios
 
@@ -138,5 +138,18 @@ test "two runs at once make the request once" {
     expect results.any(result => result.exit_code == 0)
     expect results.all(result => result.exit_code == 0 or result.stderr.contains("another"))
     expect_request_met()
+  })
+}
+
+test "a hard link that she renames after a crash isn't cleared up as half a rename" {
+  scenarios.run(main.main, autostart: false, () => {
+    drop_in("01 A.mp3, 02 Break.mp3, 03 C.mp3")
+    hard_link("02 Break.mp3", "04 Break.mp3")
+    settle_again()
+    rename("01 A.mp3", "2b A.mp3")
+    during_a_run(() => kill())
+    if not visible_names().has("01 Break.mp3") { rename("04 Break.mp3", "01 Break.mp3") }
+    settle_again()
+    expect visible_names().size == 4
   })
 }

@@ -1,4 +1,5 @@
 // Plays the coach on a simulated machine. The show is in the folder "show".
+import file_details
 import io
 import server/scenarios { main_host, read_file, wait, write_file }
 
@@ -19,6 +20,10 @@ pub fn write(name: Str, text: Str) {
 }
 
 pub fn rename(from: Str, to: Str) { in_show(show => show.rename_new(from, to)) }
+
+pub fn hard_link(from: Str, at: Str) {
+  in_show(show => file_details.make_hard_link_in(show, from, at))
+}
 
 pub fn remove(name: Str) { in_show(show => show.remove(name)) }
 
