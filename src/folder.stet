@@ -175,15 +175,31 @@ fn read_contents(folder: io.Folder) -> Contents {
     }
   }
 
-  stamps = Map.of(contents.files, file => (file.name, file.stamp))
-  contents.half_made = contents.saved.renames().filter(rename => {
-    stamps.get(rename.from) is some(stamp) and stamps.get(rename.to) == stamp
-  })
-
+  contents.half_made = find_half_made(contents.saved, contents.files)
   old_names = Set.of(contents.half_made.map(rename => rename.from))
   contents.files.retain(file => not old_names.has(file.name))
   contents
 }
+
+// Returns the planned renames whose file has both names, each with the stamp that it has now.
+fn find_half_made(saved: Show, files: [File]) -> List<Rename> {
+  // Clearing them up never leaves a file with no name, or with fewer than it had in the show.
+  claim every inode: Int {
+    cleared = result.count(rename => rename.stamp.inode == inode)
+    cleared == 0 or name_count(files, inode) - cleared >= max(name_count(saved.files(), inode), 1)
+  }
+
+  stamps = Map.of(files, file => (file.name, file.stamp))
+  var half_made = List<Rename>()
+  for rename in saved.renames() {
+    stamp = stamps.get(rename.from) else continue
+    if stamps.get(rename.to) == stamp { half_made.push(Rename { ..rename, stamp }) }
+  }
+
+  half_made
+}
+
+fn name_count(files: [File], inode: Int) -> Size { files.count(file => file.stamp.inode == inode) }
 
 fn load(folder: io.Folder) -> Show {
   bytes = folder.read(saved_name) catch io.Error { reason: :missing, .. } { return Show {} }

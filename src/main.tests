@@ -73,7 +73,8 @@ test "a memory with a slash in a name is damaged too" {
 type Field = name | next | title | notes | stray
 
 test "whatever text the memory holds, it's refused as damaged exactly if no name could have that" {
-  text = each("", ".", "..", "/", "../x.mp3", "x/y.txt", "\u{0}", "02.mp3", "1.5~", "é\n")
+  text =
+    each("", ".", "..", "/", "../x.mp3", "x/y.txt", "\u{0}", "01 A.mp3", "02.mp3", "1.5~", "é\n")
   field = each(Field.all)
   with_settled("01 A.mp3, 01 A.txt, 02.mp3, B.txt", () => {
     var saved = json.decode<Show>(contents(folder.saved_name))
