@@ -189,11 +189,18 @@ fn find_half_made(saved: Show, files: [File]) -> List<Rename> {
     cleared == 0 or name_count(files, inode) - cleared >= max(name_count(saved.files(), inode), 1)
   }
 
+  known = saved.files()
   stamps = Map.of(files, file => (file.name, file.stamp))
   var half_made = List<Rename>()
   for rename in saved.renames() {
     stamp = stamps.get(rename.from) else continue
-    if stamps.get(rename.to) == stamp { half_made.push(Rename { ..rename, stamp }) }
+    if stamps.get(rename.to) != stamp { continue }
+
+    // Her own hard links look the same, but only half a rename adds a name.
+    cleared = half_made.count(earlier => earlier.stamp.inode == stamp.inode)
+    if name_count(files, stamp.inode) - cleared > max(name_count(known, stamp.inode), 1) {
+      half_made.push(Rename { ..rename, stamp })
+    }
   }
 
   half_made
