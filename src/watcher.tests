@@ -1,5 +1,6 @@
 import io
 import sim
+import tasks
 import server/scenarios { HostProcess, main_host, run_command, start_command, wait }
 import ./main
 import ./scenes { drop_in, listing, origins, remove, rename, write }
@@ -66,6 +67,25 @@ test "a download puts the renumbering off, and an unrelated file doesn't" {
     }
 
     expect listing().starts_with(if is_download { "02 B.mp3" } else { "01 B.mp3" })
+  })
+}
+
+test "a download that stalls doesn't leave an empty track in the show" {
+  watching(three_tracks, _ => {
+    write("D.mp3", "")  // Firefox keeps the name like this.
+    main_host().run_function(() => {
+      {
+        part = io.open_to_write("show/D.mp3.part")
+        _ = tasks.sleep(1m)
+        part.add("D")
+        io.rename("show/D.mp3.part", "show/D.mp3")
+      } catch e {
+        panic("{e}")
+      }
+    })
+
+    wait(1m)
+    expect listing() == "{three_tracks}, 04 D.mp3"
   })
 }
 
