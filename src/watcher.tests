@@ -70,22 +70,41 @@ test "a download puts the renumbering off, and an unrelated file doesn't" {
   })
 }
 
+// Writes "new" to a file, after a stall, and then gives that file the name.
+fn download(name: Str, working_name: Str, stall: Duration) {
+  main_host().run_function(() => {
+    {
+      file = io.open_to_write("show/{working_name}")
+      _ = tasks.sleep(stall)
+      file.write_at(0, "new")
+      file.resize(3)
+      if working_name != name { io.rename("show/{working_name}", "show/{name}") }
+    } catch e {
+      panic("{e}")
+    }
+  })
+}
+
 test "a download that stalls doesn't leave an empty track in the show" {
   watching(three_tracks, _ => {
     write("D.mp3", "")  // Firefox keeps the name like this.
-    main_host().run_function(() => {
-      {
-        part = io.open_to_write("show/D.mp3.part")
-        _ = tasks.sleep(1m)
-        part.add("D")
-        io.rename("show/D.mp3.part", "show/D.mp3")
-      } catch e {
-        panic("{e}")
-      }
-    })
-
+    download("D.mp3", "D.mp3.part", 1m)
     wait(1m)
     expect listing() == "{three_tracks}, 04 D.mp3"
+  })
+}
+
+test "however a cut arrives, and however slowly, it's in the show once" {
+  ending = each("", ".part", ".crdownload")
+  stall = each(1s, 15s, 5m)
+  (name, keeps_name) = each(("1b D.mp3", false), ("1b D.mp3", true), ("02 B.mp3", false))
+  watching(three_tracks, _ => {
+    rename("03 C.mp3", "0 C.mp3")
+    if keeps_name { write(name, "") }
+    download(name, name + ending, stall)
+    wait(1m)
+    expect origins()
+      == "03 C.mp3, 01 A.mp3, new{if name == "02 B.mp3" { "" } else { ", 02 B.mp3" }}"
   })
 }
 
