@@ -68,9 +68,9 @@ Renumbering
   and played under that name, until the next run.
 - A rename that she makes during a renumbering, or after a crash in one, refers to the new numbers.
   If it gives a track the number that the unfinished renumbering found it with, it isn't a move.
-- Nothing is renumbered while a new cut is open for writing, a subfolder has a name that's needed, a
-  name would exceed 255 bytes, or `.running-order.json` is damaged. `settle` says so and exits with 1.
-  `watch` says so once, and tries again after each pause.
+- Nothing is renumbered while a new cut, or a download such as `Tango.mp3.part`, is open for writing,
+  a subfolder has a name that's needed, a name would exceed 255 bytes, or `.running-order.json` is
+  damaged. `settle` says so and exits with 1. `watch` says so once, and tries again after each pause.
 - Ctrl-C, SIGTERM and SIGHUP let a renumbering finish. The watcher exits with 1 if its folder is
   moved or removed.
 - On a network disk the watcher only hears of changes that are made on this machine.

@@ -107,10 +107,15 @@ fn read_notes(folder: io.Folder, track: Track) -> TrackNotes {
 // A copy from a slow phone can stall for longer than the pause, and may yet use the file's name.
 fn check_copies_are_finished(folder: io.Folder, saved: Show, show: Show) {
   unchanged = Set.of(saved.tracks.map(track => track.file.stamp))
-  for track in show.tracks {
-    if not unchanged.has(track.file.stamp) and folder.is_open_for_writing(track.file.name) == true {
-      fail Trouble.being_written(track.file.name)
-    }
+  changed = show.tracks.filter(track => not unchanged.has(track.file.stamp))
+
+  // A browser writes to "Tango.mp3.part", and then renames that over "Tango.mp3".
+  downloads = folder.list_names().filter(name => {
+    names.kind_of(name) is none and names.kind_of(names.stem(name)) == :track
+  })
+
+  for name in changed.map(track => track.file.name) + downloads {
+    if folder.is_open_for_writing(name) == true { fail Trouble.being_written(name) }
   }
 }
 
