@@ -2,7 +2,9 @@
 import file_details
 import json
 import server/scenarios { CommandResult, main_host, run_command }
-import ./scenes { contents, drop_in, listing, origins, remove, rename, visible_names, write }
+import ./scenes {
+  contents, drop_in, listing, origins, remove, rename, sound, symbolic_link, visible_names, write,
+}
 import ./show { Show }
 
 with scenarios
@@ -221,5 +223,16 @@ test "names that differ only in case don't collide on a disk that ignores it" {
     settle()
     expect listing() == "01 Tango.mp3, 01 Tango.txt, 02 tango.mp3"
     expect origins() == "02 Tango.mp3, 02 TANGO.txt, 01 tango.mp3"
+  })
+}
+
+test "a reprise that's a link to another track isn't left playing a different one" {
+  with_settled("01.mp3, 02.mp3", () => {
+    symbolic_link("01.mp3", "03 Reprise.mp3")
+    settle()
+    rename("02.mp3", "0.mp3")
+    refusal = run_command("settle show")
+    expect sound("03 Reprise.mp3") == "01.mp3"
+    expect refusal.exit_code == 1 and refusal.stderr.contains("is a link to")
   })
 }

@@ -1,6 +1,7 @@
 // Plays the coach on a simulated machine. The show is in the folder "show".
 import file_details
 import io
+import system
 import server/scenarios { main_host, read_file, wait, write_file }
 
 fn in_show<R: Owned>(act: fn(io.Folder) -> R fails io.Error) -> R {
@@ -25,6 +26,10 @@ pub fn hard_link(from: Str, at: Str) {
   in_show(show => file_details.make_hard_link_in(show, from, at))
 }
 
+pub fn symbolic_link(target: Str, at: Str) {
+  in_show(_ => file_details.make_symlink(system.any_path(target), "show/{at}"))
+}
+
 pub fn remove(name: Str) { in_show(show => show.remove(name)) }
 
 pub fn visible_names() -> List<Text> {
@@ -32,6 +37,11 @@ pub fn visible_names() -> List<Text> {
 }
 
 pub fn contents(name: Str) -> Text { in_show(show => show.read_text(name)) }
+
+// What a player hears under that name. Unlike `contents`, it follows a link.
+pub fn sound(name: Str) -> Text {
+  in_show(_ => io.read_text("show/{name}") catch _ { "silence" })
+}
 
 pub fn listing() -> Text { visible_names().join(", ") }
 
