@@ -1,5 +1,6 @@
 // These tests run the real main on a simulated machine.
 import file_details
+import io
 import json
 import server/scenarios { CommandResult, main_host, run_command }
 import ./scenes {
@@ -234,5 +235,34 @@ test "a reprise that's a link to another track isn't left playing a different on
     refusal = run_command("settle show")
     expect sound("03 Reprise.mp3") == "01.mp3"
     expect refusal.exit_code == 1 and refusal.stderr.contains("is a link to")
+  })
+}
+
+test "no renumbering changes what a link plays, and only one that would is refused" {
+  (way, target) = (each("", "./", "../show/", "HERE/"), each("01.mp3", "02.mp3", "03.mp3"))
+  moved = each("02.mp3", "03.mp3", "04 Reprise.mp3")
+  with_settled("01.mp3, 02.mp3, 03.mp3", () => {
+    here = main_host().run_function(() => io.real_path("show") catch e { panic("{e}") })
+    symbolic_link(way.replace("HERE", here) + target, "04 Reprise.mp3")
+    settle()
+    rename(moved, "1b{moved[2..]}")
+    before = listing()
+
+    is_refused = run_command("settle show").exit_code == 1
+    expect is_refused == ((target != "01.mp3" and moved != "02.mp3") or target == moved)
+    if is_refused {
+      expect listing() == before
+    } else {
+      expect visible_names().filter(name => name.contains("Reprise")).map(name => sound(name))
+        == [target]
+    }
+  })
+}
+
+test "a link out of the folder is renumbered, even if its target has a track's name" {
+  with_settled("01.mp3, 02.mp3", () => {
+    symbolic_link(each("../music/01.mp3", "old/01.mp3"), "0 Link.mp3")
+    settle()
+    expect listing() == "01 Link.mp3, 02.mp3, 03.mp3"
   })
 }
