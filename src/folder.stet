@@ -1,6 +1,8 @@
 // Reads the show's folder, and makes the planned renames in it.
+import file_details
 import io
 import json
+import system
 import ./cast
 import ./names
 import ./renumber
@@ -10,13 +12,17 @@ import ./show { File, Rename, Show, Stamp, Track }
 
 pub const saved_name = ".running-order.json"
 
-pub type Trouble = changed_meanwhile | being_written(Text) | damaged_memory
+pub type Trouble = changed_meanwhile | being_written(Text) | breaks_link(Link) | damaged_memory
+
+// A symbolic link, and the name in the same folder that it leads to.
+pub data Link { name: Text, target: Text }
 
 pub Trouble is Shown {
   fn text(self) -> LogLine {
     match self {
       :changed_meanwhile => "the folder is still changing"
       :being_written(name) => "{name} is still being written"
+      :breaks_link(link) => "{link.name} is a link to {link.target}, and renumbering would change what it leads to. Put a copy in its place"
       :damaged_memory =>
         "{saved_name} is damaged. Delete it to start again from the numbers in the names"
     }
@@ -30,6 +36,7 @@ data Contents {
   files: List<File> = [],
   non_files: List<Text> = [],
   half_made: List<Rename> = [],
+  links: List<Link> = [],
 }
 
 // `renames` go from the names that she left to the final ones.
@@ -59,6 +66,7 @@ pub fn settle(folder: io.Folder) -> Settled {
 
     show = renumber.plan_step(show, contents.non_files)
     if show.renames().is_empty() { break }
+    check_links_survive(contents.links, show)
     make_step(folder, show)
     saved = show
     show.finish_renames()
@@ -116,6 +124,14 @@ fn check_copies_are_finished(folder: io.Folder, saved: Show, show: Show) {
 
   for name in changed.map(track => track.file.name) + downloads {
     if folder.is_open_for_writing(name) == true { fail Trouble.being_written(name) }
+  }
+}
+
+// A link holds a name, so it would play nothing, or whichever track gets that name.
+fn check_links_survive(links: [Link], step: Show) {
+  changing = Set.of(step.renames().flat_map(rename => [rename.from, rename.to]))
+  if links.first_where(link => changing.has(link.target)) is some(link) {
+    fail Trouble.breaks_link(link)
   }
 }
 
@@ -178,12 +194,43 @@ fn read_contents(folder: io.Folder) -> Contents {
     } else {
       contents.non_files.push(entry.name)
     }
+
+    if entry.stat.kind is :link and target_within(folder, entry.name) is some(target) {
+      contents.links.push(Link { name: entry.name, target })
+    }
   }
 
   contents.half_made = find_half_made(contents.saved, contents.files)
   old_names = Set.of(contents.half_made.map(rename => rename.from))
   contents.files.retain(file => not old_names.has(file.name))
   contents
+}
+
+// Returns the name that a link leads to, if that's in the same folder. It goes by the link's text,
+// since the program may not look outside the folder.
+fn target_within(folder: io.Folder, link: Str) -> Text? {
+  stored = file_details.link_target_in(folder, link) catch io.Error { reason: :missing, .. } {
+    fail Trouble.changed_meanwhile
+  }
+
+  target = system.decode_file_name(stored)
+  here = if FileInfo.real_path_of(folder.handle) is :ok(path) { path } else { folder.name }
+  var parts = path_parts(if target.starts_with("/") { target } else { "{here}/{target}" })
+  name = try parts.pop()
+  if parts == path_parts(here) { name } else { none }
+}
+
+fn path_parts(path: Str) -> List<Text> {
+  var parts = List<Text>()
+  for part in path.split('/') {
+    match part {
+      "" | "." => {}
+      ".." => _ = parts.pop()
+      else => parts.push(part)
+    }
+  }
+
+  parts
 }
 
 // Returns the planned renames whose file has both names, each with the stamp that it has now.

@@ -40,7 +40,7 @@ pub fn contents(name: Str) -> Text { in_show(show => show.read_text(name)) }
 
 // What a player hears under that name. Unlike `contents`, it follows a link.
 pub fn sound(name: Str) -> Text {
-  in_show(_ => io.read_text("show/{name}") catch _ { "silence" })
+  in_show(_ => io.read_text(system.any_path("show/{name}")) catch _ { "silence" })
 }
 
 pub fn listing() -> Text { visible_names().join(", ") }
