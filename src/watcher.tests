@@ -169,3 +169,16 @@ test "the watch ends when the folder is moved away" {
     expect process.wait_for_exit(1m) == 1
   })
 }
+
+test "the watch ends when the folder has been emptied, removed and made again" {
+  watching("01 A.mp3", process => {
+    for name in ["01 A.mp3", folder.saved_name] {
+      remove(name)
+      wait(1m)
+    }
+
+    main_host().run_function(() => io.remove("show") catch e { panic("{e}") })
+    drop_in("B.mp3")
+    expect process.wait_for_exit(1m) == 1
+  })
+}
