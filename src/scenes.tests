@@ -4,10 +4,12 @@ import io
 import system
 import server/scenarios { main_host, read_file, wait, write_file }
 
+pub fn on_machine<R: Owned>(act: fn() -> R fails io.Error) -> R {
+  main_host().run_function(() => act() catch e { panic("the coach failed: {e}") })
+}
+
 fn in_show<R: Owned>(act: fn(io.Folder) -> R fails io.Error) -> R {
-  main_host().run_function(() => {
-    act(io.Folder.open_or_create("show")) catch e { panic("the coach failed: {e}") }
-  })
+  on_machine(() => act(io.Folder.open_or_create("show")))
 }
 
 // Each file holds the name that it was first given, so that a test can tell where it has gone.

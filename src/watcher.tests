@@ -1,9 +1,10 @@
+import file_details
 import io
 import sim
 import tasks
 import server/scenarios { HostProcess, main_host, run_command, start_command, wait }
 import ./main
-import ./scenes { drop_in, listing, origins, remove, rename, write }
+import ./scenes { drop_in, listing, on_machine, origins, remove, rename, write }
 
 with scenarios
 
@@ -72,16 +73,12 @@ test "a download puts the renumbering off, and an unrelated file doesn't" {
 
 // Writes "new" to a file, after a stall, and then gives that file the name.
 fn download(name: Str, working_name: Str, stall: Duration) {
-  main_host().run_function(() => {
-    {
-      file = io.open_to_write("show/{working_name}")
-      _ = tasks.sleep(stall)
-      file.write_at(0, "new")
-      file.resize(3)
-      if working_name != name { io.rename("show/{working_name}", "show/{name}") }
-    } catch e {
-      panic("{e}")
-    }
+  on_machine(() => {
+    file = io.open_to_write("show/{working_name}")
+    _ = tasks.sleep(stall)
+    file.write_at(0, "new")
+    file.resize(3)
+    if working_name != name { io.rename("show/{working_name}", "show/{name}") }
   })
 }
 
@@ -177,8 +174,49 @@ test "the watch ends when the folder has been emptied, removed and made again" {
       wait(1m)
     }
 
-    main_host().run_function(() => io.remove("show") catch e { panic("{e}") })
+    on_machine(() => io.remove("show"))
     drop_in("B.mp3")
+    expect process.wait_for_exit(1m) == 1
+  })
+}
+
+type Departure = moved | parent_moved | removed_at_once | removed_later | link_repointed
+
+fn depart(departure: Departure) {
+  match departure {
+    :moved => io.rename("top/show", "top/old")
+    :parent_moved => io.rename("top", "old")
+    :removed_at_once => io.remove_tree("top/show")
+    :removed_later => {
+      for name in io.list_names("top/show") { io.remove("top/show/{name}") }
+      _ = tasks.sleep(1s)
+      io.remove("top/show")
+    }
+    :link_repointed => {
+      io.remove("way")
+      file_details.make_symlink("elsewhere", "way")
+    }
+  }
+}
+
+test "however the path stops leading to the watched folder, the watch ends" {
+  (departure, is_replaced) = (each(Departure.all), each(false, true))
+  scenarios.run(main.main, autostart: false, () => {
+    on_machine(() => {
+      io.make_folders("top/show")
+      file_details.make_symlink("top", "way")
+    })
+
+    process = start_command("watch way/show")
+    wait(1m)
+    expect process.exit_code() is none
+    on_machine(() => {
+      depart(departure)
+      if is_replaced {
+        for top in ["top", "elsewhere"] { io.make_folders("./{top}/show") }
+      }
+    })
+
     expect process.wait_for_exit(1m) == 1
   })
 }
