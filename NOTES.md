@@ -73,6 +73,6 @@ Renumbering
   damaged. `settle` says so and exits with 1. `watch` says so once, and tries again after each pause.
 - The same goes for a renumbering that would change what a symbolic link to another file in the
   folder leads to. A link that gets there by way of another link, outside the show, isn't noticed.
-- Ctrl-C, SIGTERM and SIGHUP let a renumbering finish. The watcher exits with 1 if its folder is
-  moved or removed.
+- Ctrl-C, SIGTERM and SIGHUP let a renumbering finish. The watcher exits with 1 if its folder, or
+  one above it, is moved or removed.
 - On a network disk the watcher only hears of changes that are made on this machine.

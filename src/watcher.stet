@@ -10,6 +10,10 @@ import ./folder
 import ./names
 import ./report
 
+// No event says that a folder above has moved, or that an empty folder which is held open has been
+// removed. So the watcher looks this often.
+const look_interval = 5s
+
 type Watcher {
   path: Path,
   locked: unix.Metadata,
@@ -32,6 +36,7 @@ pub fn watch(path: Path, locked: io.Folder, pause: Duration) {
   }
 
   while not tasks.is_canceled() {
+    if watcher.has_lost_folder() { fail io.error(path, :missing) }
     time_left = watcher.due.map(due => due - Clock.monotonic()) else forever
     if time_left <= 0s {
       // Ctrl-C waits for this, so that it never leaves the folder half renumbered.
@@ -39,7 +44,10 @@ pub fn watch(path: Path, locked: io.Folder, pause: Duration) {
       continue
     }
 
-    changes = tasks.limit_waits(time_left, () => events.next_skipping(is_subfolder)) else continue
+    changes = tasks.limit_waits(
+      min(time_left, look_interval),
+      () => events.next_skipping(is_subfolder),
+    ) else continue
     if changes.any(change => change.kind is :watch_ended) { fail io.error(path, :missing) }
     if changes.any(change => is_activity(change)) { watcher.start_pause() }
   }
@@ -54,6 +62,12 @@ fn is_activity(change: unix.Change) -> Bool {
   change.kind is :events_lost
     or names.kind_of(name) is not none
     or names.kind_of(names.stem(name)) is not none
+}
+
+// A disk that fails to answer hasn't lost it, and the next renumbering reports that.
+fn Watcher.has_lost_folder(self) -> Bool {
+  found = file_details.metadata(@path, follow: true) catch _ { return false }
+  not (found is some(there) and there.is_same_file(@locked))
 }
 
 fn Watcher.start_pause(edit self) { @due = Clock.monotonic() + @pause }
