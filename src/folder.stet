@@ -149,6 +149,20 @@ fn make_step(folder: io.Folder, step: Show) {
 // She may be renaming too, and Linux can only rename by name. So this checks that it has the right
 // file, both before and after. Otherwise the file that it moved would look like a request of hers.
 fn make_rename(folder: io.Folder, rename: Rename) {
+  // It makes that rename once it has seen the planned file there, and its only other is the
+  // undoing.
+  claim before io.Folder.rename_new(_, from, to, _, _) {
+    if io.Folder.rename_new called {
+      io.Folder.rename_new returned _ and from == rename.to and to == rename.from
+    } else {
+      from == rename.from
+        and to == rename.to
+        and last stamp_at(_, name) returned stamp
+        and name == from
+        and stamp == rename.stamp
+    }
+  }
+
   if stamp_at(folder, rename.from) != rename.stamp { fail Trouble.changed_meanwhile }
   folder.rename_new(rename.from, rename.to, durable: false) catch e {
     if e.reason is :missing | :exists { fail Trouble.changed_meanwhile }
@@ -162,6 +176,16 @@ fn make_rename(folder: io.Folder, rename: Rename) {
 }
 
 fn remove_old_name(folder: io.Folder, rename: Rename) {
+  // It only removes the old name, and only when it has seen the same file under the new one.
+  claim before io.Folder.remove(_, name, _) {
+    name == rename.from
+      and io.Folder.sync returned _
+      and last stamp_at(_, new_name) returned kept
+      and new_name == rename.to
+      and kept is not none
+      and any stamp_at(_, old_name) returned stamp { old_name == name and stamp == kept }
+  }
+
   folder.sync()  // The new name has to last before the old one goes.
   stamp = stamp_at(folder, rename.from) else fail Trouble.changed_meanwhile
   if stamp_at(folder, rename.to) != stamp { fail Trouble.changed_meanwhile }
@@ -171,6 +195,14 @@ fn remove_old_name(folder: io.Folder, rename: Rename) {
 fn save(folder: io.Folder, show: Show) {
   claim if succeeds { io.Folder.save returned _ }
   claim before io.Folder.save(_, _, _, _, _) { io.Folder.sync returned _ }
+
+  // What's saved is this show, and it's on the disk when the call returns.
+  claim before io.Folder.save(_, _, bytes, _, is_durable) {
+    is_durable
+      and last json.encode<Show>(value) returned text
+      and value == show
+      and bytes == text.bytes
+  }
 
   // The names that the show has, hers too, must reach the disk first. If a power cut undid one, the
   // old name would look like a request.

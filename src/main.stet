@@ -16,10 +16,13 @@ claim never uses files except [
   io.Folder.sync,
   io.Folder.rename_new,
   io.Folder.save,
-  folder.remove_old_name,
+  io.Folder.remove,
 ]
 
-claim never uses io.Folder.rename_new except [folder.make_step]
+claim never uses io.Folder.remove except [folder.remove_old_name]
+claim never uses io.Folder.rename_new except [folder.make_rename]
+claim never uses folder.make_rename except [folder.make_step]
+claim never uses io.Folder.save except [folder.save]
 claim before io.Folder.save(_, name, _, _, _) { name == ".running-order.json" }
 
 // Keeps a folder of numbered tracks in sequence.
