@@ -53,13 +53,48 @@ pub fn settle(folder: io.Folder) -> Settled {
     result.show.has_no_renames() and last renumber.plan_step returned plan and plan == result.show
   }
 
+  // Each plan has the order that was read from the saved show and the folder.
+  claim before requests.interpret(known, files) {
+    last read_at_rest returned seen and known == seen.saved and files == seen.files
+  }
+
+  claim before make_step(_, step) {
+    last requests.interpret returned meant and step.has_order_of(meant)
+  }
+
+  claim if succeeds {
+    last requests.interpret returned meant and result.show.has_order_of(meant)
+  }
+
+  // The settled show is what the next run will find saved, with no plan left to mislead it.
+  claim if succeeds {
+    if save called {
+      last save(_, kept) returned _ and kept == result.show
+    } else {
+      last read_at_rest returned seen and seen.saved == result.show
+    }
+  }
+
+  claim before remove_old_name(_, rename) {
+    last read_at_rest returned seen and seen.half_made.has(rename)
+  }
+
   contents = read_at_rest(folder)
   for rename in contents.half_made { remove_old_name(folder, rename) }
 
+  spec loaded = contents.saved
   var show = requests.interpret(contents.saved, contents.files), saved = contents.saved
   check_copies_are_finished(folder, saved, show)
   found = show.files()
+  spec meant = show
   loop {
+    invariant show.has_order_of(meant)
+    invariant if save called {
+      last save(_, kept) returned _ and kept == saved
+    } else {
+      saved == loaded
+    }
+
     invariant make_step.calls.size <= 2
     invariant make_step.calls.size < 1 or (show.has_no_renames() and renumber.ends_clear(show))
     invariant make_step.calls.size < 2 or renumber.ends_settled(show)
@@ -141,6 +176,8 @@ fn make_step(folder: io.Folder, step: Show) {
 
   // It makes no renames but those in the plan.
   claim before make_rename(_, rename) { step.renames().has(rename) }
+
+  claim if succeeds { last save(_, kept) returned _ and kept == step }
 
   save(folder, step)
   for rename in step.renames() { make_rename(folder, rename) }

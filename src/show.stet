@@ -47,6 +47,17 @@ pub spec fn Show.has_no_renames(self) -> Bool {
   }
 }
 
+// Whether the two have the same tracks in the same order, each with the same notes, whatever the
+// files are called.
+pub spec fn Show.has_order_of(self, other: Show) -> Bool {
+  @tracks.size == other.tracks.size and every position, track in @tracks {
+    counterpart = other.tracks[position]
+    track.file.stamp == counterpart.file.stamp
+      and track.notes.size == counterpart.notes.size
+      and every index, file in track.notes { file.stamp == counterpart.notes[index].stamp }
+  }
+}
+
 pub fn Show.files(self) -> List<File> {
   claim every file: File { result.has(file) == @has(file) }
 
