@@ -76,7 +76,7 @@ pub fn settle(folder: io.Folder) -> Settled {
   }
 
   claim before remove_old_name(_, rename) {
-    last read_at_rest returned seen and seen.half_made.has(rename)
+    last find_half_made returned half_made and half_made.has(rename)
   }
 
   contents = read_at_rest(folder)
@@ -304,6 +304,10 @@ fn path_parts(path: Str) -> List<Text> {
 
 // Returns the planned renames whose file has both names, each with the stamp that it has now.
 fn find_half_made(saved: Show, files: [File]) -> List<Rename> {
+  claim every rename in result {
+    any planned in saved.renames() { planned.from == rename.from and planned.to == rename.to }
+  }
+
   // Clearing them up never leaves a file with no name, or with fewer than it had in the show.
   claim every inode: Int {
     cleared = result.count(rename => rename.stamp.inode == inode)
