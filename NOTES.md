@@ -13,6 +13,19 @@ The spec is a short brief. These are the readings that the owner is most likely 
   name, as `04 Tango.txt` is for `04 Tango.mp3`. Their `Dancers:` and `Costume:` lines are read.
 - **If two tracks share a title, and she deletes one and gives the other its number, whose notes are
   those?** The other's, if it has none, since that's also how she'd put a new cut in the old one's place.
+- **Is a file that she edits and renames in one pause still the same track?** Only if it keeps a title
+  of its own. Otherwise it's new, and its notes are left over. If two untitled tracks, or their notes,
+  are both edited and swapped, the notes end up crossed, since that looks just like saving two new
+  files. Following rename events would tell them apart, but only while the watcher runs.
+- **If she drops in a new cut, and deletes the old one in a later pause, does the new one get the
+  notes?** No, since it may be another number to the same song. They're listed as without a track.
+- **Is `4b` with no extension a track, or `02 Waltz.webm`?** No. It drops out of the order without a
+  word, and the others close up. The page could warn of any numbered file that's left out.
+- **Are "Ava" and "Ava Lee" one dancer, or "Zoe" and "Zoë"?** No, so they get no flag. Nor do names in
+  brackets, as in `Seniors (Ava, Bea)`, or anyone beside `Dancers: TBD`. Matching these would add
+  needless flags on a team with two Avas.
+- **Should a symbolic link to another track stop a renumbering?** It does, if it would be left
+  playing something else. Mending the link would mean writing a file, which the program never does.
 
 ## Rules that must always hold
 1. Renumbering never overwrites or loses one of my files.
