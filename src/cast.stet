@@ -1,5 +1,4 @@
 // Who dances in a track and what they wear, as its notes say, and who has to change in a hurry.
-import charset
 import unicode
 
 // Two spellings with the same `key` are the same dancer, or the same costume.
@@ -37,8 +36,17 @@ pub fn decode(bytes: [u8]) -> Text {
   }
 
   lines = (bytes.strip_prefix("\u{feff}") else bytes).split('\n')
-  ansi = charset.table_for(:windows_1252)
-  lines.map(line => line.utf8().map(text => "{text}") else ansi.decode_lossy(line)).join("\n")
+  lines.map(line => line.utf8().map(text => "{text}") else from_windows_1252(line)).join("\n")
+}
+
+// It's Latin-1, but for the bytes from 0x80 to 0x9f.
+fn from_windows_1252(bytes: [u8]) -> Text {
+  extras = "€\u{81}‚ƒ„…†‡ˆ‰Š‹Œ\u{8d}Ž\u{8f}\u{90}‘’“”•–—˜™š›œ\u{9d}žŸ".char_list()
+  Text.from_chars(bytes.map(byte => if byte is 0x80..=0x9f {
+    extras[byte - 0x80]
+  } else {
+    Char(byte)
+  }))
 }
 
 // Adds what these notes say. They can have anything else in them too.

@@ -152,6 +152,8 @@ test "bullets and dashes that Notepad saved as ANSI don't hide a dancer" {
   expect flagged(decode(notes), "Dancers: Ava, Bea") == "Ava|Bea"
 }
 
+expect decode([0x7f, 0x80, 0x8a, 0x92, 0x95, 0x9e, 0x9f, 0xa0, 0xff]) == "\u{7f}€Š’•žŸ\u{a0}ÿ"
+
 test "a mark beside a name doesn't hide the dancer" {
   list = each("\n● Bea\n● Ava", "Bea | Ava", "Bea\tAva", "Bea or Ava", "Bea. Ava.", "Ava?", "“Ava”")
   expect flagged("Dancers: {list}", "Dancers: Ava") == "Ava"
