@@ -1,31 +1,7 @@
 # Notes
 
 ## Open questions
-The spec is a short brief. These are the readings that the owner is most likely to want changed.
-
-- **Is a number that's already in use a move or a swap?** A move: the track goes to that number, and
-  the ones in between shift by one. A swap is two renames within one pause.
-- **Which numbers does she mean, when she makes several changes in one pause?** The ones that she
-  saw. After deleting track 2, renaming 7 to 5 still means "before the track that's called 5".
-- **Is the 7 in a new `7 rings.mp3` a place or part of the title?** A place, since the name can't
-  tell us. `12 7 rings.mp3` keeps it.
-- **What are a track's notes, and where do dancers come from?** Notes are files with the track's
-  name, as `04 Tango.txt` is for `04 Tango.mp3`. Their `Dancers:` and `Costume:` lines are read.
-- **If two tracks share a title, and she deletes one and gives the other its number, whose notes are
-  those?** The other's, if it has none, since that's also how she'd put a new cut in the old one's place.
-- **Is a file that she edits and renames in one pause still the same track?** Only if it keeps a title
-  of its own. Otherwise it's new, and its notes are left over. If two untitled tracks, or their notes,
-  are both edited and swapped, the notes end up crossed, since that looks just like saving two new
-  files. Following rename events would tell them apart, but only while the watcher runs.
-- **If she drops in a new cut, and deletes the old one in a later pause, does the new one get the
-  notes?** No, since it may be another number to the same song. They're listed as without a track.
-- **Is `4b` with no extension a track, or `02 Waltz.webm`?** No. It drops out of the order without a
-  word, and the others close up. The page could warn of any numbered file that's left out.
-- **Are "Ava" and "Ava Lee" one dancer, or "Zoe" and "Zoë"?** No, so they get no flag. Nor do names in
-  brackets, as in `Seniors (Ava, Bea)`, or anyone beside `Dancers: TBD`. Matching these would add
-  needless flags on a team with two Avas.
-- **Should a symbolic link to another track stop a renumbering?** It does, if it would be left
-  playing something else. Mending the link would mean writing a file, which the program never does.
+None.
 
 ## Rules that must always hold
 1. Renumbering never overwrites or loses one of my files.
@@ -44,11 +20,15 @@ Names
 - A number ends at a space, `-`, `_`, `.`, `)` or the extension, and what follows it is kept as it is.
   `3rd Act` and `80s Medley` have no number. Nor has `1999`, in a show of under 1,000 tracks.
 - Settled numbers have two digits, or as many as the last one needs.
+- A number that's already in use is a move: the track goes to that number, and the ones in between
+  shift by one. A swap is two renames within one pause.
 - A track that loses its number, or only gets a new title, keeps its place.
 - If several tracks ask for one number, new ones come first, then those that moved up, the track that
   had it, and those that moved down. New tracks without a number go last, in filename order.
 - A new file takes the place and the notes of a track that was deleted in the same pause, if it has
   that track's name or title. A number of its own still moves it.
+- A file that she edits and renames in one pause is only the same track if it keeps a title of its
+  own. Otherwise it's new, and its notes are left over.
 - A copy of a track is a new track, even if she edits or renames the original in the same pause.
   That needs a disk that keeps its inodes, and an editor that changes the file in place.
 
@@ -59,9 +39,13 @@ Notes
   would pass for another track's, they're renamed to `unused 04 Tango.txt`. A track that she renames
   to their very name, title and all, picks them up too. If they have no title, no track gets them
   until she renames or edits them.
+- If two tracks share a title, and she deletes one and gives the other its number, the other gets
+  its notes if it has none.
 - Dancers are separated by commas, semicolons, colons, full stops, tabs, symbols such as `&`, `/` and
   `|`, a dash between spaces, "and" or "or", or listed on the lines below `Dancers:`, with bullets,
   numbers or neither. Case, punctuation and remarks in brackets don't count, even in `Dancers (6):`.
+- "Ava" and "Ava Lee" are two dancers, and so are "Zoe" and "Zoë". Names in brackets, as in
+  `Seniors (Ava, Bea)`, aren't read, and nobody is flagged for being next to `Dancers: TBD`.
 - An entry that starts with "all", "everyone" or "everybody", or with a phrase such as "the whole
   team", counts as everyone. So do "everyone but Ava" and "all seniors".
 - A list of dancers may start in the middle of a line, as in `Lead dancer: Ava`, but a costume can't.
