@@ -266,3 +266,19 @@ test "a link out of the folder is renumbered, even if its target has a track's n
     expect listing() == "01 Link.mp3, 02.mp3, 03.mp3"
   })
 }
+
+fn with_five_tracks(scene: fn()) {
+  stems = ["01 Opening", "02 Tango", "03 Waltz", "04 Duet", "05 Finale"]
+  with_settled(stems.map(stem => "{stem}.mp3, {stem}.txt").join(", "), scene)
+}
+
+test "a track that's renamed to just a number keeps its title, its extension and its notes" {
+  name = each("4b", "4b.mp3")
+  with_five_tracks(() => {
+    rename("02 Tango.mp3", name)
+    settle()
+    stems = ["01 Opening", "02 Waltz", "03 Duet", "04 Tango", "05 Finale"]
+    expect listing() == stems.map(stem => "{stem}.mp3, {stem}.txt").join(", ")
+    expect contents("04 Tango.mp3") == "02 Tango.mp3" and contents("04 Tango.txt") == "02 Tango.txt"
+  })
+}
