@@ -19,8 +19,16 @@ fn Typed.text(self) -> Text {
   "{@number.zero_pad(if @is_padded { 2 } else { 1 })}{@suffix.text}"
 }
 
+// Whether she types the track's title and its extension after the number.
+table Spelling      | has_title: Bool | extension: Str {
+  in_full           | true            | ".mp3"
+  without_title     | false           | ".mp3"
+  without_extension | true            | ""
+  number_alone      | false           | ""
+}
+
 type Change =
-  | renumber(Spot, Typed)
+  | renumber(Spot, Typed, Spelling)
   | retitle(Spot, TitleKind)
   | drop_number(Spot)
   | edit_track(Spot)
@@ -63,6 +71,10 @@ fn World.name(self, at: Size) -> Text { name_of(@listing, @tracks[at].audio) }
 
 fn World.saved_file(self, at: Size) -> show.File? { @saved.tracks[try @tracks[at].seen - 1].file }
 
+fn World.saved_title(self, at: Size) -> Text? { @saved.tracks[try @tracks[at].seen - 1].title }
+
+fn notes_name(track_name: Str) -> Text { "{track_name.trim_suffix(".mp3")}.txt" }
+
 // What a name has before its title, such as "4b" or "05~".
 fn label_in(name: Str) -> Str { name[..name.find_in(ascii_set(" .")) else name.size] }
 
@@ -72,8 +84,10 @@ fn is_same_label(a: Str, b: Str) -> Bool {
 
 fn World.make(edit self, change: Change) {
   match change {
-    :renumber(at, typed) if at < @tracks.size => {
-      if @try_rename(at, typed.text(), @tracks[at].title) { @tracks[at].typed = typed }
+    :renumber(at, typed, spelling) if at < @tracks.size => {
+      if @is_old_number(at, typed.text()) { return }
+      title: Text = if spelling.has_title { @tracks[at].title } else { "" }
+      if @try_rename(at, typed.text(), title, spelling.extension) { @tracks[at].typed = typed }
     }
     :retitle(at, kind) if at < @tracks.size => {
       name = @name(at)
@@ -113,24 +127,39 @@ fn World.make(edit self, change: Change) {
   }
 }
 
-// A track with new contents needs its name or a title of its own, or else it's a new track.
+// A track with new contents needs its extension, and its name or a title of its own. Or else it's a
+// new file.
 fn World.can_be_told_by(self, at: Size, name: Str, title: Str) -> Bool {
   file = @saved_file(at) else return true
-  saved_title = @saved.tracks[(@tracks[at].seen else 0) - 1].title
-  file.is_known_as(name) or (title.starts_with(" Cut") and title == saved_title)
+  has_own_title = name.contains(" Cut") and title == @saved_title(at)
+  name.ends_with(".mp3") and (file.is_known_as(name) or has_own_title)
+}
+
+// A number that an unfinished renumbering was about to change isn't a request.
+fn World.is_old_number(self, at: Size, label: Str) -> Bool {
+  @saved_file(at) is some(file)
+    and file.next is not none
+    and is_same_label(label_in(file.name), label)
 }
 
 // Returns false if the name is in use, or if NOTES.md gives the rename another meaning.
-fn World.try_rename(edit self, at: Size, label: Str, title: Str) -> Bool {
-  name = "{label}{title}.mp3".trim()
+fn World.try_rename(
+  edit self,
+  at: Size,
+  label: Str,
+  typed_title: Str,
+  extension: Str = ".mp3",
+) -> Bool {
+  name = "{label}{typed_title}{extension}".trim()
+  title: Text = if typed_title.is_empty() { @saved_title(at) else "" } else { typed_title }
   if @listing.files.has(name) { return false }
   if @tracks[at].is_rewritten and not @can_be_told_by(at, name, title) { return false }
-  if @saved_file(at) is some(file) {
-    // A number that an unfinished renumbering was about to change isn't a request.
-    is_old_number = is_same_label(label_in(file.name), label)
-    if file.next is not none and is_old_number and label != label_in(@name(at)) { return false }
-  } else if title == " Tango" or @saved.tracks.any(track => track.file.is_known_as(name)) {
-    return false  // It could be the new cut of a deleted track.
+  if extension.is_empty() and title != @saved_title(at) { return false }
+
+  // It could be the new cut of a deleted track.
+  if @saved_file(at) is none
+      and (title == " Tango" or @saved.tracks.any(track => track.file.is_known_as(name))) {
+    return false
   }
 
   @listing.rename(@name(at), name)
@@ -140,7 +169,7 @@ fn World.try_rename(edit self, at: Size, label: Str, title: Str) -> Bool {
 
 fn World.write_notes(edit self, at: Size) {
   if at >= @tracks.size or @tracks[at].notes is not none { return }
-  name = @name(at).replace(".mp3", ".txt")
+  name = notes_name(@name(at))
   if @listing.files.has(name) or @saved.files().any(file => file.is_known_as(name)) { return }
   @listing.write(name)
   @tracks[at].notes = @listing.write_count
@@ -150,10 +179,11 @@ fn World.write_notes(edit self, at: Size) {
 fn World.pick_up_notes(edit self) {
   for at in 0..@tracks.size {
     name = @name(at)
-    notes = @listing.files.get(name.replace(".mp3", ".txt"))?.inode else continue
+    notes = @listing.files.get(notes_name(name))?.inode else continue
     is_renamed = @saved_file(at) is some(file) and not file.is_known_as(name)
     is_free = not @tracks.any(track => track.notes == notes)
-    if is_renamed and is_free and @tracks[at].notes is none and not @tracks[at].title.is_empty() {
+    has_title = name.contains("Cut") or name.contains("Tango")
+    if is_renamed and is_free and @tracks[at].notes is none and has_title {
       @tracks[at].notes = notes
     }
   }
@@ -265,6 +295,6 @@ fn any_change(edit rng: random.Rng) -> Change {
     5 => :edit_notes(at, is_heads)
     6 => :drop_in(if rng.below(3) == 0 { none } else { typed }, is_heads)
     7 => :delete(at)
-    else => :renumber(at, typed)
+    else => :renumber(at, typed, if is_heads { :in_full } else { Spelling.all[rng.below(4)] })
   }
 }

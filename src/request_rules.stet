@@ -70,6 +70,16 @@ spec fn new_label(saved: Show, position: Int, found: [File], index: Int, count: 
   if typed == names.label_of(known[position].name, count) { none } else { typed }
 }
 
+// Whether `found[index]` loses nothing by having that title, if it's a track that she only renamed.
+spec fn keeps_title(saved: Show, found: [File], index: Int, title: Str, count: Size) -> Bool {
+  every position, known in saved.tracks {
+    if recognize.is_only_renamed(saved.tracks.map(track => track.file), position, found, index) {
+      (names.bare_title(known.title).is_empty() or not names.bare_title(title).is_empty())
+        and if names.parse(found[index].name, count).title.is_empty() { title == known.title }
+    }
+  }
+}
+
 // Whether an untouched track is read as staying, and one with a new label as moving there.
 spec fn is_fair_reading(
   saved: Show,

@@ -43,6 +43,13 @@ pub fn interpret(saved: Show, files: [File]) -> Show {
     }
   }
 
+  // No rename removes a title, and one to a number alone leaves it just as it was.
+  claim if heard.all_distinct(file => file.name) {
+    every track in result.tracks {
+      heard.find(track.file) is some(index) and keeps_title(saved, heard, index, track.title, count)
+    }
+  }
+
   // Notes that she hasn't touched stay with their track, wherever it goes, and no other gets them.
   claim if heard.all_distinct(file => file.name) and written.all_distinct(file => file.name) {
     every track in result.tracks {
