@@ -22,6 +22,8 @@ Names
 - Settled numbers have two digits, or as many as the last one needs.
 - A number that's already in use is a move: the track goes to that number, and the ones in between
   shift by one. A swap is two renames within one pause.
+- A track that's renamed to a number alone keeps its title and its separator. A separator after the
+  number, as in `4 - .mp3`, isn't a new title.
 - A track that loses its number, or only gets a new title, keeps its place.
 - If several tracks ask for one number, new ones come first, then those that moved up, the track that
   had it, and those that moved down. New tracks without a number go last, in filename order.

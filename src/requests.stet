@@ -171,11 +171,13 @@ fn of_kind(files: [File], kind: names.Kind) -> List<File> {
 }
 
 fn title_of(saved: Show, position: Size?, name: Str, track_count: Size) -> names.Title {
-  if position is some(at) and saved.tracks[at].file.is_known_as(name) {
-    return saved.tracks[at].title
-  }
+  typed = names.parse(name, track_count).title
+  known = saved.tracks[position else return typed]
 
-  names.parse(name, track_count).title
+  // A separator alone is no title, so it can only take the place of another.
+  removes_title = typed.is_empty()
+    or (names.bare_title(typed).is_empty() and not names.bare_title(known.title).is_empty())
+  if known.file.is_known_as(name) or removes_title { known.title } else { typed }
 }
 
 // What she asks for with a track that's now called `name`. `position` is where it was saved, or

@@ -25,6 +25,10 @@ test after_rename {
   "01 A.mp3", "3 Z.mp3"  => "B C Z D"
   "02 B.mp3", "2 Z.mp3"  => "A Z C D"
   "02 B.mp3", "Z.mp3"    => "A Z C D"
+  "02 B.mp3", "3b.mp3"   => "A C B D"
+  "02 B.mp3", "02.mp3"   => "A B C D"
+  "02 B.mp3", "4 - .mp3" => "A C D B"
+  "02 B.mp3", "_.mp3"    => "A B C D"
   "02 B.mp3", "02 B.old" => "A C D"
 }
 
