@@ -11,6 +11,7 @@ None.
 5. After a crash or a power cut, the next run finishes with the order that I asked for.
 6. The watcher never takes one of its own renames for a request of mine.
 7. Every dancer who has to change costume between one track and the next is flagged.
+8. Renaming a track to just a number never costs it its title, its extension or its notes.
 
 ## Other rules
 Names
@@ -24,6 +25,12 @@ Names
   shift by one. A swap is two renames within one pause.
 - A track that's renamed to a number alone keeps its title and its separator. A separator after the
   number, as in `4 - .mp3`, isn't a new title.
+- So does one that's renamed to a number, alone or with its own title in any case, and no extension.
+  It gets its extension back. If the name does end in a track's or notes' extension, that counts. Any
+  other name takes it out of the show.
+- Such a file has to have the size and the time that a track was saved with, and its inode too if
+  the other files have kept theirs. So a copy, or a cut that was only dropped in during that pause,
+  is left alone.
 - A track that loses its number, or only gets a new title, keeps its place.
 - If several tracks ask for one number, new ones come first, then those that moved up, the track that
   had it, and those that moved down. New tracks without a number go last, in filename order.

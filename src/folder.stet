@@ -4,6 +4,7 @@ import io
 import json
 import system
 import ./cast
+import ./extensions
 import ./names
 import ./renumber
 import ./report { TrackNotes }
@@ -256,16 +257,22 @@ fn read_at_rest(folder: io.Folder) -> Contents {
 
 fn read_contents(folder: io.Folder) -> Contents {
   var contents = Contents { saved: load(folder) }
+  var listed = List<File>(), link_names = Set<Text>()
   for entry in folder.list() {
-    if names.kind_of(entry.name) is none { continue }
+    has_kind = names.kind_of(entry.name) is not none
+    if not (has_kind or names.may_have_number(entry.name)) { continue }
+    if entry.stat.kind is :link { link_names.add(entry.name) }
     if entry.stat.kind is :file | :link {
-      contents.files.push(File { name: entry.name, stamp: stamp_of(entry.stat) })
-    } else {
+      listed.push(File { name: entry.name, stamp: stamp_of(entry.stat) })
+    } else if has_kind {
       contents.non_files.push(entry.name)
     }
+  }
 
-    if entry.stat.kind is :link and target_within(folder, entry.name) is some(target) {
-      contents.links.push(Link { name: entry.name, target })
+  contents.files = extensions.restore(contents.saved, listed)
+  for file in contents.files {
+    if link_names.has(file.name) and target_within(folder, file.name) is some(target) {
+      contents.links.push(Link { name: file.name, target })
     }
   }
 

@@ -9,11 +9,13 @@ with scenarios
 
 // She has moved the last track to the front. Every file has to be renamed, and some need a name
 // that another one holds.
-fn with_request(scene: fn()) {
+fn with_request(scene: fn()) { with_request_as("01 C.mp3", scene) }
+
+fn with_request_as(typed: Str, scene: fn()) {
   scenarios.run(main.main, autostart: false, () => {
     drop_in("01.mp3, 01.txt, 02.mp3, 02.txt, 03 C.mp3, 03 C.txt")
     settle_again()
-    rename("03 C.mp3", "01 C.mp3")
+    rename("03 C.mp3", typed)
     scene()
   })
 }
@@ -65,6 +67,26 @@ fn during_a_run(act: concurrent fn()) {
 
 fn name_now(origin: Str) -> Text {
   visible_names().first_where(name => contents(name) == origin) else panic("{origin} was lost")
+}
+
+test "a track that was renamed to just a number outlasts whatever fails, on either kind of disk" {
+  (typed, is_like_nfs) = (each("0.5", "1.mp3"), each(false, true))
+  with_request_as(typed, () => {
+    main_host().edit_disk((edit disk) => { disk.supports_new_renames = not is_like_nfs })
+    _ = simulate(() => run_command("settle show"))
+    settle_again()
+    expect_request_met()
+  })
+}
+
+test "it outlasts a kill at any point, even if she renames it again" {
+  is_renamed_again = each(false, true)
+  with_request_as("1", () => {
+    during_a_run(() => kill())
+    if is_renamed_again { rename(name_now("03 C.mp3"), "0b") }
+    settle_again()
+    expect_request_met()
+  })
 }
 
 test "what she does after a crash counts too" {

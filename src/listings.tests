@@ -1,5 +1,6 @@
 // A folder as plain values, for the tests of the modules that don't touch the disk.
 import system { FileTime }
+import ./extensions
 import ./renumber
 import ./requests
 import ./show { File, Show, Stamp }
@@ -52,7 +53,7 @@ pub data Crash { is_in_second_step: Bool, renames_made: u16 }
 
 // Runs the watcher's steps as src/folder.stet does. `saved` is what it leaves on the disk.
 pub fn run(edit saved: Show, edit listing: Listing, crash: Crash?) {
-  var show = requests.interpret(saved, listing.sorted_files())
+  var show = requests.interpret(saved, extensions.restore(saved, listing.sorted_files()))
   for is_second_step in [false, true] {
     show = renumber.plan_step(show, [])
     saved = copy show

@@ -10,6 +10,8 @@ const track_extensions: List<Text> = [
 
 const notes_extensions: List<Text> = [".doc", ".docx", ".md", ".odt", ".pdf", ".rtf", ".txt"]
 
+pub type TrackExtension = Text where track_extensions.has(it.lower_ascii())
+
 const digits = ascii_set("0123456789")
 const separators = ascii_set(" -_.)")
 
@@ -61,6 +63,9 @@ pub fn parse(name: Str, track_count: Size) -> Parts {
 }
 
 pub fn label_of(name: Str, track_count: Size) -> Label? { parse(name, track_count).label }
+
+// A quick test, which doesn't need the size of the show.
+pub fn may_have_number(name: Str) -> Bool { name.skip(0, digits) > 0 }
 
 fn split_label(text: Str, max_digits: Size) -> Parts? {
   number_end = text.skip(0, digits)

@@ -306,7 +306,7 @@ fn Owner.may_adopt(self, status: Status, way: Match) -> Bool {
   status is :fresh or (way is :name and not before.is_known_as(@now.file.name))
 }
 
-fn stem_key(file: File) -> Text { names.key(names.stem(file.name)) }
+fn stem_key(file: File) -> Text { names.key(names.stem(file.full_name())) }
 
 fn extension_key(file: File) -> Text { names.key(names.extension(file.name)) }
 

@@ -171,6 +171,9 @@ fn World.write_notes(edit self, at: Size) {
   if at >= @tracks.size or @tracks[at].notes is not none { return }
   name = notes_name(@name(at))
   if @listing.files.has(name) or @saved.files().any(file => file.is_known_as(name)) { return }
+
+  // Nobody could tell whether a new "05.txt" is for "05" or for "05.mp3".
+  if ["", ".mp3"].all(extension => @listing.files.has(name.replace(".txt", extension))) { return }
   @listing.write(name)
   @tracks[at].notes = @listing.write_count
 }

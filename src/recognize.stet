@@ -84,7 +84,7 @@ pub fn pair(known: [File], found: [File], track_count: Size) -> List<Size?> {
 
   // The surest clue comes first. A copy can have the size, the time and the title of its original,
   // so where inodes last they count for more.
-  inodes = judge_inodes(known, found, track_count)
+  inodes = judge_inodes(:contents, known, found, track_count)
   pairing.follow(:same_file_and_name, known, found, track_count)
   pairing.follow(:same_file_and_next_name, known, found, track_count)
   if inodes is :kept {
@@ -104,12 +104,18 @@ pub fn pair(known: [File], found: [File], track_count: Size) -> List<Size?> {
   pairing.of_found
 }
 
-// Goes by most of the files that can be told by their size and time alone.
-fn judge_inodes(known: [File], found: [File], track_count: Size) -> Inodes {
+// Whether most of the files that are just as they were have the inodes that they had.
+pub fn keeps_inodes(known: [File], found: [File]) -> Bool {
+  judge_inodes(:name, known, found, 0) is :kept
+}
+
+// Goes by most of the files that can be told by that clue alone, and that have their size and time.
+fn judge_inodes(clue: Clue, known: [File], found: [File], track_count: Size) -> Inodes {
   var pairing = Pairing.new(known.size, found.size), votes = 0
-  pairing.follow(:contents, known, found, track_count)
+  pairing.follow(clue, known, found, track_count)
   for index, file in found {
     at = pairing.of_found[index] else continue
+    if not file.has_contents_of(known[at]) { continue }
     votes += if file.stamp.inode == known[at].stamp.inode { 1 } else { -1 }
   }
 
@@ -295,6 +301,8 @@ fn mark_of(clue: Clue, file: File, is_known: Bool, track_count: Size) -> Mark? {
   }
 }
 
+// A track that was saved as a number alone has its title in the name that was planned for it.
 fn title_key(file: File, track_count: Size) -> Text? {
-  names.title_key(names.parse(file.name, track_count).title)
+  names.title_key(names.parse(file.full_name(), track_count).title)
+    else names.title_key(names.parse(try file.next, track_count).title)
 }

@@ -141,8 +141,11 @@ fn reserve_goal(edit reserved: Reserved, file: File, stem: Str) {
   claim extends(reserved, old reserved) and has_goal(reserved, file, stem)
 
   // Tracks differ in their numbers, and a track's files in their extensions.
-  key = names.file_key(names.with_stem(file.name, stem))
-  if reserved.has(key) or not file.name.has('.') { panic("each file has a final name of its own") }
+  key = names.file_key(names.with_stem(file.full_name(), stem))
+  if reserved.has(key) or not file.full_name().has('.') {
+    panic("each file has a final name of its own")
+  }
+
   reserved[key] = file.name
 }
 
@@ -205,7 +208,7 @@ fn Space.aim(self, file: File, stem: Str, edit reserved: Reserved) -> File {
     has_stem_or_rename(result, stem.bytes) and @is_aimed(result, stem)
   }
 
-  goal = names.with_stem(file.name, stem)
+  goal = names.with_stem(file.full_name(), stem)
   if file.name == goal { return File { ..file, next: none } }
   key = names.file_key(goal)
   if @fixed.has(key) { fail Obstacle.in_the_way(goal) }
@@ -259,7 +262,7 @@ fn Space.put_aside(self, file: File, candidate: fn(Size) -> Text, edit reserved:
 
   var attempt = 0
   loop {
-    next = names.with_stem(file.name, candidate(attempt))
+    next = names.with_stem(file.full_name(), candidate(attempt))
     key = names.file_key(next)
     if not (@present.has(key) or @fixed.has(key) or reserved.has(key) or @stems.has(key.stem)) {
       reserved[key] = file.name

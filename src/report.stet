@@ -170,7 +170,7 @@ fn listed(items: [Name], if_empty: Str) -> Text {
 fn is_numbered(show: Show) -> Bool {
   for position, track in show.tracks {
     stem = names.numbered(position, show.tracks.size, track.title)
-    if names.stem(track.file.name) != stem { return false }
+    if track.file.name != names.with_stem(track.file.full_name(), stem) { return false }
   }
 
   true

@@ -66,8 +66,8 @@ spec fn new_label(saved: Show, position: Int, found: [File], index: Int, count: 
   known = saved.tracks.map(track => track.file)
   if not recognize.is_only_renamed(known, position, found, index) { return none }
   if known[position].next == found[index].name { return none }
-  typed = names.label_of(found[index].name, count)
-  if typed == names.label_of(known[position].name, count) { none } else { typed }
+  typed = names.label_of(found[index].full_name(), count)
+  if typed == names.label_of(known[position].full_name(), count) { none } else { typed }
 }
 
 // Whether `found[index]` loses nothing by having that title, if it's a track that she only renamed.
@@ -75,7 +75,10 @@ spec fn keeps_title(saved: Show, found: [File], index: Int, title: Str, count: S
   every position, known in saved.tracks {
     if recognize.is_only_renamed(saved.tracks.map(track => track.file), position, found, index) {
       (names.bare_title(known.title).is_empty() or not names.bare_title(title).is_empty())
-        and if names.parse(found[index].name, count).title.is_empty() { title == known.title }
+        and if found[index].lost_extension is not none
+            or names.parse(found[index].full_name(), count).title.is_empty() {
+              title == known.title
+            }
     }
   }
 }

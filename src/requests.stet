@@ -9,8 +9,8 @@ import ./recognize
 import ./renumber
 import ./show { File, Show, Track }
 
-// Returns the show that she means, with its files under the names that they have now. `files` are
-// sorted by name.
+// Returns the show that she means, with its files under the names that they have now. New tracks
+// that tie keep the order of `files`.
 pub fn interpret(saved: Show, files: [File]) -> Show {
   spec heard = of_kind(files, :track)
   spec written = of_kind(files, :notes)
@@ -71,7 +71,7 @@ pub fn interpret(saved: Show, files: [File]) -> Show {
   var tracks = List.filled_by(found.size, index => {
     Track {
       file: found[index],
-      title: title_of(saved, positions[index], found[index].name, track_count),
+      title: title_of(saved, positions[index], found[index], track_count),
     }
   })
 
@@ -107,7 +107,7 @@ fn read_requests(saved: Show, found: [File], track_count: Size) -> (List<Size?>,
   claim notes.has_no_repeats(result.0)
   claim result.0.size == found.size and result.1.size == found.size
   claim every index, request in result.1 {
-    request == request_of(saved, result.0[index], found[index].name, track_count)
+    request == request_of(saved, result.0[index], found[index], track_count)
   }
 
   claim every request in result.1 {
@@ -123,12 +123,12 @@ fn read_requests(saved: Show, found: [File], track_count: Size) -> (List<Size?>,
   for index, file in found {
     invariant requests.size == index
     invariant every done, request in requests {
-      request == request_of(saved, positions[done], found[done].name, track_count)
+      request == request_of(saved, positions[done], found[done], track_count)
         and is_fair_reading(saved, found, done, request, track_count)
         and if request is :move(from, _) { from > 0 }
     }
 
-    request = request_of(saved, positions[index], file.name, track_count)
+    request = request_of(saved, positions[index], file, track_count)
     prove is_fair_reading(saved, found, index, request, track_count)
     requests.push(request)
   }
@@ -167,23 +167,25 @@ fn in_order(tracks: [Track], requests: [Request]) -> List<Track> {
 }
 
 fn of_kind(files: [File], kind: names.Kind) -> List<File> {
-  files.filter(file => names.kind_of(file.name) == kind)
+  files.filter(file => names.kind_of(file.full_name()) == kind)
 }
 
-fn title_of(saved: Show, position: Size?, name: Str, track_count: Size) -> names.Title {
-  typed = names.parse(name, track_count).title
+fn title_of(saved: Show, position: Size?, file: File, track_count: Size) -> names.Title {
+  typed = names.parse(file.full_name(), track_count).title
   known = saved.tracks[position else return typed]
 
   // A separator alone is no title, so it can only take the place of another.
   removes_title = typed.is_empty()
     or (names.bare_title(typed).is_empty() and not names.bare_title(known.title).is_empty())
-  if known.file.is_known_as(name) or removes_title { known.title } else { typed }
+  is_kept = removes_title or file.lost_extension is not none or known.file.is_known_as(file.name)
+  if is_kept { known.title } else { typed }
 }
 
-// What she asks for with a track that's now called `name`. `position` is where it was saved, or
+// What she asks for with a track that's now `file`. `position` is where it was saved, or
 // none if it's new.
-fn request_of(saved: Show, position: Size?, name: Str, track_count: Size) -> Request {
-  spec typed = names.label_of(name, track_count)
+fn request_of(saved: Show, position: Size?, file: File, track_count: Size) -> Request {
+  spec name = file.name
+  spec typed = names.label_of(file.full_name(), track_count)
 
   // A new track goes in at its number, or else last.
   claim if position is none {
@@ -200,7 +202,7 @@ fn request_of(saved: Show, position: Size?, name: Str, track_count: Size) -> Req
   claim if position is some(at)
       and name != saved.tracks[at].file.name
       and saved.tracks[at].file.next != name {
-    had = names.label_of(saved.tracks[at].file.name, track_count)
+    had = names.label_of(saved.tracks[at].file.full_name(), track_count)
     if typed is some(label) and typed != had and (label.number != at + 1 or label.suffix != "") {
       result == :move(at + 1, label)
     } else {
@@ -208,14 +210,14 @@ fn request_of(saved: Show, position: Size?, name: Str, track_count: Size) -> Req
     }
   }
 
-  typed_label = names.label_of(name, track_count)
+  typed_label = names.label_of(file.full_name(), track_count)
   at = position else return if typed_label is some(label) { :insert(label) } else { :append }
   (known, number) = (saved.tracks[at].file, at + 1)
-  if known.is_known_as(name) { return :stay(number) }
+  if known.is_known_as(file.name) { return :stay(number) }
 
   // If she only changed the title, or typed over the whole name, she didn't ask for another place.
   label = typed_label else return :stay(number)
-  if label == Label { number } or label == names.label_of(known.name, track_count) {
+  if label == Label { number } or label == names.label_of(known.full_name(), track_count) {
     return :stay(number)
   }
 

@@ -24,6 +24,11 @@ pub fn write(name: Str, text: Str) {
 
 pub fn rename(from: Str, to: Str) { in_show(show => show.rename_new(from, to)) }
 
+// The copy has the size and the time of its original.
+pub fn duplicate(from: Str, to: Str) {
+  on_machine(() => file_details.copy_new("show/{from}", "show/{to}"))
+}
+
 pub fn hard_link(from: Str, at: Str) {
   in_show(show => file_details.make_hard_link_in(show, from, at))
 }

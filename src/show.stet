@@ -2,7 +2,7 @@
 // between it and what's there now.
 import json { Json }
 import system { FileTime }
-import ./names { Title }
+import ./names { Title, TrackExtension }
 
 // What stays the same about a file when it's renamed. An inode wouldn't do alone, since a new file
 // often gets the number of one that was just deleted.
@@ -10,8 +10,15 @@ pub data Stamp { inode: Int, size: Int, modified: FileTime }
 
 // `next` is the name that the watcher is about to give the file. It's saved before the rename, so
 // after a crash the file may have either name. `is_left_behind` marks the notes of a deleted track
-// that had no title, which mustn't pass to a later track with that number.
-pub data File { name: Text, stamp: Stamp, next: Text? = none, is_left_behind: Bool = false }
+// that had no title, which mustn't pass to a later track with that number. `lost_extension` is the
+// one that she left out when she renamed a track, and that its next name will have again.
+pub data File {
+  name: Text,
+  stamp: Stamp,
+  next: Text? = none,
+  is_left_behind: Bool = false,
+  lost_extension: TrackExtension? = none,
+}
 
 pub data Track { file: File, title: Title, notes: List<File> = [] }
 
@@ -20,6 +27,12 @@ pub data Track { file: File, title: Title, notes: List<File> = [] }
 pub data Show { tracks: List<Track> = [], strays: List<File> = [] }
 
 pub Show is Json { is_saved = true }
+
+// Returns the name with its extension, even if that was lost. It's the one to split into parts,
+// since "4.5" and "4b Mr. Blue Sky" only seem to have one.
+pub fn File.full_name(self) -> Text {
+  if @lost_extension is some(extension) { "{@name}{extension}" } else { @name }
+}
 
 // Whether the watcher left the file under this name, or gave it this name itself.
 pub fn File.is_known_as(self, name: Str) -> Bool { @name == name or @next == name }
@@ -112,7 +125,7 @@ fn finish_each(edit files: List<File>) {
 fn File.finish_rename(edit self) {
   claim self == (old self).renamed()
 
-  if @next.take() is some(name) { @name = name }
+  if @next.take() is some(name) { (@name, @lost_extension) = (name, none) }
 }
 
 // Whether each file has the name that was planned for it, and is with the same track as before.
@@ -132,4 +145,6 @@ spec fn are_outcomes_of(files: [File], planned: [File]) -> Bool {
   files.size == planned.size and every index, file in files { file == planned[index].renamed() }
 }
 
-pub spec fn File.renamed(self) -> File { File { ..self, name: @next else @name, next: none } }
+pub spec fn File.renamed(self) -> File {
+  if @next is some(name) { File { ..self, name, next: none, lost_extension: none } } else { self }
+}

@@ -1,0 +1,34 @@
+import ./listings { Listing, run }
+
+// Stands for copying the folder, or plugging its stick in again.
+fn deal_inodes_again(edit listing: Listing) {
+  for name in listing.files.keys() { listing.files[name].inode += 100 }
+}
+
+test "a track that has lost its extension is found on a disk that hasn't kept its inodes" {
+  var listing = Listing("01 A.mp3, 02 B.wav, 02 B.txt"), saved = Show {}
+  run(edit saved, edit listing, none)
+  listing.rename("02 B.wav", each("0", "0 B"))
+  if each(false, true) { listing.rename("01 A.mp3", "3") }
+  deal_inodes_again(edit listing)
+  run(edit saved, edit listing, none)
+  expect listing.names() == "01 B.txt, 01 B.wav, 02 A.mp3"
+}
+
+test "hard links that are both in the show are told apart" {
+  var listing = Listing("01 A.mp3, 02 B.mp3"), saved = Show {}
+  listing.files["03 C.wav"] = listing.files["01 A.mp3"]
+  run(edit saved, edit listing, none)
+  listing.rename("03 C.wav", "1b")
+  run(edit saved, edit listing, none)
+  expect listing.names() == "01 A.mp3, 02 C.wav, 03 B.mp3"
+}
+
+test "a track that's also edited in that pause is left alone" {
+  var listing = Listing("01 A.mp3, 02 B.mp3"), saved = Show {}
+  run(edit saved, edit listing, none)
+  listing.rename("01 A.mp3", "3 A")
+  listing.change("3 A")
+  run(edit saved, edit listing, none)
+  expect listing.names() == "01 B.mp3, 3 A"
+}
