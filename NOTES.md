@@ -30,7 +30,8 @@ Names
   other name takes it out of the show.
 - Such a file has to have the size and the time that a track was saved with, and its inode too if
   the other files have kept theirs. So a copy, or a cut that was only dropped in during that pause,
-  is left alone.
+  is left alone. Where inodes can't tell, a copy or a hard link is only taken for its track if she
+  makes or renames it in the very pause in which the track goes.
 - A track that loses its number, or only gets a new title, keeps its place.
 - If several tracks ask for one number, new ones come first, then those that moved up, the track that
   had it, and those that moved down. New tracks without a number go last, in filename order.

@@ -14,7 +14,9 @@ pub fn restore(saved: Show, listed: [File]) -> List<File> {
   track_count = max(tracks.size, saved.tracks.size)
   has_inodes = recognize.keeps_inodes(saved.files(), named)
   originals = saved.tracks.group_by(track => identity(track.file, has_inodes))
+  known_copies = Set.of(saved.copies.map(file => (file.name, identity(file, has_inodes))))
   suspects = listed.filter_map(file => {
+    if known_copies.has((file.name, identity(file, has_inodes))) { return none }
     alike = try originals.get(identity(file, has_inodes))
     as_track(
       file,
@@ -33,6 +35,17 @@ pub fn restore(saved: Show, listed: [File]) -> List<File> {
   }
 
   files
+}
+
+// Returns the listed files that aren't among the show's `files`, but have a track's size and time.
+pub fn copies(listed: [File], files: [File]) -> List<File> {
+  if files.size == listed.size { return [] }
+  in_show = Set.of(files.map(file => file.name))
+  tracks = files.filter(file => names.kind_of(file.full_name()) == :track)
+  contents = Set.of(tracks.map(file => identity(file, has_inodes: false)))
+  listed.filter(
+    file => not in_show.has(file.name) and contents.has(identity(file, has_inodes: false))
+  )
 }
 
 // What a rename leaves as it was. A copy differs in its inode, if the disk has kept those.

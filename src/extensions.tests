@@ -32,3 +32,26 @@ test "a track that's also edited in that pause is left alone" {
   run(edit saved, edit listing, none)
   expect listing.names() == "01 B.mp3, 3 A"
 }
+
+test "a copy from an earlier pause isn't taken for a track that she deletes, even if inodes can't tell" {
+  is_hard_link = each(true, false)
+  var listing = Listing("01 A.mp3, 02 B.mp3"), saved = Show {}
+  listing.files["4b"] = listing.files["01 A.mp3"]
+  if not is_hard_link { listing.files["4b"].inode = 9 }
+  run(edit saved, edit listing, none)
+  listing.remove("01 A.mp3")
+  if not is_hard_link { deal_inodes_again(edit listing) }
+  run(edit saved, edit listing, none)
+  expect listing.names() == "01 B.mp3, 4b"
+}
+
+test "such a copy doesn't hide the track, even if she gives the track its name" {
+  name = each("3", "4b")
+  var listing = Listing("01 A.mp3, 02 B.mp3"), saved = Show {}
+  listing.files["4b"] = Stamp { ..listing.files["01 A.mp3"], inode: 9 }
+  run(edit saved, edit listing, none)
+  if name == "4b" { listing.remove("4b") } else { deal_inodes_again(edit listing) }
+  listing.rename("01 A.mp3", name)
+  run(edit saved, edit listing, none)
+  expect listing.names().trim_suffix(", 4b") == "01 B.mp3, 02 A.mp3"
+}

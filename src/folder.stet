@@ -35,6 +35,7 @@ pub Trouble is Shown {
 data Contents {
   saved: Show,
   files: List<File> = [],
+  copies: List<File> = [],
   non_files: List<Text> = [],
   half_made: List<Rename> = [],
   links: List<Link> = [],
@@ -85,6 +86,7 @@ pub fn settle(folder: io.Folder) -> Settled {
 
   spec loaded = contents.saved
   var show = requests.interpret(contents.saved, contents.files), saved = contents.saved
+  show.copies = contents.copies
   check_copies_are_finished(folder, saved, show)
   found = show.files()
   spec meant = show
@@ -270,6 +272,7 @@ fn read_contents(folder: io.Folder) -> Contents {
   }
 
   contents.files = extensions.restore(contents.saved, listed)
+  contents.copies = extensions.copies(listed, contents.files)
   for file in contents.files {
     if link_names.has(file.name) and target_within(folder, file.name) is some(target) {
       contents.links.push(Link { name: file.name, target })

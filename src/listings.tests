@@ -53,7 +53,9 @@ pub data Crash { is_in_second_step: Bool, renames_made: u16 }
 
 // Runs the watcher's steps as src/folder.stet does. `saved` is what it leaves on the disk.
 pub fn run(edit saved: Show, edit listing: Listing, crash: Crash?) {
-  var show = requests.interpret(saved, extensions.restore(saved, listing.sorted_files()))
+  files = extensions.restore(saved, listing.sorted_files())
+  var show = requests.interpret(saved, files)
+  show.copies = extensions.copies(listing.sorted_files(), files)
   for is_second_step in [false, true] {
     show = renumber.plan_step(show, [])
     saved = copy show

@@ -329,9 +329,11 @@ test "a new file or a copy with no extension is never renamed, whatever becomes 
   })
 }
 
-test "a hard link with no extension isn't taken for a track that's still there" {
+test "a hard link with no extension isn't taken for its track, even once that has gone" {
   with_settled("01 A.mp3, 02 B.mp3", () => {
     hard_link("02 B.mp3", each("0", "0 B"))
+    expect run_command("settle show") == CommandResult {}
+    remove("02 B.mp3")
     expect run_command("settle show") == CommandResult {}
   })
 }

@@ -23,8 +23,9 @@ pub data File {
 pub data Track { file: File, title: Title, notes: List<File> = [] }
 
 // The tracks are in running order, even while their names don't say so yet. `strays` are the
-// notes that belong to no track.
-pub data Show { tracks: List<Track> = [], strays: List<File> = [] }
+// notes that belong to no track. `copies` have a number and a track's size and time, but are no
+// part of the show. They mustn't pass for that track once it has gone.
+pub data Show { tracks: List<Track> = [], strays: List<File> = [], copies: List<File> = [] }
 
 pub Show is Json { is_saved = true }
 
