@@ -355,7 +355,7 @@ fn load(folder: io.Folder) -> Show {
 
 fn fits_in_name(text: Str) -> Bool { not text.has('/') and not text.has(0) }
 
-fn stamp_at(folder: io.Folder, name: Str) -> Stamp? {
+pub fn stamp_at(folder: io.Folder, name: Str) -> Stamp? {
   folder.stat(name).map(stat => stamp_of(stat))
 }
 

@@ -9,6 +9,7 @@ import unix
 import ./folder
 import ./names
 import ./report
+import ./show { Show, Stamp }
 
 // No event says that a folder above has moved, or that an empty folder which is held open has been
 // removed. So the watcher looks this often.
@@ -18,7 +19,9 @@ type Watcher {
   path: Path,
   locked: unix.Metadata,
   pause: Duration,
-  due: MonotonicTime?,  // when to settle the folder, or none if nothing has happened
+  due: MonotonicTime?,               // when to settle the folder, or none if nothing has happened
+  track_stamps: Set<Stamp> = Set(),  // as they were last settled
+  bare_tracks: Set<Text> = Set(),    // the names without an extension that those have now
   last_order: Text = "",
   last_complaint: Text = "",
 }
@@ -49,7 +52,9 @@ pub fn watch(path: Path, locked: io.Folder, pause: Duration) {
       () => events.next_skipping(is_subfolder),
     ) else continue
     if changes.any(change => change.kind is :watch_ended) { fail io.error(path, :missing) }
-    if changes.any(change => is_activity(change)) { watcher.start_pause() }
+    for change in changes {
+      if is_activity(change) or watcher.follows_bare_track(locked, change) { watcher.start_pause() }
+    }
   }
 }
 
@@ -64,6 +69,20 @@ fn is_activity(change: unix.Change) -> Bool {
     or names.kind_of(names.stem(name)) is not none
 }
 
+// A track that she has renamed to "4b" is still one, so renaming it again starts the pause again.
+// Returns whether the change was to such a name.
+fn Watcher.follows_bare_track(edit self, locked: io.Folder, change: unix.Change) -> Bool {
+  name = system.decode_file_name(change.name)
+  if change.kind is :moved_away | :removed { return @bare_tracks.swap_remove(name) }
+  if change.kind is not :moved_here or not names.may_have_number(name) { return false }
+
+  // A disk that fails to answer only makes this pause shorter.
+  stamp = (folder.stamp_at(locked, name) catch _ { none }) else return false
+  if not @track_stamps.has(stamp) { return false }
+  @bare_tracks.add(name)
+  true
+}
+
 // A disk that fails to answer hasn't lost it, and the next renumbering reports that.
 fn Watcher.has_lost_folder(self) -> Bool {
   found = file_details.metadata(@path, follow: true) catch _ { return false }
@@ -74,7 +93,7 @@ fn Watcher.start_pause(edit self) { @due = Clock.monotonic() + @pause }
 
 // A failure to renumber doesn't end the watch. It's tried again after each pause.
 fn Watcher.settle(edit self) {
-  (renames, order) = @try_to_settle() catch e {
+  (show, renames, order) = @try_to_settle() catch e {
     complaint = "{e}"
     if e is not folder.Trouble(:changed_meanwhile) and complaint != @last_complaint {
       Log.line("running-order: can't renumber yet: {e}")
@@ -85,19 +104,20 @@ fn Watcher.settle(edit self) {
   }
 
   (@due, @last_complaint) = (none, "")
+  (@track_stamps, @bare_tracks) = (Set.of(show.tracks.map(track => track.file.stamp)), Set())
   if order != @last_order or not renames.is_empty() {
     io.write_stdout("{renames}{order}\n")
     @last_order = order
   }
 }
 
-// Returns the report of the renames, and the running order.
-fn Watcher.try_to_settle(self) -> (Text, Text) {
+// Returns the settled show, the report of the renames, and the running order.
+fn Watcher.try_to_settle(self) -> (Show, Text, Text) {
   // Once a sync has failed, so do all later ones on that handle. So each try opens its own, and
   // checks that the path still leads to the folder that's locked.
   opened = io.Folder.open_to_edit(@path)
   if not file_details.metadata_of(opened).is_same_file(@locked) { fail io.error(@path, :changed) }
 
   settled = folder.settle(opened)
-  (report.renames(settled.renames), folder.running_order(opened, settled.show))
+  (settled.show, report.renames(settled.renames), folder.running_order(opened, settled.show))
 }

@@ -58,6 +58,18 @@ test "each change starts the pause again, so a slow swap is still a swap" {
   })
 }
 
+test "so does each rename of a track that has lost its extension" {
+  watching(three_tracks, _ => {
+    for (from, to) in [("01 A.mp3", "2"), ("2", "2.5"), ("2.5", "x"), ("x", "3b"), ("3b", "2b")] {
+      rename(from, to)
+      wait(8s)
+    }
+
+    wait(3s)
+    expect listing() == "01 B.mp3, 02 A.mp3, 03 C.mp3"
+  })
+}
+
 test "a download puts the renumbering off, and an unrelated file doesn't" {
   is_download = each(true, false)
   watching(three_tracks, _ => {

@@ -43,6 +43,12 @@ wait_for grep -q 'Quick change for Ava: red -> gold' out
 at_once "mv '01 A.mp3' '03 A.mp3'; mv '03 B.mp3' '01 B.mp3'"
 wait_for has_names '01 B.mp3,02 C.mp3,02 C.txt,03 A.mp3,03 A.txt'
 
+# A number alone, with no extension and then with one.
+mv 'show/03 A.mp3' show/1.5
+wait_for has_names '01 B.mp3,02 A.mp3,02 A.txt,03 C.mp3,03 C.txt'
+mv 'show/02 A.mp3' show/3b.mp3
+wait_for has_names '01 B.mp3,02 C.mp3,02 C.txt,03 A.mp3,03 A.txt'
+
 # A new cut isn't renamed while it's still being copied.
 exec 3> 'show/1 D.mp3'
 wait_for grep -q 'is still being written' err
