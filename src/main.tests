@@ -4,8 +4,8 @@ import io
 import json
 import server/scenarios { CommandResult, main_host, run_command }
 import ./scenes {
-  contents, drop_in, duplicate, hard_link, listing, origins, remove, rename, sound, symbolic_link,
-  visible_names, write,
+  contents, drop_in, duplicate, hard_link, listing, on_machine, origins, remove, rename, sound,
+  symbolic_link, visible_names, write,
 }
 import ./show { Show }
 
@@ -347,5 +347,45 @@ test "a link that has lost its extension stops a renumbering, unless it's no tra
     expect run_command("settle show").stderr.contains("is a link to")
     rename("5", "5 Reprise.webm")
     settle()
+  })
+}
+
+test "a numbered file that's left out is named on the page" {
+  scenarios.run(main, autostart: false, () => {
+    drop_in("01 Opening.mp3, 02 Tango.mp3, 02b Salsa.webm, 03 Bows.mkv, 07 Gone.txt")
+    drop_in("cover.jpg, 2027 budget.xlsx, 80s mix.webm, .04 hidden.webm")
+    on_machine(() => io.make_folders("show/05 old"))
+    drop_in("05 old/01 Old.webm")
+    expect run_command("print show") == CommandResult {
+      stdout: """
+        Running order
+        #   Track    Costume  Dancers
+        01  Opening  ?        (none listed)
+        02  Tango    ?        (none listed)
+        Notes without a track: 07 Gone.txt
+        Not in the running order: 02b Salsa.webm
+        Not in the running order: 03 Bows.mkv
+
+        """,
+    }
+  })
+}
+
+test "a number that never was a track is named before and after a renumbering, and left alone" {
+  page = """
+    Running order
+    #   Track       Costume  Dancers
+    01  Opening     ?        (none listed)
+    02  (untitled)  ?        (none listed)
+    Not in the running order: 4b
+
+    """
+  scenarios.run(main, autostart: false, () => {
+    drop_in("1 Opening.mp3, 3b.mp3, 4b")
+    expect run_command("print show").stdout
+      == "{page}The files haven't been renumbered to this order yet.\n"
+    expect run_command("settle show").stdout
+      == "Renamed 1 Opening.mp3 -> 01 Opening.mp3\nRenamed 3b.mp3 -> 02.mp3\n"
+    expect run_command("print show").stdout == page
   })
 }
