@@ -3,7 +3,9 @@ import sim
 import tasks
 import server/scenarios { kill, main_host, power_loss, run_command }
 import ./main
-import ./scenes { contents, drop_in, hard_link, listing, origins, rename, visible_names, write }
+import ./scenes {
+  contents, drop_in, hard_link, listing, origins, remove, rename, visible_names, write,
+}
 
 with scenarios
 
@@ -116,6 +118,24 @@ test "a file that she drops in under a name that's about to be used isn't overwr
     expect tracks.size == 4
     expect tracks.filter(origin => origin is not "03.mp3" | "9.mp3").join(", ")
       == "03 C.mp3, 01.mp3, 02.mp3"
+  })
+}
+
+test "a numbered file that arrives or goes in the middle of a renumbering doesn't stop it" {
+  with_request(() => {
+    drop_in("2b Old.webm")
+    operation = each(1..=operation_count)
+    (outcome, _) = sim.pause_at_file_operation(
+      operation,
+      1m,
+      () => run_command("settle show"),
+      _ => {
+        drop_in("2c New.webm")
+        remove("2b Old.webm")
+      },
+    )
+
+    expect outcome.exit_code == 0 and listing().starts_with("01 C.mp3, 01 C.txt, 02.mp3")
   })
 }
 

@@ -389,3 +389,55 @@ test "a number that never was a track is named before and after a renumbering, a
     expect run_command("print show").stdout == page
   })
 }
+
+// How a name can start, and whether NOTES.md calls that a number.
+table Start | text: Str    | is_number: Bool {
+  plain     | "02"         | true
+  letter    | "4b"         | true
+  fraction  | "4.5"        | true
+  parked    | "05~"        | true
+  word      | "Act"        | false
+  ordinal   | "3rd"        | false
+  decade    | "80s"        | false
+  year      | "2027"       | false
+  date      | "01.09.2027" | false
+  hidden    | ".04"        | false
+}
+
+table Ending | text: Str  | is_in_show: Bool {
+  track      | ".mp3"     | true
+  notes      | ".txt"     | true
+  missing    | ""         | false
+  video      | ".WEBM"    | false
+  with_digit | ".3gp"     | false
+  backup     | ".mp3.bak" | false
+}
+
+type EntryKind = file | link | subfolder
+type TitleChoice = Int where 0 <= it <= 2
+
+test "the page names exactly the numbered files that are neither tracks nor notes" (
+  entries: [(Start, TitleChoice, Ending, EntryKind); 8],
+) {
+  with_settled("01 A.mp3", () => {
+    var expected = List<Text>()
+    for (start, title, ending, kind) in entries {
+      name = "{start.text}{["", " Salsa", " Mr. Blue Sky"][title]}{ending.text}"
+      if on_machine(() => io.list_names("show")).has(name) { continue }
+      match kind {
+        :file => drop_in(name)
+        :link => symbolic_link("../elsewhere", name)
+        :subfolder => on_machine(() => io.make_folders("show/{name}"))
+      }
+
+      if start.is_number and not ending.is_in_show and kind is not :subfolder {
+        expected.push("Not in the running order: {name}")
+      }
+    }
+
+    page = run_command("print show").stdout
+    expect page.starts_with("Running order")
+    expect page.lines().filter(line => line.starts_with("Not in")).join("\n")
+      == expected.sorted().join("\n")
+  })
+}

@@ -125,6 +125,47 @@ test "an edit of the notes prints the order again" {
   })
 }
 
+test "the page is printed again when a numbered file comes or goes" {
+  watching(three_tracks, process => {
+    line = "Not in the running order: 02b Salsa.webm\n"
+    if each(true, false) {
+      on_machine(() => io.open_to_write("show/02b Salsa.webm").add("x"))
+    } else {
+      drop_in("Salsa.webm")
+      rename("Salsa.webm", "02b Salsa.webm")
+    }
+
+    wait(11s)
+    expect process.stdout().count("Running order") == 2 and process.stdout().ends_with("{line}\n")
+    if each(true, false) {
+      remove("02b Salsa.webm")
+    } else {
+      rename("02b Salsa.webm", "Salsa.webm")
+    }
+
+    wait(11s)
+    expect process.stdout().count("Running order") == 3 and process.stdout().count(line) == 1
+  })
+}
+
+test "numbered files that keep coming and going don't put a renumbering off, or bring it forward" {
+  ending = each("", " Salsa.webm")
+  watching(three_tracks, _ => {
+    drop_in("9{ending}")
+    wait(5s)
+    remove("01 A.mp3")
+    for number in 4..7 {
+      drop_in("{number}{ending}")
+      rename("{number}{ending}", "{number}b{ending}")
+      wait(3s)
+    }
+
+    expect listing().starts_with("02 B.mp3")
+    wait(2s)
+    expect listing().starts_with("01 B.mp3")
+  })
+}
+
 test "an obstacle is reported once, and the request is met when it has gone" {
   watching(three_tracks, process => {
     main_host().run_function(() => io.make_folders("show/02 C.mp3") catch e { panic("{e}") })
