@@ -12,12 +12,15 @@ None.
 6. The watcher never takes one of its own renames for a request of mine.
 7. Every dancer who has to change costume between one track and the next is flagged.
 8. Renaming a track to just a number never costs it its title, its extension or its notes.
+9. Every numbered file that isn't in the show is named on the page.
 
 ## Other rules
 Names
 - A track is a file or a symbolic link that ends in .aac, .aif, .aiff, .flac, .m4a, .mp3, .mp4, .oga,
   .ogg, .opus, .wav or .wma. Notes end in .txt, .md, .pdf, .doc, .docx, .odt or .rtf, and only the
   first two are read. Hidden files, subfolders and everything else are left alone.
+- A numbered file of any other kind is named on the page. That includes a backup, an unfinished
+  download and any symbolic link. `watch` prints the page one pause after such a file comes or goes.
 - A number ends at a space, `-`, `_`, `.`, `)` or the extension, and what follows it is kept as it is.
   `3rd Act` and `80s Medley` have no number. Nor has `1999`, in a show of under 1,000 tracks.
 - Settled numbers have two digits, or as many as the last one needs.

@@ -131,7 +131,15 @@ pub fn preview(folder: io.Folder) -> Show {
 }
 
 pub fn running_order(folder: io.Folder, show: Show) -> Text {
-  report.running_order(show, show.tracks.map(track => read_notes(folder, track)))
+  // These aren't read with the show, since one that's changing mustn't hold up a renumbering.
+  others = folder.list_names().filter(name => {
+    names.may_have_number(name)
+      and names.kind_of(name) is none
+      and folder.stat(name) is some(stat)
+      and stat.kind is not :folder
+  })
+
+  report.running_order(show, show.tracks.map(track => read_notes(folder, track)), others)
 }
 
 // One file that can't be read shouldn't cost her the running order, so that's part of the result.

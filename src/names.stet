@@ -64,6 +64,14 @@ pub fn parse(name: Str, track_count: Size) -> Parts {
 
 pub fn label_of(name: Str, track_count: Size) -> Label? { parse(name, track_count).label }
 
+// Whether a name has a number as a track's would, though it may have no extension.
+pub fn has_number(name: Str, track_count: Size) -> Bool {
+  // The last dot of "01.09.2027 rehearsal" doesn't start one.
+  ending = extension(name)
+  has_extension = not ending.has(' ') and ending.bytes.any(byte => byte.is_letter())
+  label_of(if has_extension { "{name}" } else { "{name}." }, track_count) is not none
+}
+
 // A quick test, which doesn't need the size of the show.
 pub fn may_have_number(name: Str) -> Bool { name.skip(0, digits) > 0 }
 

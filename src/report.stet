@@ -12,12 +12,18 @@ pub fn renames(made: [Rename]) -> Text {
   made.map(rename => line("Renamed {rename.from} -> {rename.to}")).join("")
 }
 
-pub fn running_order(show: Show, notes: [TrackNotes]) -> Text {
+// `others` are the names of the folder's files that have no track's or notes' extension, in order.
+pub fn running_order(show: Show, notes: [TrackNotes], others: [Text]) -> Text {
   require notes.size == show.tracks.size
 
   // Each flag is printed between the lines of its two tracks, with nothing else in between.
   claim every position in 1..notes.size {
     appears_in(result, changeover(position, table_rows(show, notes), notes))
+  }
+
+  // Each of the others that has a number is named, unless it's a track in the show.
+  claim every name in others {
+    if is_left_out(show, name) { appears_in(result, left_out_line(name)) }
   }
 
   rows = table_rows(show, notes)
@@ -39,7 +45,7 @@ pub fn running_order(show: Show, notes: [TrackNotes]) -> Text {
     }
   }
 
-  page = sheet + footnotes(show)
+  page = sheet + footnotes(show, others)
 
   page
 }
@@ -91,13 +97,31 @@ fn track_lines(position: Size, rows: [Text], notes: [TrackNotes]) -> Text {
   text
 }
 
-fn footnotes(show: Show) -> Text {
+spec fn is_left_out(show: Show, name: Text) -> Bool {
+  names.has_number(name, show.tracks.size)
+    and every track in show.tracks { track.file.name != name }
+}
+
+fn left_out_line(name: Str) -> Text { line("Not in the running order: {name}") }
+
+fn footnotes(show: Show, others: [Text]) -> Text {
+  claim every name in others {
+    if is_left_out(show, name) { appears_in(result, left_out_line(name)) }
+  }
+
   var sheet = ""
 
   // Notes without a number may be about anything, so they aren't worth a warning.
   for stray in show.strays {
     if names.parse(stray.name, show.tracks.size).label is not none {
       sheet.add(line("Notes without a track: {stray.name}"))
+    }
+  }
+
+  track_names = Set.of(show.tracks.map(track => track.file.name))
+  for name in others {
+    if names.has_number(name, show.tracks.size) and not track_names.has(name) {
+      sheet.add(left_out_line(name))
     }
   }
 

@@ -54,6 +54,7 @@ pub fn watch(path: Path, locked: io.Folder, pause: Duration) {
     if changes.any(change => change.kind is :watch_ended) { fail io.error(path, :missing) }
     for change in changes {
       if is_activity(change) or watcher.follows_bare_track(locked, change) { watcher.start_pause() }
+      if watcher.due is none and may_change_page(change) { watcher.start_pause() }
     }
   }
 }
@@ -67,6 +68,12 @@ fn is_activity(change: unix.Change) -> Bool {
   change.kind is :events_lost
     or names.kind_of(name) is not none
     or names.kind_of(names.stem(name)) is not none
+}
+
+// A numbered file that comes or goes is worth another look, but never puts off one that's due.
+fn may_change_page(change: unix.Change) -> Bool {
+  change.kind is :created | :removed | :moved_away | :moved_here
+    and names.may_have_number(system.decode_file_name(change.name))
 }
 
 // A track that she has renamed to "4b" is still one, so renaming it again starts the pause again.
