@@ -441,3 +441,69 @@ test "the page names exactly the numbered files that are neither tracks nor note
       == expected.sorted().join("\n")
   })
 }
+
+// Prints a new show, whose tracks have those notes.
+fn expect_page(tracks: Str, notes: [(Str, Str)], page: Str) {
+  scenarios.run(main, autostart: false, () => {
+    drop_in(tracks)
+    for (name, text) in notes { write(name, text) }
+    expect run_command("print show") == CommandResult { stdout: "Running order\n{page}\n" }
+  })
+}
+
+test "notes that give no dancers don't pass for a break" {
+  notes = [
+    ("01 Opening.txt", "Dancers - Ava\nCostume: red\n"),
+    ("02 Tango.txt", "Dancers: Ava\nCostume: black\n"),
+    ("02 Tango.pdf", "pdf"),
+    ("03 Waltz.docx", "docx"),
+  ]
+
+  page = """
+    #   Track    Costume  Dancers
+    01  Opening  red      (none listed)
+      !! Not checked: dancers unknown
+    02  Tango    black    Ava
+    03  Waltz    ?        (none listed)
+      !! Not checked: dancers unknown
+    04  Sting    ?        (none listed)
+    """
+  expect_page("01 Opening.mp3, 02 Tango.mp3, 03 Waltz.mp3, 04 Sting.mp3", notes, page)
+}
+
+test "an undecided dancer gets a warning, above the flag" {
+  notes = [
+    ("01 Opening.txt", "Dancers: Bea, tbd\nCostume: red\n"),
+    ("02 Tango.txt", "Dancers: Ava, Bea\nCostume: black\n"),
+    ("03 Waltz.txt", "Dancers: TBD\nCostume: white\n"),
+  ]
+
+  page = """
+    #   Track    Costume  Dancers
+    01  Opening  red      Bea, tbd
+      !! Not checked: dancers unknown
+      !! Quick change for Bea: red -> black
+    02  Tango    black    Ava, Bea
+    03  Waltz    white    TBD
+      !! Not checked: dancers unknown
+    """
+  expect_page("01 Opening.mp3, 02 Tango.mp3, 03 Waltz.mp3", notes, page)
+}
+
+test "nobody dances if the only entry is none" {
+  notes = [
+    ("01 Opening.txt", "Dancers: everyone\nCostume: red\n"),
+    ("02 Speech.txt", "Dancers: None\n"),
+    ("03 Raffle.txt", "Dancers: none\n"),
+    ("04 Tango.txt", "Dancers: Ava\nCostume: black\n"),
+  ]
+
+  page = """
+    #   Track    Costume  Dancers
+    01  Opening  red      everyone
+    02  Speech   ?        none
+    03  Raffle   ?        none
+    04  Tango    black    Ava
+    """
+  expect_page("01 Opening.mp3, 02 Speech.mp3, 03 Raffle.mp3, 04 Tango.mp3", notes, page)
+}
