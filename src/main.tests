@@ -171,6 +171,7 @@ test "the page flags exactly those who have to change, between the right two tra
       }
 
       expected.push("0{position + 1}  T{index} ")
+      if not Dancer.all.any(dancer => second.has(dancer)) { expected.push("  !! Not checked: ") }
     }
 
     page = run_command("print show").stdout
@@ -204,7 +205,8 @@ test "notes that can't be read are named in the running order" {
       file_details.chmod("show/01 A.txt", 0) catch e { panic("{e}") }
     })
 
-    expect run_command("print show").stdout.contains("!! Not checked: show/01 A.txt")
+    page = run_command("print show").stdout
+    expect page.contains("!! Not checked: show/01 A.txt") and page.count("Not checked") == 1
   })
 }
 
@@ -506,4 +508,42 @@ test "nobody dances if the only entry is none" {
     04  Tango    black    Ava
     """
   expect_page("01 Opening.mp3, 02 Speech.mp3, 03 Raffle.mp3, 04 Tango.mp3", notes, page)
+}
+
+// What a track's notes may be. `read` are the entries that can be flagged, and "*" is everyone.
+table Notes      | extension: Str | text: Str                     | read: Str  | is_known: Bool {
+  missing        | ""             | ""                            | ""         | true
+  named          | ".txt"         | "Dancers: Ava?"               | "ava"      | true
+  whole_team     | ".md"          | "Dancers: everyone"           | "*"        | true
+  nobody         | ".txt"         | "Dancers:\n- NONE"            | ""         | true
+  not_only_none  | ".txt"         | "Dancers: none, Ava"          | "none ava" | true
+  empty          | ".txt"         | ""                            | ""         | false
+  empty_list     | ".md"          | "Dancers: (ask Kim)"          | ""         | false
+  other_heading  | ".txt"         | "Cast: Ava"                   | ""         | false
+  not_plain_text | ".rtf"         | "Dancers: Ava"                | ""         | false
+  undecided      | ".txt"         | "Dancers: TBA"                | "tba"      | false
+  partly_decided | ".txt"         | "Dancers: Ava & ?"            | "ava ?"    | false
+  team_undecided | ".txt"         | "Dancers: all, To Be Decided" | "*"        | false
+}
+
+test "a track with notes has a warning exactly if they leave its dancers unknown, and flags stay" {
+  pair = [each(Notes.all), each(Notes.all)]
+  with_settled("01 A.mp3, 02 B.mp3", () => {
+    var expected = List<Text>()
+    for index, stem in ["01 A", "02 B"] {
+      if pair[index] is not :missing { write("{stem}{pair[index].extension}", pair[index].text) }
+      shares_dancer = pair[0].read.words().any(first => {
+        pair[1].read.words().any(second => first == second or first == "*" or second == "*")
+      })
+
+      if index == 1 and shares_dancer { expected.push("  !! Quick change for ") }
+      expected.push(stem.replace(" ", "  "))
+      if not pair[index].is_known { expected.push("  !! Not checked: dancers unknown") }
+    }
+
+    page = run_command("print show").stdout
+    lines = page.lines()
+    expect lines.size == expected.size + 2
+    for index, start in expected { expect lines[index + 2].starts_with(start) }
+  })
 }
