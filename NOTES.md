@@ -69,7 +69,12 @@ Notes
 - If either of two tracks names no costume, or several, the dancers that they share are flagged.
   `Costumes: red, gold` names two and `Costume: red, gold` one. They're flagged too if a costume
   goes on to another line, or has "?", "TBA", "TBC", "TBD" or "to be decided" anywhere in it.
-- A track that lists no dancers counts as a break, and the running order shows "(none listed)" for it.
+- The running order shows "(none listed)" for a track that lists no dancers, and flags nobody beside
+  it. If it has no notes at all, it counts as a break and gets no warning.
+- An entry among the dancers is undecided if it's just "?", "TBA", "TBC", "TBD" or "to be decided".
+  Here too, case, punctuation and remarks don't count, so `T.B.D.` and `???` are, and `Ava?` is Ava.
+  Such an entry is still flagged like a name, and so is "none" if it isn't the only one.
+- A track whose notes couldn't be read gets a `Not checked` line that says why, and none for its dancers.
 - Notes are read as UTF-8, or as UTF-16 if they say so. A line that's neither is read as Windows-1252.
 
 Renumbering

@@ -7,8 +7,19 @@ pub data Name { text: Text, key: Text }
 pub data Cast {
   dancers: List<Name> = [],
   is_everyone: Bool = false,
+  has_undecided_dancer: Bool = false,
   costumes: List<Name> = [],
   is_costume_unsure: Bool = false,  // Part of it is undecided, or goes on to another line.
+}
+
+// Whether the only entry among the dancers is "none".
+pub fn Cast.is_nobody(self) -> Bool {
+  not @is_everyone and @dancers is [only] and only.key == "none"
+}
+
+// Whether it says who dances, even if that's nobody.
+pub fn Cast.has_known_dancers(self) -> Bool {
+  (@is_everyone or not @dancers.is_empty()) and not @has_undecided_dancer
 }
 
 const words_for_undecided: List<Text> = ["decided", "tba", "tbc", "tbd", "undecided"]
@@ -142,8 +153,15 @@ fn looks_like_names(line: Str, max_words: Size) -> Bool {
 fn Cast.add_dancers(edit self, list: Str) {
   for name in split_names(with_commas(without_bullet(list))) {
     dancer = Name { ..name, key: spelling(name.text) }
+    if is_placeholder(name.text) { @has_undecided_dancer = true }
     if means_everyone(dancer.key) { @is_everyone = true } else { add_new(edit @dancers, dancer) }
   }
+}
+
+// Unlike a costume, an entry has to be undecided as a whole, so "Ava?" is still Ava.
+fn is_placeholder(entry: Str) -> Bool {
+  key = spelling(entry.replace(".", ""))
+  key is "tba" | "tbc" | "tbd" | "to be decided" or (key.is_empty() and entry.has('?'))
 }
 
 // Whatever follows is ignored, so "everyone but Ava" and "all seniors" count too.
@@ -288,7 +306,10 @@ spec fn is_named(dancers: [Name], key: Text) -> Bool {
   any dancer in dancers { dancer.key == key }
 }
 
-spec fn dances(cast: Cast, key: Text) -> Bool { cast.is_everyone or is_named(cast.dancers, key) }
+spec fn dances(cast: Cast, key: Text) -> Bool {
+  cast.is_everyone
+    or (is_named(cast.dancers, key) and not (cast.dancers.size == 1 and key == "none"))
+}
 
 // Whether a dancer is in both tracks, and those don't have one and the same costume. Unless the
 // notes rule a change out, there may be one.
@@ -312,6 +333,7 @@ pub fn quick_change(first: Cast, second: Cast) -> QuickChange? {
     every dancer in change.dancers { first.dancers.has(dancer) or second.dancers.has(dancer) }
   }
 
+  if first.is_nobody() or second.is_nobody() { return none }
   is_sure = not (first.is_costume_unsure or second.is_costume_unsure)
   if is_sure and first.costumes is [worn] and second.costumes is [next] and worn.key == next.key {
     return none

@@ -287,3 +287,25 @@ test "what comes after a costume isn't part of it" {
   notes = each("Costume: red\nEnter left", "Costume: red\n\n- Chair", "- Costume: red\n- Chair")
   expect not needs_change(notes, "Costume: red\n  Lights: blue")
 }
+
+fn is_known(list: Str) -> Bool { cast_of("Dancers: {list}").has_known_dancers() }
+
+test "an undecided entry leaves the dancers unknown, wherever it is in the list" {
+  for entry in ["?", "???", "TBA", "tbc", "Tbd.", "T.B.D.", "TBD (ask Kim)", "To be  DECIDED"] {
+    for layout in ["%", "%, Ava", "Ava and %", "all; %", "!, %", "\n- Ava\n- %\n- Bea", "\n1. %"] {
+      expect not is_known(layout.replace("%", entry))
+    }
+  }
+}
+
+test "a name that only has such a mark or word in it is a dancer" {
+  expect is_known(each("Ava?", "? Ava", "Ava (TBD)", "Ava TBD", "Tbata", "Ava\nCostume: TBD"))
+}
+
+test "none is nobody only if it's the only entry" {
+  expect flagged("Dancers: NONE", each("Dancers: none", "Dancers: all", "Dancers: none, Ava")) == ""
+  expect flagged("Dancers: none, all", "Dancers: Ava") == "Ava"
+  expect flagged("Dancers: none\nDancers: Ava", "Dancers: Ava") == "Ava"
+}
+
+expect flagged("Dancers: TBD", "Dancers: tbd") == "tbd"

@@ -144,7 +144,7 @@ pub fn running_order(folder: io.Folder, show: Show) -> Text {
 
 // One file that can't be read shouldn't cost her the running order, so that's part of the result.
 fn read_notes(folder: io.Folder, track: Track) -> TrackNotes {
-  var notes = TrackNotes {}
+  var notes = TrackNotes { has_files: not track.notes.is_empty() }
   for file in track.notes {
     if not names.is_plain_text(file.name) { continue }
     bytes = folder.read(file.name) catch e {

@@ -6,7 +6,7 @@ import ./names
 import ./show { Rename, Show, Track }
 
 // What a track's notes say. `unread` has a message for each file that couldn't be read.
-pub data TrackNotes { cast: Cast = Cast {}, unread: List<Text> = [] }
+pub data TrackNotes { has_files: Bool, cast: Cast = Cast {}, unread: List<Text> = [] }
 
 pub fn renames(made: [Rename]) -> Text {
   made.map(rename => line("Renamed {rename.from} -> {rename.to}")).join("")
@@ -87,13 +87,28 @@ fn table_rows(show: Show, notes: [TrackNotes]) -> List<Text> {
   unicode.format_table(rows, []).lines().map(text => "{text}")
 }
 
-// Returns a track's row, and a warning for each file of its notes that couldn't be read.
+// Returns a track's row, and a warning for each file of its notes that couldn't be read, or else
+// one if they leave its dancers unknown.
 fn track_lines(position: Size, rows: [Text], notes: [TrackNotes]) -> Text {
   claim result.starts_with((position + 1).zero_pad(names.width(notes.size)).bytes + "  ")
   claim result.ends_with("\n")
 
+  // Notes that were read never pass for a break, unless they say that nobody dances.
+  claim if notes[position].has_files and notes[position].unread.is_empty() {
+    performers = notes[position].cast
+    if performers.has_undecided_dancer
+        or (performers.dancers.is_empty() and not performers.is_everyone) {
+      result.ends_with("\n  !! Not checked: dancers unknown\n")
+    }
+  }
+
   var text = "{names.numbered(position, notes.size, "")}  {rows[position + 1]}\n"
-  for message in notes[position].unread { text.add(line("  !! Not checked: {message}")) }
+  TrackNotes { has_files, cast: performers, unread } = notes[position]
+  for message in unread { text.add(line("  !! Not checked: {message}")) }
+  if has_files and unread.is_empty() and not performers.has_known_dancers() {
+    text.add("  !! Not checked: dancers unknown\n")
+  }
+
   text
 }
 
@@ -136,6 +151,8 @@ fn row(track: Track, performers: Cast) -> List<Text> {
   title = names.bare_title(track.title)
   dancers = if performers.is_everyone {
     "everyone"
+  } else if performers.is_nobody() {
+    "none"
   } else {
     listed(performers.dancers, "(none listed)")
   }
