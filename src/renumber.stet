@@ -37,6 +37,11 @@ pub fn plan_step(show: Show, non_files: [Text]) -> Show {
   // A plan keeps every track in its place, with its title and with the very notes that it had.
   claim if succeeds { has_same_files(show, result) }
 
+  // A planned name has the file's extension, even if she had left that out.
+  claim if succeeds {
+    every track in result.tracks { keeps_extension(track.file) }
+  }
+
   // Every planned name is free, and no two files are given the same one.
   claim if succeeds { uses_free_names(result, non_files) }
 
@@ -155,6 +160,7 @@ fn Space.aim_tracks(self, tracks: [Track], stems: [Text], edit reserved: Reserve
   claim if succeeds {
     result.size == tracks.size and every position, planned in result {
       is_same_track(tracks[position], planned)
+        and keeps_extension(planned.file)
         and is_settled_as(planned, stems[position].bytes)
         and @is_aimed_track(planned, stems[position])
         and every file: File {
@@ -179,7 +185,9 @@ fn Space.aim_track(self, track: Track, stem: Str, edit reserved: Reserved) -> Tr
   claim extends(reserved, old reserved)
   claim if succeeds { @is_aimed_track(result, stem) }
   claim if succeeds {
-    is_same_track(track, result) and is_settled_as(result, stem.bytes)
+    is_same_track(track, result)
+      and keeps_extension(result.file)
+      and is_settled_as(result, stem.bytes)
   }
 
   claim if succeeds {
@@ -205,7 +213,7 @@ fn Space.aim(self, file: File, stem: Str, edit reserved: Reserved) -> File {
   claim extends(reserved, old reserved)
   claim if succeeds { is_same_file(file, result) and @allows(result, reserved) }
   claim if succeeds {
-    has_stem_or_rename(result, stem.bytes) and @is_aimed(result, stem)
+    keeps_extension(result) and has_stem_or_rename(result, stem.bytes) and @is_aimed(result, stem)
   }
 
   goal = names.with_stem(file.full_name(), stem)
@@ -258,6 +266,7 @@ fn Space.put_aside(self, file: File, candidate: fn(Size) -> Text, edit reserved:
     is_same_file(file, result) and @allows(result, reserved) and result.next is not none
   }
 
+  claim if succeeds and file.full_name().has('.') { keeps_extension(result) }
   claim if succeeds { not @needs(result.renamed().name) }
 
   var attempt = 0

@@ -23,6 +23,10 @@ spec fn is_same_file(file: File, planned: File) -> Bool {
   planned == File { ..file, next: planned.next }
 }
 
+spec fn keeps_extension(file: File) -> Bool {
+  names.extension(file.next else file.name) == names.extension(file.full_name())
+}
+
 // Whether each planned name is one that nothing has, and that no other file is given, even on a
 // disk that ignores case.
 pub spec fn uses_free_names(plan: Show, non_files: [Text]) -> Bool {
@@ -50,8 +54,8 @@ spec fn has_goals(reserved: Reserved, tracks: [Track], stems: [Text]) -> Bool {
 }
 
 spec fn has_goal(reserved: Reserved, file: File, stem: Str) -> Bool {
-  file.name.has('.') and any key: FileKey {
-    is_key(key, file.name, stem) and reserved.get(key) == file.name
+  file.full_name().has('.') and any key: FileKey {
+    is_key(key, file.full_name(), stem) and reserved.get(key) == file.name
   }
 }
 
@@ -78,7 +82,7 @@ spec fn is_settled_as(track: Track, stem: [u8]) -> Bool {
 }
 
 spec fn has_stem_or_rename(file: File, stem: [u8]) -> Bool {
-  file.next is not none or file.name.bytes == stem + names.extension(file.name).bytes
+  file.next is not none or file.name.bytes == stem + names.extension(file.full_name()).bytes
 }
 
 proof fn has_earlier_self(show: Show, plan: Show, file: File) {
@@ -146,11 +150,11 @@ spec fn will_be_settled(show: Show, stems: [Text]) -> Bool {
     }
 }
 
-spec fn will_have_stem(file: File, stem: Str) -> Bool { has_stem(file.renamed().name, stem) }
+spec fn will_have_stem(file: File, stem: Str) -> Bool { has_stem(file.renamed(), stem) }
 
-spec fn has_stem(name: Str, stem: Str) -> Bool {
+spec fn has_stem(file: File, stem: Str) -> Bool {
   opaque
-  name.bytes == stem.bytes + names.extension(name).bytes
+  file.name.bytes == stem.bytes + names.extension(file.full_name()).bytes
 }
 
 // `names.key`, in the form that proofs can follow. It's none only if that call doesn't return.
@@ -172,8 +176,8 @@ spec fn Space.needs(self, name: Str) -> Bool {
 // A track's file stays if it has its final name, gets that if it's free, and is parked otherwise.
 spec fn Space.is_aimed(self, file: File, stem: Str) -> Bool {
   opaque
-  if has_stem(file.name, stem) { return file.next is none }
-  is_taken = any key: FileKey { @present.has(key) and is_key(key, file.name, stem) }
+  if has_stem(file, stem) { return file.next is none }
+  is_taken = any key: FileKey { @present.has(key) and is_key(key, file.full_name(), stem) }
   will_have_stem(file, stem) or (is_taken and not @needs(file.renamed().name))
 }
 
@@ -249,8 +253,8 @@ proof fn file_gets_closer(
   prove space.is_aimed(planned, stems[position])
   if will_be_clear(show, stems) {
     prove every key: FileKey {
-      if space.present.has(key) and is_key(key, file.name, stems[position]) {
-        has_stem(file.name, stems[position])
+      if space.present.has(key) and is_key(key, file.full_name(), stems[position]) {
+        has_stem(file, stems[position])
       }
     } by {
       only_its_owner_has_a_goal(show, stems, reserved, position, file, key)
@@ -276,29 +280,30 @@ proof fn only_its_owner_has_a_goal(
 ) {
   require show.has_no_renames(), will_be_clear(show, stems), has_goals(reserved, show.tracks, stems)
   require 0 <= position < show.tracks.size, show.tracks[position].has(file)
-  require is_present(show, key), is_key(key, file.name, stems[position])
-  claim has_stem(file.name, stems[position])
+  require is_present(show, key), is_key(key, file.full_name(), stems[position])
+  claim has_stem(file, stems[position])
 
   prove has_goal(reserved, file, stems[position])
   prove show.has(file) and file.renamed().name == file.name
   prove every other: File {
     if show.has(other) and is_key(key, other.name, names.stem(other.name)) {
-      has_stem(file.name, stems[position])
+      has_stem(file, stems[position])
     }
   } by {
     prove is_needed(other.name, stems) and other.renamed().name == other.name
     prove not show.strays.has(other)
     if show.tracks.find_where(track => track.has(other)) is some(at) {
-      prove has_stem(other.name, stems[at]) and has_goal(reserved, other, stems[at])
-      prove names.stem(other.name) == stems[at] by { stem_reads_back(other.name, stems[at]) }
+      prove has_stem(other, stems[at]) and has_goal(reserved, other, stems[at])
+      prove names.stem(other.name) == stems[at] by { stem_reads_back(other, stems[at]) }
       prove reserved.get(key) == other.name and reserved.get(key) == file.name
     }
   }
 }
 
-proof fn stem_reads_back(name: Str, stem: Str) {
-  require has_stem(name, stem)
-  claim names.stem(name) == stem
+proof fn stem_reads_back(file: File, stem: Str) {
+  require has_stem(file, stem), file.full_name().has('.')
+  claim names.stem(file.name) == stem
+  claim names.extension(file.name) == names.extension(file.full_name())
 }
 
 // Making the planned renames leaves the show as the plan said it would.

@@ -23,7 +23,9 @@ pub fn running_order(show: Show, notes: [TrackNotes], others: [Text]) -> Text {
 
   // Each of the others that has a number is named, unless it's a track in the show.
   claim every name in others {
-    if is_left_out(show, name) { appears_in(result, left_out_line(name)) }
+    if names.has_number(name, show.tracks.size) and not is_track(show, name) {
+      appears_in(result, left_out_line(name))
+    }
   }
 
   rows = table_rows(show, notes)
@@ -45,7 +47,15 @@ pub fn running_order(show: Show, notes: [TrackNotes], others: [Text]) -> Text {
     }
   }
 
-  page = sheet + footnotes(show, others)
+  ending = footnotes(show, others)
+  page = sheet + ending
+  prove every name in others {
+    if names.has_number(name, show.tracks.size) and not is_track(show, name) {
+      appears_in(page, left_out_line(name))
+    }
+  } by {
+    still_appears(ending, left_out_line(name), page, sheet.size)
+  }
 
   page
 }
@@ -112,16 +122,17 @@ fn track_lines(position: Size, rows: [Text], notes: [TrackNotes]) -> Text {
   text
 }
 
-spec fn is_left_out(show: Show, name: Text) -> Bool {
-  names.has_number(name, show.tracks.size)
-    and every track in show.tracks { track.file.name != name }
+spec fn is_track(show: Show, name: Text) -> Bool {
+  any track in show.tracks { track.file.name == name }
 }
 
 fn left_out_line(name: Str) -> Text { line("Not in the running order: {name}") }
 
 fn footnotes(show: Show, others: [Text]) -> Text {
   claim every name in others {
-    if is_left_out(show, name) { appears_in(result, left_out_line(name)) }
+    if names.has_number(name, show.tracks.size) and not is_track(show, name) {
+      appears_in(result, left_out_line(name))
+    }
   }
 
   var sheet = ""
@@ -134,17 +145,37 @@ fn footnotes(show: Show, others: [Text]) -> Text {
   }
 
   track_names = Set.of(show.tracks.map(track => track.file.name))
-  for name in others {
-    if names.has_number(name, show.tracks.size) and not track_names.has(name) {
-      sheet.add(left_out_line(name))
-    }
-  }
-
+  left_out =
+    others.filter(name => names.has_number(name, show.tracks.size) and not track_names.has(name))
+  spec start = sheet.size
+  lines = left_out_lines(left_out)
+  sheet.add(lines)
   if not is_numbered(show) {
     sheet.add("The files haven't been renumbered to this order yet.\n")
   }
 
+  prove every name in left_out { appears_in(sheet, left_out_line(name)) } by {
+    still_appears(lines, left_out_line(name), sheet, start)
+  }
+
   sheet
+}
+
+fn left_out_lines(left_out: [Text]) -> Text {
+  claim every name in left_out { appears_in(result, left_out_line(name)) }
+
+  var text = ""
+  for index, name in left_out {
+    spec earlier = text
+    text.add(left_out_line(name))
+
+    proof ending_appears(text, left_out_line(name))
+    prove every done in left_out[..index] { appears_in(text, left_out_line(done)) } by {
+      still_appears(earlier, left_out_line(done), text, 0)
+    }
+  }
+
+  text
 }
 
 fn row(track: Track, performers: Cast) -> List<Text> {

@@ -65,7 +65,10 @@ spec fn new_label(saved: Show, position: Int, found: [File], index: Int, count: 
   opaque
   known = saved.tracks.map(track => track.file)
   if not recognize.is_only_renamed(known, position, found, index) { return none }
-  if known[position].next == found[index].name { return none }
+  if known[position].name == found[index].name or known[position].next == found[index].name {
+    return none
+  }
+
   typed = names.label_of(found[index].full_name(), count)
   if typed == names.label_of(known[position].full_name(), count) { none } else { typed }
 }
