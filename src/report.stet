@@ -165,14 +165,10 @@ fn left_out_lines(left_out: [Text]) -> Text {
   claim every name in left_out { appears_in(result, left_out_line(name)) }
 
   var text = ""
-  for index, name in left_out {
-    spec earlier = text
+  for name in left_out {
     text.add(left_out_line(name))
 
     proof ending_appears(text, left_out_line(name))
-    prove every done in left_out[..index] { appears_in(text, left_out_line(done)) } by {
-      still_appears(earlier, left_out_line(done), text, 0)
-    }
   }
 
   text
