@@ -43,3 +43,16 @@ for number, origin in enumerate([COUNT, *range(1, COUNT)], start=1):
         with open(f"show/{number:05}.{extension}") as file:
             assert file.read().endswith(f": {origin}\n"), (number, extension)
 assert run("print").count("Quick change for Ava") == COUNT - 1
+
+# Every track loses its extension, in the reverse order, and as many other files are left out.
+for number in range(1, COUNT + 1):
+    os.rename(f"show/{number:05}.mp3", f"show/{COUNT + 1 - number}")
+    open(f"show/{number:05} Video.webm", "w").close()
+kill_when(lambda: os.path.exists("show/00100.mp3"))
+run("settle")
+
+for number, origin in enumerate(reversed([COUNT, *range(1, COUNT)]), start=1):
+    for extension in ("mp3", "txt"):
+        with open(f"show/{number:05}.{extension}") as file:
+            assert file.read().endswith(f": {origin}\n"), (number, extension)
+assert run("print").count("Not in the running order") == COUNT
