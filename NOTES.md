@@ -28,13 +28,13 @@ Names
   shift by one. A swap is two renames within one pause.
 - A track that's renamed to a number alone keeps its title and its separator. A separator after the
   number, as in `4 - .mp3`, isn't a new title.
-- So does one that's renamed to a number, alone or with its own title in any case, and no extension.
-  It gets its extension back. If the name does end in a track's or notes' extension, that counts. Any
-  other name takes it out of the show.
+- With no extension, a number alone or with the track's own title, in any case, keeps the title, the
+  separator and the extension. Any other name that isn't a track's takes it out of the show. A
+  track's or notes' extension always counts as one, so `4b.wav` changes it.
 - Such a file has to have the size and the time that a track was saved with, and its inode too if
   the other files have kept theirs. So a copy, or a cut that was only dropped in during that pause,
   is left alone. Where inodes can't tell, a copy or a hard link is only taken for its track if she
-  makes or renames it in the very pause in which the track goes.
+  makes or renames it in the very pause in which she deletes, edits or renames the track.
 - A track that loses its number, or only gets a new title, keeps its place.
 - If several tracks ask for one number, new ones come first, then those that moved up, the track that
   had it, and those that moved down. New tracks without a number go last, in filename order.
@@ -74,7 +74,8 @@ Notes
 - An entry among the dancers is undecided if it's just "?", "TBA", "TBC", "TBD" or "to be decided".
   Here too, case, punctuation and remarks don't count, so `T.B.D.` and `???` are, and `Ava?` is Ava.
   Such an entry is still flagged like a name, and so is "none" if it isn't the only one.
-- A track whose notes couldn't be read gets a `Not checked` line that says why, and none for its dancers.
+- A track whose notes couldn't be read gets a `Not checked` line that says why, and none for its
+  dancers.
 - Notes are read as UTF-8, or as UTF-16 if they say so. A line that's neither is read as Windows-1252.
 
 Renumbering

@@ -129,10 +129,12 @@ spec fn is_plainly_track(saved: Show, position: Int, listed: [File], index: Int)
     and could_be(saved, listed[index], saved.tracks[position])
 }
 
+// Whether the file has the track's stamp, and not the name of a copy from an earlier pause.
 spec fn could_be(saved: Show, file: File, track: Track) -> Bool {
   file.stamp == track.file.stamp and every known in saved.copies { known.name != file.name }
 }
 
+// Whether they only differ in a lost extension.
 spec fn is_same(file: File, listed: File) -> Bool {
   file == File { ..listed, lost_extension: file.lost_extension }
 }
@@ -157,6 +159,7 @@ fn identity(file: File, has_inodes: Bool) -> Stamp {
   if has_inodes { file.stamp } else { Stamp { ..file.stamp, inode: 0 } }
 }
 
+// Returns what `as_track` does for the first of them that fits.
 fn as_any_of(file: File, tracks: [Track], track_count: Size) -> File? {
   claim if result is some(restored) {
     is_same(restored, file) and restored.lost_extension is not none
