@@ -1,7 +1,12 @@
 # Notes
 
 ## Open questions
-None.
+1. Should `Dancers: all Varsty` get a warning? It can't be told from "all seniors" or "all of us",
+   which stay ways of saying everyone. So it shows as `everyone`, and has no warning.
+2. Should `everyone but Duo` take out both Avas, if the group has an "Ava" that two dancers share?
+   It takes out neither, since one of them may well dance. It does take out the rest of the group.
+3. Is the roster line `Ava, Bea` two dancers, or one with two names? Either guess could hide a change.
+   So all that's before a line's `=` or colon is one name, and "Ava" is warned of as unknown.
 
 ## Rules that must always hold
 1. Renumbering never overwrites or loses one of my files.
@@ -13,6 +18,10 @@ None.
 7. Every dancer who has to change costume between one track and the next is flagged.
 8. Renaming a track to just a number never costs it its title, its extension or its notes.
 9. Every numbered file that isn't in the show is named on the page.
+10. A dancer's change is flagged whichever of her names or groups the two tracks use, and her sheet
+    shows exactly the changes that the page flags for her.
+11. A name that the roster doesn't know never passes without a warning.
+12. The roster is never renamed or changed, and none of its rules apply to a folder without one.
 
 ## Other rules
 Names
@@ -57,10 +66,12 @@ Notes
 - Dancers are separated by commas, semicolons, colons, full stops, tabs, symbols such as `&`, `/` and
   `|`, a dash between spaces, "and" or "or", or listed on the lines below `Dancers:`, with bullets,
   numbers or neither. Case, punctuation and remarks in brackets don't count, even in `Dancers (6):`.
-- "Ava" and "Ava Lee" are two dancers, and so are "Zoe" and "Zoë". Names in brackets, as in
-  `Seniors (Ava, Bea)`, aren't read, and nobody is flagged for being next to `Dancers: TBD`.
+- "Ava" and "Ava Lee" are two dancers unless the roster says otherwise, and so are "Zoe" and "Zoë".
+  Names in brackets, as in `Seniors (Ava, Bea)`, aren't read, and nobody is flagged for being next to
+  `Dancers: TBD`.
 - An entry that starts with "all", "everyone" or "everybody", or with a phrase such as "the whole
-  team", counts as everyone. So do "everyone but Ava" and "all seniors".
+  team", counts as everyone, unless it's a name on the roster. So does "all seniors" if the roster has
+  no such group, and "everyone but Ava" if there's no roster.
 - A list of dancers may start in the middle of a line, as in `Lead dancer: Ava`, but a costume can't.
 - A list of dancers ends at the next heading with a colon, such as `Lights: blue`, unless that's
   indented below it. After a blank line, or after names on the `Dancers:` line itself, it also ends
@@ -77,6 +88,37 @@ Notes
 - A track whose notes couldn't be read gets a `Not checked` line that says why, and none for its
   dancers.
 - Notes are read as UTF-8, or as UTF-16 if they say so. A line that's neither is read as Windows-1252.
+
+The roster
+- It's `Roster.txt`, in any case, and is never a track's notes. Several are read as one, in filename
+  order. If one can't be read, as a link or a subfolder can't, none is used: the page says so below
+  the list, and `sheets` refuses.
+- It never stops a renumbering, or puts off one that's due. `watch` prints the page one pause after
+  it comes, changes or goes, or with a renumbering that's due, even if the page is the same.
+- Blank lines and those that start with `#` are skipped, and so are remarks in brackets. A line with a
+  colon is a group, and any other is a dancer. Lines that start with the same name add up. Only commas
+  separate the names after the `=` or the colon. Encodings and spellings are as in notes.
+- A name means every dancer that it leads to, through any number of groups, even in a circle. It's
+  shared if two dancers have it, or a dancer and a group.
+- A group's name means just that group, with or without "all" before it. `All Stars` only means
+  `Stars` if it's no name itself.
+- A name on the roster that notes would split, such as `Ava St. Clair` or `Kick & Pom`, is read whole.
+- A name is unknown if it leads to no dancer, as an empty group does. It's flagged like a dancer, and
+  everyone includes it. A track that uses it, even through a group or after "but", gets a `Not on the
+  roster` line. An undecided entry gets `Not checked` instead, and a lone "none" gets neither.
+- Flags give the name that starts a dancer's line, in roster order, and then the unknown names that
+  either track has. Two tracks of everyone, with nobody left out, give `everyone`.
+- The first "but" or "except" on a line of notes takes all the names after it out of those before it.
+  Another line can put a dancer back. A name that's unknown or shared takes out nobody, and "everyone"
+  is unknown there. A list with no names before a "but" leaves the dancers unknown.
+- The Dancers column has each line's names or `everyone`, and then in brackets those that took someone
+  out. It's just `everyone` if one line has the whole team.
+
+Sheets
+- A sheet has each track that a dancer is in, and her changes. `May be incomplete` lists every track
+  with a `Not checked` or `Not on the roster` line, whoever's sheets are printed.
+- NAME is one name, as notes would have it, so it can be a nickname, a group or "everyone". With no
+  readable roster, or an unknown NAME, `sheets` only prints an error and exits with 1.
 
 Renumbering
 - The watcher settles the folder as soon as it starts. Only one `watch` or `settle` can run in it.
