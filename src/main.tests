@@ -547,3 +547,47 @@ test "a track with notes has a warning exactly if they leave its dancers unknown
     for index, start in expected { expect lines[index + 2].starts_with(start) }
   })
 }
+
+test "the roster is never taken for the notes of a track with its name" {
+  roster_name = each("roster.txt", "Roster.txt", "ROSTER.TXT")
+  track = each("1 Roster.mp3", "Roster.mp3")
+  scenarios.run(main, autostart: false, () => {
+    drop_in(track)
+    write(roster_name, "Ava\n")
+    expect run_command("settle show")
+      == CommandResult { stdout: "Renamed {track} -> 01 Roster.mp3\n" }
+    expect listing() == "01 Roster.mp3, {roster_name}" and contents(roster_name) == "Ava\n"
+  })
+}
+
+test "notes that she renames to the roster leave their track" {
+  with_settled("01 Roster.mp3, 01 Roster.txt, 02 B.mp3", () => {
+    rename("01 Roster.txt", "Roster.txt")
+    rename("02 B.mp3", "0 B.mp3")
+    settle()
+    expect listing() == "01 B.mp3, 02 Roster.mp3, Roster.txt"
+  })
+}
+
+test "an older version's plan to rename the roster is dropped, even if it was half made" {
+  is_half_made = each(false, true)
+  with_settled("01 Roster.mp3, 01 Roster.txt", () => {
+    var saved = json.decode<Show>(contents(folder.saved_name))
+    saved.tracks[0].notes[0].name = "Roster.txt"
+    saved.tracks[0].notes[0].next = "01 Roster.txt"
+    write(folder.saved_name, json.encode(saved))
+    rename("01 Roster.txt", "Roster.txt")
+    if is_half_made { hard_link("Roster.txt", "01 Roster.txt") }
+    expect run_command("settle show") == CommandResult {}
+    expect contents("Roster.txt") == "01 Roster.txt"
+  })
+}
+
+test "a roster that's a link to a track's notes doesn't stop a renumbering" {
+  with_settled("01 A.mp3, 01 A.txt", () => {
+    symbolic_link("01 A.txt", "Roster.txt")
+    drop_in("0 B.mp3")
+    settle()
+    expect listing() == "01 B.mp3, 02 A.mp3, 02 A.txt, Roster.txt"
+  })
+}

@@ -41,9 +41,11 @@ pub fn with_stem(name: Str, new_stem: Str) -> Text {
   "{new_stem}{extension(name)}"
 }
 
-// Returns none for a file that's no part of the show. That includes hidden files.
+pub fn is_roster(name: Str) -> Bool { name.equals_no_case_ascii("roster.txt") }
+
+// Returns none for a file that's no part of the show. That includes hidden files and the roster.
 pub fn kind_of(name: Str) -> Kind? {
-  if name.starts_with(".") { return none }
+  if name.starts_with(".") or is_roster(name) { return none }
   ending = extension(name).lower_ascii()
   if track_extensions.has(ending) { return :track }
   if notes_extensions.has(ending) { :notes } else { none }

@@ -54,6 +54,7 @@ pub fn watch(path: Path, locked: io.Folder, pause: Duration) {
     if changes.any(change => change.kind is :watch_ended) { fail io.error(path, :missing) }
     for change in changes {
       if is_activity(change) or watcher.follows_bare_track(locked, change) { watcher.start_pause() }
+      if is_to_roster(change) { watcher.last_order = "" }  // So it's printed even if it's the same.
       if watcher.due is none and may_change_page(change) { watcher.start_pause() }
     }
   }
@@ -70,8 +71,14 @@ fn is_activity(change: unix.Change) -> Bool {
     or names.kind_of(names.stem(name)) is not none
 }
 
-// A numbered file that comes or goes is worth another look, but never puts off one that's due.
+fn is_to_roster(change: unix.Change) -> Bool {
+  names.is_roster(system.decode_file_name(change.name))
+}
+
+// A change to the roster is worth another look, and so is a numbered file that comes or goes. But
+// neither puts off one that's due.
 fn may_change_page(change: unix.Change) -> Bool {
+  if is_to_roster(change) { return true }
   change.kind is :created | :removed | :moved_away | :moved_here
     and names.may_have_number(system.decode_file_name(change.name))
 }

@@ -273,3 +273,40 @@ test "however the path stops leading to the watched folder, the watch ends" {
     expect process.wait_for_exit(1m) == 1
   })
 }
+
+test "the page is printed again one pause after the roster comes, changes or goes" {
+  name = each("Roster.txt", "roster.TXT")
+  watching(three_tracks, process => {
+    for step in 1..=3 {
+      match step {
+        1 => write(name, "Ava\n")
+        2 => on_machine(() => io.open_to_write("show/{name}").add("Bea\n"))
+        else => remove(name)
+      }
+
+      wait(9s)
+      expect process.stdout().count("Running order") == step
+      wait(2s)
+      expect process.stdout().count("Running order") == step + 1
+      wait(1m)
+    }
+
+    expect process.stdout().count("Running order") == 4
+  })
+}
+
+test "a roster that keeps changing doesn't put a renumbering off, or bring it forward" {
+  watching(three_tracks, _ => {
+    write("Roster.txt", "Ava")
+    wait(5s)
+    remove("01 A.mp3")
+    for number in 0..3 {
+      write("Roster.txt", "Ava {number}")
+      wait(3s)
+    }
+
+    expect listing().starts_with("02 B.mp3")
+    wait(2s)
+    expect listing().starts_with("01 B.mp3")
+  })
+}
