@@ -151,11 +151,22 @@ fn looks_like_names(line: Str, max_words: Size) -> Bool {
 }
 
 fn Cast.add_dancers(edit self, list: Str) {
-  for name in split_names(with_commas(without_bullet(list))) {
-    dancer = Name { ..name, key: spelling(name.text) }
-    if is_placeholder(name.text) { @has_undecided_dancer = true }
+  for dancer in entries(list) {
+    if is_placeholder(dancer.text) { @has_undecided_dancer = true }
     if means_everyone(dancer.key) { @is_everyone = true } else { add_new(edit @dancers, dancer) }
   }
+}
+
+// Splits one line of a list of dancers.
+pub fn entries(list: Str) -> List<Name> {
+  split_names(with_commas(without_bullet(list)))
+    .map(name => Name { ..name, key: spelling(name.text) })
+}
+
+// Reads the text as one dancer's name, whatever is in it.
+pub fn dancer_named(written: Str) -> Name? {
+  name = try name_of(without_bullet(written))
+  Name { ..name, key: spelling(name.text) }
 }
 
 // Unlike a costume, an entry has to be undecided as a whole, so "Ava?" is still Ava.
@@ -280,7 +291,7 @@ fn has_bullet(line: Str) -> Bool {
 fn indent(line: Str) -> Size { line.skip(0, ascii_set(" \t")) }
 
 // "Ava (solo)" is Ava. A bracket that's never closed hides no names, and nor does "[Ava, Bea]".
-fn without_remarks(line: Str) -> Text {
+pub fn without_remarks(line: Str) -> Text {
   (opening, rest) = line.cut('[')
   if without_marks(opening).ends_with(":") and rest is some(list) and list.trim().ends_with("]") {
     if not list.has('[') { return without_remarks(opening + list.replace("]", "")) }

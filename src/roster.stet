@@ -1,0 +1,97 @@
+// The team's dancers, their other names and their groups, as Roster.txt lists them.
+import unicode
+import ./cast { Name }
+
+// For each name's key, the names that it leads straight to.
+type Links = Map<Text, List<Name>>
+
+// A dancer is known by her position in `dancers`, which has the name that starts her line.
+pub type Roster {
+  pub readonly dancers: List<Name> = [],
+  holders: Map<Text, List<Size>> = Map(),  // the dancers who go by each name
+  groups: Links = Map(),
+  known: Set<Text> = Set(),  // the names that lead to a dancer
+}
+
+pub fn parse(text: Str) -> Roster {
+  var roster = Roster {}, positions = Map<Text, Size>(), own_names = List<Name>()
+  for written in text.split_in(ascii_set("\r\n")) {
+    if unicode.trim(written).starts_with("#") { continue }
+    line = cast.without_remarks(written)
+    is_group = line.has(':')
+    (start, rest) = line.cut(if is_group { ':' } else { '=' })
+    name = read_name(start) else continue
+    others = (rest else "").split(',').filter_map(other => read_name(other))
+    if is_group {
+      roster.groups.get_or_insert(name.key, []).extend(others)
+      continue
+    }
+
+    dancer = positions.get_or_insert(name.key, roster.dancers.size)
+    if dancer == roster.dancers.size { roster.dancers.push(name) }
+    for own in [name] + others {
+      roster.holders.get_or_insert(own.key, []).push_unique(dancer)
+      own_names.push(own)
+    }
+  }
+
+  roster.link_groups(own_names)
+  roster
+}
+
+// A line of marks, such as "=====", names nobody.
+fn read_name(written: Str) -> Name? {
+  name = try cast.dancer_named(written)
+  if name.key.is_empty() { none } else { name }
+}
+
+// A group can use names from further down, so this waits until every line has been read.
+fn Roster.link_groups(edit self, own_names: [Name]) {
+  var groups_with = Links()
+  for key in @groups.keys() {
+    members = @groups[key].map(member => @without_all(member))
+    for member in members {
+      groups_with.get_or_insert(member.key, []).push(Name { text: key, key })
+    }
+
+    @groups[key] = members
+  }
+
+  @known = Set.of(reach(groups_with, own_names).map(name => name.key))
+}
+
+fn Roster.has(self, key: Str) -> Bool { @holders.has(key) or @groups.has(key) }
+
+// "all Varsity" is Varsity, unless it's a name itself.
+pub fn Roster.without_all(self, name: Name) -> Name {
+  key = name.key.strip_prefix("all ") else return name
+  if @has(name.key) or not @groups.has(key) { return name }
+  Name { text: name.text.cut(' ').1 else name.text, key }
+}
+
+pub fn Roster.knows(self, name: Name) -> Bool { @known.has(name.key) }
+
+// Returns those names and the ones in the groups that they use, each once, in the order met.
+pub fn Roster.expand(self, names: [Name]) -> List<Name> { reach(@groups, names) }
+
+// Returns the dancers that those names lead to.
+pub fn Roster.meant_by(self, names: [Name]) -> Set<Size> {
+  var dancers = Set<Size>()
+  for name in @expand(names) {
+    if @holders.get(name.key) is some(holders) { dancers.extend(holders) }
+  }
+
+  dancers
+}
+
+// Follows the links depth first, and comes to each name once, even in a circle.
+fn reach(links: Links, starts: [Name]) -> List<Name> {
+  var met = List<Name>(), seen = Set<Text>(), waiting = starts.reversed()
+  while waiting.pop() is some(name) {
+    if not seen.add(name.key) { continue }
+    if links.get(name.key) is some(next) { waiting.extend(next.reversed()) }
+    met.push(name)
+  }
+
+  met
+}
