@@ -6,6 +6,7 @@ pub data Name { text: Text, key: Text }
 
 pub data Cast {
   dancers: List<Name> = [],
+  lines: List<Text> = [],  // the list of dancers as it's written, to be read against a roster
   is_everyone: Bool = false,
   has_undecided_dancer: Bool = false,
   costumes: List<Name> = [],
@@ -151,6 +152,7 @@ fn looks_like_names(line: Str, max_words: Size) -> Bool {
 }
 
 fn Cast.add_dancers(edit self, list: Str) {
+  @lines.push(list)
   for dancer in entries(list) {
     if is_placeholder(dancer.text) { @has_undecided_dancer = true }
     if means_everyone(dancer.key) { @is_everyone = true } else { add_new(edit @dancers, dancer) }
@@ -170,13 +172,13 @@ pub fn dancer_named(written: Str) -> Name? {
 }
 
 // Unlike a costume, an entry has to be undecided as a whole, so "Ava?" is still Ava.
-fn is_placeholder(entry: Str) -> Bool {
+pub fn is_placeholder(entry: Str) -> Bool {
   key = spelling(entry.replace(".", ""))
   key is "tba" | "tbc" | "tbd" | "to be decided" or (key.is_empty() and entry.has('?'))
 }
 
 // Whatever follows is ignored, so "everyone but Ava" and "all seniors" count too.
-fn means_everyone(key: Str) -> Bool {
+pub fn means_everyone(key: Str) -> Bool {
   match unicode.words(key.trim_prefix("the ")) {
     ["all" | "everybody" | "everyone", ..] => true
     ["entire" | "full" | "whole", ..] =>
@@ -251,7 +253,7 @@ fn ends_in_separator(line: Str) -> Bool {
   last_word.lower_ascii() == "and" or separators.has(last_word[last_word.size - 1])
 }
 
-fn add_new(edit names: List<Name>, name: Name) {
+pub fn add_new(edit names: List<Name>, name: Name) {
   if not names.any(known => known.key == name.key) { names.push(name) }
 }
 
@@ -322,15 +324,23 @@ spec fn dances(cast: Cast, key: Text) -> Bool {
     or (is_named(cast.dancers, key) and not (cast.dancers.size == 1 and key == "none"))
 }
 
-// Whether a dancer is in both tracks, and those don't have one and the same costume. Unless the
-// notes rule a change out, there may be one.
-pub spec fn may_have_to_change(first: Cast, second: Cast, key: Text) -> Bool {
-  keeps_costume = first.costumes.size == 1
+// Whether the two have one and the same costume. Unless the notes rule a change out, there may be
+// one.
+pub spec fn keeps_costume(first: Cast, second: Cast) -> Bool {
+  first.costumes.size == 1
     and second.costumes.size == 1
     and first.costumes[0].key == second.costumes[0].key
     and not first.is_costume_unsure
     and not second.is_costume_unsure
-  dances(first, key) and dances(second, key) and not keeps_costume
+}
+
+pub spec fn may_have_to_change(first: Cast, second: Cast, key: Text) -> Bool {
+  dances(first, key) and dances(second, key) and not keeps_costume(first, second)
+}
+
+pub fn has_same_costume(first: Cast, second: Cast) -> Bool {
+  is_sure = not (first.is_costume_unsure or second.is_costume_unsure)
+  is_sure and first.costumes is [worn] and second.costumes is [next] and worn.key == next.key
 }
 
 pub fn quick_change(first: Cast, second: Cast) -> QuickChange? {
@@ -345,11 +355,7 @@ pub fn quick_change(first: Cast, second: Cast) -> QuickChange? {
   }
 
   if first.is_nobody() or second.is_nobody() { return none }
-  is_sure = not (first.is_costume_unsure or second.is_costume_unsure)
-  if is_sure and first.costumes is [worn] and second.costumes is [next] and worn.key == next.key {
-    return none
-  }
-
+  if has_same_costume(first, second) { return none }
   if first.is_everyone and second.is_everyone {
     return QuickChange { dancers: [], is_everyone: true }
   }

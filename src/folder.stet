@@ -5,10 +5,12 @@ import json
 import system
 import ./cast
 import ./extensions
+import ./lineup
 import ./names
 import ./renumber
 import ./report { TrackNotes }
 import ./requests
+import ./roster { Roster }
 import ./show { File, Rename, Show, Stamp, Track }
 
 pub const saved_name = ".running-order.json"
@@ -132,18 +134,34 @@ pub fn preview(folder: io.Folder) -> Show {
 
 pub fn running_order(folder: io.Folder, show: Show) -> Text {
   // These aren't read with the show, since one that's changing mustn't hold up a renumbering.
-  others = folder.list_names().filter(name => {
+  listed = folder.list_names()
+  others = listed.filter(name => {
     names.may_have_number(name)
       and names.kind_of(name) is none
       and folder.stat(name) is some(stat)
       and stat.kind is not :folder
   })
 
-  report.running_order(show, show.tracks.map(track => read_notes(folder, track)), others)
+  var unread_roster: Text? = none
+  team = read_roster(folder, listed) catch e {
+    unread_roster = e.unquoted()
+    none
+  }
+
+  notes = show.tracks.map(track => read_notes(folder, track, team))
+  report.running_order(show, notes, others, team?.dancers else [], unread_roster)
+}
+
+// Returns none if none of those names is a roster's. Part of a roster would give wrong answers, so
+// it fails if any can't be read.
+fn read_roster(folder: io.Folder, listed: [Text]) -> Roster? {
+  parts = listed.filter(name => names.is_roster(name))
+  if parts.is_empty() { return none }
+  roster.parse(parts.map(name => cast.decode(folder.read(name))).join("\n"))
 }
 
 // One file that can't be read shouldn't cost her the running order, so that's part of the result.
-fn read_notes(folder: io.Folder, track: Track) -> TrackNotes {
+fn read_notes(folder: io.Folder, track: Track, team: Roster?) -> TrackNotes {
   var notes = TrackNotes { has_files: not track.notes.is_empty() }
   for file in track.notes {
     if not names.is_plain_text(file.name) { continue }
@@ -155,6 +173,7 @@ fn read_notes(folder: io.Folder, track: Track) -> TrackNotes {
     notes.cast.add_notes(cast.decode(bytes))
   }
 
+  if team is some(known) { notes.lineup = lineup.of(known, notes.cast) }
   notes
 }
 

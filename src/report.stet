@@ -1,24 +1,43 @@
 // What the program prints.
 import printf
 import unicode
-import ./cast { Cast, Name }
+import ./cast { Cast, Name, QuickChange }
+import ./lineup { Lineup }
 import ./names
 import ./show { Rename, Show, Track }
 
-// What a track's notes say. `unread` has a message for each file that couldn't be read.
-pub data TrackNotes { has_files: Bool, cast: Cast = Cast {}, unread: List<Text> = [] }
+// What a track's notes say. `unread` has a message for each file that couldn't be read. There's a
+// lineup if there's a roster.
+pub data TrackNotes {
+  has_files: Bool,
+  cast: Cast = Cast {},
+  unread: List<Text> = [],
+  lineup: Lineup? = none,
+}
+
+fn TrackNotes.has_unknown_dancers(self) -> Bool {
+  is_undecided = not @cast.has_known_dancers() or @lineup?.is_undecided == true
+  @has_files and @unread.is_empty() and is_undecided
+}
 
 pub fn renames(made: [Rename]) -> Text {
   made.map(rename => line("Renamed {rename.from} -> {rename.to}")).join("")
 }
 
 // `others` are the names of the folder's files that have no track's or notes' extension, in order.
-pub fn running_order(show: Show, notes: [TrackNotes], others: [Text]) -> Text {
+// `team` are the roster's dancers, and `unread_roster` says why that couldn't be read.
+pub fn running_order(
+  show: Show,
+  notes: [TrackNotes],
+  others: [Text],
+  team: [Name],
+  unread_roster: Text?,
+) -> Text {
   require notes.size == show.tracks.size
 
   // Each flag is printed between the lines of its two tracks, with nothing else in between.
   claim every position in 1..notes.size {
-    appears_in(result, changeover(position, table_rows(show, notes), notes))
+    appears_in(result, changeover(position, table_rows(show, notes), notes, team))
   }
 
   // Each of the others that has a number is named, unless it's a track in the show.
@@ -32,22 +51,22 @@ pub fn running_order(show: Show, notes: [TrackNotes], others: [Text]) -> Text {
   var sheet = "Running order\n{"#".pad_end(names.width(notes.size))}  {rows[0]}\n"
   for position, track_notes in notes {
     invariant position == 0 or sheet.ends_with(track_lines(position - 1, rows, notes))
-    invariant every done in 1..position { appears_in(sheet, changeover(done, rows, notes)) }
+    invariant every done in 1..position { appears_in(sheet, changeover(done, rows, notes, team)) }
 
     spec earlier = sheet
-    if position > 0 { sheet.add(flag(notes[position - 1].cast, track_notes.cast)) }
+    if position > 0 { sheet.add(flag(notes[position - 1], track_notes, team)) }
     sheet.add(track_lines(position, rows, notes))
 
-    prove every done in 1..position { appears_in(sheet, changeover(done, rows, notes)) } by {
-      still_appears(earlier, changeover(done, rows, notes), sheet, 0)
+    prove every done in 1..position { appears_in(sheet, changeover(done, rows, notes, team)) } by {
+      still_appears(earlier, changeover(done, rows, notes, team), sheet, 0)
     }
 
-    prove if position > 0 { appears_in(sheet, changeover(position, rows, notes)) } by {
-      ending_appears(sheet, changeover(position, rows, notes))
+    prove if position > 0 { appears_in(sheet, changeover(position, rows, notes, team)) } by {
+      ending_appears(sheet, changeover(position, rows, notes, team))
     }
   }
 
-  ending = footnotes(show, others)
+  ending = footnotes(show, others, unread_roster)
   page = sheet + ending
   prove every name in others {
     if names.has_number(name, show.tracks.size) and not is_track(show, name) {
@@ -61,11 +80,11 @@ pub fn running_order(show: Show, notes: [TrackNotes], others: [Text]) -> Text {
 }
 
 // What the page has to say about the track at that position and the one before it.
-spec fn changeover(position: Size, rows: [Text], notes: [TrackNotes]) -> [u8] {
+spec fn changeover(position: Size, rows: [Text], notes: [TrackNotes], team: [Name]) -> [u8] {
   require 1 <= position < notes.size
 
   track_lines(position - 1, rows, notes).bytes
-    + flag(notes[position - 1].cast, notes[position].cast).bytes
+    + flag(notes[position - 1], notes[position], team).bytes
     + track_lines(position, rows, notes).bytes
 }
 
@@ -93,12 +112,12 @@ proof fn still_appears(text: [u8], part: [u8], longer: [u8], start: Int) {
 // Returns the headings and then a row for each track, without their numbers.
 fn table_rows(show: Show, notes: [TrackNotes]) -> List<Text> {
   var rows: List<List<Text>> = [["Track", "Costume", "Dancers"]]
-  for position, track in show.tracks { rows.push(row(track, notes[position].cast)) }
+  for position, track in show.tracks { rows.push(row(track, notes[position])) }
   unicode.format_table(rows, []).lines().map(text => "{text}")
 }
 
 // Returns a track's row, and a warning for each file of its notes that couldn't be read, or else
-// one if they leave its dancers unknown.
+// one if they leave its dancers unknown. Last come any names that the roster doesn't know.
 fn track_lines(position: Size, rows: [Text], notes: [TrackNotes]) -> Text {
   claim result.starts_with((position + 1).zero_pad(names.width(notes.size)).bytes + "  ")
   claim result.ends_with("\n")
@@ -108,18 +127,25 @@ fn track_lines(position: Size, rows: [Text], notes: [TrackNotes]) -> Text {
     performers = notes[position].cast
     if performers.has_undecided_dancer
         or (performers.dancers.is_empty() and not performers.is_everyone) {
-      result.ends_with("\n  !! Not checked: dancers unknown\n")
+      result.ends_with(
+        "\n  !! Not checked: dancers unknown\n".bytes + roster_warning(notes[position]).bytes
+      )
     }
   }
 
   var text = "{names.numbered(position, notes.size, "")}  {rows[position + 1]}\n"
-  TrackNotes { has_files, cast: performers, unread } = notes[position]
-  for message in unread { text.add(line("  !! Not checked: {message}")) }
-  if has_files and unread.is_empty() and not performers.has_known_dancers() {
-    text.add("  !! Not checked: dancers unknown\n")
-  }
+  track_notes = notes[position]
+  for message in track_notes.unread { text.add(line("  !! Not checked: {message}")) }
+  if track_notes.has_unknown_dancers() { text.add("  !! Not checked: dancers unknown\n") }
+  text + roster_warning(track_notes)
+}
 
-  text
+fn roster_warning(notes: TrackNotes) -> Text {
+  if notes.lineup is some(found) and not found.not_on_roster.is_empty() {
+    "  !! Not on the roster: {listed(found.not_on_roster, "")}\n"
+  } else {
+    ""
+  }
 }
 
 spec fn is_track(show: Show, name: Text) -> Bool {
@@ -128,7 +154,7 @@ spec fn is_track(show: Show, name: Text) -> Bool {
 
 fn left_out_line(name: Str) -> Text { line("Not in the running order: {name}") }
 
-fn footnotes(show: Show, others: [Text]) -> Text {
+fn footnotes(show: Show, others: [Text], unread_roster: Text?) -> Text {
   claim every name in others {
     if names.has_number(name, show.tracks.size) and not is_track(show, name) {
       appears_in(result, left_out_line(name))
@@ -136,6 +162,7 @@ fn footnotes(show: Show, others: [Text]) -> Text {
   }
 
   var sheet = ""
+  if unread_roster is some(reason) { sheet.add(line("The roster can't be read: {reason}")) }
 
   // Notes without a number may be about anything, so they aren't worth a warning.
   for stray in show.strays {
@@ -174,35 +201,45 @@ fn left_out_lines(left_out: [Text]) -> Text {
   text
 }
 
-fn row(track: Track, performers: Cast) -> List<Text> {
+fn row(track: Track, notes: TrackNotes) -> List<Text> {
+  performers = notes.cast
   title = names.bare_title(track.title)
-  dancers = if performers.is_everyone {
-    "everyone"
-  } else if performers.is_nobody() {
+  dancers = if performers.is_nobody() {
     "none"
+  } else if notes.lineup is some(found) {
+    as_written(found)
+  } else if performers.is_everyone {
+    "everyone"
   } else {
     listed(performers.dancers, "(none listed)")
   }
 
-  [if title.is_empty() { "(untitled)" } else { title }, listed(performers.costumes, "?"), dancers]
+  [if title.is_empty() { "(untitled)" } else { title }, costume(notes), dancers]
+}
+
+fn as_written(found: Lineup) -> Text {
+  if found.is_everyone() { return "everyone" }
+  var written = List<Name>()
+  for name in found.lines.flat_map(entry => entry.names) { cast.add_new(edit written, name) }
+  listed(written, "(none listed)")
 }
 
 // Returns the line that goes between two tracks, or nothing if nobody has to change.
-fn flag(first: Cast, second: Cast) -> Text {
-  // It names each dancer who may have to change, or else says "everyone".
+fn flag(first: TrackNotes, second: TrackNotes, team: [Name]) -> Text {
+  // Without a roster, it names each dancer who may have to change, or else says "everyone".
   claim every key: Text {
-    if cast.may_have_to_change(first, second, key) {
+    if first.lineup is none and cast.may_have_to_change(first.cast, second.cast, key) {
       result.starts_with("  !! Quick change for everyone:")
         or (result.starts_with("  !! Quick change for ")
-          and any dancer in first.dancers + second.dancers {
+          and any dancer in first.cast.dancers + second.cast.dancers {
             dancer.key == key and appears_in(result, printf.replace_control_chars(dancer.text))
           })
     }
   }
 
-  change = cast.quick_change(first, second) else return ""
+  change = quick_change(first, second, team) else return ""
   dancers = if change.is_everyone { "everyone" } else { listed(change.dancers, "") }
-  text = "  !! Quick change for {dancers}: {listed(first.costumes, "?")} -> {listed(second.costumes, "?")}\n"
+  text = "  !! Quick change for {dancers}: {costume(first)} -> {costume(second)}\n"
   prove every dancer in change.dancers {
     change.is_everyone or appears_in(text, printf.replace_control_chars(dancer.text))
   } by {
@@ -213,6 +250,17 @@ fn flag(first: Cast, second: Cast) -> Text {
 
   text
 }
+
+fn quick_change(first: TrackNotes, second: TrackNotes, team: [Name]) -> QuickChange? {
+  if first.lineup is some(leaving) and second.lineup is some(entering) {
+    if cast.has_same_costume(first.cast, second.cast) { return none }
+    return lineup.in_both(team, leaving, entering)
+  }
+
+  cast.quick_change(first.cast, second.cast)
+}
+
+fn costume(notes: TrackNotes) -> Text { listed(notes.cast.costumes, "?") }
 
 fn listed(items: [Name], if_empty: Str) -> Text {
   claim every item in items { appears_in(result, printf.replace_control_chars(item.text)) }

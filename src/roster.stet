@@ -20,8 +20,9 @@ pub fn parse(text: Str) -> Roster {
     line = cast.without_remarks(written)
     is_group = line.has(':')
     (start, rest) = line.cut(if is_group { ':' } else { '=' })
-    name = read_name(start) else continue
-    others = (rest else "").split(',').filter_map(other => read_name(other))
+    name = cast.dancer_named(start) else continue
+    if name.key.is_empty() { continue }  // A line of marks names nobody.
+    others = (rest else "").split(',').filter_map(other => cast.dancer_named(other))
     if is_group {
       roster.groups.get_or_insert(name.key, []).extend(others)
       continue
@@ -29,7 +30,7 @@ pub fn parse(text: Str) -> Roster {
 
     dancer = positions.get_or_insert(name.key, roster.dancers.size)
     if dancer == roster.dancers.size { roster.dancers.push(name) }
-    for own in [name] + others {
+    for own in [name] + others.filter(other => not other.key.is_empty()) {
       roster.holders.get_or_insert(own.key, []).push_unique(dancer)
       own_names.push(own)
     }
@@ -37,12 +38,6 @@ pub fn parse(text: Str) -> Roster {
 
   roster.link_groups(own_names)
   roster
-}
-
-// A line of marks, such as "=====", names nobody.
-fn read_name(written: Str) -> Name? {
-  name = try cast.dancer_named(written)
-  if name.key.is_empty() { none } else { name }
 }
 
 // A group can use names from further down, so this waits until every line has been read.
@@ -63,16 +58,30 @@ fn Roster.link_groups(edit self, own_names: [Name]) {
 fn Roster.has(self, key: Str) -> Bool { @holders.has(key) or @groups.has(key) }
 
 // "all Varsity" is Varsity, unless it's a name itself.
-pub fn Roster.without_all(self, name: Name) -> Name {
+fn Roster.without_all(self, name: Name) -> Name {
   key = name.key.strip_prefix("all ") else return name
   if @has(name.key) or not @groups.has(key) { return name }
   Name { text: name.text.cut(' ').1 else name.text, key }
 }
 
-pub fn Roster.knows(self, name: Name) -> Bool { @known.has(name.key) }
+// A name on the roster never does, even "All Stars".
+pub fn Roster.means_everyone(self, name: Name) -> Bool {
+  cast.means_everyone(name.key) and not @has(@without_all(name).key)
+}
+
+pub fn Roster.everyone(self) -> Set<Size> {
+  Set.of(List.filled_by(@dancers.size, dancer => dancer))
+}
 
 // Returns those names and the ones in the groups that they use, each once, in the order met.
-pub fn Roster.expand(self, names: [Name]) -> List<Name> { reach(@groups, names) }
+fn Roster.expand(self, names: [Name]) -> List<Name> {
+  reach(@groups, names.map(name => @without_all(name)))
+}
+
+// Returns those among them that lead to no dancer.
+pub fn Roster.unknown_among(self, names: [Name]) -> List<Name> {
+  @expand(names).filter(name => not @known.has(name.key))
+}
 
 // Returns the dancers that those names lead to.
 pub fn Roster.meant_by(self, names: [Name]) -> Set<Size> {

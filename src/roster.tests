@@ -33,9 +33,9 @@ const sample = """
 // The dancers that the name means in the sample.
 fn meaning(written: Str) -> Text {
   roster = parse(sample)
-  name = roster.without_all(read_name(written) else panic("it's a name"))
+  name = cast.dancer_named(written) else panic("it's a name")
   dancers = roster.meant_by([name]).keys().sorted()
-  expect roster.knows(name) == not dancers.is_empty()
+  expect roster.unknown_among([name]).has(name) == dancers.is_empty()
   dancers.map(dancer => roster.dancers[dancer].text).join("|")
 }
 

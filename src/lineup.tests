@@ -1,0 +1,166 @@
+// These tests run the real main on a simulated machine, in a folder with a roster.
+import file_details
+import io
+import server/scenarios { CommandResult, run_command }
+import ./main
+import ./scenes { drop_in, listing, on_machine, symbolic_link, write }
+
+with scenarios
+
+// Each track is a title and its notes, which it doesn't have if they're empty.
+fn with_show(team: Str, tracks: [(Str, Text)], scene: fn()) {
+  scenarios.run(main.main, autostart: false, () => {
+    write("Roster.txt", team)
+    for position, (title, notes) in tracks {
+      drop_in("0{position + 1} {title}.mp3")
+      if not notes.is_empty() { write("0{position + 1} {title}.txt", notes) }
+    }
+
+    scene()
+  })
+}
+
+fn expect_output(command: Str, output: Str) {
+  expect run_command(command) == CommandResult { stdout: "{output}\n" }
+}
+
+fn with_spring_show(scene: fn()) {
+  team = "# Spring show\nSeniors: Varsity, Cleo\nVarsity: Bea, Ava\n\nAva Lee = Ava, Avie\nBea\nCleo\nZoë = Zoe\nDi\n"
+  tracks: List<(Str, Text)> = [
+    ("Opening", "Dancers: Seniors\nCostume: red\n"),
+    ("Solo", "Dancers: avie\nCostume: white\n"),
+    ("Tango", "Dancers: Zoe, Varsity\nCostume: white\n"),
+    ("Waltz", "Dancers: Zoë, Bea, Ava Lee\n"),
+    ("Sting", ""),
+  ]
+
+  with_show(team, tracks, scene)
+}
+
+test "a change is flagged through groups and nicknames, in roster order" {
+  page = """
+    Running order
+    #   Track    Costume  Dancers
+    01  Opening  red      Seniors
+      !! Quick change for Ava Lee: red -> white
+    02  Solo     white    avie
+    03  Tango    white    Zoe, Varsity
+      !! Quick change for Ava Lee, Bea, Zoë: white -> ?
+    04  Waltz    ?        Zoë, Bea, Ava Lee
+    05  Sting    ?        (none listed)
+    """
+  with_spring_show(() => expect_output("print show", page))
+}
+
+test "unknown names are warned of, and still flagged" {
+  team = "Ava Lee = Ava\nAva Kim = Ava\nBea\nTap: Bae, Kick\nKick: Tap, Bea\nJV:\n"
+  tracks: List<(Str, Text)> = [
+    ("Opening", "Dancers: Ava, Tap\nCostume: red\n"),
+    ("Tango", "Dancers: Jo, Bae, Bea, Ava Kim, TBD\nCostume: black\n"),
+    ("Pom", "Dancers: JV\nCostume: gold\n"),
+    ("Finale", "Dancers: everyone\nCostume: white\n"),
+    ("Raffle", "Dancers: none\n"),
+  ]
+
+  page = """
+    Running order
+    #   Track    Costume  Dancers
+    01  Opening  red      Ava, Tap
+      !! Not on the roster: Bae
+      !! Quick change for Ava Kim, Bea, Bae: red -> black
+    02  Tango    black    Jo, Bae, Bea, Ava Kim, TBD
+      !! Not checked: dancers unknown
+      !! Not on the roster: Jo, Bae
+    03  Pom      gold     JV
+      !! Not on the roster: JV
+      !! Quick change for JV: gold -> white
+    04  Finale   white    everyone
+    05  Raffle   ?        none
+    """
+  with_show(team, tracks, () => expect_output("print show", page))
+}
+
+const sample = """
+  Ava Lee = Ava, Avie
+  Ava Kim = Ava
+  Bea
+  Cleo
+  Varsity: Ava Lee, Bea
+  All Stars: Cleo
+  Guests: Jo, Flo
+  Pom: Bea, TBD
+  Hip Hop: Bea, ?
+  """
+
+// Returns what the page says of two tracks with those dancers, from the first's Dancers column to
+// the flag. A bar is between the lines.
+fn between(first: Str, second: Str) -> Text {
+  var page = ""
+  tracks = [("A", "Dancers: {first}"), ("B", "Dancers: {second}")]
+  with_show(sample, tracks, () => { page = run_command("print show").stdout })
+
+  part = page.cut_text("01  A      ?        ").1 else panic("{page}")
+  part.cut_text("\n02  B").0.replace("\n  !! ", " | ").trim_suffix(": ? -> ?")
+}
+
+test between {
+  "All Stars", "all"              => "All Stars | Quick change for Cleo"
+  "all varsity", "Cleo, Bea"      => "all varsity | Quick change for Bea"
+  "all seniors", "the whole team" => "everyone | Quick change for everyone"
+  "Bea, BEA\n- bea", "Bea"        => "Bea | Quick change for Bea"
+  "Jo, everyone", "Flo"           => "everyone | Not on the roster: Jo | Quick change for Flo"
+  "jo, flo", "Flo, Jo"            => "jo, flo | Not on the roster: jo, flo | Quick change for Flo, Jo"
+  "jo, flo", "Flo, Jo, all"       => "jo, flo | Not on the roster: jo, flo | Quick change for jo, flo"
+  "all Guests, jo", "Jo"          => "all Guests, jo | Not on the roster: Guests, Jo, Flo | Quick change for Jo"
+  "Pom", "TBD"                    => "Pom | Not checked: dancers unknown | Quick change for TBD"
+  "Hip Hop", "Cleo"               => "Hip Hop | Not checked: dancers unknown"
+  "None", "all"                   => "none"
+  "none, Bea", "Cleo"             => "none, Bea | Not on the roster: none"
+  "", "all"                       => "(none listed) | Not checked: dancers unknown"
+  "J\u{1b}o", "Bea"               => "J\u{fffd}o | Not on the roster: J\u{fffd}o"
+}
+
+test "several rosters are read as one, in filename order and each in its own encoding" {
+  var utf16: List<u8> = [0xff, 0xfe]
+  for unit in "Zoë\r\nDuo: Zoë".to_utf16() { utf16.put_le16(unit) }
+  with_show("\u{feff}Bea", [("A", "Dancers: Duo, Bea"), ("B", "Dancers: everyone")], () => {
+    on_machine(() => io.save("show/ROSTER.TXT", utf16))
+    on_machine(() => io.save("show/roster.txt", concat(["Duo: Chlo", [0xe9], "\nChlo", [0xe9]])))
+    page = run_command("print show").stdout
+    expect page.contains("Quick change for Zoë, Bea, Chloé: ") and not page.contains("roster")
+  })
+}
+
+type Obstacle = denied | link | subfolder
+
+// Adds a second roster, which can't be read.
+fn add_unreadable_roster(obstacle: Obstacle) {
+  match obstacle {
+    :denied => {
+      write("roster.txt", "Bea")
+      on_machine(() => file_details.chmod("show/roster.txt", 0))
+    }
+    :link => symbolic_link("../elsewhere", "roster.txt")
+    :subfolder => on_machine(() => io.make_folders("show/roster.txt"))
+  }
+}
+
+test "a roster that can't be read is named below the usual page, and stops no renumbering" {
+  obstacle = each(Obstacle.all)
+  with_show("Ava Lee = Ava", [("A", "Dancers: Ava, Jo"), ("B", "Dancers: all but Ava")], () => {
+    add_unreadable_roster(obstacle)
+    page = run_command("print show")
+    expect page.exit_code == 0 and page.stdout.lines().size == 6
+    expect page.stdout.starts_with("""
+      Running order
+      #   Track  Costume  Dancers
+      01  A      ?        Ava, Jo
+        !! Quick change for Ava, Jo: ? -> ?
+      02  B      ?        everyone
+      The roster can't be read: show/roster.txt:
+      """)
+
+    drop_in("C.mp3")
+    expect_output("settle show", "Renamed C.mp3 -> 03 C.mp3")
+  })
+}
