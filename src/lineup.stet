@@ -2,11 +2,15 @@
 import ./cast { Cast, Name, QuickChange }
 import ./roster { Roster }
 
-// One line of a list of dancers, with the names as she wrote them.
-pub data Line { is_everyone: Bool = false, names: List<Name> = [] }
+// One line of a list of dancers, with the names as she wrote them. `excepted` are those after a
+// "but".
+data Line { is_everyone: Bool = false, names: List<Name> = [], excepted: List<Name> = [] }
+
+// The same line for the Dancers column. `taken_out` are the names that took someone out.
+pub data Part { is_everyone: Bool, names: List<Name>, taken_out: List<Name> }
 
 pub data Lineup {
-  lines: List<Line>,
+  parts: List<Part>,
   is_in: List<Bool>,    // for each dancer on the roster
   unknown: List<Name>,  // These lead to no dancer, and are flagged as if each were one.
   not_on_roster: List<Name>,
@@ -16,7 +20,9 @@ pub data Lineup {
 pub fn Lineup.has(self, dancer: Size) -> Bool { @is_in.get(dancer) == true }
 
 // If so, it includes any unknown name.
-pub fn Lineup.is_everyone(self) -> Bool { @lines.any(line => line.is_everyone) }
+pub fn Lineup.is_everyone(self) -> Bool { @parts.any(part => part.is_everyone) }
+
+fn Lineup.is_whole_team(self) -> Bool { @is_everyone() and @is_in.all(is_in => is_in) }
 
 pub fn of(team: Roster, performers: Cast) -> Lineup {
   lines = if performers.is_nobody() {
@@ -25,32 +31,53 @@ pub fn of(team: Roster, performers: Cast) -> Lineup {
     performers.lines.map(text => read_line(team, text))
   }
 
-  var is_in = List.filled(team.dancers.size, false)
+  var is_in = List.filled(team.dancers.size, false), parts = List<Part>()
   for line in lines {
-    for dancer in dancers_in(team, line) { is_in[dancer] = true }
+    (dancers, taken_out) = dancers_in(team, line)
+    for dancer in dancers { is_in[dancer] = true }
+    parts.push(Part { is_everyone: line.is_everyone, names: line.names, taken_out })
   }
 
-  unknown = team.unknown_among(lines.flat_map(line => line.names))
+  doubtful = team.unknown_among(lines.flat_map(line => line.names + line.excepted))
+  has_only_exceptions =
+    not lines.is_empty() and lines.all(line => line.names.is_empty() and not line.is_everyone)
   Lineup {
-    lines,
+    parts,
     is_in,
-    not_on_roster: unknown.filter(name => not cast.is_placeholder(name.text)),
-    is_undecided: unknown.any(name => cast.is_placeholder(name.text)),
-    unknown,
+    unknown: team.unknown_among(lines.flat_map(line => line.names)),
+    not_on_roster: doubtful.filter(name => not cast.is_placeholder(name.text)),
+    is_undecided: has_only_exceptions or doubtful.any(name => cast.is_placeholder(name.text)),
   }
 }
 
 fn read_line(team: Roster, text: Str) -> Line {
-  var line = Line {}
-  for name in cast.entries(text) {
-    if team.means_everyone(name) { line.is_everyone = true } else { line.names.push(name) }
+  var line = Line {}, is_excepting = false
+  for name in roster.entries(text) {
+    if roster.is_exception(name) {
+      is_excepting = true
+    } else if is_excepting {
+      line.excepted.push(name)
+    } else if team.means_everyone(name) {
+      line.is_everyone = true
+    } else {
+      line.names.push(name)
+    }
   }
 
   line
 }
 
-fn dancers_in(team: Roster, line: Line) -> Set<Size> {
-  if line.is_everyone { team.everyone() } else { team.meant_by(line.names) }
+// Returns the line's dancers, and the names that took someone out.
+fn dancers_in(team: Roster, line: Line) -> (Set<Size>, List<Name>) {
+  named = if line.is_everyone { team.everyone() } else { team.meant_by(line.names) }
+  var left_out = Set<Size>(), taken_out = List<Name>()
+  for name in line.excepted {
+    meant = team.surely_meant_by(name)
+    if named.has_any(meant) { cast.add_new(edit taken_out, name) }
+    left_out.add_all(meant)
+  }
+
+  (named.difference(left_out), taken_out)
 }
 
 // Returns those who are in both tracks. `dancers` are the roster's.
@@ -60,7 +87,7 @@ pub fn in_both(dancers: [Name], first: Lineup, second: Lineup) -> QuickChange? {
     if first.has(dancer) and second.has(dancer) { names.push(name) }
   }
 
-  if first.is_everyone() and second.is_everyone() {
+  if first.is_whole_team() and second.is_whole_team() {
     return QuickChange { dancers: [], is_everyone: true }
   }
 
@@ -70,8 +97,10 @@ pub fn in_both(dancers: [Name], first: Lineup, second: Lineup) -> QuickChange? {
 
 // They're spelled and ordered as in the second track, unless that's everyone.
 fn unknown_in_both(first: Lineup, second: Lineup) -> List<Name> {
-  if second.is_everyone() { return copy first.unknown }
-  if first.is_everyone() { return copy second.unknown }
   in_first = Set.of(first.unknown.map(name => name.key))
-  second.unknown.filter(name => in_first.has(name.key))
+  if not second.is_everyone() {
+    return second.unknown.filter(name => first.is_everyone() or in_first.has(name.key))
+  }
+
+  first.unknown + second.unknown.filter(name => first.is_everyone() and not in_first.has(name.key))
 }

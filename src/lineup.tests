@@ -80,6 +80,37 @@ test "unknown names are warned of, and still flagged" {
   with_show(team, tracks, () => expect_output("print show", page))
 }
 
+fn with_exceptions(scene: fn()) {
+  team = "Ava Lee = Ava\nAva Kim = Ava\nBea\nCleo\nDi\nVarsity: Ava Lee, Bea, Cleo\n"
+  tracks: List<(Str, Text)> = [
+    ("Opening", "Dancers: everyone but Bea and Di\nCostume: red\n"),
+    ("Kick", "Dancers: all Varsity\nCostume: black\n"),
+    ("Pom", "Dancers: Varsity except Cleo, Ava\nCostume: white\n"),
+    ("Finale", "Dancers: everyone except Clio\nCostume: gold\n"),
+    ("Bows", "Dancers: everyone\nCostume: blue\n"),
+  ]
+
+  with_show(team, tracks, scene)
+}
+
+test "but and except take dancers out, unless the name is unknown or shared" {
+  page = """
+    Running order
+    #   Track    Costume  Dancers
+    01  Opening  red      everyone (not Bea, Di)
+      !! Quick change for Ava Lee, Cleo: red -> black
+    02  Kick     black    all Varsity
+      !! Quick change for Ava Lee, Bea: black -> white
+    03  Pom      white    Varsity (not Cleo)
+      !! Quick change for Ava Lee, Bea: white -> gold
+    04  Finale   gold     everyone
+      !! Not on the roster: Clio
+      !! Quick change for everyone: gold -> blue
+    05  Bows     blue     everyone
+    """
+  with_exceptions(() => expect_output("print show", page))
+}
+
 const sample = """
   Ava Lee = Ava, Avie
   Ava Kim = Ava
@@ -90,6 +121,7 @@ const sample = """
   Guests: Jo, Flo
   Pom: Bea, TBD
   Hip Hop: Bea, ?
+  Duo: Ava, Bea
   """
 
 // Returns what the page says of two tracks with those dancers, from the first's Dancers column to
@@ -118,6 +150,37 @@ test between {
   "none, Bea", "Cleo"             => "none, Bea | Not on the roster: none"
   "", "all"                       => "(none listed) | Not checked: dancers unknown"
   "J\u{1b}o", "Bea"               => "J\u{fffd}o | Not on the roster: J\u{fffd}o"
+}
+
+fn with_everyone(list: Str) -> Text { between(list, "everyone").replace("Quick change for ", "") }
+
+test with_everyone {
+  "Varsity but Avie"              => "Varsity (not Avie) | Bea"
+  "Varsity, EXCEPT: bea, Bea"     => "Varsity (not bea) | Ava Lee"
+  "Varsity;**but** Bea"           => "Varsity (not Bea) | Ava Lee"
+  "Varsity but Cleo"              => "Varsity | Ava Lee, Bea"
+  "Varsity (but Bea)"             => "Varsity | Ava Lee, Bea"
+  "Varsity\n- but Bea"            => "Varsity | Ava Lee, Bea"
+  "Cleo\n- Varsity but Bea, Cleo" => "Cleo, Varsity (not Bea) | Ava Lee, Cleo"
+  "Varsity but Bea\n- Varsity"    => "Varsity (not Bea), Varsity | Ava Lee, Bea"
+  "all but Bea\n- Bea"            => "everyone (not Bea), Bea | everyone"
+  "all but Bea\n- all"            => "everyone | everyone"
+  "all but all Varsity"           => "everyone (not all Varsity) | Ava Kim, Cleo"
+  "all but Bea except Cleo"       => "everyone (not Bea, Cleo) | Ava Lee, Ava Kim"
+  "all but Ava"                   => "everyone | everyone"
+  "all but Duo"                   => "everyone (not Duo) | Ava Lee, Ava Kim, Cleo"
+  "all but TBD"                   => "everyone | Not checked: dancers unknown | everyone"
+  "all but Guests"                => "everyone | Not on the roster: Guests, Jo, Flo | everyone"
+  "Bea but all seniors"           => "Bea | Not on the roster: all seniors | Bea"
+  "Jo but Flo, Jo"                => "Jo | Not on the roster: Jo, Flo | Jo"
+  "Bea but Bea"                   => "Bea (not Bea)"
+  "but Bea"                       => "(none listed) | Not checked: dancers unknown"
+  "Bea Butler"                    => "Bea Butler | Not on the roster: Bea Butler | Bea Butler"
+}
+
+test "everyone includes an unknown name, whoever is left out" {
+  expect between("all but Bea, Jo", "Jo").ends_with("Quick change for Jo")
+  expect between("Flo, all but Varsity", "Jo, all").ends_with("for Ava Kim, Cleo, Flo, Jo")
 }
 
 test "several rosters are read as one, in filename order and each in its own encoding" {

@@ -217,11 +217,24 @@ fn row(track: Track, notes: TrackNotes) -> List<Text> {
   [if title.is_empty() { "(untitled)" } else { title }, costume(notes), dancers]
 }
 
+// A name is given once, unless it's needed again to show what someone was taken out of.
 fn as_written(found: Lineup) -> Text {
-  if found.is_everyone() { return "everyone" }
-  var written = List<Name>()
-  for name in found.lines.flat_map(entry => entry.names) { cast.add_new(edit written, name) }
-  listed(written, "(none listed)")
+  if found.parts.any(part => part.is_everyone and part.taken_out.is_empty()) { return "everyone" }
+  var texts = List<Text>(), given = Set<Text>()
+  for part in found.parts {
+    var own = List<Name>()
+    for name in part.names { cast.add_new(edit own, name) }
+    if part.taken_out.is_empty() {
+      for name in own {
+        if given.add(name.key) { texts.push(listed([name], "")) }
+      }
+    } else {
+      whole = if part.is_everyone { "everyone" } else { listed(own, "") }
+      texts.push("{whole} (not {listed(part.taken_out, "")})")
+    }
+  }
+
+  if texts.is_empty() { "(none listed)" } else { texts.join(", ") }
 }
 
 // Returns the line that goes between two tracks, or nothing if nobody has to change.

@@ -10,7 +10,8 @@ pub type Roster {
   pub readonly dancers: List<Name> = [],
   holders: Map<Text, List<Size>> = Map(),  // the dancers who go by each name
   groups: Links = Map(),
-  known: Set<Text> = Set(),  // the names that lead to a dancer
+  unshared_groups: Links = Map(),  // those whose name no dancer has
+  known: Set<Text> = Set(),        // the names that lead to a dancer
 }
 
 pub fn parse(text: Str) -> Roster {
@@ -40,6 +41,18 @@ pub fn parse(text: Str) -> Roster {
   roster
 }
 
+// Splits a line of notes as usual, but gives each "but" or "except" an entry of its own.
+pub fn entries(line: Str) -> List<Name> {
+  cast.entries(line).flat_map(entry => {
+    words = unicode.words(entry.text)
+    words
+      .chunks_by(word => cast.dancer_named(word) is some(name) and is_exception(name))
+      .filter_map(part => cast.dancer_named(part.join(" ")))
+  })
+}
+
+pub fn is_exception(entry: Name) -> Bool { entry.key is "but" | "except" }
+
 // A group can use names from further down, so this waits until every line has been read.
 fn Roster.link_groups(edit self, own_names: [Name]) {
   var groups_with = Links()
@@ -50,6 +63,7 @@ fn Roster.link_groups(edit self, own_names: [Name]) {
     }
 
     @groups[key] = members
+    if not @holders.has(key) { @unshared_groups[key] = members }
   }
 
   @known = Set.of(reach(groups_with, own_names).map(name => name.key))
@@ -88,6 +102,17 @@ pub fn Roster.meant_by(self, names: [Name]) -> Set<Size> {
   var dancers = Set<Size>()
   for name in @expand(names) {
     if @holders.get(name.key) is some(holders) { dancers.extend(holders) }
+  }
+
+  dancers
+}
+
+// The same, but not by way of a shared name. That may mean someone else, and taking out the wrong
+// dancer would lose her flags.
+pub fn Roster.surely_meant_by(self, name: Name) -> Set<Size> {
+  var dancers = Set<Size>()
+  for met in reach(@unshared_groups, [@without_all(name)]) {
+    if @holders.get(met.key) is some([only]) and not @groups.has(met.key) { dancers.add(only) }
   }
 
   dancers
