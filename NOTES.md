@@ -103,6 +103,7 @@ The roster
 - A group's name means just that group, with or without "all" before it. `All Stars` only means
   `Stars` if it's no name itself.
 - A name on the roster that notes would split, such as `Ava St. Clair` or `Kick & Pom`, is read whole.
+  A number that starts a name is a list's, so `10 and Under` and `12 and Under` are one group.
 - A name is unknown if it leads to no dancer, as an empty group does. It's flagged like a dancer, and
   everyone includes it. A track that uses it, even through a group or after "but", gets a `Not on the
   roster` line. An undecided entry gets `Not checked` instead, and a lone "none" gets neither.

@@ -165,9 +165,12 @@ pub fn entries(list: Str) -> List<Name> {
     .map(name => Name { ..name, key: spelling(name.text) })
 }
 
-// Reads the text as one dancer's name, whatever is in it.
+// Reads the text as one dancer's name, whatever is in it. It takes off every list's number, so that
+// reading the name again gives the same.
 pub fn dancer_named(written: Str) -> Name? {
-  name = try name_of(without_bullet(written))
+  var bare = written
+  while without_bullet(bare).size < bare.size { bare = without_bullet(bare) }
+  name = try name_of(bare)
   Name { ..name, key: spelling(name.text) }
 }
 

@@ -52,7 +52,7 @@ pub fn of(team: Roster, performers: Cast) -> Lineup {
 
 fn read_line(team: Roster, text: Str) -> Line {
   var line = Line {}, is_excepting = false
-  for name in roster.entries(text) {
+  for name in team.entries(text) {
     if roster.is_exception(name) {
       is_excepting = true
     } else if is_excepting {

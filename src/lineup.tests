@@ -183,6 +183,18 @@ test "everyone includes an unknown name, whoever is left out" {
   expect between("Flo, all but Varsity", "Jo, all").ends_with("for Ava Kim, Cleo, Flo, Jo")
 }
 
+test "a name that notes would split is flagged beside her nickname" {
+  tracks: List<(Str, Text)> = [("A", "Dancers: Ava St. Clair & Bea"), ("B", "Dancers: Ava")]
+  page = """
+    Running order
+    #   Track  Costume  Dancers
+    01  A      ?        Ava St. Clair, Bea
+      !! Quick change for Ava St. Clair: ? -> ?
+    02  B      ?        Ava
+    """
+  with_show("Ava St. Clair = Ava\nBea", tracks, () => expect_output("print show", page))
+}
+
 test "several rosters are read as one, in filename order and each in its own encoding" {
   var utf16: List<u8> = [0xff, 0xfe]
   for unit in "Zoë\r\nDuo: Zoë".to_utf16() { utf16.put_le16(unit) }

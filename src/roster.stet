@@ -10,8 +10,10 @@ pub type Roster {
   pub readonly dancers: List<Name> = [],
   holders: Map<Text, List<Size>> = Map(),  // the dancers who go by each name
   groups: Links = Map(),
-  unshared_groups: Links = Map(),  // those whose name no dancer has
-  known: Set<Text> = Set(),        // the names that lead to a dancer
+  unshared_groups: Links = Map(),              // those whose name no dancer has
+  known: Set<Text> = Set(),                    // the names that lead to a dancer
+  split_names: Map<List<Text>, Name> = Map(),  // those that notes would split, by their parts' keys
+  most_parts: Size = 1,
 }
 
 pub fn parse(text: Str) -> Roster {
@@ -21,11 +23,13 @@ pub fn parse(text: Str) -> Roster {
     line = cast.without_remarks(written)
     is_group = line.has(':')
     (start, rest) = line.cut(if is_group { ':' } else { '=' })
-    name = cast.dancer_named(start) else continue
+    name = read_name(start) else continue
     if name.key.is_empty() { continue }  // A line of marks names nobody.
-    others = (rest else "").split(',').filter_map(other => cast.dancer_named(other))
+    others = (rest else "").split(',').filter_map(other => read_name(other))
     if is_group {
       roster.groups.get_or_insert(name.key, []).extend(others)
+      roster.note_parts(name)
+      roster.note_parts(Name { text: "all {name.text}", key: "all {name.key}" })
       continue
     }
 
@@ -33,6 +37,7 @@ pub fn parse(text: Str) -> Roster {
     if dancer == roster.dancers.size { roster.dancers.push(name) }
     for own in [name] + others.filter(other => not other.key.is_empty()) {
       roster.holders.get_or_insert(own.key, []).push_unique(dancer)
+      roster.note_parts(own)
       own_names.push(own)
     }
   }
@@ -41,8 +46,47 @@ pub fn parse(text: Str) -> Roster {
   roster
 }
 
+// Its key comes from what notes would make of it, so "Kick & Pom" is "Kick and Pom".
+pub fn read_name(written: Str) -> Name? {
+  name = try cast.dancer_named(written)
+  keys = parts_of(name.text).map(part => part.key)
+  if keys.is_empty() { name } else { Name { ..name, key: keys.join(" ") } }
+}
+
+fn Roster.note_parts(edit self, name: Name) {
+  keys = parts_of(name.text).map(part => part.key)
+  if keys.size < 2 { return }
+  @most_parts = max(@most_parts, keys.size)
+  @split_names[keys] = name
+}
+
+// Splits a line of notes, but not within a name on the roster, such as "Ava St. Clair".
+pub fn Roster.entries(self, line: Str) -> List<Name> {
+  var found = List<Name>()
+  for piece in line.split(',') {
+    parts = parts_of(piece)
+    var at = 0
+    while at < parts.size {
+      (name, size) = @longest_name(parts[at..])
+      found.push(name)
+      at += size
+    }
+  }
+
+  found
+}
+
+// Returns the name that those parts start with, and how many of them it has.
+fn Roster.longest_name(self, parts: [Name]) -> (Name, Size) {
+  for size in reverse 2..=min(@most_parts, parts.size) {
+    if @split_names.get(parts[..size].map(part => part.key)) is some(name) { return (name, size) }
+  }
+
+  (parts[0], 1)
+}
+
 // Splits a line of notes as usual, but gives each "but" or "except" an entry of its own.
-pub fn entries(line: Str) -> List<Name> {
+fn parts_of(line: Str) -> List<Name> {
   cast.entries(line).flat_map(entry => {
     words = unicode.words(entry.text)
     words
@@ -73,7 +117,8 @@ fn Roster.has(self, key: Str) -> Bool { @holders.has(key) or @groups.has(key) }
 
 // "all Varsity" is Varsity, unless it's a name itself.
 fn Roster.without_all(self, name: Name) -> Name {
-  key = name.key.strip_prefix("all ") else return name
+  rest = name.key.strip_prefix("all ") else return name
+  key = cast.dancer_named(rest)?.key else return name
   if @has(name.key) or not @groups.has(key) { return name }
   Name { text: name.text.cut(' ').1 else name.text, key }
 }

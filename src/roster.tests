@@ -28,34 +28,36 @@ const sample = """
   All Stars: Cleo
   Big: all Varsity, All Stars
   Cleo: Zoe
+  5 6 7 8 Crew: Bea
   """
 
 // The dancers that the name means in the sample.
 fn meaning(written: Str) -> Text {
   roster = parse(sample)
-  name = cast.dancer_named(written) else panic("it's a name")
+  name = read_name(written) else panic("it's a name")
   dancers = roster.meant_by([name]).keys().sorted()
   expect roster.unknown_among([name]).has(name) == dancers.is_empty()
   dancers.map(dancer => roster.dancers[dancer].text).join("|")
 }
 
 test meaning {
-  "AVIE!"         => "Ava Lee"
-  "Ava"           => "Ava Lee|Ava Kim"
-  "Kimmy"         => "Ava Kim"
-  "Zoe\u{308}"    => "Zoë"
-  "Varsity"       => "Ava Lee|Bea|Zoë"
-  "all varsity"   => "Ava Lee|Bea|Zoë"
-  "Seniors"       => "Ava Lee|Bea|Cleo|Zoë"
-  "Tap"           => "Bea"
-  "Cleo"          => "Cleo|Zoë"
-  "All Stars"     => "Cleo|Zoë"
-  "all All Stars" => "Cleo|Zoë"
-  "Big"           => "Ava Lee|Bea|Cleo|Zoë"
-  "JV"            => ""
-  "Guests"        => ""
-  "all Bea"       => ""
-  "Eve"           => ""
+  "AVIE!"            => "Ava Lee"
+  "Ava"              => "Ava Lee|Ava Kim"
+  "Kimmy"            => "Ava Kim"
+  "Zoe\u{308}"       => "Zoë"
+  "Varsity"          => "Ava Lee|Bea|Zoë"
+  "all varsity"      => "Ava Lee|Bea|Zoë"
+  "Seniors"          => "Ava Lee|Bea|Cleo|Zoë"
+  "Tap"              => "Bea"
+  "Cleo"             => "Cleo|Zoë"
+  "All Stars"        => "Cleo|Zoë"
+  "all All Stars"    => "Cleo|Zoë"
+  "Big"              => "Ava Lee|Bea|Cleo|Zoë"
+  "all 5 6 7 8 Crew" => "Bea"
+  "JV"               => ""
+  "Guests"           => ""
+  "all Bea"          => ""
+  "Eve"              => ""
 }
 
 test "names are met depth first, and once each" {
@@ -72,4 +74,37 @@ test "groups can be nested deeper than a stack would go" {
 test "any text is a roster, whose dancers' names mean them" (lines: List<Text>) {
   roster = parse(lines.join("\n"))
   for dancer, name in roster.dancers { expect roster.meant_by([name]).has(dancer) }
+}
+
+fn entries_in(line: Str) -> Text {
+  roster = parse("Ava St. Clair\nAva Lee\nKick & Pom: Ava Lee\nKick & Pom & Tap:\nNothing But Tap:")
+  roster.entries(line).map(name => name.text).join("|")
+}
+
+test entries_in {
+  "Bea and ava st. clair but Di" => "Bea|Ava St. Clair|but|Di"
+  "all Kick and Pom; Bea"        => "all Kick & Pom|Bea"
+  "Kick & Pom & Tap"             => "Kick & Pom & Tap"
+  "Kick, Pom"                    => "Kick|Pom"
+  "Ava & Lee"                    => "Ava|Lee"
+  "all but Nothing But Tap"      => "all|but|Nothing But Tap"
+}
+
+test "a name that's written in notes as it is on the roster is found" {
+  joints = ["", " ", ". ", " & ", " and ", "/", " - ", "-", " but ", " | ", "; ", " J. ", " (x) "]
+  for start in ["", "1. ", "2 ", "- ", "All ", "The whole team ", "1 2 3 4 5 "] {
+    for first in joints {
+      for second in joints {
+        written = "{start}Ava{first}Bea{second}Cleo"
+        for text in ["{written}", "Di = {written}", "{written}: Di\nDi"] {
+          roster = parse(text)
+          var notes = cast.Cast {}
+          notes.add_notes("Dancers: {written}")
+          found = roster.entries(notes.lines[0])
+          expect found is [name] and not roster.means_everyone(name)
+          expect roster.meant_by(found).keys() == [0]
+        }
+      }
+    }
+  }
 }
