@@ -32,6 +32,18 @@ pub Trouble is Shown {
   }
 }
 
+pub type SheetsError = no_roster | unread_roster(io.Error) | unknown_name(Text)
+
+pub SheetsError is Shown {
+  fn text(self) -> LogLine {
+    match self {
+      :no_roster => "the folder has no Roster.txt"
+      :unread_roster(reason) => "Roster.txt can't be read: {reason}"
+      :unknown_name(name) => "{name} isn't on the roster"
+    }
+  }
+}
+
 // A disk such as NFS renames by making a link and then removing the old name, so a crash can leave
 // both. Those renames are `half_made`, and `files` has only their new names.
 data Contents {
@@ -150,6 +162,27 @@ pub fn running_order(folder: io.Folder, show: Show) -> Text {
 
   notes = show.tracks.map(track => read_notes(folder, track, team))
   report.running_order(show, notes, others, team?.dancers else [], unread_roster)
+}
+
+// Returns the sheets of the dancers that the name means, or else of all of them.
+pub fn sheets(folder: io.Folder, name: Text?) -> Text {
+  claim never uses files except [files.read]
+
+  found = read_roster(folder, folder.list_names()) catch e { fail SheetsError.unread_roster(e) }
+  team = found else fail SheetsError.no_roster
+  chosen = if name is some(typed) {
+    team.look_up(typed) else fail SheetsError.unknown_name(typed)
+  } else {
+    team.everyone()
+  }
+
+  show = preview(folder)
+  report.sheets(
+    show,
+    show.tracks.map(track => read_notes(folder, track, found)),
+    team.dancers,
+    chosen,
+  )
 }
 
 // Returns none if none of those names is a roster's. Part of a roster would give wrong answers, so

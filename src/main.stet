@@ -1,4 +1,4 @@
-// running-order watch|settle|print FOLDER
+// running-order watch|settle|print|sheets FOLDER
 import cli
 import io
 import sockets
@@ -27,9 +27,10 @@ claim before io.Folder.save(_, name, _, _, _) { name == ".running-order.json" }
 
 // Keeps a folder of numbered tracks in sequence.
 type Command =
-  | watch(folder: cli.File, Watch)  // renumber the folder whenever its changes pause
-  | settle(folder: cli.File)        // renumber the folder once, now
-  | print(folder: cli.File)         // print the running order, and change nothing
+  | watch(folder: cli.File, Watch)         // renumber the folder whenever its changes pause
+  | settle(folder: cli.File)               // renumber the folder once, now
+  | print(folder: cli.File)                // print the running order, and change nothing
+  | sheets(folder: cli.File, name: Text?)  // print each dancer's tracks, or just those of NAME
 
 data Watch {
   pause: Pause = 10s,  // how long the folder has to be quiet
@@ -73,6 +74,8 @@ fn run(command: Command) {
       opened = io.Folder.open_to_read(place.path())
       io.write_stdout(folder.running_order(opened, folder.preview(opened)))
     }
+    :sheets(place, name) =>
+      io.write_stdout(folder.sheets(io.Folder.open_to_read(place.path()), name))
   }
 }
 

@@ -1,4 +1,6 @@
 // What the program prints.
+part sheets
+
 import printf
 import unicode
 import ./cast { Cast, Name, QuickChange }
@@ -203,7 +205,6 @@ fn left_out_lines(left_out: [Text]) -> Text {
 
 fn row(track: Track, notes: TrackNotes) -> List<Text> {
   performers = notes.cast
-  title = names.bare_title(track.title)
   dancers = if performers.is_nobody() {
     "none"
   } else if notes.lineup is some(found) {
@@ -214,7 +215,12 @@ fn row(track: Track, notes: TrackNotes) -> List<Text> {
     listed(performers.dancers, "(none listed)")
   }
 
-  [if title.is_empty() { "(untitled)" } else { title }, costume(notes), dancers]
+  [title(track), costume(notes), dancers]
+}
+
+fn title(track: Track) -> Text {
+  bare = names.bare_title(track.title)
+  if bare.is_empty() { "(untitled)" } else { bare }
 }
 
 // A name is given once, unless it's needed again to show what someone was taken out of.

@@ -152,8 +152,17 @@ pub fn Roster.meant_by(self, names: [Name]) -> Set<Size> {
   dancers
 }
 
-// The same, but not by way of a shared name. That may mean someone else, and taking out the wrong
-// dancer would lose her flags.
+// Returns the dancers that a name on the command line means, or none if it's unknown.
+pub fn Roster.look_up(self, written: Str) -> Set<Size>? {
+  plain = cast.without_remarks(written)
+  name = try read_name(plain)
+  if @means_everyone(name) and @entries(plain).size == 1 { return @everyone() }
+  dancers = @meant_by([name])
+  if dancers.is_empty() { none } else { dancers }
+}
+
+// Like `meant_by`, but not by way of a shared name. That may mean someone else, and taking out the
+// wrong dancer would lose her flags.
 pub fn Roster.surely_meant_by(self, name: Name) -> Set<Size> {
   var dancers = Set<Size>()
   for met in reach(@unshared_groups, [@without_all(name)]) {
