@@ -318,7 +318,7 @@ pub fn without_remarks(line: Str) -> Text {
 // The dancers who have to change between two tracks that play one after the other.
 pub data QuickChange { dancers: List<Name>, is_everyone: Bool }
 
-spec fn is_named(dancers: [Name], key: Text) -> Bool {
+pub spec fn is_named(dancers: [Name], key: Text) -> Bool {
   any dancer in dancers { dancer.key == key }
 }
 

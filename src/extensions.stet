@@ -11,6 +11,10 @@ pub fn restore(saved: Show, listed: [File]) -> List<File> {
     if names.kind_of(file.name) is not none { result.has(file) }
   }
 
+  claim every file in result {
+    any other in listed { other.name == file.name }
+  }
+
   // Any other file in the show has the size, the time and the extension of a saved track.
   claim every file in result {
     (listed.has(file) and names.kind_of(file.name) is not none) or any track in saved.tracks {

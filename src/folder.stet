@@ -318,6 +318,11 @@ fn read_at_rest(folder: io.Folder) -> Contents {
 }
 
 fn read_contents(folder: io.Folder) -> Contents {
+  // The roster is never among the files that get renamed.
+  claim if succeeds {
+    every file in result.files { not names.is_roster(file.name) }
+  }
+
   var contents = Contents { saved: load(folder) }
   var listed = List<File>(), link_names = Set<Text>()
   for entry in folder.list() {

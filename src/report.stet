@@ -128,12 +128,15 @@ fn track_lines(position: Size, rows: [Text], notes: [TrackNotes]) -> Text {
   claim if notes[position].has_files and notes[position].unread.is_empty() {
     performers = notes[position].cast
     if performers.has_undecided_dancer
+        or notes[position].lineup?.is_undecided == true
         or (performers.dancers.is_empty() and not performers.is_everyone) {
       result.ends_with(
         "\n  !! Not checked: dancers unknown\n".bytes + roster_warning(notes[position]).bytes
       )
     }
   }
+
+  claim result.ends_with(roster_warning(notes[position]))
 
   var text = "{names.numbered(position, notes.size, "")}  {rows[position + 1]}\n"
   track_notes = notes[position]
@@ -143,11 +146,22 @@ fn track_lines(position: Size, rows: [Text], notes: [TrackNotes]) -> Text {
 }
 
 fn roster_warning(notes: TrackNotes) -> Text {
-  if notes.lineup is some(found) and not found.not_on_roster.is_empty() {
-    "  !! Not on the roster: {listed(found.not_on_roster, "")}\n"
-  } else {
-    ""
+  claim if notes.lineup is some(found) {
+    every name in found.not_on_roster {
+      result.starts_with("  !! Not on the roster: ")
+        and appears_in(result, printf.replace_control_chars(name.text))
+    }
   }
+
+  unknown = notes.lineup?.not_on_roster else return ""
+  if unknown.is_empty() { return "" }
+  list = listed(unknown, "")
+  text = "  !! Not on the roster: {list}\n"
+  prove every name in unknown { appears_in(text, printf.replace_control_chars(name.text)) } by {
+    still_appears(list, printf.replace_control_chars(name.text), text, 24)
+  }
+
+  text
 }
 
 spec fn is_track(show: Show, name: Text) -> Bool {
@@ -243,6 +257,11 @@ fn as_written(found: Lineup) -> Text {
   if texts.is_empty() { "(none listed)" } else { texts.join(", ") }
 }
 
+// Whether a dancer on the roster may have to change. The page and her sheet both answer to this.
+spec fn has_to_change(dancer: Size, first: TrackNotes, second: TrackNotes) -> Bool {
+  first.has(dancer) and second.has(dancer) and not cast.keeps_costume(first.cast, second.cast)
+}
+
 // Returns the line that goes between two tracks, or nothing if nobody has to change.
 fn flag(first: TrackNotes, second: TrackNotes, team: [Name]) -> Text {
   // Without a roster, it names each dancer who may have to change, or else says "everyone".
@@ -253,6 +272,15 @@ fn flag(first: TrackNotes, second: TrackNotes, team: [Name]) -> Text {
           and any dancer in first.cast.dancers + second.cast.dancers {
             dancer.key == key and appears_in(result, printf.replace_control_chars(dancer.text))
           })
+    }
+  }
+
+  // With one, it gives the name that starts her line.
+  claim every dancer, name in team {
+    if has_to_change(dancer, first, second) {
+      result.starts_with("  !! Quick change for everyone:")
+        or (result.starts_with("  !! Quick change for ")
+          and appears_in(result, printf.replace_control_chars(name.text)))
     }
   }
 
@@ -271,6 +299,8 @@ fn flag(first: TrackNotes, second: TrackNotes, team: [Name]) -> Text {
 }
 
 fn quick_change(first: TrackNotes, second: TrackNotes, team: [Name]) -> QuickChange? {
+  claim result is none or not cast.keeps_costume(first.cast, second.cast)
+
   if first.lineup is some(leaving) and second.lineup is some(entering) {
     if cast.has_same_costume(first.cast, second.cast) { return none }
     return lineup.in_both(team, leaving, entering)

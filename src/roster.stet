@@ -1,6 +1,6 @@
 // The team's dancers, their other names and their groups, as Roster.txt lists them.
 import unicode
-import ./cast { Name }
+import ./cast { Name, is_named }
 
 // For each name's key, the names that it leads straight to.
 type Links = Map<Text, List<Name>>
@@ -144,6 +144,12 @@ pub fn Roster.unknown_among(self, names: [Name]) -> List<Name> {
 
 // Returns the dancers that those names lead to.
 pub fn Roster.meant_by(self, names: [Name]) -> Set<Size> {
+  claim every dancer: Size {
+    result.has(dancer) == any name in @expand(names) {
+      @holders.get(name.key) is some(holders) and holders.has(dancer)
+    }
+  }
+
   var dancers = Set<Size>()
   for name in @expand(names) {
     if @holders.get(name.key) is some(holders) { dancers.extend(holders) }
@@ -164,6 +170,13 @@ pub fn Roster.look_up(self, written: Str) -> Set<Size>? {
 // Like `meant_by`, but not by way of a shared name. That may mean someone else, and taking out the
 // wrong dancer would lose her flags.
 pub fn Roster.surely_meant_by(self, name: Name) -> Set<Size> {
+  // It takes a name that's hers alone.
+  claim every dancer: Size {
+    result.has(dancer) == any met in reach(@unshared_groups, [@without_all(name)]) {
+      @holders.get(met.key) is some(holders) and holders == [dancer] and not @groups.has(met.key)
+    }
+  }
+
   var dancers = Set<Size>()
   for met in reach(@unshared_groups, [@without_all(name)]) {
     if @holders.get(met.key) is some([only]) and not @groups.has(met.key) { dancers.add(only) }
@@ -172,10 +185,51 @@ pub fn Roster.surely_meant_by(self, name: Name) -> Set<Size> {
   dancers
 }
 
+// Whether the keys include those names', and all that any of them leads straight to.
+spec fn is_closed(keys: Set<Text>, links: Links, starts: [Name]) -> Bool {
+  (every start in starts { keys.has(start.key) }) and every key in keys {
+    if links.get(key) is some(next) {
+      every name in next { keys.has(name.key) }
+    }
+  }
+}
+
 // Follows the links depth first, and comes to each name once, even in a circle.
 fn reach(links: Links, starts: [Name]) -> List<Name> {
+  claim result.all_distinct(name => name.key)
+
+  // It misses no name that those lead to, however far away.
+  claim every start in starts { is_named(result, start.key) }
+  claim every name in result {
+    if links.get(name.key) is some(next) {
+      every other in next { is_named(result, other.key) }
+    }
+  }
+
+  // It has no other name.
+  claim every keys: Set<Text> {
+    if is_closed(keys, links, starts) {
+      every name in result { keys.has(name.key) }
+    }
+  }
+
   var met = List<Name>(), seen = Set<Text>(), waiting = starts.reversed()
   while waiting.pop() is some(name) {
+    invariant every key: Text { seen.has(key) == is_named(met, key) }
+    invariant every start in starts { seen.has(start.key) or waiting.has(start) }
+    invariant every done in met {
+      if links.get(done.key) is some(next) {
+        every other in next { seen.has(other.key) or waiting.has(other) }
+      }
+    }
+
+    invariant every keys: Set<Text> {
+      if is_closed(keys, links, starts) {
+        (every done in met { keys.has(done.key) })
+          and every other in waiting { keys.has(other.key) }
+      }
+    }
+
     if not seen.add(name.key) { continue }
     if links.get(name.key) is some(next) { waiting.extend(next.reversed()) }
     met.push(name)

@@ -25,6 +25,18 @@ fn TrackNotes.has(self, dancer: Size) -> Bool { @lineup is some(found) and found
 data Turn { position: Size, is_quick_change: Bool }
 
 fn turns_of(dancer: Size, notes: [TrackNotes]) -> List<Turn> {
+  // She has a turn in each track that she's in, and no other.
+  claim every position, track_notes in notes {
+    track_notes.has(dancer) == any turn in result { turn.position == position }
+  }
+
+  claim every turn in result {
+    turn.position < notes.size
+      and turn.is_quick_change
+        == (turn.position > 0
+          and has_to_change(dancer, notes[turn.position - 1], notes[turn.position]))
+  }
+
   var turns = List<Turn>()
   for position, track_notes in notes {
     if not track_notes.has(dancer) { continue }
