@@ -39,6 +39,14 @@ mv 'show/03 C.mp3' 'show/1b C.mp3'
 wait_for has_names '01 A.mp3,01 A.txt,02 C.mp3,02 C.txt,03 B.mp3'
 wait_for grep -q 'Quick change for Ava: red -> gold' out
 
+# A roster that comes, and is then changed in place.
+echo Bea > show/Roster.txt
+wait_for grep -q 'Not on the roster: Ava' out
+echo 'Ava Lee = Ava' >> show/Roster.txt
+wait_for grep -q 'Quick change for Ava Lee: red -> gold' out
+"$PROGRAM" sheets show ava | grep -q 'Quick change: red -> gold'
+rm show/Roster.txt
+
 # A swap.
 at_once "mv '01 A.mp3' '03 A.mp3'; mv '03 B.mp3' '01 B.mp3'"
 wait_for has_names '01 B.mp3,02 C.mp3,02 C.txt,03 A.mp3,03 A.txt'
