@@ -1,12 +1,9 @@
 # Notes
 
 ## Open questions
-1. Should `Dancers: all Varsty` get a warning? It can't be told from "all seniors" or "all of us",
-   which stay ways of saying everyone. So it shows as `everyone`, and has no warning.
-2. Should `everyone but Duo` take out both Avas, if the group has an "Ava" that two dancers share?
-   It takes out neither, since one of them may well dance. It does take out the rest of the group.
-3. Is the roster line `Ava, Bea` two dancers, or one with two names? Either guess could hide a change.
-   So all that's before a line's `=` or colon is one name, and "Ava" is warned of as unknown.
+1. Should `--save` replace a `Running order.txt` that she wrote herself, or a page that she has
+   edited? That would lose her work, against rule 1. So the file stays, and the page isn't saved until
+   she renames or deletes it.
 
 ## Rules that must always hold
 1. Renumbering never overwrites or loses one of my files.
@@ -20,8 +17,11 @@
 9. Every numbered file that isn't in the show is named on the page.
 10. A dancer's change is flagged whichever of her names or groups the two tracks use, and her sheet
     shows exactly the changes that the page flags for her.
-11. A name that the roster doesn't know never passes without a warning.
+11. A name that the roster doesn't know never passes without a warning, except after "all":
+    `all Varsty` is everyone, with no warning.
 12. The roster is never renamed or changed, and none of its rules apply to a folder without one.
+13. After `settle --save` succeeds, `Running order.txt` holds what `print` shows.
+14. That file is never half a page, even after a crash.
 
 ## Other rules
 Names
@@ -98,6 +98,8 @@ The roster
 - Blank lines and those that start with `#` are skipped, and so are remarks in brackets. A line with a
   colon is a group, and any other is a dancer. Lines that start with the same name add up. Only commas
   separate the names after the `=` or the colon. Encodings and spellings are as in notes.
+- All that's before a line's `=` or colon is one name. So the line `Ava, Bea` is one dancer, and "Ava"
+  is unknown.
 - A name means every dancer that it leads to, through any number of groups, even in a circle. It's
   shared if two dancers have it, or a dancer and a group.
 - A group's name means just that group, with or without "all" before it. `All Stars` only means
@@ -112,6 +114,7 @@ The roster
 - The first "but" or "except" on a line of notes takes all the names after it out of those before it.
   Another line can put a dancer back. A name that's unknown or shared takes out nobody, and "everyone"
   is unknown there. A list with no names before a "but" leaves the dancers unknown.
+- A shared name takes out nobody even from inside a group. The rest of that group is taken out.
 - The Dancers column has each line's names or `everyone`, and then in brackets those that took someone
   out. It's just `everyone` if one line has the whole team.
 
@@ -120,6 +123,20 @@ Sheets
   with a `Not checked` or `Not on the roster` line, whoever's sheets are printed.
 - NAME is one name, as notes would have it, so it can be a nickname, a group or "everyone". With no
   readable roster, or an unknown NAME, `sheets` only prints an error and exits with 1.
+
+The saved page
+- With `--save`, each time that the folder settles, `Running order.txt` gets the page that `print`
+  shows, unless it holds that already. While the folder can't be renumbered, it stays as it is.
+- `Saved Running order.txt` is printed whenever it's written, below any `Renamed` lines. `watch` then
+  prints the page too, even if it's the same.
+- The file is only replaced if it holds, byte for byte, the page that `--save` last wrote or found
+  there, or the one before. The hidden file `.running-order.pages` has their checksums. Anything else
+  with that name is hers, as a link or a subfolder is. So is an outdated page once the checksums are gone.
+- If the page isn't saved, the renumbering stands, and one line on standard error says why. `settle`
+  exits with 1. `watch` says so once for each new reason, and tries again when the folder next settles.
+  Nor is it saved if she has asked for another order in the instant since the renumbering.
+- With or without `--save`, a `Running order.txt` that starts with the page's heading, or can't be
+  read, is never a track's notes. Any other is notes as usual, and so is that name in another case.
 
 Renumbering
 - The watcher settles the folder as soon as it starts. Only one `watch` or `settle` can run in it.
