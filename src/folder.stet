@@ -328,6 +328,10 @@ fn read_contents(folder: io.Folder) -> Contents {
   for entry in folder.list() {
     has_kind = names.kind_of(entry.name) is not none
     if not (has_kind or names.may_have_number(entry.name)) { continue }
+    if entry.name == names.page_name and entry.stat.kind is :file and may_hold_page(folder) {
+      continue
+    }
+
     if entry.stat.kind is :link { link_names.add(entry.name) }
     if entry.stat.kind is :file | :link {
       listed.push(File { name: entry.name, stamp: stamp_of(entry.stat) })
@@ -348,6 +352,13 @@ fn read_contents(folder: io.Folder) -> Contents {
   old_names = Set.of(contents.half_made.map(rename => rename.from))
   contents.files.retain(file => not old_names.has(file.name))
   contents
+}
+
+// The page mustn't pass for the notes of a track called "Running order", even once she has added to
+// it. A file that can't be read may be the page, and mustn't hold up a renumbering.
+fn may_hold_page(folder: io.Folder) -> Bool {
+  start = folder.open(names.page_name).read_exact(0, report.page_start.size) catch _ { return true }
+  start is some(bytes) and bytes == report.page_start.bytes
 }
 
 // Returns the name that a link leads to, if that's in the same folder. It goes by the link's text,

@@ -139,6 +139,7 @@ test between {
   "All Stars", "all"              => "All Stars | Quick change for Cleo"
   "all varsity", "Cleo, Bea"      => "all varsity | Quick change for Bea"
   "all seniors", "the whole team" => "everyone | Quick change for everyone"
+  "all Varsty", "Cleo"            => "everyone | Quick change for Cleo"
   "Bea, BEA\n- bea", "Bea"        => "Bea | Quick change for Bea"
   "Jo, everyone", "Flo"           => "everyone | Not on the roster: Jo | Quick change for Flo"
   "jo, flo", "Flo, Jo"            => "jo, flo | Not on the roster: jo, flo | Quick change for Flo, Jo"

@@ -591,3 +591,35 @@ test "a roster that's a link to a track's notes doesn't stop a renumbering" {
     expect listing() == "01 B.mp3, 02 A.mp3, 02 A.txt, Roster.txt"
   })
 }
+
+test "a page in the folder is never taken for the notes of a track with its name" {
+  (track, remark) = (each("1 Running order.mp3", "Running order.mp3"), each("", "Dancers: Ava\n"))
+  scenarios.run(main, autostart: false, () => {
+    drop_in(track)
+    page = run_command("print show").stdout
+    write("Running order.txt", page + remark)
+    expect run_command("print show").stdout == page
+    expect run_command("settle show")
+      == CommandResult { stdout: "Renamed {track} -> 01 Running order.mp3\n" }
+    expect contents("Running order.txt") == page + remark
+  })
+}
+
+test "her own notes under the page's name still go with their track" {
+  text = each("", "Dancers: Ava\n", "Running order\n# Act one\nDancers: Ava\n")
+  with_settled("01 Running order.mp3", () => {
+    write("Running order.txt", text)
+    settle()
+    expect listing() == "01 Running order.mp3, 01 Running order.txt"
+    expect contents("01 Running order.txt") == text
+  })
+}
+
+test "a file with the page's name that can't be read is left alone, and stops no renumbering" {
+  with_settled("01 Running order.mp3", () => {
+    drop_in("0 B.mp3, Running order.txt")
+    on_machine(() => file_details.chmod("show/Running order.txt", 0))
+    settle()
+    expect listing() == "01 B.mp3, 02 Running order.mp3, Running order.txt"
+  })
+}

@@ -41,6 +41,9 @@ pub fn with_stem(name: Str, new_stem: Str) -> Text {
   "{new_stem}{extension(name)}"
 }
 
+// The name that `--save` gives the page. It may be notes of hers instead, so `kind_of` can't tell.
+pub const page_name = "Running order.txt"
+
 pub fn is_roster(name: Str) -> Bool { name.equals_no_case_ascii("roster.txt") }
 
 // Returns none for a file that's no part of the show. That includes hidden files and the roster.

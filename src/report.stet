@@ -22,6 +22,9 @@ fn TrackNotes.has_unknown_dancers(self) -> Bool {
   @has_files and @unread.is_empty() and is_undecided
 }
 
+// How every page starts, whatever its tracks are.
+pub const page_start = "Running order\n#   "
+
 pub fn renames(made: [Rename]) -> Text {
   made.map(rename => line("Renamed {rename.from} -> {rename.to}")).join("")
 }
