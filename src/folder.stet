@@ -144,6 +144,14 @@ pub fn preview(folder: io.Folder) -> Show {
   requests.interpret(contents.saved, contents.files)
 }
 
+// Returns what `print` shows of a folder that has just settled. It reads the show again, since the
+// new names can put a track's notes in another order.
+pub fn settled_page(folder: io.Folder) -> Text {
+  show = preview(folder)
+  if not report.is_numbered(show) { fail Trouble.changed_meanwhile }
+  running_order(folder, show)
+}
+
 pub fn running_order(folder: io.Folder, show: Show) -> Text {
   // These aren't read with the show, since one that's changing mustn't hold up a renumbering.
   listed = folder.list_names()
@@ -295,6 +303,7 @@ fn remove_old_name(folder: io.Folder, rename: Rename) {
 fn save(folder: io.Folder, show: Show) {
   claim if succeeds { io.Folder.save returned _ }
   claim before io.Folder.save(_, _, _, _, _) { io.Folder.sync returned _ }
+  claim before io.Folder.save(_, name, _, _, _) { name == ".running-order.json" }
 
   // What's saved is this show, and it's on the disk when the call returns.
   claim before io.Folder.save(_, _, bytes, _, is_durable) {

@@ -335,7 +335,7 @@ fn listed(items: [Name], if_empty: Str) -> Text {
   text
 }
 
-fn is_numbered(show: Show) -> Bool {
+pub fn is_numbered(show: Show) -> Bool {
   for position, track in show.tracks {
     stem = names.numbered(position, show.tracks.size, track.title)
     if track.file.name != names.with_stem(track.file.full_name(), stem) { return false }

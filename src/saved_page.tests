@@ -1,0 +1,194 @@
+// These tests run the real main on a simulated machine, with `--save`.
+import file_details
+import io
+import server/scenarios { CommandResult, run_command }
+import ./main
+import ./scenes { contents, drop_in, listing, on_machine, remove, rename, symbolic_link, write }
+
+with scenarios
+
+const saved = "Saved Running order.txt\n"
+
+fn with_folder(names: Str, scene: fn()) {
+  scenarios.run(main.main, autostart: false, () => {
+    drop_in(names)
+    scene()
+  })
+}
+
+fn with_saved_page(scene: fn()) {
+  with_folder("01 A.mp3, 02 B.mp3", () => {
+    expect_saving(saved)
+    scene()
+  })
+}
+
+fn expect_saving(output: Str) {
+  expect run_command("settle show --save") == CommandResult { stdout: output }
+  expect contents(page_name) == run_command("print show").stdout
+}
+
+// Moves B to the front, which stands although the page isn't saved.
+fn expect_not_saved(reason: Str) {
+  rename("02 B.mp3", "0 B.mp3")
+  expect run_command("settle show --save") == CommandResult {
+    exit_code: 1,
+    stdout: "Renamed 0 B.mp3 -> 01 B.mp3\nRenamed 01 A.mp3 -> 02 A.mp3\n",
+    stderr: "running-order: can't save Running order.txt: {reason}\n",
+  }
+
+  expect listing() == "01 B.mp3, 02 A.mp3, Running order.txt"
+}
+
+fn page_stat() -> io.Stat? { on_machine(() => io.stat("show/Running order.txt")) }
+
+test "the page is saved whenever it has changed, and only with --save" {
+  with_folder("1 Opening.mp3, 3 Tango.mp3", () => {
+    write("1 Opening.txt", "Dancers: Ava, Bea\nCostume: red\n")
+    write("3 Tango.txt", "Dancers: Ava\nCostume: black\n")
+    expect_saving("""
+      Renamed 1 Opening.mp3 -> 01 Opening.mp3
+      Renamed 1 Opening.txt -> 01 Opening.txt
+      Renamed 3 Tango.mp3 -> 02 Tango.mp3
+      Renamed 3 Tango.txt -> 02 Tango.txt
+      {saved}
+      """)
+
+    first = page_stat()
+    expect_saving("")
+    expect page_stat() == first
+    expect contents(page_name) == """
+      Running order
+      #   Track    Costume  Dancers
+      01  Opening  red      Ava, Bea
+        !! Quick change for Ava: red -> black
+      02  Tango    black    Ava
+
+      """
+
+    drop_in("1b Solo.mp3")
+    expect_saving("""
+      Renamed 1b Solo.mp3 -> 02 Solo.mp3
+      Renamed 02 Tango.mp3 -> 03 Tango.mp3
+      Renamed 02 Tango.txt -> 03 Tango.txt
+      {saved}
+      """)
+
+    second = page_stat()
+    write("02 Solo.txt", "Dancers: Bea\nCostume: white\n")
+    expect run_command("settle show") == CommandResult {}
+    expect page_stat() == second
+    expect_saving(saved)
+
+    write("Roster.txt", "Ava\nZoë = Bea")
+    expect_saving(saved)
+  })
+}
+
+test "a folder with no tracks gets a page, which comes back if she deletes it" {
+  with_folder("cover.jpg", () => {
+    expect_saving(saved)
+    remove(page_name)
+    expect run_command("settle show") == CommandResult {}
+    expect listing() == "cover.jpg"
+    expect_saving(saved)
+  })
+}
+
+test "the page has a track's notes in the order of their new names, as print does" {
+  with_folder("01 Tango.mp3", () => {
+    write("01 Tango.txt", "Dancers: Ava")
+    write("Tango.md", "Dancers: Bea")
+    expect_saving("Renamed Tango.md -> 01 Tango.md\n{saved}")
+  })
+}
+
+test "a track called Running order gets her notes, and never the page" {
+  with_folder("01 Running order.mp3", () => {
+    expect_saving(saved)
+    expect_saving("")
+    write(page_name, "Dancers: Ava")
+    expect_saving("Renamed Running order.txt -> 01 Running order.txt\n{saved}")
+    expect contents("01 Running order.txt") == "Dancers: Ava"
+  })
+}
+
+test "the page stays as it is while the folder can't be renumbered, and is then replaced" {
+  with_saved_page(() => {
+    first = page_stat()
+    rename("02 B.mp3", "0 B.mp3")
+    write(folder.saved_name, "\{")
+    refusal = run_command("settle show --save")
+    expect refusal.exit_code == 1 and refusal.stdout == "" and refusal.stderr.contains("damaged")
+    expect page_stat() == first
+
+    remove(folder.saved_name)
+    expect_saving("Renamed 0 B.mp3 -> 01 B.mp3\nRenamed 01 A.mp3 -> 02 A.mp3\n{saved}")
+  })
+}
+
+const hers = "it has been edited, or --save didn't write it. Rename or delete it"
+
+test "her own file, or a page that she has edited, is never replaced" {
+  (was_saved, version) = (each(false, true), each(0..5))
+  with_folder("01 A.mp3, 02 B.mp3", () => {
+    expect run_command(if was_saved { "settle show --save" } else { "settle show" }).exit_code == 0
+    page = run_command("print show").stdout
+    versions: List<Text> = [
+      "",
+      "Doors at 7\n",
+      "Running order\nA, B\n",
+      "{page}Hairspray!\n",
+      page.replace("?", "x"),
+    ]
+    write(page_name, versions[version])
+    expect_not_saved(hers)
+    expect run_command("settle show --save").exit_code == 1
+    expect contents(page_name) == versions[version]
+
+    rename(page_name, "Mine.txt")
+    expect_saving(saved)
+  })
+}
+
+test "a page that's up to date is taken over, even if its checksum is lost" {
+  is_damaged = each(false, true)
+  with_saved_page(() => {
+    if is_damaged { write(checksums_name, "\{") } else { remove(checksums_name) }
+    expect_saving("")
+    drop_in("03 C.mp3")
+    expect_saving(saved)
+  })
+}
+
+test "a subfolder, a link or a read-only page is left as it is" {
+  obstacle = each("subfolder", "link", "read-only")
+  with_saved_page(() => {
+    page = contents(page_name)
+    match obstacle {
+      "subfolder" => {
+        remove(page_name)
+        on_machine(() => io.make_folders("show/Running order.txt"))
+        expect_not_saved("\"show/Running order.txt\": it's a folder")
+      }
+      "link" => {
+        rename(page_name, ".old")
+        symbolic_link(".old", page_name)
+        expect_not_saved("\"show/Running order.txt\": it's a symbolic link, which isn't followed")
+        expect contents(".old") == page
+      }
+      else => {
+        on_machine(() => file_details.chmod("show/Running order.txt", 0o444))
+        expect_not_saved("\"show/Running order.txt\": access is denied")
+        expect contents(page_name) == page
+      }
+    }
+  })
+}
+
+test "print and sheets don't take the option" {
+  with_folder("01 A.mp3, Roster.txt", () => {
+    expect run_command(each("print show --save", "sheets show --save")).exit_code == 2
+    expect listing() == "01 A.mp3, Roster.txt"
+  })
+}
