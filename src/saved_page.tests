@@ -1,7 +1,9 @@
 // These tests run the real main on a simulated machine, with `--save`.
 import file_details
 import io
-import server/scenarios { CommandResult, run_command }
+import sim
+import tasks
+import server/scenarios { CommandResult, kill, main_host, power_loss, read_file, run_command }
 import ./main
 import ./scenes { contents, drop_in, listing, on_machine, remove, rename, symbolic_link, write }
 
@@ -190,5 +192,108 @@ test "print and sheets don't take the option" {
   with_folder("01 A.mp3, Roster.txt", () => {
     expect run_command(each("print show --save", "sheets show --save")).exit_code == 2
     expect listing() == "01 A.mp3, Roster.txt"
+  })
+}
+
+const page_path = "show/Running order.txt"
+
+// She has moved B to the front. The scene is passed the page that's there, and the one that's due.
+fn with_page_due(scene: fn(Text?, Text)) {
+  is_first = each(false, true)
+  with_folder("01 A.mp3, 02 B.mp3", () => {
+    expect run_command(if is_first { "settle show" } else { "settle show --save" }).exit_code == 0
+    rename("02 B.mp3", "0 B.mp3")
+    due = """
+      Running order
+      #   Track  Costume  Dancers
+      01  B      ?        (none listed)
+      02  A      ?        (none listed)
+
+      """
+    scene(read_file(page_path), due)
+  })
+}
+
+// A third page shows that whichever one was left isn't taken for hers.
+fn expect_recovery() {
+  drop_in("03 C.mp3")
+  expect run_command("settle show --save").exit_code == 0
+  expect listing() == "01 B.mp3, 02 A.mp3, 03 C.mp3, Running order.txt"
+  expect contents(page_name) == run_command("print show").stdout
+}
+
+test "whatever fails, the file is the old page or the new, and the next run replaces it" {
+  with_page_due((earlier, due) => {
+    main_host().edit_disk((edit disk) => { disk.supports_new_renames = each(true, false) })
+    outcome = simulate(() => run_command("settle show --save"))
+    expect read_file(page_path) == due
+      or (read_file(page_path) == earlier and outcome.exit_code != 0)
+    expect_recovery()
+  })
+}
+
+const operation_count = 160
+
+// Does something just before one of a run's file operations, and tries that for each of them.
+fn during_a_save<R>(act: concurrent fn() -> R) -> R {
+  operation = each(1..=operation_count)
+  (_, acted) =
+    sim.pause_at_file_operation(operation, 1m, () => run_command("settle show --save"), _ => act())
+  if operation == operation_count { expect acted is none }  // So none was left out.
+  acted else act()
+}
+
+test "a page that was saved outlasts a power cut, even if a run that was killed wrote it" {
+  with_page_due((_, due) => {
+    during_a_save(() => kill())
+    expect run_command("settle show --save").exit_code == 0
+    power_loss()
+    expect read_file(page_path) == due
+    expect_recovery()
+  })
+}
+
+test "a file that she saves under that name during a run is kept, if there was no page" {
+  with_folder("01 A.mp3", () => {
+    during_a_save(() => on_machine(() => {
+      // Her editor doesn't take turns with another save, as `write` does.
+      file = io.open_to_write("show/Running order.txt")
+      file.resize(0)
+      file.add("Doors at 7")
+    }))
+
+    expect contents(page_name) == "Doors at 7"
+  })
+}
+
+test "an edit that she saves while the checksums are being written is kept" {
+  with_saved_page(() => {
+    drop_in("03 C.mp3")
+    checksums = contents(checksums_name)
+    has_edited = during_a_save(() => {
+      is_early = contents(checksums_name) == checksums
+      if is_early { write(page_name, "Doors at 7") }
+      is_early
+    })
+
+    expect (contents(page_name) == "Doors at 7") == has_edited
+  })
+}
+
+test "an order that she asks for during a run isn't saved until it has settled" {
+  with_saved_page(() => {
+    during_a_save(() => rename("02 B.mp3", "0 B.mp3"))
+    expect not contents(page_name).contains("haven't been renumbered")
+    expect_recovery()
+  })
+}
+
+test "two runs at once save the page once, and print is never disturbed" {
+  with_folder("01 A.mp3", () => {
+    expect run_command("settle show").exit_code == 0
+    commands: List<Text> = ["settle show --save", "settle show --save", "print show"]
+    results = simulate(only: [], () => tasks.map(commands, command => run_command(command)))
+    expect results[0].stdout + results[1].stdout == saved
+    expect results[2] == CommandResult { stdout: contents(page_name) }
   })
 }
