@@ -40,6 +40,7 @@ type Command =
 
 data Watch {
   pause: Pause = 10s,  // how long the folder has to be quiet
+  save: Bool,          // keep the running order in the folder, as Running order.txt
 }
 
 data Settle {
@@ -78,7 +79,7 @@ fn run(command: Command) {
     :watch(place, options) => {
       opened = io.Folder.open_to_edit(place.path())
       _lock = lock(opened)
-      watcher.watch(place.path(), opened, options.pause)
+      watcher.watch(place.path(), opened, options.pause, options.save)
     }
     :settle(place, options) => {
       opened = io.Folder.open_to_edit(place.path())

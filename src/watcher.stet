@@ -9,6 +9,7 @@ import unix
 import ./folder
 import ./names
 import ./report
+import ./saved_page { NotSaved, Outcome }
 import ./show { Show, Stamp }
 
 // No event says that a folder above has moved, or that an empty folder which is held open has been
@@ -19,22 +20,25 @@ type Watcher {
   path: Path,
   locked: unix.Metadata,
   pause: Duration,
+  saves_page: Bool,
   due: MonotonicTime?,               // when to settle the folder, or none if nothing has happened
   track_stamps: Set<Stamp> = Set(),  // as they were last settled
   bare_tracks: Set<Text> = Set(),    // the names without an extension that those have now
   last_order: Text = "",
   last_complaint: Text = "",
+  last_not_saved: NotSaved? = none,
 }
 
 // Runs until the task is canceled, or fails if the folder goes away. `locked` is that folder, and
 // the caller holds its lock.
-pub fn watch(path: Path, locked: io.Folder, pause: Duration) {
+pub fn watch(path: Path, locked: io.Folder, pause: Duration, saves_page: Bool) {
   // The watch begins before the first look, so that no change can slip in between the two.
   var events = file_watch.watch_tree_filtered(path, [], is_subfolder)
   var watcher = Watcher {
     path,
     locked: file_details.metadata_of(locked),
     pause,
+    saves_page,
     due: Clock.monotonic(),
   }
 
@@ -107,7 +111,7 @@ fn Watcher.start_pause(edit self) { @due = Clock.monotonic() + @pause }
 
 // A failure to renumber doesn't end the watch. It's tried again after each pause.
 fn Watcher.settle(edit self) {
-  (show, renames, order) = @try_to_settle() catch e {
+  (show, renames, order, outcome) = @try_to_settle() catch e {
     complaint = "{e}"
     if e is not folder.Trouble(:changed_meanwhile) and complaint != @last_complaint {
       Log.line("running-order: can't renumber yet: {e}")
@@ -119,19 +123,30 @@ fn Watcher.settle(edit self) {
 
   (@due, @last_complaint) = (none, "")
   (@track_stamps, @bare_tracks) = (Set.of(show.tracks.map(track => track.file.stamp)), Set())
-  if order != @last_order or not renames.is_empty() {
-    io.write_stdout("{renames}{order}\n")
+  news = renames + outcome.announcement()
+  if order != @last_order or not news.is_empty() {
+    io.write_stdout("{news}{order}\n")
     @last_order = order
+  }
+
+  if outcome is :not_saved(why) {
+    if why != @last_not_saved { Log.line("running-order: {why}") }
+    @last_not_saved = why
+  } else {
+    @last_not_saved = none
   }
 }
 
-// Returns the settled show, the report of the renames, and the running order.
-fn Watcher.try_to_settle(self) -> (Show, Text, Text) {
+// Returns the settled show, the report of the renames, the running order, and whether that was
+// saved.
+fn Watcher.try_to_settle(self) -> (Show, Text, Text, Outcome) {
   // Once a sync has failed, so do all later ones on that handle. So each try opens its own, and
   // checks that the path still leads to the folder that's locked.
   opened = io.Folder.open_to_edit(@path)
   if not file_details.metadata_of(opened).is_same_file(@locked) { fail io.error(@path, :changed) }
 
   settled = folder.settle(opened)
-  (settled.show, report.renames(settled.renames), folder.running_order(opened, settled.show))
+  order = folder.running_order(opened, settled.show)
+  outcome: Outcome = if @saves_page { saved_page.update(opened) } else { :untouched }
+  (settled.show, report.renames(settled.renames), order, outcome)
 }

@@ -2,18 +2,20 @@ import file_details
 import io
 import sim
 import tasks
-import server/scenarios { HostProcess, main_host, run_command, start_command, wait }
+import server/scenarios { HostProcess, main_host, run_command, set_disk_fault, start_command, wait }
 import ./main
-import ./scenes { drop_in, listing, on_machine, origins, remove, rename, write }
+import ./scenes { contents, drop_in, listing, on_machine, origins, remove, rename, write }
 
 with scenarios
 
 const three_tracks = "01 A.mp3, 02 B.mp3, 03 C.mp3"
 
-fn watching(names: Str, scene: fn(HostProcess)) {
+fn watching(names: Str, scene: fn(HostProcess)) { watching_by("watch show", names, scene) }
+
+fn watching_by(command: Str, names: Str, scene: fn(HostProcess)) {
   scenarios.run(main.main, autostart: false, () => {
     drop_in(names)
-    process = start_command("watch show")
+    process = start_command(command)
     wait(1m)
     scene(process)
   })
@@ -308,5 +310,115 @@ test "a roster that keeps changing doesn't put a renumbering off, or bring it fo
     expect listing().starts_with("02 B.mp3")
     wait(2s)
     expect listing().starts_with("01 B.mp3")
+  })
+}
+
+const page_file = "Running order.txt"
+const saved = "Saved Running order.txt\n"
+
+fn saving(scene: fn(HostProcess)) { watching_by("watch show --save", three_tracks, scene) }
+
+fn page() -> Text { run_command("print show").stdout }
+
+test "with --save, each new page is saved once, between the renames and the page that's printed" {
+  saving(process => {
+    var printed = "{saved}{page()}\n"
+    for step in 0..5 {
+      expect process.stdout() == printed and contents(page_file) == page()
+      match step {
+        0 => {
+          rename("03 C.mp3", "1b C.mp3")
+          printed.add("Renamed 1b C.mp3 -> 02 C.mp3\nRenamed 02 B.mp3 -> 03 B.mp3\n")
+        }
+        1 => write("01 A.txt", "Dancers: Ava")
+        2 => write("Roster.txt", "Bea")
+        3 => drop_in("4 Video.webm")
+        else => remove(page_file)
+      }
+
+      wait(11s)
+      expect contents(page_file) == page()
+      printed.add("{saved}{page()}\n")
+      wait(5m)
+    }
+
+    expect process.stdout() == printed and process.stderr() == ""
+  })
+}
+
+test "without --save, the watcher leaves a page as it is, and writes none" {
+  watching(three_tracks, process => {
+    expect listing() == three_tracks
+    first = page()
+    write(page_file, first)
+    drop_in("0 Running order.mp3")
+    wait(1m)
+    expect contents(page_file) == first and not process.stdout().contains("Saved")
+  })
+}
+
+test "the saved page waits for an obstacle to go" {
+  saving(_ => {
+    first = contents(page_file)
+    on_machine(() => io.make_folders("show/02 C.mp3"))
+    rename("03 C.mp3", "1b C.mp3")
+    wait(2m)
+    expect contents(page_file) == first
+
+    remove("02 C.mp3")
+    wait(11s)
+    expect contents(page_file) == page() and page() != first
+  })
+}
+
+test "a page that isn't saved is reported once each time, and the watcher carries on" {
+  saving(process => {
+    for round in 1..=2 {
+      write(page_file, "Doors at 7")
+      for title in ["D", "E"] {
+        drop_in("{title}{round}.mp3")
+        wait(1m)
+        expect process.stdout().ends_with("{title}{round}.mp3\n{page()}\n")
+      }
+
+      expect contents(page_file) == "Doors at 7"
+      expect process.stderr().lines().size == round
+      expect process.stderr().count("running-order: can't save Running order.txt: it has") == round
+
+      remove(page_file)
+      wait(11s)
+      expect contents(page_file) == page()
+    }
+  })
+}
+
+test "a full disk is reported once, and the page is saved when the folder next settles" {
+  saving(process => {
+    first = contents(page_file)
+    drop_in("4 Video.webm")
+    set_disk_fault(:full)
+    wait(1m)
+    rename("4 Video.webm", "5 Video.webm")
+    wait(1m)
+    set_disk_fault(:ok)
+    wait(1m)
+    expect contents(page_file) == first
+    expect process.stderr().lines() is [line] and line.contains("can't save Running order.txt")
+
+    rename("5 Video.webm", "6 Video.webm")
+    wait(11s)
+    expect contents(page_file) == page()
+  })
+}
+
+test "whatever fails while it saves, the page is right once the folder has settled again" {
+  saving(process => {
+    rename("01 A.mp3", "2b A.mp3")
+    simulate(() => wait(25s))
+    if process.exit_code() is not none { _ = start_command("watch show --save") }
+    drop_in("D.mp3")
+    wait(1m)
+    expect listing() == "01 B.mp3, 02 A.mp3, 03 C.mp3, 04 D.mp3, Running order.txt"
+    expect contents(page_file) == page()
   })
 }
