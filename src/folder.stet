@@ -147,6 +147,10 @@ pub fn preview(folder: io.Folder) -> Show {
 // Returns what `print` shows of a folder that has just settled. It reads the show again, since the
 // new names can put a track's notes in another order.
 pub fn settled_page(folder: io.Folder) -> Text {
+  claim if succeeds {
+    last preview returned show and last running_order(_, show) returned page and page == result
+  }
+
   show = preview(folder)
   if not report.is_numbered(show) { fail Trouble.changed_meanwhile }
   running_order(folder, show)

@@ -26,6 +26,10 @@ claim never uses io.Folder.rename_new except [folder.make_rename]
 claim never uses folder.make_rename except [folder.make_step]
 claim never uses io.Folder.save except [folder.save, saved_page.record, saved_page.replace_page]
 claim never uses io.Folder.save_new except [saved_page.add_page]
+claim never uses saved_page.keep except [saved_page.update]
+claim never uses saved_page.add_page except [saved_page.keep]
+claim never uses saved_page.replace_page except [saved_page.keep]
+claim never uses saved_page.update except [settle_once, watcher.Watcher.try_to_settle]
 
 claim before io.Folder.save(_, name, _, _, _) {
   name is ".running-order.json" | ".running-order.pages" | "Running order.txt"
@@ -68,6 +72,12 @@ fn lock(opened: io.Folder) -> io.Lock {
 }
 
 fn settle_once(opened: io.Folder, options: Settle) {
+  // The page is only saved with --save, and once the folder has settled.
+  claim before saved_page.update(_) { options.save and folder.settle returned _ }
+  claim if succeeds and options.save {
+    last saved_page.update returned outcome and outcome is not :not_saved(_)
+  }
+
   renames = report.renames(folder.settle(opened).renames)
   outcome: saved_page.Outcome = if options.save { saved_page.update(opened) } else { :untouched }
   io.write_stdout(renames + outcome.announcement())

@@ -35,6 +35,13 @@ pub fn Outcome.announcement(self) -> Text {
 
 // Saves the page of a folder that has just settled. The caller has to hold the folder's lock.
 pub fn update(opened: io.Folder) -> Outcome {
+  // Unless it says otherwise, the file was found to hold the folder's page, or has been given it.
+  claim if result is not :not_saved(_) {
+    last folder.settled_page returned page
+      and last keep(_, page) returned is_written
+      and is_written == (result is :written)
+  }
+
   is_written = keep(opened, folder.settled_page(opened)) catch e {
     return :not_saved(NotSaved { reason: "{e}" })
   }
@@ -44,6 +51,13 @@ pub fn update(opened: io.Folder) -> Outcome {
 
 // Returns false if the file holds that page already.
 fn keep(opened: io.Folder, page: Text) -> Bool {
+  claim if succeeds { result == not was_read_as(page.bytes) }
+  claim if succeeds and result { was_saved_as(page.bytes) }
+
+  // The page isn't written if it's there already.
+  claim before add_page(_, _) { not was_read_as(page.bytes) }
+  claim before replace_page(_, _, _) { not was_read_as(page.bytes) }
+
   // A run that was killed may have left a page that a power cut could still take back.
   opened.sync()
   found = read_if_there(opened, page_name)
@@ -56,12 +70,42 @@ fn keep(opened: io.Folder, page: Text) -> Bool {
   true
 }
 
+spec fn was_read_as(page: [u8]) -> Bool {
+  any read_if_there(_, name) returned some(bytes) { name == page_name and bytes == page }
+}
+
+spec fn was_saved_as(page: [u8]) -> Bool {
+  (any io.Folder.save(_, name, bytes, _, is_durable) returned _ {
+    name == page_name and bytes == page and is_durable
+  })
+    or any io.Folder.save_new(_, name, bytes, _, is_durable) returned _ {
+      name == page_name and bytes == page and is_durable
+    }
+}
+
 fn add_page(opened: io.Folder, page: Text) {
+  claim before io.Folder.save_new(_, name, bytes, _, _) {
+    name == page_name and bytes == page.bytes and has_recorded(page.bytes)
+  }
+
   record(opened, [checksum(page)])
   opened.save_new(page_name, page)
 }
 
 fn replace_page(opened: io.Folder, found: [u8], page: Text) {
+  // What it replaces was last read as a page with a recorded checksum. Whichever of the two a crash
+  // leaves, its checksum is on the disk.
+  claim before io.Folder.save(_, name, bytes, _, _) {
+    name == checksums_name
+      or (name == page_name
+        and bytes == page.bytes
+        and is_recorded(_, found) returned true
+        and has_recorded(found)
+        and has_recorded(page.bytes)
+        and last io.Folder.read(_, page_name, _) returned seen
+        and seen == found)
+  }
+
   if not is_recorded(opened, found) { fail HerFile {} }
 
   // A crash can leave either page, so both are recorded first.
@@ -72,11 +116,17 @@ fn replace_page(opened: io.Folder, found: [u8], page: Text) {
   opened.save(page_name, page)
 }
 
+spec fn has_recorded(page: [u8]) -> Bool {
+  last record(_, checksums) returned _ and checksums.has(checksum(page))
+}
+
 fn is_recorded(opened: io.Folder, page: [u8]) -> Bool {
   read_if_there(opened, checksums_name) is some(checksums) and checksums.contains(checksum(page))
 }
 
 fn record(opened: io.Folder, checksums: [Text]) {
+  claim before io.Folder.save(_, name, _, _, is_durable) { name == checksums_name and is_durable }
+
   opened.save(checksums_name, checksums.join("\n") + "\n")
 }
 

@@ -140,6 +140,8 @@ fn Watcher.settle(edit self) {
 // Returns the settled show, the report of the renames, the running order, and whether that was
 // saved.
 fn Watcher.try_to_settle(self) -> (Show, Text, Text, Outcome) {
+  claim before saved_page.update(_) { @saves_page and folder.settle returned _ }
+
   // Once a sync has failed, so do all later ones on that handle. So each try opens its own, and
   // checks that the path still leads to the folder that's locked.
   opened = io.Folder.open_to_edit(@path)
