@@ -1,5 +1,5 @@
 #!/usr/bin/env python3
-"""Prints the page and the sheets of 10,000 tracks with $PROGRAM, for a roster of 200 dancers."""
+"""Prints and saves the page of 10,000 tracks with $PROGRAM, and the sheets of their 200 dancers."""
 import os
 import subprocess
 
@@ -38,3 +38,19 @@ for n, sheet in enumerate(sheets):
     assert sheet.count("(untitled)") == TRACKS - TRACKS // DANCERS
     assert sheet.count("Quick change") == sum(f"Dancer {n}" in flagged for flagged in flags), n
 assert run("sheets", "show", "d5") == f"{sheets[5]}\n\n{ending}"
+
+
+def saved_page():
+    with open("show/Running order.txt") as file:
+        return file.read()
+
+
+assert run("settle", "show", "--save") == "Saved Running order.txt\n" and saved_page() == page
+
+# A reader never sees part of a page while it's being replaced.
+os.remove(f"show/{TRACKS}.txt")
+new_page = run("print", "show")
+saving = subprocess.Popen([os.environ["PROGRAM"], "settle", "show", "--save"], stdout=subprocess.DEVNULL)
+while saving.poll() is None:
+    assert saved_page() in (page, new_page)
+assert saving.returncode == 0 and saved_page() == new_page != page

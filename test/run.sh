@@ -87,3 +87,26 @@ ln -s ../out "show/$(printf 'F\351').mp3"
 "$PROGRAM" settle show > out
 has_names "01 B.mp3,02 A.mp3,02 A.txt,03 C.txt,03 D.mp3,04 E.mp3,05 $(printf 'F\351').mp3"
 test -z "$("$PROGRAM" settle show)"
+
+# The saved page follows the folder, and comes back. It's UTF-8, although that name isn't.
+page='show/Running order.txt'
+is_saved() { "$PROGRAM" print show 2> /dev/null | cmp -s - "$page"; }
+"$PROGRAM" watch show --pause 300ms --save > out 2> err &
+watcher=$!
+trap 'kill -KILL $watcher 2> /dev/null || true' EXIT
+wait_for is_saved
+iconv -f UTF-8 -t UTF-8 "$page" > /dev/null
+echo 'Dancers: Zoë' >> 'show/02 A.txt'
+wait_for grep -q 'Zoë' "$page"
+rm "$page"
+wait_for is_saved
+
+# What she adds to it stays.
+echo 'Doors at 7' >> "$page"
+wait_for grep -q "can't save Running order.txt" err
+grep -q 'Doors at 7' "$page"
+test "$(grep -c '^Saved Running order.txt$' out)" = 3
+
+kill -TERM $watcher
+wait $watcher || test $? = 143
+trap - EXIT
