@@ -339,6 +339,8 @@ fn read_contents(folder: io.Folder) -> Contents {
   var contents = Contents { saved: load(folder) }
   var listed = List<File>(), link_names = Set<Text>()
   for entry in folder.list() {
+    invariant every file in listed { not names.is_roster(file.name) }
+
     has_kind = names.kind_of(entry.name) is not none
     if not (has_kind or names.may_have_number(entry.name)) { continue }
     if entry.name == names.page_name and entry.stat.kind is :file and may_hold_page(folder) {
