@@ -101,3 +101,104 @@ The saved page:
 - An edit that she saves just as the page is replaced is lost (seen by slowing the rename).
 - After `cp show/* stick/`, which leaves the hidden files behind, and a change of order, the old page
   counts as hers. The terminal says so, but backstage the file shows the old order as if it were today's.
+
+## 2027-01-09, second review, at 3e3938f
+
+The code is as in the review above, whose findings aren't repeated. Tried with the built program: some
+70 layouts of costumes, separators, brackets and rosters, a dozen ways of replacing a cut, reprises in a
+copied folder, file times from 1601 to beyond 9999, and shows that pass 99 and 999 tracks. Also
+`watch` through a link, under `nohup`, suspended and flooded with events, `print` during 300
+renumberings, links, pipes and subfolders under each special name, notes of 20 MB, and (by strace) a
+disk without locks, syncs, hard links or a no-replace rename. None of those lost a file or panicked.
+Power cuts and real FAT or NFS disks still haven't been tried.
+
+### Bugs, worst first
+
+In 1 and 5, start from a settled folder of `01 Opening`, `02 Tango` and `03 Waltz`, each an .mp3 with
+.txt notes that give Ava red, black and gold. In the others, the notes are those of `01 A.mp3` and
+`02 B.mp3`. Run `print` unless it says otherwise.
+
+**1. After a new cut is tried beside the old one, its notes and flags vanish without a word.**
+Drop in a new cut as `2b Tango.mp3`, and `settle`. Then delete the old `02 Tango.mp3`, and `settle`.
+
+- Right: the page lists the notes as without a track. README.md's Limits promise that for this very
+  case, and it happens if the cut is dropped in as `2 Tango.mp3`.
+- Seen: the notes become `unused 02 Tango.txt`, which the page never mentions. Tango counts as a break,
+  both of Ava's flags are gone, and neither the page nor her sheet has a warning. The same happens if
+  the first `settle` finds both `02 Tango.mp3` and `02 Tango.wav`.
+
+**2. A costume that goes on to another line is cut short, and the change isn't flagged.**
+Both tracks have `Dancers: Ava`. The second has `gold` where the first has `red`:
+
+    Costume: black leotard,
+      skirt: red
+
+- Right: Ava is flagged. NOTES.md says so "if a costume goes on to another line" (and rule 7).
+- Seen: both costumes are `black leotard,`, with no flag and no warning. So too with `- Skirt: red`
+  below `Costume: black leotard`, though `- red skirt` is flagged, and with `red skirt` below
+  `Costume: black leotard with`.
+
+**3. After `Costumes:`, a leading number is dropped, so different costumes are the same.**
+Both tracks have `Dancers: Ava`, with `Costumes: 1-piece black` and `Costumes: 2-piece black`.
+
+- Right: Ava is flagged (rule 7), as she is with `Costume:`.
+- Seen: both are shown as `piece black`, with no flag. `2026 uniform` and `2027 uniform` fare the same.
+
+**4. A remark with brackets inside it is read as dancers.** The roster has Ava, Bea and Cleo. The first
+track has `Costume: red` and `Dancers: everyone except Ava (Bea (understudy))`, and the second
+`Dancers: everyone` and `Costume: black`.
+
+- Right: Bea and Cleo are flagged, as they are with `(Bea, understudy)`. NOTES.md says that remarks in
+  brackets don't count.
+- Seen: `everyone (not Ava, Bea ))`, and only Cleo is flagged, with no warning. In a list of one name to
+  a line, `Bea (cue: chorus (2nd))` silently drops her and all below her, though `Bea (cue: chorus)`
+  doesn't. The roster's line `Ava (captain (2027))` gives `Not on the roster: Ava`.
+
+**5. On a disk with new inodes, renaming a reprise to a number costs it its title and its notes.**
+`cp -p "02 Tango.mp3" "04 Tango.mp3"`, give that its own `04 Tango.txt`, and `settle`. Copy the folder
+with `cp -a`, which keeps the times, as plugging a stick in again does. In the copy, rename
+`04 Tango.mp3` to `1b.mp3`, and `settle`.
+
+- Right: `02 Tango.mp3` with the reprise's notes (rules 4 and 8), as in the original folder. Only one
+  track has changed its name, so there's no doubt which it is.
+- Seen: `02.mp3`, shown as `(untitled)` with no dancers, and `Notes without a track: 04 Tango.txt`.
+  As `1b`, it leaves the show.
+
+**6. Some punctuation hides a dancer, if there's no roster.** The costumes are red and gold.
+
+- `Dancers: Ava, Bea` and then `Dancers: Ava -- solo, Bea`. Right: both are flagged, as with one hyphen,
+  since NOTES.md has "a dash between spaces" as a separator. Seen: only Bea, with no warning.
+- `Dancers: Ava, Bea` and then `Ava * Bea`, `Ava.Bea` or `1. Ava 2. Bea` after `Dancers:`, or the two names
+  with a soft line break (U+2028 or a vertical tab) between them. Right: both are flagged (rule 7).
+  Seen: nobody is, with no warning.
+- `Dancers: A.J.` and then `Dancers: AJ`. Right: she's flagged, since NOTES.md says that punctuation
+  doesn't count. Seen: no flag. README.md does ask for one spelling, so the two pages disagree.
+
+**7. The saved page depends on how the folder's path was typed,** if some notes can't be read. Make
+`01 A.txt` a symbolic link, and run `settle show --save`. Then, inside the folder, run `print .`
+
+- Right: the file holds what `print` shows (rule 13), and `settle . --save` doesn't write it again.
+- Seen: the file has `Not checked: show/01 A.txt: …`, `print` has `Not checked: 01 A.txt: …`, and the
+  page is saved again. No flag is lost.
+
+### Known gaps that could hurt, for the owner to decide
+
+README.md or NOTES.md allows each of these, or leaves it open. Each was seen.
+
+- A group that's wrapped on the roster, as `Varsity: Ava,` above an indented `Bea, Cleo`, has only Ava.
+  Bea and Cleo lose its flags and its tracks, with no warning.
+- Names that differ only in a symbol or the word "costume" are one. With the groups `Pom` and `Pom+`, or
+  `Crew` and `Costume Crew`, excepting one silently takes out both.
+- `sheets` says nothing of notes that the page lists as without a track, so a sheet can lack a track
+  and not say `May be incomplete`.
+- Old notes beat new ones. She deletes `02 Tango.mp3` but not its notes, and drops in `03 Tango.mp3` with
+  a new `03 Tango.txt`. The new notes become `unused 03 Tango.txt`, and the page shows the old costume
+  with no warning. As `Tango.mp3` and `Tango.txt`, they're passed over with no message at all.
+- She keeps `Tango backup.mp3` (`cp -p`), and in the same pause trims `02 Tango.mp3` in an editor that
+  saves by renaming. The backup gets the notes, and the real cut counts as a break.
+- `02 9 to 5.mp3` renamed to `9 to 5.mp3` moves, and becomes `03 to 5.mp3`.
+- A paused download, with an empty `Salsa.mp3` beside a closed `Salsa.mp3.part`, leaves an empty track in
+  the show, and the finished one is added after it.
+- A link that isn't a track, such as `current` to `02 Tango.mp3`, is left dangling by a renumbering.
+- A 3 MB picture embedded as `- <img src="data:…">` in the list of dancers of two tracks makes `print`
+  take 38 s. Elsewhere in the notes, 15 MB takes 0.1 s.
