@@ -422,3 +422,19 @@ test "whatever fails while it saves, the page is right once the folder has settl
     expect contents(page_file) == page()
   })
 }
+
+test "the old cut's notes are named on the page once she has deleted it" {
+  watching("01 Opening.mp3, 02 Tango.mp3, 02 Tango.txt, 07 Gone.txt", process => {
+    drop_in("2b Tango.mp3")
+    wait(1m)
+    remove("02 Tango.mp3")
+    wait(1m)
+    expect process.stdout().ends_with("""
+      02  Tango    ?        (none listed)
+      Notes without a track: 07 Gone.txt
+      Notes without a track: unused 02 Tango.txt
+
+
+      """)
+  })
+}
