@@ -22,6 +22,7 @@
 12. The roster is never renamed or changed, and none of its rules apply to a folder without one.
 13. After `settle --save` succeeds, `Running order.txt` holds what `print` shows.
 14. That file is never half a page, even after a crash.
+15. Notes that a renumbering sets aside are always named on the page.
 
 ## Other rules
 Names
@@ -61,6 +62,8 @@ Notes
   would pass for another track's, they're renamed to `unused 04 Tango.txt`. A track that she renames
   to their very name, title and all, picks them up too. If they have no title, no track gets them
   until she renames or edits them.
+- Left-over notes get a `Notes without a track` line, in filename order, if they have a number, even
+  after `unused `, `unused (2) ` and so on. Here `1999` is a number if the show has ever had 1,000 tracks.
 - If two tracks share a title, and she deletes one and gives the other its number, the other gets
   its notes if it has none.
 - Dancers are separated by commas, semicolons, colons, full stops, tabs, symbols such as `&`, `/` and
@@ -120,7 +123,8 @@ The roster
 
 Sheets
 - A sheet has each track that a dancer is in, and her changes. `May be incomplete` lists every track
-  with a `Not checked` or `Not on the roster` line, whoever's sheets are printed.
+  with a `Not checked` or `Not on the roster` line, whoever's sheets are printed. Last come the page's
+  `Notes without a track` lines, after a blank line.
 - NAME is one name, as notes would have it, so it can be a nickname, a group or "everyone". With no
   readable roster, or an unknown NAME, `sheets` only prints an error and exits with 1.
 

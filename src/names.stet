@@ -123,6 +123,15 @@ pub fn set_aside(name: Str, attempt: Size) -> Text {
   if attempt == 0 { "unused {name}" } else { "unused ({attempt + 1}) {name}" }
 }
 
+// Undoes `set_aside`, and returns any other name as it is. Notes are set aside by their `key`, so
+// they may have had spaces before their number.
+pub fn before_set_aside(name: Str) -> Str {
+  rest = name.strip_prefix("unused ") else return name
+  attempt = rest.strip_prefix("(") else return unicode.trim(rest)
+  end = attempt.skip(0, digits)
+  if end > 0 and attempt[end..].strip_prefix(") ") is some(had) { unicode.trim(had) } else { name }
+}
+
 // Returns a title as a person would say it, without its separator.
 pub fn bare_title(title: Str) -> Str { title[title.skip(0, separators)..] }
 

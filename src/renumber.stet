@@ -66,7 +66,7 @@ pub fn plan_step(show: Show, non_files: [Text]) -> Show {
 
   tracks = space.aim_tracks(show.tracks, stems, edit reserved)
   strays = space.clear_strays(show.strays, edit reserved)
-  plan = Show { tracks, strays, copies: copy show.copies }
+  plan = Show { tracks, strays, copies: copy show.copies, most_tracks: show.most_tracks }
 
   prove has_goals(reserved, show.tracks, stems)
   proof step_gets_closer(show, plan, stems, space, reserved)

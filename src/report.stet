@@ -182,13 +182,7 @@ fn footnotes(show: Show, others: [Text], unread_roster: Text?) -> Text {
 
   var sheet = ""
   if unread_roster is some(reason) { sheet.add(line("The roster can't be read: {reason}")) }
-
-  // Notes without a number may be about anything, so they aren't worth a warning.
-  for stray in show.strays {
-    if names.parse(stray.name, show.tracks.size).label is not none {
-      sheet.add(line("Notes without a track: {stray.name}"))
-    }
-  }
+  sheet.add(left_over_lines(show))
 
   track_names = Set.of(show.tracks.map(track => track.file.name))
   left_out =
@@ -205,6 +199,16 @@ fn footnotes(show: Show, others: [Text], unread_roster: Text?) -> Text {
   }
 
   sheet
+}
+
+// Notes that never had a number may be about anything, so they aren't worth a warning.
+fn left_over_lines(show: Show) -> Text {
+  show.strays
+    .map(stray => stray.name)
+    .filter(name => names.label_of(names.before_set_aside(name), show.most_tracks) is not none)
+    .sorted()  // Setting notes aside changes their place.
+    .map(name => line("Notes without a track: {name}"))
+    .join("")
 }
 
 fn left_out_lines(left_out: [Text]) -> Text {

@@ -52,3 +52,20 @@ test "that holds when the show gets too short for numbers of that length" {
 
   expect set_aside.size == 1 and saved.tracks.size == 998
 }
+
+fn is_listed(name: Str) -> Bool {
+  var saved = Show {}, listing = Listing("01 A.mp3, {name}")
+  run(edit saved, edit listing, none)
+  left_over_lines(saved).contains(name)
+}
+
+test is_listed {
+  "unused 4b.pdf"                   => true
+  "unused (12) 02 - Tango.txt"      => true
+  "unused ideas.txt"                => false
+  "unused (2) ideas.txt"            => false
+  "unused (old) 02 Tango.txt"       => false
+  "unused 2027 budget.txt"          => false
+  "unused 80s Medley.txt"           => false
+  "unused 01.09.2027 rehearsal.txt" => false
+}

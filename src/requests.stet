@@ -98,7 +98,7 @@ pub fn interpret(saved: Show, files: [File]) -> Show {
     if found.all_distinct(file => file.name) { found.find(track.file) == owner }
   }
 
-  Show { tracks: ordered, strays }
+  Show { tracks: ordered, strays, most_tracks: max(saved.most_tracks, track_count) }
 }
 
 // Returns where each track was saved, or none if it's new, and what she asks for with it.

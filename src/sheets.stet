@@ -12,7 +12,8 @@ pub fn sheets(show: Show, notes: [TrackNotes], team: [Name], chosen: Set<Size>) 
   }
 
   ending = if in_doubt.is_empty() { "" } else { "\nMay be incomplete: see {in_doubt.join(", ")}\n" }
-  printed.join("\n") + ending
+  left_over = left_over_lines(show)
+  printed.join("\n") + ending + if left_over.is_empty() { "" } else { "\n{left_over}" }
 }
 
 fn TrackNotes.has_warning(self) -> Bool {
