@@ -397,3 +397,23 @@ test "notes that were set aside are named on the page and below the sheets" {
     )
   })
 }
+
+test "a line of the roster's names isn't taken for a sentence" {
+  team = "Ava\nBea\nCleo\nDi\nMaria de la Cruz\nVarsity: Ava, Cleo\n"
+  tracks: List<(Str, Text)> = [
+    ("Opening", "Costume: red\nDancers: Ava, Bea\nMaria de la Cruz, Cleo\nDi runs the lights\n"),
+    ("Tango", "Dancers: everyone\nCostume: black\n"),
+    ("Pom", "Costume: gold\nDancers: Di\nVarsity except Cleo\n"),
+  ]
+
+  page = """
+    Running order
+    #   Track    Costume  Dancers
+    01  Opening  red      Ava, Bea, Maria de la Cruz, Cleo
+      !! Quick change for Ava, Bea, Cleo, Maria de la Cruz: red -> black
+    02  Tango    black    everyone
+      !! Quick change for Ava, Di: black -> gold
+    03  Pom      gold     Di, Varsity (not Cleo)
+    """
+  with_show(team, tracks, () => expect_output("print show", page))
+}

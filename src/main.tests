@@ -623,3 +623,21 @@ test "a file with the page's name that can't be read is left alone, and stops no
     expect listing() == "01 B.mp3, 02 Running order.mp3, Running order.txt"
   })
 }
+
+test "a time doesn't end a list of dancers, and a heading with a time in it does" {
+  notes = [
+    (
+      "01 Opening.txt",
+      "Costume: red\nDancers:\nAva\nBea - enters at 1:30\nCleo\nLights at 2:10: blue\nDi\n",
+    ),
+    ("02 Tango.txt", "Dancers: Ava, Bea, Cleo, Di\nCostume: black\n"),
+  ]
+
+  page = """
+    #   Track    Costume  Dancers
+    01  Opening  red      Ava, Bea, enters at 1:30, Cleo
+      !! Quick change for Ava, Bea, Cleo: red -> black
+    02  Tango    black    Ava, Bea, Cleo, Di
+    """
+  expect_page("01 Opening.mp3, 02 Tango.mp3", notes, page)
+}
