@@ -309,3 +309,40 @@ test "none is nobody only if it's the only entry" {
 }
 
 expect flagged("Dancers: TBD", "Dancers: tbd") == "tbd"
+
+// A % stands for a time, or for a word in its place.
+const timed_lines: List<Text> = [
+  "Bea - enters at %", "Bea, Cleo from %", "% - Bea", "Bea, %", "Lights at %: blue", "Bea: %",
+]
+
+test "a time among the dancers is read like a word, wherever the list has got to" {
+  for start in [
+    "Dancers:\n",
+    "Dancers: ",
+    "Dancers: Ava,\n",
+    "Dancers: Ava\n",
+    "- Dancers:\n- Ava\n",
+  ] {
+    for above in ["", "Jo\n", "Jo\n\n"] {
+      for bullet in ["", "- ", "1. "] {
+        for line in timed_lines {
+          for time in ["1:30", "0:05-12:45", "1:02:03"] {
+            notes = "{start}{above}{bullet}{line}\nDi"
+            expect dancers(notes.replace("%", time))
+              == dancers(notes.replace("%", "Cue")).replace("Cue", time)
+          }
+        }
+      }
+    }
+  }
+}
+
+test "an indented line with a time is an item of the list, even if it reads like a sentence" {
+  expect dancers("Dancers: Ava\n  Bea - enters at 1:30") == "Ava|Bea|enters at 1:30"
+}
+
+test "any other colon separates names, and makes a heading" {
+  entry = each("Row 1: 7", "Row 1:Bea", "Row:7")
+  expect cast_of("Dancers: {entry}").dancers.size == 2
+  expect dancers("Dancers:\nAva\n{entry}\nDi") == "Ava"
+}

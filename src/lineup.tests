@@ -417,3 +417,29 @@ test "a line of the roster's names isn't taken for a sentence" {
     """
   with_show(team, tracks, () => expect_output("print show", page))
 }
+
+// Returns what the page says of a track with those notes, below the headings.
+fn row_for(notes: Str) -> Text {
+  team = "Ava\nBea\nDi\nMaria de la Cruz = la Cruz\nAva St. Clair\nHip hop: Ava, Bea\nnew kids:"
+  var page = ""
+  with_show(team, [("A", "{notes}")], () => { page = run_command("print show").stdout })
+  page.lines()[2..].join("\n")
+}
+
+test "a line of the roster's names is read as it would be with a bullet, and a sentence isn't" {
+  name = each(
+    "maria de la cruz",
+    "la Cruz",
+    "ava st. clair",
+    "all Hip hop",
+    "new kids",
+    "the whole team",
+  )
+  layout = each("%", "Bea and % (enters late)", "% but Bea", "everyone except %, Ava")
+  above = each("Dancers: Ava\n", "Dancers:\nAva\n\n", "Dancers:\n- Ava\n\n")
+  line = layout.replace("%", name)
+  expect row_for("{above}{line}\nDi") == row_for("{above}- {line}\n- Di")
+  for other in ["{line} can then exit", "# {line}"] {
+    expect row_for("{above}{other}\nDi") == row_for(above)
+  }
+}
