@@ -80,6 +80,8 @@ Notes
   indented below it. After a blank line, or after names on the `Dancers:` line itself, it also ends
   at a line without a bullet that reads like a sentence or starts with `#`. A short remark such as
   `Blackout` can be taken for a dancer.
+- A colon between two digits is part of a time: it neither ends a list nor separates names. An indented
+  line with a time is always part of the list above it.
 - If either of two tracks names no costume, or several, the dancers that they share are flagged.
   `Costumes: red, gold` names two and `Costume: red, gold` one. They're flagged too if a costume
   goes on to another line, or has "?", "TBA", "TBC", "TBD" or "to be decided" anywhere in it.
@@ -103,6 +105,10 @@ The roster
   separate the names after the `=` or the colon. Encodings and spellings are as in notes.
 - All that's before a line's `=` or colon is one name. So the line `Ava, Bea` is one dancer, and "Ava"
   is unknown.
+- A group's name can have a time in it, as in `4:30 Class: Ava`. A line whose only colon is between
+  digits, such as `Row 1:7, 8`, is still a group.
+- A line of notes that has only the roster's names, with or without "but" or "except", is never taken
+  for a sentence. "everyone" or "the whole team" counts as such a name, if no words follow it.
 - A name means every dancer that it leads to, through any number of groups, even in a circle. It's
   shared if two dancers have it, or a dancer and a group.
 - A group's name means just that group, with or without "all" before it. `All Stars` only means

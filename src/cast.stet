@@ -25,7 +25,7 @@ pub fn Cast.has_known_dancers(self) -> Bool {
 
 const words_for_undecided: List<Text> = ["decided", "tba", "tbc", "tbd", "undecided"]
 
-const separators = ascii_set(",;:&/+")
+const separators = ascii_set(",;&/+")  // So is a colon, unless it's part of a time.
 const opening_brackets = ascii_set("([")
 
 // How far a list of dancers has got. Where it's unclear whether the list goes on, it does, since a
@@ -61,19 +61,20 @@ fn from_windows_1252(bytes: [u8]) -> Text {
   }))
 }
 
-// Adds what these notes say. They can have anything else in them too.
-pub fn Cast.add_notes(edit self, notes: Str) {
+// Adds what these notes say. They can have anything else in them too. `is_on_roster` says whether a
+// line has only the roster's names.
+pub fn Cast.add_notes(edit self, notes: Str, is_on_roster: fn(Str) -> Bool) {
   var state = ListState.closed, list_heading = "", costume_above = ""
   for line in notes.replace("\r\n", "\n").split_in(ascii_set("\r\n")) {
     text = without_remarks(line)
-    (heading, value) = text.cut(':')
+    (heading, value) = cut_heading(text)
     word = without_bullet(heading).lower_ascii()
     is_costume = word is "costume" | "costumes"
     if is_costume { @add_costumes(line, is_plural: word == "costumes") }
     if continues_costume(costume_above, line) { @is_costume_unsure = true }
     costume_above = if is_costume { line } else { "" }
 
-    is_item = continues_list(state, list_heading, text)
+    is_item = continues_list(state, list_heading, text, is_on_roster)
     new_list: Str? = if word is "dancer" | "dancers" {
       value else ""
     } else if is_item and not is_costume {
@@ -108,11 +109,24 @@ pub fn Cast.add_notes(edit self, notes: Str) {
   }
 }
 
+// Cuts the text at its first colon that isn't part of a time, such as 1:30.
+pub fn cut_heading(text: Str) -> (Str, Str?) {
+  for at, byte in text.bytes {
+    if byte != ':' or (at > 0 and text.bytes[at - 1..] is ['0'..='9', _, '0'..='9', ..]) {
+      continue
+    }
+
+    return (text[..at], text[at + 1..])
+  }
+
+  (text, none)
+}
+
 // Returns what follows a heading that isn't first on its line, as in "Tango. Dancers: Ava" or "Lead
 // dancer: Ava". "Notes for dancers:" is no such heading.
 fn list_within(line: Str) -> Str? {
   var rest = line
-  while rest.cut(':') is (heading, some(value)) {
+  while cut_heading(rest) is (heading, some(value)) {
     key = spelling(heading)
     words = unicode.words(key)
     if words is [.., "dancer" | "dancers"] and words is not [.., "for" | "of" | "to", _] {
@@ -125,27 +139,27 @@ fn list_within(line: Str) -> Str? {
   none
 }
 
-fn continues_list(state: ListState, list_heading: Str, line: Str) -> Bool {
+fn continues_list(
+  state: ListState,
+  list_heading: Str,
+  line: Str,
+  is_on_roster: fn(Str) -> Bool,
+) -> Bool {
   if state is :closed { return false }
 
   // "- Ava: solo" is an item of the list, unless the heading is an item on the same level. So is
-  // "Front: Ava", if it's indented.
-  if line.has(':') {
-    return indent(line) > indent(list_heading)
-      or (has_bullet(line) and not has_bullet(list_heading))
-  }
+  // "Front: Ava" or "Ava - enters at 1:30", if it's indented.
+  if line.has(':') and indent(line) > indent(list_heading) { return true }
+  if cut_heading(line).1 is not none { return has_bullet(line) and not has_bullet(list_heading) }
 
-  if has_bullet(line) { return true }
-  match state {
-    :plain_with_gap => looks_like_names(line, max_words: 2)
-    :likely_over => looks_like_names(line, max_words: 1)
-    else => true
-  }
+  if has_bullet(line) or state is not :plain_with_gap | :likely_over { return true }
+  max_words = if state is :plain_with_gap { 2 } else { 1 }
+  not line.starts_with("#") and (looks_like_names(line, max_words) or is_on_roster(line))
 }
 
 // A name of more than `max_words` needs its capitals, as "Mary Jo" has and "Enter left" hasn't.
 fn looks_like_names(line: Str, max_words: Size) -> Bool {
-  not line.starts_with("#") and split_names(line).all(name => {
+  split_names(line).all(name => {
     words = unicode.words(name.text)
     words.size <= max_words or words.all(word => not unicode.is_lower(word.char_list()[0]))
   })
@@ -190,6 +204,12 @@ pub fn means_everyone(key: Str) -> Bool {
   }
 }
 
+// Whether it says no more than that, as "everyone exits" does.
+pub fn is_just_everyone(key: Str) -> Bool {
+  means_everyone(key)
+    and unicode.words(key.trim_prefix("the ")) is [_] | ["entire" | "full" | "whole", _]
+}
+
 // Puts a comma wherever else a dancer's name ends: at a tab, a symbol, the end of a sentence or the
 // heading of a costume.
 fn with_commas(list: Str) -> Text {
@@ -217,7 +237,7 @@ fn spelling(name: Str) -> Text {
 // Remarks count here, since "red (with hat)" isn't "red", and "Costume (Ava): red" isn't
 // everyone's.
 fn Cast.add_costumes(edit self, line: Str, is_plural: Bool) {
-  (heading, value) = line.cut(':')
+  (heading, value) = cut_heading(line)
   remark = heading[heading.find_in(opening_brackets) else heading.size..]
   written = "{remark} {without_marks(value else "")}"
   if is_undecided(written) { @is_costume_unsure = true }
@@ -240,7 +260,7 @@ fn continues_costume(above: Str, line: Str) -> Bool {
 
 fn split_names(list: Str) -> List<Name> {
   var names = List<Name>()
-  for piece in without_bullet(list).split_in(separators) {
+  for piece in without_bullet(list).split_in(separators).flat_map(part => split_at_headings(part)) {
     for words in unicode.words(piece).split_where(is_joining_word) {
       if name_of(without_bullet(words.join(" "))) is some(name) { names.push(name) }
     }
@@ -249,11 +269,24 @@ fn split_names(list: Str) -> List<Name> {
   names
 }
 
+fn split_at_headings(text: Str) -> List<Str> {
+  var pieces = List<Str>(), rest = text
+  while cut_heading(rest) is (heading, some(value)) {
+    pieces.push(heading)
+    rest = value
+  }
+
+  pieces.push(rest)
+  pieces
+}
+
 fn is_joining_word(word: Str) -> Bool { word.lower_ascii() is "and" | "or" | "-" | "–" | "—" }
 
 fn ends_in_separator(line: Str) -> Bool {
   last_word = unicode.words(line).last() else return false
-  last_word.lower_ascii() == "and" or separators.has(last_word[last_word.size - 1])
+  last_word.lower_ascii() == "and"
+    or last_word.ends_with(":")
+    or separators.has(last_word[last_word.size - 1])
 }
 
 pub fn add_new(edit names: List<Name>, name: Name) {

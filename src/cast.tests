@@ -1,6 +1,6 @@
 fn cast_of(notes: Str) -> Cast {
   var cast = Cast {}
-  cast.add_notes(notes)
+  cast.add_notes(notes, _ => false)
   cast
 }
 
@@ -129,6 +129,7 @@ test needs_change {
   "Costume: red (with hat)", "Costume: red"                  => true
   "Costume: red\nCostume (Ava): gold", "Costume: red"        => true
   "Costume (Bea): red", "Costume: red"                       => true
+  "Costumes: red from 1:30", "Costume: red from 1:30"        => false
   "Costume: TBD", "Costume: TBD"                             => true
   "Costume: ?", "Costume: ?"                                 => true
 }

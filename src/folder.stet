@@ -215,7 +215,7 @@ fn read_notes(folder: io.Folder, track: Track, team: Roster?) -> TrackNotes {
       continue
     }
 
-    notes.cast.add_notes(cast.decode(bytes))
+    notes.cast.add_notes(cast.decode(bytes), line => team is some(known) and known.has_all_of(line))
   }
 
   if team is some(known) { notes.lineup = lineup.of(known, notes.cast) }

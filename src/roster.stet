@@ -22,7 +22,7 @@ pub fn parse(text: Str) -> Roster {
     if unicode.trim(written).starts_with("#") { continue }
     line = cast.without_remarks(written)
     is_group = line.has(':')
-    (start, rest) = line.cut(if is_group { ':' } else { '=' })
+    (start, rest) = if is_group { cut_group(line) } else { line.cut('=') }
     name = read_name(start) else continue
     if name.key.is_empty() { continue }  // A line of marks names nobody.
     others = (rest else "").split(',').filter_map(other => read_name(other))
@@ -44,6 +44,11 @@ pub fn parse(text: Str) -> Roster {
 
   roster.link_groups(own_names)
   roster
+}
+
+// A group's name can have a time in it, as in "4:30 Class: Ava". But "Row 1:7, 8" is a group too.
+fn cut_group(line: Str) -> (Str, Str?) {
+  if cast.cut_heading(line) is (name, some(members)) { (name, members) } else { line.cut(':') }
 }
 
 // Its key comes from what notes would make of it, so "Kick & Pom" is "Kick and Pom".
@@ -74,6 +79,13 @@ pub fn Roster.entries(self, line: Str) -> List<Name> {
   }
 
   found
+}
+
+// Whether a line of notes has nothing but its names, "everyone", "but" and "except".
+pub fn Roster.has_all_of(self, line: Str) -> Bool {
+  @entries(line).all(name => {
+    @has(@without_all(name).key) or cast.is_just_everyone(name.key) or is_exception(name)
+  })
 }
 
 // Returns the name that those parts start with, and how many of them it has.

@@ -29,6 +29,8 @@ const sample = """
   Big: all Varsity, All Stars
   Cleo: Zoe
   5 6 7 8 Crew: Bea
+  4:30 Class: Bea
+  Row 1:2. Kimmy
   """
 
 // The dancers that the name means in the sample.
@@ -54,6 +56,8 @@ test meaning {
   "all All Stars"    => "Cleo|Zoë"
   "Big"              => "Ava Lee|Bea|Cleo|Zoë"
   "all 5 6 7 8 Crew" => "Bea"
+  "4:30 Class"       => "Bea"
+  "Row 1"            => "Ava Kim"
   "JV"               => ""
   "Guests"           => ""
   "all Bea"          => ""
@@ -99,7 +103,7 @@ test "a name that's written in notes as it is on the roster is found" {
         for text in ["{written}", "Di = {written}", "{written}: Di\nDi"] {
           roster = parse(text)
           var notes = cast.Cast {}
-          notes.add_notes("Dancers: {written}")
+          notes.add_notes("Dancers: {written}", line => roster.has_all_of(line))
           found = roster.entries(notes.lines[0])
           expect found is [name] and not roster.means_everyone(name)
           expect roster.meant_by(found).keys() == [0]
