@@ -641,3 +641,32 @@ test "a time doesn't end a list of dancers, and a heading with a time in it does
     """
   expect_page("01 Opening.mp3, 02 Tango.mp3", notes, page)
 }
+
+test "a costume that goes on to another line is flagged, even if that line has a colon" {
+  notes = [
+    ("01 Opening.txt", "Dancers: Ava\nCostume: black leotard,\n  skirt: red\n"),
+    ("02 Tango.txt", "Dancers: Ava\nCostume: black leotard,\n  skirt: gold\n"),
+    ("03 Waltz.txt", "Dancers: Bea\nCostume: white\n- Skirt: red\n"),
+    ("04 Pom.txt", "Dancers: Bea\nCostume: white\n"),
+    ("05 Kick.txt", "Dancers: Cleo\nCostume: blue with\nred skirt\n"),
+    ("06 Jazz.txt", "Dancers: Cleo\nCostume: blue with\ngold skirt\n"),
+    ("07 Tap.txt", "Dancers: Di\nCostume: green\nLights: blue\n"),
+    ("08 Finale.txt", "Costume: green\n  Dancers: Di\n"),
+  ]
+
+  page = """
+    #   Track    Costume         Dancers
+    01  Opening  black leotard,  Ava
+      !! Quick change for Ava: black leotard, -> black leotard,
+    02  Tango    black leotard,  Ava
+    03  Waltz    white           Bea
+      !! Quick change for Bea: white -> white
+    04  Pom      white           Bea
+    05  Kick     blue with       Cleo
+      !! Quick change for Cleo: blue with -> blue with
+    06  Jazz     blue with       Cleo
+    07  Tap      green           Di
+    08  Finale   green           Di
+    """
+  expect_page(notes.map(((name, _)) => name.replace(".txt", ".mp3")).join(", "), notes, page)
+}
