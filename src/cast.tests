@@ -347,3 +347,61 @@ test "any other colon separates names, and makes a heading" {
   expect cast_of("Dancers: {entry}").dancers.size == 2
   expect dancers("Dancers:\nAva\n{entry}\nDi") == "Ava"
 }
+
+// How a costume's line can end, and whether that asks for more.
+table Ending  | text: Str   | is_open: Bool {
+  word        | ""          | false
+  full_stop   | "."         | false
+  longer_word | " headband" | false
+  comma       | ", "        | true
+  semicolon   | ";"         | true
+  colon       | ":"         | true
+  ampersand   | " &"        | true
+  slash       | "/"         | true
+  plus        | " +"        | true
+  bar         | " |"        | true
+  dash        | " -"        | true
+  bold_comma  | ",**"       | true
+  and_word    | " and"      | true
+  with_word   | " With"     | true
+}
+
+// What can be on the next line, and whether that could be more of the costume.
+table NextLine  | text: Str             | may_be_more: Bool {
+  words         | "red skirt"           | true
+  heading       | "Skirt: red"          | true
+  time          | "red skirt from 1:30" | true
+  remark        | "(skirt: red)"        | true
+  dancers       | "Dancers: Bea"        | false
+  dancers_below | "Dancers:\nBea"       | false
+  lead_dancer   | "Lead dancer: Bea"    | false
+}
+
+test "a costume goes on exactly if its end or the next line's margin says so" {
+  for margin in ["", "  ", "- "] {
+    for next_margin in ["", "  ", "    ", "- ", "1. "] {
+      is_deeper = indent(next_margin) > indent(margin)
+      gains_bullet = not next_margin.is_blank() and margin.is_blank()
+      for ending in Ending.all {
+        first = "{margin}Costume: black{ending.text}"
+        for next in NextLine.all {
+          notes = "{first}\n{next_margin}{next.text}\n\nDancers: Ava"
+          goes_on = next.may_be_more and (ending.is_open or is_deeper or gains_bullet)
+          expect flagged(notes, notes).contains("Ava") == goes_on
+        }
+
+        for rest in [
+          "",
+          "\n  \n{next_margin}red skirt",
+          "\n{next_margin}{first.trim_prefix(margin)}",
+        ] {
+          expect not needs_change(first + rest, first + rest)
+        }
+      }
+    }
+  }
+}
+
+test "a list of dancers that ends in with doesn't take in the next line" {
+  expect dancers("Dancers: Ava with\nthe red chair") == "Ava with"
+}
