@@ -85,6 +85,10 @@ Notes
 - If either of two tracks names no costume, or several, the dancers that they share are flagged.
   `Costumes: red, gold` names two and `Costume: red, gold` one. They're flagged too if a costume
   goes on to another line, or has "?", "TBA", "TBC", "TBD" or "to be decided" anywhere in it.
+- A costume goes on if it ends in `,`, `;`, `:`, `&`, `/`, `+`, a lone `|` or dash, "and" or "with", or
+  if the next line is indented further or has a bullet while the costume's has none. That holds even if
+  the next line has a colon, unless it's blank, starts a list of dancers or gives another costume. Only
+  the costume's first line is shown.
 - The running order shows "(none listed)" for a track that lists no dancers, and flags nobody beside
   it. If it has no notes at all, it counts as a break and gets no warning.
 - An entry among the dancers is undecided if it's just "?", "TBA", "TBC", "TBD" or "to be decided".

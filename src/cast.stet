@@ -71,8 +71,6 @@ pub fn Cast.add_notes(edit self, notes: Str, is_on_roster: fn(Str) -> Bool) {
     word = without_bullet(heading).lower_ascii()
     is_costume = word is "costume" | "costumes"
     if is_costume { @add_costumes(line, is_plural: word == "costumes") }
-    if continues_costume(costume_above, line) { @is_costume_unsure = true }
-    costume_above = if is_costume { line } else { "" }
 
     is_item = continues_list(state, list_heading, text, is_on_roster)
     new_list: Str? = if word is "dancer" | "dancers" {
@@ -82,6 +80,10 @@ pub fn Cast.add_notes(edit self, notes: Str, is_on_roster: fn(Str) -> Bool) {
     } else {
       list_within(text)
     }
+
+    starts_afresh = new_list is not none or (is_costume and value is not none)
+    if not starts_afresh and continues_costume(costume_above, line) { @is_costume_unsure = true }
+    costume_above = if is_costume { line } else { "" }
 
     if new_list.map(list => without_marks(list)) is some(list) {
       @add_dancers(list)
@@ -252,8 +254,11 @@ fn is_undecided(costume: Str) -> Bool {
 
 // `above` is the line before this one if that gave a costume, and is empty otherwise.
 fn continues_costume(above: Str, line: Str) -> Bool {
-  if above.is_empty() or line.is_blank() or without_remarks(line).has(':') { return false }
-  ends_in_separator(above)
+  if above.is_empty() or line.is_blank() { return false }
+  ending = above.trim().trim_chars(ascii_set("*_"))  // It may be in bold type.
+  ends_in_separator(ending)
+    or (unicode.words(ending).last() is some(word)
+      and word.lower_ascii() is "with" | "|" | "-" | "–" | "—")
     or indent(line) > indent(above)
     or (has_bullet(line) and not has_bullet(above))
 }

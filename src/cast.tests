@@ -286,7 +286,8 @@ test "a change is flagged if any part of the costume differs or is undecided" {
 
 test "what comes after a costume isn't part of it" {
   notes = each("Costume: red\nEnter left", "Costume: red\n\n- Chair", "- Costume: red\n- Chair")
-  expect not needs_change(notes, "Costume: red\n  Lights: blue")
+  expect not needs_change(notes, "Costume: red\nLights: blue")
+  expect needs_change(notes, "Costume: red\n  Lights: blue")
 }
 
 fn is_known(list: Str) -> Bool { cast_of("Dancers: {list}").has_known_dancers() }
