@@ -443,3 +443,47 @@ test "a line of the roster's names is read as it would be with a bullet, and a s
     expect row_for("{above}{other}\nDi") == row_for(above)
   }
 }
+
+test "groups that differ by a leading number are read and shown apart" {
+  team = """
+    1. Eve
+    2. Fay
+    3. Gia
+    4. Hana
+    2027 Class: Eve
+    2028 Class: Fay
+    10 and Under: Gia
+    12 and Under: Hana
+    Seniors: 2027 Class
+    Juniors: 10 and Under, 12 and Under
+    """
+  tracks: List<(Str, Text)> = [
+    ("Opening", "Dancers: everyone but 2027 Class\nCostume: red\n"),
+    ("Solo", "Dancers: Fay\nCostume: white\n"),
+    ("Tap", "Dancers:\n1. 2028 Class\n2. 10 and Under\nCostume: black\n"),
+    ("Finale", "Dancers: Seniors, Juniors except 12 and Under\nCostume: gold\n"),
+  ]
+
+  page = """
+    Running order
+    #   Track    Costume  Dancers
+    01  Opening  red      everyone (not 2027 Class)
+      !! Quick change for Fay: red -> white
+    02  Solo     white    Fay
+      !! Quick change for Fay: white -> black
+    03  Tap      black    2028 Class, 10 and Under
+      !! Quick change for Gia: black -> gold
+    04  Finale   gold     Seniors, Juniors (not 12 and Under)
+    """
+  sheet = """
+    Gia
+    01  Opening (red)
+    03  Tap (black)
+      !! Quick change: black -> gold
+    04  Finale (gold)
+    """
+  with_show(team, tracks, () => {
+    expect_output("print show", page)
+    expect_output("sheets show '10 and Under'", sheet)
+  })
+}
