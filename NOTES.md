@@ -23,6 +23,8 @@
 13. After `settle --save` succeeds, `Running order.txt` holds what `print` shows.
 14. That file is never half a page, even after a crash.
 15. Notes that a renumbering sets aside are always named on the page.
+16. Leaving out one group never takes out a dancer because another group has its name with a different
+    number.
 
 ## Other rules
 Names
@@ -118,7 +120,10 @@ The roster
 - A group's name means just that group, with or without "all" before it. `All Stars` only means
   `Stars` if it's no name itself.
 - A name on the roster that notes would split, such as `Ava St. Clair` or `Kick & Pom`, is read whole.
-  A number that starts a name is a list's, so `10 and Under` and `12 and Under` are one group.
+- A number that starts a group's name is part of it, unless `.` or `)` follows the number. That name is
+  read and shown whole in notes, in other groups and after `sheets`. So is `2.5 Class`, `Tap - 2027 Class`
+  or `1 Varsity`. Other numbers before a name are a list's, and one in brackets is a remark. So
+  `1. Class`, `2. Class` and `Class (2027)` are one group.
 - A name is unknown if it leads to no dancer, as an empty group does. It's flagged like a dancer, and
   everyone includes it. A track that uses it, even through a group or after "but", gets a `Not on the
   roster` line. An undecided entry gets `Not checked` instead, and a lone "none" gets neither.

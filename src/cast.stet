@@ -181,14 +181,35 @@ pub fn entries(list: Str) -> List<Name> {
     .map(name => Name { ..name, key: spelling(name.text) })
 }
 
-// Reads the text as one dancer's name, whatever is in it. It takes off every list's number, so that
-// reading the name again gives the same.
-pub fn dancer_named(written: Str) -> Name? {
-  var bare = written
-  while without_bullet(bare).size < bare.size { bare = without_bullet(bare) }
-  name = try name_of(bare)
+// Splits it in the same places, but leaves the numbers for the roster to judge.
+pub fn numbered_entries(list: Str) -> List<Text> { split_list(with_commas(list)) }
+
+// Reads the text as one name, whatever is in it, after any list's numbers.
+pub fn named(written: Str, starts_name: fn(Str) -> Bool) -> Name? {
+  name = try name_of(without_list_numbers(written, starts_name))
   Name { ..name, key: spelling(name.text) }
 }
+
+// Takes off every list's number, as far as one where `starts_name` is true of the text from there
+// on. It isn't asked about "1." or "1)".
+pub fn without_list_numbers(written: Str, starts_name: fn(Str) -> Bool) -> Str {
+  var rest = written
+  loop {
+    bare = without_plus_or_marks(rest)
+    if has_open_number(bare) and starts_name(bare) { return bare }
+    if without_bullet(rest).size == rest.size { return rest }
+    rest = without_bullet(rest)
+  }
+}
+
+// Whether the text starts with a number that no "." or ")" closes. The point of 2.5 doesn't.
+fn has_open_number(text: Str) -> Bool {
+  number = leading_digits(text)
+  after = text.bytes[number.size..]
+  not number.is_empty() and (after is ['.', '0'..='9', ..] or after is not ['.' | ')', ..])
+}
+
+pub fn leading_digits(text: Str) -> Str { text[..text.skip(0, ascii_set("0123456789"))] }
 
 // Unlike a costume, an entry has to be undecided as a whole, so "Ava?" is still Ava.
 pub fn is_placeholder(entry: Str) -> Bool {
@@ -231,7 +252,7 @@ fn with_commas(list: Str) -> Text {
 fn ends_sentence(word: Str) -> Bool { word.bytes is [.., _, last, '.'] and not last.is_digit() }
 
 // Only the letters and digits of a name say who it is, so "Ava?" is Ava and D’Arcy is D'Arcy.
-fn spelling(name: Str) -> Text {
+pub fn spelling(name: Str) -> Text {
   words = unicode.split_where(name, char => unicode.category(char).label[0] is not 'L' | 'M' | 'N')
   unicode.name_key(words.filter(word => not word.is_empty()).join(" "))
 }
@@ -264,14 +285,16 @@ fn continues_costume(above: Str, line: Str) -> Bool {
 }
 
 fn split_names(list: Str) -> List<Name> {
-  var names = List<Name>()
-  for piece in without_bullet(list).split_in(separators).flat_map(part => split_at_headings(part)) {
-    for words in unicode.words(piece).split_where(is_joining_word) {
-      if name_of(without_bullet(words.join(" "))) is some(name) { names.push(name) }
-    }
+  split_list(without_bullet(list)).filter_map(entry => name_of(without_bullet(entry)))
+}
+
+fn split_list(list: Str) -> List<Text> {
+  var found = List<Text>()
+  for piece in list.split_in(separators).flat_map(part => split_at_headings(part)) {
+    for words in unicode.words(piece).split_where(is_joining_word) { found.push(words.join(" ")) }
   }
 
-  names
+  found
 }
 
 fn split_at_headings(text: Str) -> List<Str> {
@@ -310,9 +333,12 @@ fn without_marks(text: Str) -> Str {
 
 fn is_bullet(char: Char) -> Bool { char is '*' | '-' | '–' | '—' | '•' | '◦' | '·' | '>' }
 
+// A "+" is a bullet too, but only at the start.
+fn without_plus_or_marks(text: Str) -> Str { without_marks(unicode.trim(text).trim_prefix("+")) }
+
 // Also takes off a list's number, as in "1. Ava" or "a) Ava". A number alone may be a dancer's.
 fn without_bullet(text: Str) -> Str {
-  bare = without_marks(unicode.trim(text).trim_prefix("+"))
+  bare = without_plus_or_marks(text)
   rest = without_marks(bare[number_size(bare)..])
   if rest.is_empty() { bare } else { rest }
 }
@@ -320,7 +346,7 @@ fn without_bullet(text: Str) -> Str {
 // Returns the size of the list's number that the text starts with, or 0 if there's none.
 fn number_size(text: Str) -> Size {
   if text.bytes is ['a'..='z' | 'A'..='Z', ')', ..] { return 2 }
-  end = text.skip(0, ascii_set("0123456789"))
+  end = leading_digits(text).size
   if end > 0 and text.get(end) is some(' ' | '\t' | '.' | ')' | '-') { end + 1 } else { 0 }
 }
 

@@ -14,28 +14,32 @@ pub type Roster {
   known: Set<Text> = Set(),                    // the names that lead to a dancer
   split_names: Map<List<Text>, Name> = Map(),  // those that notes would split, by their parts' keys
   most_parts: Size = 1,
+  // by each number, the groups' keys and parts that it starts
+  numbered: Map<Text, Set<Text>> = Map(),
 }
 
 pub fn parse(text: Str) -> Roster {
-  var roster = Roster {}, positions = Map<Text, Size>(), own_names = List<Name>()
-  for written in text.split_in(ascii_set("\r\n")) {
-    if unicode.trim(written).starts_with("#") { continue }
-    line = cast.without_remarks(written)
-    is_group = line.has(':')
-    (start, rest) = if is_group { cut_group(line) } else { line.cut('=') }
-    name = read_name(start) else continue
-    if name.key.is_empty() { continue }  // A line of marks names nobody.
-    others = (rest else "").split(',').filter_map(other => read_name(other))
-    if is_group {
-      roster.groups.get_or_insert(name.key, []).extend(others)
-      roster.note_parts(name)
-      roster.note_parts(Name { text: "all {name.text}", key: "all {name.key}" })
-      continue
-    }
+  lines = text.split_in(ascii_set("\r\n"))
+    .filter(written => not unicode.trim(written).starts_with("#"))
+    .map(written => cast.without_remarks(written))
 
+  // The groups' names come first, since they say which numbers are part of a name.
+  var roster = Roster {}, members = List<(Text, Text)>()
+  for line in lines.filter(line => line.has(':')) {
+    (start, rest) = cut_group(line)
+    members.push((roster.add_group(start) else continue, rest else ""))
+  }
+
+  for (key, list) in members { roster.groups[key].extend(roster.read_names(list)) }
+
+  var positions = Map<Text, Size>(), own_names = List<Name>()
+  for line in lines.filter(line => not line.has(':')) {
+    (start, rest) = line.cut('=')
+    name = roster.read_name(start) else continue
+    if name.key.is_empty() { continue }  // A line of marks names nobody.
     dancer = positions.get_or_insert(name.key, roster.dancers.size)
     if dancer == roster.dancers.size { roster.dancers.push(name) }
-    for own in [name] + others.filter(other => not other.key.is_empty()) {
+    for own in [name] + roster.read_names(rest else "").filter(other => not other.key.is_empty()) {
       roster.holders.get_or_insert(own.key, []).push_unique(dancer)
       roster.note_parts(own)
       own_names.push(own)
@@ -51,15 +55,49 @@ fn cut_group(line: Str) -> (Str, Str?) {
   if cast.cut_heading(line) is (name, some(members)) { (name, members) } else { line.cut(':') }
 }
 
-// Its key comes from what notes would make of it, so "Kick & Pom" is "Kick and Pom".
-pub fn read_name(written: Str) -> Name? {
-  name = try cast.dancer_named(written)
-  keys = parts_of(name.text).map(part => part.key)
-  if keys.is_empty() { name } else { Name { ..name, key: keys.join(" ") } }
+// Returns the group's key. Its name keeps its numbers, even the one in "Tap - 2027 Class".
+fn Roster.add_group(edit self, written: Str) -> Text? {
+  whole = try cast.named(written, _ => true)
+  parts = split(whole.text).filter_map(part => cast.named(part, _ => true))
+  name = keyed_by(whole, parts)
+  if name.key.is_empty() { return none }
+  for part in parts + [name] {
+    number = cast.leading_digits(part.key)
+    if not number.is_empty() { @numbered.get_or_insert(number, Set()).add(part.key) }
+  }
+
+  if not @groups.has(name.key) { @groups[name.key] = [] }
+  @note_parts(name)
+  @note_parts(Name { text: "all {name.text}", key: "all {name.key}" })
+  name.key
+}
+
+fn Roster.read_names(self, list: Str) -> List<Name> {
+  list.split(',').filter_map(written => @read_name(written))
+}
+
+fn Roster.read_name(self, written: Str) -> Name? {
+  name = try cast.named(written, rest => @starts_with_group(rest))
+  keyed_by(name, @parts_of(name.text))
+}
+
+// A name's key comes from what notes would make of it, so "Kick & Pom" is "Kick and Pom".
+fn keyed_by(name: Name, parts: [Name]) -> Name {
+  if parts.is_empty() { name } else { Name { ..name, key: parts.map(part => part.key).join(" ") } }
+}
+
+// Whether the number that the text starts with starts a group's name there.
+fn Roster.starts_with_group(self, text: Str) -> Bool {
+  number = cast.leading_digits(text)
+  if not @numbered.has(number) { return false }
+  parts = @parts_of(text)
+  if parts.is_empty() { return false }
+  (name, _) = @longest_name(parts)
+  @groups.has(name.key) and cast.leading_digits(name.key) == number
 }
 
 fn Roster.note_parts(edit self, name: Name) {
-  keys = parts_of(name.text).map(part => part.key)
+  keys = @parts_of(name.text).map(part => part.key)
   if keys.size < 2 { return }
   @most_parts = max(@most_parts, keys.size)
   @split_names[keys] = name
@@ -69,7 +107,7 @@ fn Roster.note_parts(edit self, name: Name) {
 pub fn Roster.entries(self, line: Str) -> List<Name> {
   var found = List<Name>()
   for piece in line.split(',') {
-    parts = parts_of(piece)
+    parts = @parts_of(cast.without_list_numbers(piece, rest => @starts_with_group(rest)))
     var at = 0
     while at < parts.size {
       (name, size) = @longest_name(parts[at..])
@@ -97,13 +135,20 @@ fn Roster.longest_name(self, parts: [Name]) -> (Name, Size) {
   (parts[0], 1)
 }
 
+// A part only keeps a number at its start if a group's name has that part.
+fn Roster.parts_of(self, line: Str) -> List<Name> {
+  split(line).filter_map(part => cast.named(part, rest => {
+    @numbered.get(cast.leading_digits(rest)) is some(keys) and keys.has(cast.spelling(rest))
+  }))
+}
+
 // Splits a line of notes as usual, but gives each "but" or "except" an entry of its own.
-fn parts_of(line: Str) -> List<Name> {
-  cast.entries(line).flat_map(entry => {
-    words = unicode.words(entry.text)
+fn split(line: Str) -> List<Text> {
+  cast.numbered_entries(line).flat_map(entry => {
+    words = unicode.words(entry)
     words
-      .chunks_by(word => cast.dancer_named(word) is some(name) and is_exception(name))
-      .filter_map(part => cast.dancer_named(part.join(" ")))
+      .chunks_by(word => cast.named(word, _ => false) is some(name) and is_exception(name))
+      .map(part => part.join(" "))
   })
 }
 
@@ -130,7 +175,7 @@ fn Roster.has(self, key: Str) -> Bool { @holders.has(key) or @groups.has(key) }
 // "all Varsity" is Varsity, unless it's a name itself.
 fn Roster.without_all(self, name: Name) -> Name {
   rest = name.key.strip_prefix("all ") else return name
-  key = cast.dancer_named(rest)?.key else return name
+  key = cast.named(rest, numbered => @groups.has(numbered))?.key else return name
   if @has(name.key) or not @groups.has(key) { return name }
   Name { text: name.text.cut(' ').1 else name.text, key }
 }
@@ -173,7 +218,7 @@ pub fn Roster.meant_by(self, names: [Name]) -> Set<Size> {
 // Returns the dancers that a name on the command line means, or none if it's unknown.
 pub fn Roster.look_up(self, written: Str) -> Set<Size>? {
   plain = cast.without_remarks(written)
-  name = try read_name(plain)
+  name = try @read_name(plain)
   if @means_everyone(name) and @entries(plain).size == 1 { return @everyone() }
   dancers = @meant_by([name])
   if dancers.is_empty() { none } else { dancers }

@@ -38,7 +38,7 @@ const sample = """
 // The dancers that the name means in the sample.
 fn meaning(written: Str) -> Text {
   roster = parse(sample)
-  name = read_name(written) else panic("it's a name")
+  name = roster.read_name(written) else panic("it's a name")
   dancers = roster.meant_by([name]).keys().sorted()
   expect roster.unknown_among([name]).has(name) == dancers.is_empty()
   dancers.map(dancer => roster.dancers[dancer].text).join("|")
