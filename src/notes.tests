@@ -1,4 +1,4 @@
-import ./listings { Listing }
+import ./listings { Crash, Listing, name_of, run }
 import ./renumber
 import ./requests
 
@@ -91,4 +91,87 @@ test "notes for a track that already has some don't go to another with its title
   start = "01 T.mp3, 01 T.txt, 02 B.mp3, 03 T.mp3"
   expect after(start, "01 T.mp3>2b T.mp3, pause, +01 T.txt")
     == "01 B.mp3, 01 T.txt, 02 T.mp3, 02 T.txt, 03 T.mp3"
+}
+
+// What she does to the second track in the pause in which a cut may arrive.
+type Fate = untouched | renamed | deleted
+
+// What becomes of its notes. They can only follow a track that's renamed.
+type OldNotes = left | deleted | following
+
+// Where the cut's own notes come from, if it has any.
+type NewNotes = missing | written | renamed_draft | written_over_stray
+
+fn inode_at(listing: Listing, name: Str) -> Int? { listing.files.get(name)?.inode }
+
+fn notes_of(listing: Listing, audio: Int, extension: Str) -> Int? {
+  inode_at(listing, names.with_stem(extension, names.stem(name_of(listing, audio))))
+}
+
+test "a new cut gets the notes that arrive with it, and a track that's still there keeps its own" {
+  (title, fate, old_notes) = (each("", " Tango"), each(Fate.all), each(OldNotes.all))
+  (label, extension) = (each("02", "03", "7", ""), each(".mp3", ".m4a"))
+  (new_notes, kind) = (each(NewNotes.all), each(".txt", ".md"))
+  stem = "{label}{title}".trim()
+  if stem.is_empty() or (old_notes is :following and fate is not :renamed) { return }
+
+  var listing = Listing("01 A.mp3, 02{title}.mp3, 02{title}.txt, 03 B.mp3, draft{kind}")
+  var saved = Show {}
+  if new_notes is :written_over_stray { listing.write("{stem}{kind}") }
+  run(edit saved, edit listing, none)
+  (track, own) = (listing.files["02{title}.mp3"].inode, listing.files["02{title}.txt"].inode)
+  if new_notes is :written_over_stray
+      and not saved.strays.any(file => file.name == "{stem}{kind}") {
+    return
+  }
+
+  if fate is :renamed { listing.rename("02{title}.mp3", "7{title}.mp3") }
+  if fate is :deleted { listing.remove("02{title}.mp3") }
+  if old_notes is :following { listing.rename("02{title}.txt", "7{title}.txt") }
+  if old_notes is :deleted { listing.remove("02{title}.txt") }
+
+  // She overwrites nothing else, and new notes in the place of a remaining track's are an edit.
+  name = "{stem}{kind}"
+  is_edit = fate is not :deleted and old_notes is :deleted and name == "02{title}.txt"
+  is_taken = listing.files.has(name) and new_notes is not :written_over_stray
+  if listing.files.has("{stem}{extension}")
+      or (new_notes is not :missing and (is_taken or is_edit)) {
+    return
+  }
+
+  listing.write("{stem}{extension}")
+  cut = listing.write_count
+  if new_notes is :written | :written_over_stray { listing.write(name) }
+  if new_notes is :renamed_draft { listing.rename("draft{kind}", name) }
+  brought = if new_notes is :missing { none } else { inode_at(listing, name) }
+
+  // It takes the place of a deleted track with its title or its very name.
+  is_successor = fate is :deleted and (title != "" or "{stem}{extension}" == "02.mp3")
+  inherited: Int? = if is_successor and old_notes is :left { own } else { none }
+
+  run(edit saved, edit listing, Crash { is_in_second_step: each(false, true), renames_made: 5 })
+  for _ in 0..2 {
+    run(edit saved, edit listing, none)
+    expect notes_of(listing, cut, ".txt")
+      == if kind == ".txt" { brought else inherited } else { inherited }
+    expect notes_of(listing, cut, ".md") == if kind == ".md" { brought } else { none }
+    if fate is not :deleted {
+      expect notes_of(listing, track, ".txt") == if old_notes is :deleted { none } else { own }
+    }
+  }
+}
+
+test "new notes never displace those of a track that she has left alone or only renamed" {
+  expect after("01 A.mp3, 01 A.txt", "01 A.mp3>2 A.mp3, +2 A.txt") == "01 A.mp3, 01 A.txt, 2 A.txt"
+  expect after("01 A.mp3, 01 A.txt", "+A.txt") == "01 A.mp3, 01 A.txt, A.txt"
+  expect after("01.mp3, 01.txt", "01.mp3>5.mp3, +01.m4a, +01.txt") == "01.m4a, 02.mp3, 02.txt"
+}
+
+test "notes that were left over before a new cut came don't displace those that it takes over" {
+  expect after("01 A.mp3, 01 A.txt, 5 A.txt", "-01 A.mp3, +5 A.mp3")
+    == "01 A.mp3, 01 A.txt, 5 A.txt"
+}
+
+test "notes that arrive with two new cuts of one name go to neither" {
+  expect after("01 A.mp3", "+B.mp3, +B.wav, +B.txt") == "01 A.mp3, 02 B.mp3, 03 B.wav, B.txt"
 }

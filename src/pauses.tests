@@ -168,7 +168,11 @@ fn World.try_rename(
 }
 
 fn World.write_notes(edit self, at: Size) {
-  if at >= @tracks.size or @tracks[at].notes is not none { return }
+  // Only a new cut's notes take the place of others.
+  if at >= @tracks.size or (@tracks[at].notes is not none and not @tracks[at].is_rewritten) {
+    return
+  }
+
   name = notes_name(@name(at))
   if @listing.files.has(name) or @saved.files().any(file => file.is_known_as(name)) { return }
 
