@@ -1,9 +1,9 @@
 # Notes
 
 ## Open questions
-1. Should `--save` replace a `Running order.txt` that she wrote herself, or a page that she has
-   edited? That would lose her work, against rule 1. So the file stays, and the page isn't saved until
-   she renames or deletes it.
+1. In one pause she drops in `02.m4a`, saves `02.txt` over the notes of `02.wav`, and leaves that track
+   or only renames it. Are those the new cut's notes? Nothing tells them from an edit, so they stay with
+   the old track, by rule 17.
 
 ## Rules that must always hold
 1. Renumbering never overwrites or loses one of my files.
@@ -25,6 +25,7 @@
 15. Notes that a renumbering sets aside are always named on the page.
 16. Leaving out one group never takes out a dancer because another group has its name with a different
     number.
+17. A track that I haven't touched, or have only renamed, keeps its notes.
 
 ## Other rules
 Names
@@ -50,15 +51,19 @@ Names
 - A track that loses its number, or only gets a new title, keeps its place.
 - If several tracks ask for one number, new ones come first, then those that moved up, the track that
   had it, and those that moved down. New tracks without a number go last, in filename order.
-- A new file takes the place and the notes of a track that was deleted in the same pause, if it has
-  that track's name or title. A number of its own still moves it.
+- A new file takes the place of a track that was deleted in the same pause, if it has that track's name
+  or title. It takes each kind of notes that it doesn't bring itself. A number of its own still moves it.
 - A file that she edits and renames in one pause is only the same track if it keeps a title of its
   own. Otherwise it's new, and its notes are left over.
 - A copy of a track is a new track, even if she edits or renames the original in the same pause.
   That needs a disk that keeps its inodes, and an editor that changes the file in place.
 
 Notes
-- New or renamed notes go to the one track that has their name, or else had it, or else has their
+- Notes that arrive with a new cut, in one pause and under its name, are its notes, unless two new cuts
+  have that name. The deleted track's notes of the same kind are left over. A track that she has edited
+  counts as a new cut, and notes that she has renamed or edited count as arriving.
+- Notes that she renames along with their track stay with it, even if another track has that name too.
+- Other new or renamed notes go to the one track that has their name, or else had it, or else has their
   title. If two tracks fit, neither gets them. A track has at most one file of each kind.
 - A deleted track's notes stay in the folder, and a new cut with the same title picks them up. If they
   would pass for another track's, they're renamed to `unused 04 Tango.txt`. A track that she renames

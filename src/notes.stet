@@ -1,5 +1,5 @@
 // Decides which track each file of notes belongs to. Notes that she hasn't renamed stay with their
-// track. Only the others are matched by name.
+// track, unless a new cut of it brings its own. Only the others are matched by name.
 part notes_rules
 
 import ./names
@@ -10,13 +10,20 @@ import ./show { File, Show, Track }
 data Known { file: File, position: Size? }
 
 type Status =
-  | kept(owner: Size)  // They were saved with that track, and she hasn't renamed them.
-  | fresh              // She has just made or renamed them.
+  | kept(owner: Size)       // They were saved with that track, and she hasn't renamed them.
+  | brought(owner: Size)    // They've arrived with that new cut, under its name.
+  | following(owner: Size)  // She has renamed them to the name that their own track has now.
+  | fresh                   // She has just made or renamed them.
   | stray
   | left_behind  // Their track has gone, and a bare number doesn't show what replaces it.
 
 // A track as it is now, and the file that it was saved with, which is none if it's new.
 data Owner { now: Track, before: File? }
+
+// A track that she has edited counts too, since nothing tells that from a cut saved over it.
+fn Owner.is_new_cut(self) -> Bool {
+  not (@before is some(file) and file.has_contents_of(@now.file))
+}
 
 // The ways that notes can match a track, with the surest first.
 type Match = name | former_name | title
@@ -48,21 +55,23 @@ pub fn attach(
       or any stray in result { stray.name == file.name }
   }
 
-  // Notes that she hasn't touched stay with their track, and no other gets them.
+  // Notes that she hasn't touched stay with their track, unless it's a new cut that has brought its
+  // own. No other track gets them.
   claim if found.all_distinct(file => file.name) {
     every owner, track in tracks { has_own_notes(track, owner, positions, saved, found) }
   }
 
-  statuses = read_statuses(positions, saved, found, track_count)
   owners = List.filled_by(tracks.size, owner => {
     Owner { now: tracks[owner], before: positions[owner].map(at => saved.tracks[at].file) }
   })
 
+  statuses = read_statuses(owners, positions, saved, found, track_count)
   holders = choose_holders(owners, statuses, found, track_count)
   hand_out(edit tracks, holders, statuses, found)
 }
 
 fn read_statuses(
+  owners: [Owner],
   positions: [Size?],
   saved: Show,
   found: [File],
@@ -75,14 +84,16 @@ fn read_statuses(
   owner_at = owners_by_position(positions)
   known = known_notes(saved)
   pairs = recognize.pair(known.map(notes => notes.file), found, track_count)
+  new_cuts = index_by(owners.map(owner => if owner.is_new_cut() { owner.key(:name) } else { none }))
   var statuses = List<Status>()
   for index, file in found {
     invariant statuses.size == index
 
+    cut: Size? = if new_cuts.get(stem_key(file)) is some([only]) { only } else { none }
     status: Status = if pairs[index] is some(at) {
-      status_of(file, known[at], owner_at, track_count)
+      status_of(file, known[at], owner_at, owners, cut, track_count)
     } else {
-      :fresh
+      status_of_new(cut)
     }
 
     prove is_fair_status(status, index, positions, saved, found)
@@ -137,14 +148,36 @@ fn known_notes(saved: Show) -> List<Known> {
   known + saved.strays.map(file => Known { file, position: none })
 }
 
-fn status_of(file: File, known: Known, owner_at: Map<Size, Size>, track_count: Size) -> Status {
-  if not known.file.is_known_as(file.name) { return :fresh }
-  if known.position is some(position) {
-    if owner_at.get(position) is some(owner) { return :kept(owner) }
+// `cut` is the new cut that has the notes' name, if just one has.
+fn status_of(
+  file: File,
+  known: Known,
+  owner_at: Map<Size, Size>,
+  owners: [Owner],
+  cut: Size?,
+  track_count: Size,
+) -> Status {
+  is_renamed = not known.file.is_known_as(file.name)
+  if known.position is some(position) and owner_at.get(position) is some(owner) {
+    if not is_renamed { return :kept(owner) }
+    is_following = not owners[owner].is_new_cut()
+      and owners[owner].key(:name) == stem_key(file)
+      and extension_key(known.file) == extension_key(file)
+    if is_following { return :following(owner) }
+  }
+
+  // New notes can have the name of old ones that no track has any more.
+  is_rewritten = not file.has_contents_of(known.file)
+  if is_renamed or (is_rewritten and cut is not none) { return status_of_new(cut) }
+  if known.position is not none {
     return if title_key(file, track_count) is none { :left_behind } else { :stray }
   }
 
-  if known.file.is_left_behind and file.has_contents_of(known.file) { :left_behind } else { :stray }
+  if known.file.is_left_behind and not is_rewritten { :left_behind } else { :stray }
+}
+
+fn status_of_new(cut: Size?) -> Status {
+  if cut is some(owner) { :brought(owner) } else { :fresh }
 }
 
 // Returns the track that gets each file of notes, or none if it's left over.
@@ -156,7 +189,7 @@ fn choose_holders(
 ) -> List<Size?> {
   proved require statuses.size == found.size
   proved require every status in statuses {
-    if status is :kept(owner) { owner < owners.size }
+    if status is :kept(owner) | :brought(owner) | :following(owner) { owner < owners.size }
   }
 
   claim honors(result, statuses, found)
@@ -165,35 +198,27 @@ fn choose_holders(
   claim every index, holder in result {
     if holder is some(owner) {
       owner < owners.size
-        and (statuses[index] is :kept(_)
+        and (statuses[index] is :kept(own) | :brought(own) | :following(own) and own == owner
           or is_only_match(owners, owner, found[index], statuses[index], track_count))
     }
   }
 
-  var deal = keep(statuses, found)
+  // Those who come first get the place, if a track would have two of a kind.
+  var deal = Deal { holders: List.filled_by(found.size, _ => none), kinds: Set() }
+  deal.give(statuses.map(status => if status is :brought(owner) { owner } else { none }), found)
+  deal.give(statuses.map(status => if status is :kept(owner) { owner } else { none }), found)
+  deal.give(statuses.map(status => if status is :following(owner) { owner } else { none }), found)
   for way in Match.all { deal.adopt(way, owners, statuses, found, track_count) }
   deal.holders
 }
 
-fn keep(statuses: [Status], found: [File]) -> Deal {
-  proved require statuses.size == found.size
-  claim honors(result.holders, statuses, found)
-  claim every index, holder in result.holders { holder is none or statuses[index] is :kept(_) }
-
-  var deal = Deal { holders: [], kinds: Set() }
-  for index, status in statuses {
-    invariant deal.holders.size == index
-    invariant every kind in deal.kinds {
-      any done in 0..index {
-        statuses[done] == :kept(kind.0) and extension_key(found[done]) == kind.1
-      }
+// Gives each file to the track that it's meant for, if any, unless that has one of its kind.
+fn Deal.give(edit self, meant_for: [Size?], found: [File]) {
+  for index, file in found {
+    if meant_for[index] is some(owner) and @kinds.add((owner, extension_key(file))) {
+      @holders[index] = owner
     }
-
-    is_held = status is :kept(owner) and deal.kinds.add((owner, extension_key(found[index])))
-    deal.holders.push(if is_held and status is :kept(owner) { owner } else { none })
   }
-
-  deal
 }
 
 // Gives away the loose notes that match exactly one track in this way.

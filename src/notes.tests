@@ -127,23 +127,32 @@ test "a new cut gets the notes that arrive with it, and a track that's still the
 
   if fate is :renamed { listing.rename("02{title}.mp3", "7{title}.mp3") }
   if fate is :deleted { listing.remove("02{title}.mp3") }
-  if old_notes is :following { listing.rename("02{title}.txt", "7{title}.txt") }
-  if old_notes is :deleted { listing.remove("02{title}.txt") }
-
-  // She overwrites nothing else, and new notes in the place of a remaining track's are an edit.
-  name = "{stem}{kind}"
-  is_edit = fate is not :deleted and old_notes is :deleted and name == "02{title}.txt"
-  is_taken = listing.files.has(name) and new_notes is not :written_over_stray
-  if listing.files.has("{stem}{extension}")
-      or (new_notes is not :missing and (is_taken or is_edit)) {
-    return
+  if old_notes is :following {
+    if listing.files.has("7{title}.txt") { return }
+    listing.rename("02{title}.txt", "7{title}.txt")
   }
 
+  if old_notes is :deleted { listing.remove("02{title}.txt") }
+
+  // She overwrites nothing else.
+  name = "{stem}{kind}"
+  is_taken = listing.files.has(name) and new_notes is :written | :renamed_draft
+  if is_taken or listing.files.has("{stem}{extension}") { return }
   listing.write("{stem}{extension}")
   cut = listing.write_count
   if new_notes is :written | :written_over_stray { listing.write(name) }
   if new_notes is :renamed_draft { listing.rename("draft{kind}", name) }
-  brought = if new_notes is :missing { none } else { inode_at(listing, name) }
+  var brought = if new_notes is :missing { none } else { inode_at(listing, name) }
+  var kept: Int? = if old_notes is :deleted { none } else { own }
+
+  // Nobody could tell these from a remaining track's own notes, which she has edited.
+  is_in_their_place = name == "02{title}.txt" or (fate is :renamed and name == "7 Tango.txt")
+  if fate is not :deleted
+      and old_notes is :deleted
+      and new_notes is :written
+      and is_in_their_place {
+    (kept, brought) = (brought, none)
+  }
 
   // It takes the place of a deleted track with its title or its very name.
   is_successor = fate is :deleted and (title != "" or "{stem}{extension}" == "02.mp3")
@@ -155,9 +164,7 @@ test "a new cut gets the notes that arrive with it, and a track that's still the
     expect notes_of(listing, cut, ".txt")
       == if kind == ".txt" { brought else inherited } else { inherited }
     expect notes_of(listing, cut, ".md") == if kind == ".md" { brought } else { none }
-    if fate is not :deleted {
-      expect notes_of(listing, track, ".txt") == if old_notes is :deleted { none } else { own }
-    }
+    if fate is not :deleted { expect notes_of(listing, track, ".txt") == kept }
   }
 }
 

@@ -78,7 +78,7 @@ spec fn honors(holders: [Size?], statuses: [Status], found: [File]) -> Bool {
     match statuses[index] {
       :kept(owner) => holder == owner or (holder is none and has_twin(index, statuses, found))
       :left_behind => holder is none
-      :fresh | :stray => true
+      :brought(_) | :following(_) | :fresh | :stray => true
     }
   }
 }

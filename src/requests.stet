@@ -50,7 +50,8 @@ pub fn interpret(saved: Show, files: [File]) -> Show {
     }
   }
 
-  // Notes that she hasn't touched stay with their track, wherever it goes, and no other gets them.
+  // Notes that she hasn't touched stay with their track, wherever it goes, unless it's a new cut
+  // that has brought its own. No other track gets them.
   claim if heard.all_distinct(file => file.name) and written.all_distinct(file => file.name) {
     every track in result.tracks {
       heard.find(track.file) is some(index)
