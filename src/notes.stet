@@ -77,8 +77,9 @@ fn read_statuses(
   found: [File],
   track_count: Size,
 ) -> List<Status> {
-  proved require has_no_repeats(positions)
+  proved require has_no_repeats(positions) and owners.size == positions.size
   claim result.size == found.size
+  claim every index, status in result { fits_owner(status, found[index], owners) }
   claim every index, status in result { is_fair_status(status, index, positions, saved, found) }
 
   owner_at = owners_by_position(positions)
@@ -97,6 +98,7 @@ fn read_statuses(
     }
 
     prove is_fair_status(status, index, positions, saved, found)
+    prove fits_owner(status, file, owners)
     statuses.push(status)
   }
 
@@ -188,9 +190,7 @@ fn choose_holders(
   track_count: Size,
 ) -> List<Size?> {
   proved require statuses.size == found.size
-  proved require every status in statuses {
-    if status is :kept(owner) | :brought(owner) | :following(owner) { owner < owners.size }
-  }
+  proved require every index, status in statuses { fits_owner(status, found[index], owners) }
 
   claim honors(result, statuses, found)
 
@@ -214,6 +214,18 @@ fn choose_holders(
 
 // Gives each file to the track that it's meant for, if any, unless that has one of its kind.
 fn Deal.give(edit self, meant_for: [Size?], found: [File]) {
+  proved require @is_tallied(found) and meant_for.size == found.size
+  proved require every index, holder in @holders { holder is none or meant_for[index] is none }
+  claim @is_tallied(found)
+  claim every index, holder in @holders {
+    holder == (old @holders)[index]
+      or ((old @holders)[index] is none and holder == meant_for[index])
+  }
+
+  claim every index, file in found {
+    if meant_for[index] is some(owner) { @kinds.has((owner, extension_key(file))) }
+  }
+
   for index, file in found {
     if meant_for[index] is some(owner) and @kinds.add((owner, extension_key(file))) {
       @holders[index] = owner

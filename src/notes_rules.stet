@@ -3,7 +3,8 @@
 part of notes
 
 // Whether a track has all its untouched notes, and none of another track's that's still there. It
-// needn't have a file if the saved show gives it another of the same kind, which only damage does.
+// needn't have a file if it's a new cut with its own of that kind, or if the saved show gives it
+// another of the same kind, which only damage does.
 pub spec fn has_own_notes(
   track: Track,
   owner: Int,
@@ -15,17 +16,29 @@ pub spec fn has_own_notes(
     every rightful, place in positions {
       if place is some(position) and is_untouched(saved, position, found, index) {
         if rightful == owner {
-          track.notes.has(file) or any other, twin in found {
-            other != index
-              and extension_key(twin) == extension_key(file)
-              and was_saved_with(saved, position, twin)
-          }
+          track.notes.has(file)
+            or is_replaced(file, track, saved, position)
+            or any other, twin in found {
+              other != index
+                and extension_key(twin) == extension_key(file)
+                and was_saved_with(saved, position, twin)
+            }
         } else {
           not track.notes.has(file)
         }
       }
     }
   }
+}
+
+// Whether the track isn't the one that was saved at `position`, and has notes of that kind under
+// its own name.
+spec fn is_replaced(file: File, track: Track, saved: Show, position: Int) -> Bool {
+  0 <= position < saved.tracks.size
+    and not saved.tracks[position].file.has_contents_of(track.file)
+    and any own in track.notes {
+      extension_key(own) == extension_key(file) and stem_key(own) == stem_key(track.file)
+    }
 }
 
 // Whether `found[index]` was saved with the track at `position`, and she hasn't touched it.
@@ -72,21 +85,53 @@ spec fn is_fair_status(
     }
 }
 
+// Whether notes only count as having come with a track if they have its name, and only as brought
+// by the one new cut that has it.
+spec fn fits_owner(status: Status, file: File, owners: [Owner]) -> Bool {
+  match status {
+    :kept(owner) => owner < owners.size
+    :brought(owner) => owner < owners.size and every other, track in owners {
+      (track.is_new_cut() and stem_key(track.now.file) == stem_key(file)) == (other == owner)
+    }
+    :following(owner) => owner < owners.size and stem_key(owners[owner].now.file) == stem_key(file)
+    :fresh | :stray | :left_behind => true
+  }
+}
+
 // Whether kept notes are with their track, and those that were left behind are with none.
 spec fn honors(holders: [Size?], statuses: [Status], found: [File]) -> Bool {
   holders.size == found.size and statuses.size == found.size and every index, holder in holders {
     match statuses[index] {
-      :kept(owner) => holder == owner or (holder is none and has_twin(index, statuses, found))
+      :kept(owner) =>
+        holder == owner or (holder is none and has_twin(index, owner, holders, statuses, found))
       :left_behind => holder is none
       :brought(_) | :following(_) | :fresh | :stray => true
     }
   }
 }
 
-spec fn has_twin(index: Int, statuses: [Status], found: [File]) -> Bool {
-  0 <= index < found.size and statuses.size == found.size and any other in 0..index {
-    statuses[other] == statuses[index]
-      and extension_key(found[other]) == extension_key(found[index])
+// Whether the track has other notes of that kind, which it has kept or brought.
+spec fn has_twin(
+  index: Int,
+  owner: Size,
+  holders: [Size?],
+  statuses: [Status],
+  found: [File],
+) -> Bool {
+  0 <= index < found.size
+    and statuses.size == found.size
+    and holders.size == found.size
+    and any other, twin in found {
+      holders[other] == owner
+        and (statuses[other] == :kept(owner) or statuses[other] == :brought(owner))
+        and extension_key(twin) == extension_key(found[index])
+    }
+}
+
+// Whether each of the deal's `kinds` comes from a file that it has given out.
+spec fn Deal.is_tallied(self, found: [File]) -> Bool {
+  @holders.size == found.size and every kind in @kinds {
+    any index, file in found { @holders[index] == kind.0 and extension_key(file) == kind.1 }
   }
 }
 
