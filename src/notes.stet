@@ -137,15 +137,7 @@ fn known_notes(saved: Show) -> List<Known> {
   claim result.size == saved.tracks.sum(track => track.notes.size) + saved.strays.size
 
   var known = List<Known>()
-  for position, track in saved.tracks {
-    invariant every notes in known {
-      notes.position is some(at)
-        and at < saved.tracks.size
-        and saved.tracks[at].notes.has(notes.file)
-    }
-
-    known += track.notes.map(file => Known { file, position })
-  }
+  for position, track in saved.tracks { known += track.notes.map(file => Known { file, position }) }
 
   known + saved.strays.map(file => Known { file, position: none })
 }

@@ -80,8 +80,6 @@ pub fn interpret(saved: Show, files: [File]) -> Show {
     every position, known in saved.tracks {
       if is_untouched(saved, position, found, index) { track.title == known.title }
     }
-  } by {
-    prove positions[index] == position
   }
 
   strays = notes.attach(edit tracks, positions, saved, of_kind(files, :notes), track_count)
@@ -158,11 +156,6 @@ fn in_order(tracks: [Track], requests: [Request]) -> List<Track> {
   for entry in arranged { ordered.push(tracks[entry.index]) }
   prove ordered == arranged.map(entry => tracks[entry.index])
   proof reordering(arranged, entries, tracks)
-  prove every index, track in ordered {
-    if tracks.all_distinct(each_track => each_track.file.name) {
-      tracks.map(each_track => each_track.file).find(track.file) == arranged[index].index
-    }
-  }
 
   ordered
 }
