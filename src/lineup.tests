@@ -487,3 +487,10 @@ test "groups that differ by a leading number are read and shown apart" {
     expect_output("sheets show '10 and Under'", sheet)
   })
 }
+
+test "a group such as 2027 Dancers isn't taken for the heading of another list" {
+  notes = "Dancers:\n{each("", "- ", "1. ")}2027 Dancers\n\n2 Dancers\n- Fay"
+  with_show("Eve\nFay\n2027 Dancers: Eve", [("A", notes)], () => {
+    expect run_command("print show").stdout.ends_with("  2027 Dancers, Fay\n")
+  })
+}
