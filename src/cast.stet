@@ -73,7 +73,10 @@ pub fn Cast.add_notes(edit self, notes: Str, is_on_roster: fn(Str) -> Bool) {
     if is_costume { @add_costumes(line, is_plural: word == "costumes") }
 
     is_item = continues_list(state, list_heading, text, is_on_roster)
-    new_list: Str? = if word is "dancer" | "dancers" {
+
+    // "2027 Dancers" may be a group, and not a heading with a list's number.
+    may_be_group = is_item and value is none and has_open_number(without_plus_or_marks(text))
+    new_list: Str? = if word is "dancer" | "dancers" and not (may_be_group and is_on_roster(text)) {
       value else ""
     } else if is_item and not is_costume {
       none
