@@ -702,3 +702,9 @@ test "so are new notes for an untitled cut, under the name of those that she del
     expect listing() == "01.wav, 02.m4a, 02.txt, 03.wav"
   })
 }
+
+test "a show of under 1,000 tracks is saved without their count, which an older version refuses" {
+  with_settled("01 A.mp3", () => {
+    expect not contents(folder.saved_name).contains("most_tracks")
+  })
+}

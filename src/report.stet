@@ -203,9 +203,10 @@ fn footnotes(show: Show, others: [Text], unread_roster: Text?) -> Text {
 
 // Notes that never had a number may be about anything, so they aren't worth a warning.
 fn left_over_lines(show: Show) -> Text {
+  track_count = show.most_tracks else show.tracks.size
   show.strays
     .map(stray => stray.name)
-    .filter(name => names.label_of(names.before_set_aside(name), show.most_tracks) is not none)
+    .filter(name => names.label_of(names.before_set_aside(name), track_count) is not none)
     .sorted()  // Setting notes aside changes their place.
     .map(name => line("Notes without a track: {name}"))
     .join("")

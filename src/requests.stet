@@ -97,7 +97,8 @@ pub fn interpret(saved: Show, files: [File]) -> Show {
     if found.all_distinct(file => file.name) { found.find(track.file) == owner }
   }
 
-  Show { tracks: ordered, strays, most_tracks: max(saved.most_tracks, track_count) }
+  most = max(saved.most_tracks else 0, track_count)
+  Show { tracks: ordered, strays, most_tracks: if names.width(most) > 3 { most } else { none } }
 }
 
 // Returns where each track was saved, or none if it's new, and what she asks for with it.

@@ -25,12 +25,13 @@ pub data Track { file: File, title: Title, notes: List<File> = [] }
 // The tracks are in running order, even while their names don't say so yet. `strays` are the
 // notes that belong to no track. `copies` have a number and a track's size and time, but are no
 // part of the show. They mustn't pass for that track once it has gone. `most_tracks` is the most
-// that it has ever had, which says how long a stray's number can be.
+// that it has ever had, if that made its numbers as long as a year. Its strays may still have
+// those.
 pub data Show {
   tracks: List<Track> = [],
   strays: List<File> = [],
   copies: List<File> = [],
-  most_tracks: Size = 0,
+  most_tracks: Size? = none,
 }
 
 pub Show is Json { is_saved = true }
