@@ -1,46 +1,37 @@
 # Notes
 
-## Open questions
-1. In one pause she drops in `02.m4a`, saves `02.txt` over the notes of `02.wav`, and leaves that track
-   or only renames it. Are those the new cut's notes? Nothing tells them from an edit, so they stay with
-   the old track, by rule 17.
-
 ## Rules that must always hold
 1. Renumbering never overwrites or loses one of my files.
 2. Tracks that I didn't touch stay in the same order, and one that I did goes where I asked.
 3. Once the folder has settled, its numbers run from one without gaps, in filename order.
-4. A track's notes stay with that track, and never end up on another.
+4. A track's notes stay with that track, and never end up on another. A track that I haven't touched,
+   or have only renamed, always keeps them.
 5. After a crash or a power cut, the next run finishes with the order that I asked for.
 6. The watcher never takes one of its own renames for a request of mine.
-7. Every dancer who has to change costume between one track and the next is flagged.
+7. Every dancer who has to change costume between one track and the next is flagged, whichever of her
+   names or groups the two tracks use. Her sheet shows exactly the changes that the page flags for her.
 8. Renaming a track to just a number never costs it its title, its extension or its notes.
-9. Every numbered file that isn't in the show is named on the page.
-10. A dancer's change is flagged whichever of her names or groups the two tracks use, and her sheet
-    shows exactly the changes that the page flags for her.
-11. A name that the roster doesn't know never passes without a warning, except after "all":
-    `all Varsty` is everyone, with no warning.
-12. The roster is never renamed or changed, and none of its rules apply to a folder without one.
-13. After `settle --save` succeeds, `Running order.txt` holds what `print` shows.
-14. That file is never half a page, even after a crash.
-15. Notes that a renumbering sets aside are always named on the page.
-16. Leaving out one group never takes out a dancer because another group has its name with a different
+9. Every numbered file that isn't in the show is named on the page, and so are notes that a
+   renumbering sets aside.
+10. A name that the roster doesn't know never passes without a warning, except after "all".
+11. Leaving out one group never takes out a dancer because another group has its name with a different
     number.
-17. A track that I haven't touched, or have only renamed, keeps its notes.
+12. The roster is never renamed or changed.
+13. After `settle --save` succeeds, `Running order.txt` holds what `print` shows. It's never half a
+    page, even after a crash.
 
 ## Other rules
 Names
 - A track is a file or a symbolic link that ends in .aac, .aif, .aiff, .flac, .m4a, .mp3, .mp4, .oga,
   .ogg, .opus, .wav or .wma. Notes end in .txt, .md, .pdf, .doc, .docx, .odt or .rtf, and only the
   first two are read. Hidden files, subfolders and everything else are left alone.
-- A numbered file of any other kind is named on the page. That includes a backup, an unfinished
-  download and any symbolic link. `watch` prints the page one pause after such a file comes or goes.
+- A numbered backup, unfinished download or symbolic link that's neither a track nor notes is named on
+  the page too. `watch` prints the page one pause after any such numbered file comes or goes.
 - A number ends at a space, `-`, `_`, `.`, `)` or the extension, and what follows it is kept as it is.
   `3rd Act` and `80s Medley` have no number. Nor has `1999`, in a show of under 1,000 tracks.
 - Settled numbers have two digits, or as many as the last one needs.
-- A number that's already in use is a move: the track goes to that number, and the ones in between
-  shift by one. A swap is two renames within one pause.
-- A track that's renamed to a number alone keeps its title and its separator. A separator after the
-  number, as in `4 - .mp3`, isn't a new title.
+- A track that's renamed to a number alone keeps its separator along with its title. A separator after
+  the number, as in `4 - .mp3`, isn't a new title.
 - With no extension, a number alone or with the track's own title, in any case, keeps the title, the
   separator and the extension. Any other name that isn't a track's takes it out of the show. A
   track's or notes' extension always counts as one, so `4b.wav` changes it.
@@ -62,6 +53,8 @@ Notes
 - Notes that arrive with a new cut, in one pause and under its name, are its notes, unless two new cuts
   have that name. The deleted track's notes of the same kind are left over. A track that she has edited
   counts as a new cut, and notes that she has renamed or edited count as arriving.
+- Notes that are saved over those of a track that's still there stay with that track, even if a new cut
+  has their name, since nothing tells them from an edit.
 - Notes that she renames along with their track stay with it, even if another track has that name too.
 - Other new or renamed notes go to the one track that has their name, or else had it, or else has their
   title. If two tracks fit, neither gets them. A track has at most one file of each kind.
@@ -73,12 +66,13 @@ Notes
   after `unused `, `unused (2) ` and so on. Here `1999` is a number if the show has ever had 1,000 tracks.
 - If two tracks share a title, and she deletes one and gives the other its number, the other gets
   its notes if it has none.
+
+Dancers and costumes
 - Dancers are separated by commas, semicolons, colons, full stops, tabs, symbols such as `&`, `/` and
   `|`, a dash between spaces, "and" or "or", or listed on the lines below `Dancers:`, with bullets,
   numbers or neither. Case, punctuation and remarks in brackets don't count, even in `Dancers (6):`.
 - "Ava" and "Ava Lee" are two dancers unless the roster says otherwise, and so are "Zoe" and "Zoë".
-  Names in brackets, as in `Seniors (Ava, Bea)`, aren't read, and nobody is flagged for being next to
-  `Dancers: TBD`.
+  Names in brackets, as in `Seniors (Ava, Bea)`, aren't read.
 - An entry that starts with "all", "everyone" or "everybody", or with a phrase such as "the whole
   team", counts as everyone, unless it's a name on the roster. So does "all seniors" if the roster has
   no such group, and "everyone but Ava" if there's no roster.
@@ -100,12 +94,13 @@ Notes
   it. If it has no notes at all, it counts as a break and gets no warning.
 - An entry among the dancers is undecided if it's just "?", "TBA", "TBC", "TBD" or "to be decided".
   Here too, case, punctuation and remarks don't count, so `T.B.D.` and `???` are, and `Ava?` is Ava.
-  Such an entry is still flagged like a name, and so is "none" if it isn't the only one.
+  Such an entry is flagged like a name, and so is "none" if it isn't the only one. So a real dancer
+  isn't flagged for being next to `Dancers: TBD`.
 - A track whose notes couldn't be read gets a `Not checked` line that says why, and none for its
   dancers.
 - Notes are read as UTF-8, or as UTF-16 if they say so. A line that's neither is read as Windows-1252.
 
-The roster
+With a roster
 - It's `Roster.txt`, in any case, and is never a track's notes. Several are read as one, in filename
   order. If one can't be read, as a link or a subfolder can't, none is used: the page says so below
   the list, and `sheets` refuses.
@@ -116,8 +111,8 @@ The roster
   separate the names after the `=` or the colon. Encodings and spellings are as in notes.
 - All that's before a line's `=` or colon is one name. So the line `Ava, Bea` is one dancer, and "Ava"
   is unknown.
-- A group's name can have a time in it, as in `4:30 Class: Ava`. A line whose only colon is between
-  digits, such as `Row 1:7, 8`, is still a group.
+- A group's name can have a time in it, as in `4:30 Class: Ava`, if another colon follows. So
+  `Row 1:7, 8` is the group Row 1.
 - A line of notes that has only the roster's names, with or without "but" or "except", is never taken
   for a sentence. "everyone" or "the whole team" counts as such a name, if no words follow it.
 - A name means every dancer that it leads to, through any number of groups, even in a circle. It's
@@ -132,35 +127,33 @@ The roster
 - A name is unknown if it leads to no dancer, as an empty group does. It's flagged like a dancer, and
   everyone includes it. A track that uses it, even through a group or after "but", gets a `Not on the
   roster` line. An undecided entry gets `Not checked` instead, and a lone "none" gets neither.
-- Flags give the name that starts a dancer's line, in roster order, and then the unknown names that
-  either track has. Two tracks of everyone, with nobody left out, give `everyone`.
+- A flag has its dancers in roster order, and then the unknown names that either track has. Two tracks
+  of everyone, with nobody left out, give `everyone`.
 - The first "but" or "except" on a line of notes takes all the names after it out of those before it.
-  Another line can put a dancer back. A name that's unknown or shared takes out nobody, and "everyone"
-  is unknown there. A list with no names before a "but" leaves the dancers unknown.
-- A shared name takes out nobody even from inside a group. The rest of that group is taken out.
+  Another line can put a dancer back. A list with no names before a "but" leaves the dancers unknown.
+- After a "but", an unknown name takes out nobody, and "everyone" is unknown. Nor does a shared name,
+  even from inside a group, though the rest of that group is taken out.
 - The Dancers column has each line's names or `everyone`, and then in brackets those that took someone
   out. It's just `everyone` if one line has the whole team.
 
 Sheets
-- A sheet has each track that a dancer is in, and her changes. `May be incomplete` lists every track
-  with a `Not checked` or `Not on the roster` line, whoever's sheets are printed. Last come the page's
-  `Notes without a track` lines, after a blank line.
+- `May be incomplete` lists every track with a `Not checked` or `Not on the roster` line, whoever's
+  sheets are printed. A blank line comes between it and the `Notes without a track` lines.
 - NAME is one name, as notes would have it, so it can be a nickname, a group or "everyone". With no
   readable roster, or an unknown NAME, `sheets` only prints an error and exits with 1.
 
 The saved page
-- With `--save`, each time that the folder settles, `Running order.txt` gets the page that `print`
-  shows, unless it holds that already. While the folder can't be renumbered, it stays as it is.
-- `Saved Running order.txt` is printed whenever it's written, below any `Renamed` lines. `watch` then
-  prints the page too, even if it's the same.
+- A page that's up to date isn't written again, and none is while the folder can't be renumbered.
+- `Saved Running order.txt` is printed below any `Renamed` lines. `watch` then prints the page too, even
+  if it's the same.
 - The file is only replaced if it holds, byte for byte, the page that `--save` last wrote or found
-  there, or the one before. The hidden file `.running-order.pages` has their checksums. Anything else
-  with that name is hers, as a link or a subfolder is. So is an outdated page once the checksums are gone.
-- If the page isn't saved, the renumbering stands, and one line on standard error says why. `settle`
-  exits with 1. `watch` says so once for each new reason, and tries again when the folder next settles.
-  Nor is it saved if she has asked for another order in the instant since the renumbering.
-- With or without `--save`, a `Running order.txt` that starts with the page's heading, or can't be
-  read, is never a track's notes. Any other is notes as usual, and so is that name in another case.
+  there, or the one before. Anything else with that name is hers, as a link or a subfolder is. So is an
+  outdated page once the checksums are gone.
+- If the page isn't saved, one line on standard error says why, and `settle` exits with 1. `watch` says
+  so once for each new reason, and tries again when the folder next settles. Nor is it saved if she has
+  asked for another order in the instant since the renumbering.
+- With or without `--save`, a file called exactly `Running order.txt` is never a track's notes if it
+  starts with the page's heading or can't be read.
 
 Renumbering
 - The watcher settles the folder as soon as it starts. Only one `watch` or `settle` can run in it.
