@@ -1,3 +1,6 @@
+import ./encoding
+import ./markup
+
 fn cast_of(notes: Str) -> Cast {
   var cast = Cast {}
   cast.add_notes(notes, _ => false)
@@ -134,26 +137,10 @@ test needs_change {
   "Costume: ?", "Costume: ?"                                 => true
 }
 
-test "a dancer is the same whichever way the notes were saved" {
-  text = "Dancers: Zoë\r\n"
-  var little_endian: List<u8> = [0xff, 0xfe], big_endian: List<u8> = [0xfe, 0xff]
-  for unit in text.to_utf16() {
-    little_endian.put_le16(unit)
-    big_endian.put_be16(unit)
-  }
-
-  latin1 = concat(["Dancers: Zo", [0xeb], "\r\n"])
-  for saved in [concat([text]), concat(["\u{feff}", text]), little_endian, big_endian, latin1] {
-    expect decode(saved) == text
-  }
-}
-
 test "bullets and dashes that Notepad saved as ANSI don't hide a dancer" {
   notes = concat(["Dancers:\r\n", [0x95], " Bea\r\n", [0x95], " Ava ", [0x96], " solo"])
-  expect flagged(decode(notes), "Dancers: Ava, Bea") == "Ava|Bea"
+  expect flagged(encoding.decode(notes), "Dancers: Ava, Bea") == "Ava|Bea"
 }
-
-expect decode([0x7f, 0x80, 0x8a, 0x92, 0x95, 0x9e, 0x9f, 0xa0, 0xff]) == "\u{7f}€Š’•žŸ\u{a0}ÿ"
 
 test "a mark beside a name doesn't hide the dancer" {
   list = each("\n● Bea\n● Ava", "Bea | Ava", "Bea\tAva", "Bea or Ava", "Bea. Ava.", "Ava?", "“Ava”")
@@ -381,7 +368,7 @@ table NextLine  | text: Str             | may_be_more: Bool {
 test "a costume goes on exactly if its end or the next line's margin says so" {
   for margin in ["", "  ", "- "] {
     for next_margin in ["", "  ", "    ", "- ", "1. "] {
-      is_deeper = indent(next_margin) > indent(margin)
+      is_deeper = markup.indent(next_margin) > markup.indent(margin)
       gains_bullet = not next_margin.is_blank() and margin.is_blank()
       for ending in Ending.all {
         first = "{margin}Costume: black{ending.text}"

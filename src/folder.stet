@@ -3,7 +3,6 @@ import file_details
 import io
 import json
 import system
-import ./cast
 import ./extensions
 import ./lineup
 import ./names
@@ -12,6 +11,7 @@ import ./report { TrackNotes }
 import ./requests
 import ./roster { Roster }
 import ./show { File, Rename, Show, Stamp, Track }
+import ./encoding
 
 pub const saved_name = ".running-order.json"
 
@@ -202,7 +202,7 @@ pub fn sheets(folder: io.Folder, name: Text?) -> Text {
 fn read_roster(folder: io.Folder, listed: [Text]) -> Roster? {
   parts = listed.filter(name => names.is_roster(name))
   if parts.is_empty() { return none }
-  roster.parse(parts.map(name => cast.decode(folder.read(name))).join("\n"))
+  roster.parse(parts.map(name => encoding.decode(folder.read(name))).join("\n"))
 }
 
 // One file that can't be read shouldn't cost her the running order, so that's part of the result.
@@ -215,7 +215,10 @@ fn read_notes(folder: io.Folder, track: Track, team: Roster?) -> TrackNotes {
       continue
     }
 
-    notes.cast.add_notes(cast.decode(bytes), line => team is some(known) and known.has_all_of(line))
+    notes.cast.add_notes(
+      encoding.decode(bytes),
+      line => team is some(known) and known.has_all_of(line),
+    )
   }
 
   if team is some(known) { notes.lineup = lineup.of(known, notes.cast) }

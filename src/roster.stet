@@ -1,6 +1,7 @@
 // The team's dancers, their other names and their groups, as Roster.txt lists them.
 import unicode
 import ./cast { Name, is_named }
+import ./markup
 
 // For each name's key, the names that it leads straight to.
 type Links = Map<Text, List<Name>>
@@ -21,7 +22,7 @@ pub type Roster {
 pub fn parse(text: Str) -> Roster {
   lines = text.split_in(ascii_set("\r\n"))
     .filter(written => not unicode.trim(written).starts_with("#"))
-    .map(written => cast.without_remarks(written))
+    .map(written => markup.without_remarks(written))
 
   // The groups' names come first, since they say which numbers are part of a name.
   var roster = Roster {}, members = List<(Text, Text)>()
@@ -52,7 +53,7 @@ pub fn parse(text: Str) -> Roster {
 
 // A group's name can have a time in it, as in "4:30 Class: Ava". But "Row 1:7, 8" is a group too.
 fn cut_group(line: Str) -> (Str, Str?) {
-  if cast.cut_heading(line) is (name, some(members)) { (name, members) } else { line.cut(':') }
+  if markup.cut_heading(line) is (name, some(members)) { (name, members) } else { line.cut(':') }
 }
 
 // Returns the group's key. Its name keeps its numbers, even the one in "Tap - 2027 Class".
@@ -62,7 +63,7 @@ fn Roster.add_group(edit self, written: Str) -> Text? {
   name = keyed_by(whole, parts)
   if name.key.is_empty() { return none }
   for part in parts + [name] {
-    number = cast.leading_digits(part.key)
+    number = markup.leading_digits(part.key)
     if not number.is_empty() { @numbered.get_or_insert(number, Set()).add(part.key) }
   }
 
@@ -88,12 +89,12 @@ fn keyed_by(name: Name, parts: [Name]) -> Name {
 
 // Whether the number that the text starts with starts a group's name there.
 fn Roster.starts_with_group(self, text: Str) -> Bool {
-  number = cast.leading_digits(text)
+  number = markup.leading_digits(text)
   if not @numbered.has(number) { return false }
   parts = @parts_of(text)
   if parts.is_empty() { return false }
   (name, _) = @longest_name(parts)
-  @groups.has(name.key) and cast.leading_digits(name.key) == number
+  @groups.has(name.key) and markup.leading_digits(name.key) == number
 }
 
 fn Roster.note_parts(edit self, name: Name) {
@@ -107,7 +108,7 @@ fn Roster.note_parts(edit self, name: Name) {
 pub fn Roster.entries(self, line: Str) -> List<Name> {
   var found = List<Name>()
   for piece in line.split(',') {
-    parts = @parts_of(cast.without_list_numbers(piece, rest => @starts_with_group(rest)))
+    parts = @parts_of(markup.without_list_numbers(piece, rest => @starts_with_group(rest)))
     var at = 0
     while at < parts.size {
       (name, size) = @longest_name(parts[at..])
@@ -138,7 +139,7 @@ fn Roster.longest_name(self, parts: [Name]) -> (Name, Size) {
 // A part only keeps a number at its start if a group's name has that part.
 fn Roster.parts_of(self, line: Str) -> List<Name> {
   split(line).filter_map(part => cast.named(part, rest => {
-    @numbered.get(cast.leading_digits(rest)) is some(keys) and keys.has(cast.spelling(rest))
+    @numbered.get(markup.leading_digits(rest)) is some(keys) and keys.has(cast.spelling(rest))
   }))
 }
 
@@ -217,7 +218,7 @@ pub fn Roster.meant_by(self, names: [Name]) -> Set<Size> {
 
 // Returns the dancers that a name on the command line means, or none if it's unknown.
 pub fn Roster.look_up(self, written: Str) -> Set<Size>? {
-  plain = cast.without_remarks(written)
+  plain = markup.without_remarks(written)
   name = try @read_name(plain)
   if @means_everyone(name) and @entries(plain).size == 1 { return @everyone() }
   dancers = @meant_by([name])
