@@ -1,16 +1,17 @@
 // Who dances in a track and what they wear, as its notes say, and who has to change in a hurry.
 import unicode
+import ./entries { Name, is_named }
 import ./markup
 
-// Two spellings with the same `key` are the same dancer, or the same costume.
-pub data Name { text: Text, key: Text }
+// Two spellings with the same `key` are the same costume. Unlike a name's, its punctuation counts.
+pub data Costume { text: Text, key: Text }
 
 pub data Cast {
   dancers: List<Name> = [],
   lines: List<Text> = [],  // the list of dancers as it's written, to be read against a roster
   is_everyone: Bool = false,
   has_undecided_dancer: Bool = false,
-  costumes: List<Name> = [],
+  costumes: List<Costume> = [],
   is_costume_unsure: Bool = false,  // Part of it is undecided, or goes on to another line.
 }
 
@@ -25,8 +26,6 @@ pub fn Cast.has_known_dancers(self) -> Bool {
 }
 
 const words_for_undecided: List<Text> = ["decided", "tba", "tbc", "tbd", "undecided"]
-
-const separators = ascii_set(",;&/+")  // So is a colon, unless it's part of a time.
 
 // How far a list of dancers has got. Where it's unclear whether the list goes on, it does, since a
 // needless flag does less harm than a missing one.
@@ -69,7 +68,7 @@ pub fn Cast.add_notes(edit self, notes: Str, is_on_roster: fn(Str) -> Bool) {
     if new_list.map(list => markup.without_marks(list)) is some(list) {
       @add_dancers(list)
       list_heading = line
-      state = if list.is_empty() or ends_in_separator(list) {
+      state = if list.is_empty() or entries.ends_in_separator(list) {
         :awaiting_names
       } else {
         :likely_over
@@ -81,7 +80,7 @@ pub fn Cast.add_notes(edit self, notes: Str, is_on_roster: fn(Str) -> Bool) {
       if state is :bulleted { state = :likely_over }
     } else if is_item {
       @add_dancers(text)
-      if ends_in_separator(text) {
+      if entries.ends_in_separator(text) {
         state = :awaiting_names
       } else if state is :awaiting_names {
         state = if markup.has_bullet(text) { :bulleted } else { :plain }
@@ -97,7 +96,7 @@ pub fn Cast.add_notes(edit self, notes: Str, is_on_roster: fn(Str) -> Bool) {
 fn list_within(line: Str) -> Str? {
   var rest = line
   while markup.cut_heading(rest) is (heading, some(value)) {
-    key = spelling(heading)
+    key = entries.spelling(heading)
     words = unicode.words(key)
     if words is [.., "dancer" | "dancers"] and words is not [.., "for" | "of" | "to", _] {
       return value
@@ -131,79 +130,28 @@ fn continues_list(
 
 // A name of more than `max_words` needs its capitals, as "Mary Jo" has and "Enter left" hasn't.
 fn looks_like_names(line: Str, max_words: Size) -> Bool {
-  split_names(line).all(name => {
-    words = unicode.words(name.text)
+  entries.split_plainly(line).all(entry => {
+    words = unicode.words(entry)
     words.size <= max_words or words.all(word => not unicode.is_lower(word.char_list()[0]))
   })
 }
 
 fn Cast.add_dancers(edit self, list: Str) {
   @lines.push(list)
-  for dancer in entries(list) {
+  for dancer in entries.plain_names(list) {
     if is_placeholder(dancer.text) { @has_undecided_dancer = true }
-    if means_everyone(dancer.key) { @is_everyone = true } else { add_new(edit @dancers, dancer) }
+    if entries.means_everyone(dancer.key) {
+      @is_everyone = true
+    } else {
+      entries.add_new(edit @dancers, dancer)
+    }
   }
-}
-
-// Splits one line of a list of dancers.
-pub fn entries(list: Str) -> List<Name> {
-  split_names(with_commas(markup.without_bullet(list)))
-    .map(name => Name { ..name, key: spelling(name.text) })
-}
-
-// Splits it in the same places, but leaves the numbers for the roster to judge.
-pub fn numbered_entries(list: Str) -> List<Text> { split_list(with_commas(list)) }
-
-// Reads the text as one name, whatever is in it, after any list's numbers.
-pub fn named(written: Str, starts_name: fn(Str) -> Bool) -> Name? {
-  name = try name_of(markup.without_list_numbers(written, starts_name))
-  Name { ..name, key: spelling(name.text) }
 }
 
 // Unlike a costume, an entry has to be undecided as a whole, so "Ava?" is still Ava.
 pub fn is_placeholder(entry: Str) -> Bool {
-  key = spelling(entry.replace(".", ""))
+  key = entries.spelling(entry.replace(".", ""))
   key is "tba" | "tbc" | "tbd" | "to be decided" or (key.is_empty() and entry.has('?'))
-}
-
-// Whatever follows is ignored, so "everyone but Ava" and "all seniors" count too.
-pub fn means_everyone(key: Str) -> Bool {
-  match unicode.words(key.trim_prefix("the ")) {
-    ["all" | "everybody" | "everyone", ..] => true
-    ["entire" | "full" | "whole", ..] =>
-      unicode.words(key).any(word => word is "cast" | "company" | "squad" | "team")
-    else => false
-  }
-}
-
-// Whether it says no more than that, as "everyone exits" does.
-pub fn is_just_everyone(key: Str) -> Bool {
-  means_everyone(key)
-    and unicode.words(key.trim_prefix("the ")) is [_] | ["entire" | "full" | "whole", _]
-}
-
-// Puts a comma wherever else a dancer's name ends: at a tab, a symbol, the end of a sentence or the
-// heading of a costume.
-fn with_commas(list: Str) -> Text {
-  pieces = unicode.split_where(list, char => {
-    char is '\t' | '•' | '·' | '—' or unicode.category(char) is :math_symbol | :other_symbol
-  })
-
-  unicode.words(pieces.join(", "))
-    .map(word => {
-      if spelling(word) is "costume" | "costumes" { return "," }
-      if ends_sentence(word) { "{word}," } else { "{word}" }
-    })
-    .join(" ")
-}
-
-// An initial doesn't, and nor does a list's number.
-fn ends_sentence(word: Str) -> Bool { word.bytes is [.., _, last, '.'] and not last.is_digit() }
-
-// Only the letters and digits of a name say who it is, so "Ava?" is Ava and D’Arcy is D'Arcy.
-pub fn spelling(name: Str) -> Text {
-  words = unicode.split_where(name, char => unicode.category(char).label[0] is not 'L' | 'M' | 'N')
-  unicode.name_key(words.filter(word => not word.is_empty()).join(" "))
 }
 
 // Remarks count here, since "red (with hat)" isn't "red", and "Costume (Ava): red" isn't
@@ -213,12 +161,20 @@ fn Cast.add_costumes(edit self, line: Str, is_plural: Bool) {
   remark = heading[heading.find_in(markup.opening_brackets) else heading.size..]
   written = "{remark} {markup.without_marks(value else "")}"
   if is_undecided(written) { @is_costume_unsure = true }
-  costumes = if is_plural { split_names(written) } else { [name_of(written) else return] }
-  for costume in costumes { add_new(edit @costumes, costume) }
+  texts = if is_plural {
+    entries.split_plainly(written)
+  } else {
+    [markup.plain_text(written) else return]
+  }
+
+  for text in texts {
+    key = unicode.name_key(text)
+    if not @costumes.any(known => known.key == key) { @costumes.push(Costume { text, key }) }
+  }
 }
 
 fn is_undecided(costume: Str) -> Bool {
-  key = spelling(costume.replace(".", ""))
+  key = entries.spelling(costume.replace(".", ""))
   costume.has('?') or unicode.words(key).any(word => words_for_undecided.has(word))
 }
 
@@ -226,50 +182,15 @@ fn is_undecided(costume: Str) -> Bool {
 fn continues_costume(above: Str, line: Str) -> Bool {
   if above.is_empty() or line.is_blank() { return false }
   ending = above.trim().trim_chars(ascii_set("*_"))  // It may be in bold type.
-  ends_in_separator(ending)
+  entries.ends_in_separator(ending)
     or (unicode.words(ending).last() is some(word)
       and word.lower_ascii() is "with" | "|" | "-" | "–" | "—")
     or markup.indent(line) > markup.indent(above)
     or (markup.has_bullet(line) and not markup.has_bullet(above))
 }
 
-fn split_names(list: Str) -> List<Name> {
-  split_list(markup.without_bullet(list)).filter_map(entry => name_of(markup.without_bullet(entry)))
-}
-
-fn split_list(list: Str) -> List<Text> {
-  var found = List<Text>()
-  for piece in list.split_in(separators).flat_map(part => markup.split_at_headings(part)) {
-    for words in unicode.words(piece).split_where(is_joining_word) { found.push(words.join(" ")) }
-  }
-
-  found
-}
-
-fn is_joining_word(word: Str) -> Bool { word.lower_ascii() is "and" | "or" | "-" | "–" | "—" }
-
-fn ends_in_separator(line: Str) -> Bool {
-  last_word = unicode.words(line).last() else return false
-  last_word.lower_ascii() == "and"
-    or last_word.ends_with(":")
-    or separators.has(last_word[last_word.size - 1])
-}
-
-pub fn add_new(edit names: List<Name>, name: Name) {
-  if not names.any(known => known.key == name.key) { names.push(name) }
-}
-
-fn name_of(written: Str) -> Name? {
-  text = unicode.words(markup.without_marks(written)).join(" ")
-  if text.is_empty() { none } else { Name { key: unicode.name_key(text), text } }
-}
-
 // The dancers who have to change between two tracks that play one after the other.
 pub data QuickChange { dancers: List<Name>, is_everyone: Bool }
-
-pub spec fn is_named(dancers: [Name], key: Text) -> Bool {
-  any dancer in dancers { dancer.key == key }
-}
 
 spec fn dances(cast: Cast, key: Text) -> Bool {
   cast.is_everyone

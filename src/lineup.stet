@@ -1,5 +1,6 @@
 // Who dances in a track, once its notes have been read against the roster.
-import ./cast { Cast, Name, QuickChange, is_named }
+import ./cast { Cast, QuickChange }
+import ./entries { Name, is_named }
 import ./roster { Roster }
 
 // One line of a list of dancers, with the names as she wrote them. `excepted` are those after a
@@ -99,7 +100,7 @@ fn dancers_in(team: Roster, line: Line) -> (Set<Size>, List<Name>) {
     }
 
     meant = team.surely_meant_by(name)
-    if named.has_any(meant) { cast.add_new(edit taken_out, name) }
+    if named.has_any(meant) { entries.add_new(edit taken_out, name) }
     left_out.add_all(meant)
   }
 

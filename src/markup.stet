@@ -64,6 +64,12 @@ pub fn without_marks(text: Str) -> Str {
   unicode.trim_where(text, char => char.is_space() or is_bullet(char) or char is '#' | '_' | '.')
 }
 
+// Also leaves just one space between words. Returns none if there's nothing but marks.
+pub fn plain_text(written: Str) -> Text? {
+  text = unicode.words(without_marks(written)).join(" ")
+  if text.is_empty() { none } else { text }
+}
+
 // A "+" is a bullet too, but only at the start.
 pub fn without_plus_or_marks(text: Str) -> Str {
   without_marks(unicode.trim(text).trim_prefix("+"))

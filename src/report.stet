@@ -3,7 +3,8 @@ part sheets
 
 import printf
 import unicode
-import ./cast { Cast, Name, QuickChange }
+import ./cast { Cast, QuickChange }
+import ./entries { Name }
 import ./lineup { Lineup }
 import ./names
 import ./show { Rename, Show, Track }
@@ -251,7 +252,7 @@ fn as_written(found: Lineup) -> Text {
   var texts = List<Text>(), given = Set<Text>()
   for part in found.parts {
     var own = List<Name>()
-    for name in part.names { cast.add_new(edit own, name) }
+    for name in part.names { entries.add_new(edit own, name) }
     if part.taken_out.is_empty() {
       for name in own {
         if given.add(name.key) { texts.push(listed([name], "")) }
@@ -317,7 +318,10 @@ fn quick_change(first: TrackNotes, second: TrackNotes, team: [Name]) -> QuickCha
   cast.quick_change(first.cast, second.cast)
 }
 
-fn costume(notes: TrackNotes) -> Text { listed(notes.cast.costumes, "?") }
+fn costume(notes: TrackNotes) -> Text {
+  if notes.cast.costumes.is_empty() { return "?" }
+  printf.replace_control_chars(notes.cast.costumes.map(worn => worn.text).join(", "))
+}
 
 fn listed(items: [Name], if_empty: Str) -> Text {
   claim every item in items { appears_in(result, printf.replace_control_chars(item.text)) }

@@ -1,6 +1,6 @@
 // The team's dancers, their other names and their groups, as Roster.txt lists them.
 import unicode
-import ./cast { Name, is_named }
+import ./entries { Name, is_named }
 import ./markup
 
 // For each name's key, the names that it leads straight to.
@@ -58,8 +58,8 @@ fn cut_group(line: Str) -> (Str, Str?) {
 
 // Returns the group's key. Its name keeps its numbers, even the one in "Tap - 2027 Class".
 fn Roster.add_group(edit self, written: Str) -> Text? {
-  whole = try cast.named(written, _ => true)
-  parts = split(whole.text).filter_map(part => cast.named(part, _ => true))
+  whole = try named(written, _ => true)
+  parts = split(whole.text).filter_map(part => named(part, _ => true))
   name = keyed_by(whole, parts)
   if name.key.is_empty() { return none }
   for part in parts + [name] {
@@ -78,8 +78,13 @@ fn Roster.read_names(self, list: Str) -> List<Name> {
 }
 
 fn Roster.read_name(self, written: Str) -> Name? {
-  name = try cast.named(written, rest => @starts_with_group(rest))
+  name = try named(written, rest => @starts_with_group(rest))
   keyed_by(name, @parts_of(name.text))
+}
+
+// Reads the text as one name, whatever is in it, after any list's numbers.
+fn named(written: Str, starts_name: fn(Str) -> Bool) -> Name? {
+  Name.read(markup.without_list_numbers(written, starts_name))
 }
 
 // A name's key comes from what notes would make of it, so "Kick & Pom" is "Kick and Pom".
@@ -123,7 +128,7 @@ pub fn Roster.entries(self, line: Str) -> List<Name> {
 // Whether a line of notes has nothing but its names, "everyone", "but" and "except".
 pub fn Roster.has_all_of(self, line: Str) -> Bool {
   @entries(line).all(name => {
-    @has(@without_all(name).key) or cast.is_just_everyone(name.key) or is_exception(name)
+    @has(@without_all(name).key) or entries.is_just_everyone(name.key) or is_exception(name)
   })
 }
 
@@ -138,17 +143,17 @@ fn Roster.longest_name(self, parts: [Name]) -> (Name, Size) {
 
 // A part only keeps a number at its start if a group's name has that part.
 fn Roster.parts_of(self, line: Str) -> List<Name> {
-  split(line).filter_map(part => cast.named(part, rest => {
-    @numbered.get(markup.leading_digits(rest)) is some(keys) and keys.has(cast.spelling(rest))
+  split(line).filter_map(part => named(part, rest => {
+    @numbered.get(markup.leading_digits(rest)) is some(keys) and keys.has(entries.spelling(rest))
   }))
 }
 
 // Splits a line of notes as usual, but gives each "but" or "except" an entry of its own.
 fn split(line: Str) -> List<Text> {
-  cast.numbered_entries(line).flat_map(entry => {
+  entries.split_keeping_numbers(line).flat_map(entry => {
     words = unicode.words(entry)
     words
-      .chunks_by(word => cast.named(word, _ => false) is some(name) and is_exception(name))
+      .chunks_by(word => named(word, _ => false) is some(name) and is_exception(name))
       .map(part => part.join(" "))
   })
 }
@@ -176,14 +181,14 @@ fn Roster.has(self, key: Str) -> Bool { @holders.has(key) or @groups.has(key) }
 // "all Varsity" is Varsity, unless it's a name itself.
 fn Roster.without_all(self, name: Name) -> Name {
   rest = name.key.strip_prefix("all ") else return name
-  key = cast.named(rest, numbered => @groups.has(numbered))?.key else return name
+  key = named(rest, numbered => @groups.has(numbered))?.key else return name
   if @has(name.key) or not @groups.has(key) { return name }
   Name { text: name.text.cut(' ').1 else name.text, key }
 }
 
 // A name on the roster never does, even "All Stars".
 pub fn Roster.means_everyone(self, name: Name) -> Bool {
-  cast.means_everyone(name.key) and not @has(@without_all(name).key)
+  entries.means_everyone(name.key) and not @has(@without_all(name).key)
 }
 
 pub fn Roster.everyone(self) -> Set<Size> {

@@ -1,3 +1,4 @@
+import ./cast
 import ./lineup
 
 fn team(text: Str) -> Text { parse(text).dancers.map(dancer => dancer.text).join("|") }
@@ -67,14 +68,14 @@ test meaning {
 }
 
 test "names are met depth first, and once each" {
-  met = parse(sample).expand(cast.entries("Guests, Tap, jo, Di"))
+  met = parse(sample).expand(entries.plain_names("Guests, Tap, jo, Di"))
   expect met.map(name => name.text).join("|") == "Guests|Jo|JV|Tap|Bae|Kick|Bea|Di"
 }
 
 test "groups can be nested deeper than a stack would go" {
   lines = List.filled_by(100_000, level => "G{level}: G{level + 1}")
   roster = parse("{lines.join("\n")}\nAva = G100000")
-  expect roster.meant_by(cast.entries("G0")).keys() == [0]
+  expect roster.meant_by(entries.plain_names("G0")).keys() == [0]
 }
 
 test "any text is a roster, whose dancers' names mean them" (lines: List<Text>) {
