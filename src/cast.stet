@@ -1,18 +1,16 @@
 // Who dances in a track and what they wear, as its notes say, and who has to change in a hurry.
 import unicode
+import ./costumes { Outfit }
 import ./entries { Name, is_named }
 import ./markup
-
-// Two spellings with the same `key` are the same costume. Unlike a name's, its punctuation counts.
-pub data Costume { text: Text, key: Text }
+import ./undecided
 
 pub data Cast {
   dancers: List<Name> = [],
   lines: List<Text> = [],  // the list of dancers as it's written, to be read against a roster
   is_everyone: Bool = false,
   has_undecided_dancer: Bool = false,
-  costumes: List<Costume> = [],
-  is_costume_unsure: Bool = false,  // Part of it is undecided, or goes on to another line.
+  outfit: Outfit = Outfit {},
 }
 
 // Whether the only entry among the dancers is "none".
@@ -24,8 +22,6 @@ pub fn Cast.is_nobody(self) -> Bool {
 pub fn Cast.has_known_dancers(self) -> Bool {
   (@is_everyone or not @dancers.is_empty()) and not @has_undecided_dancer
 }
-
-const words_for_undecided: List<Text> = ["decided", "tba", "tbc", "tbd", "undecided"]
 
 // How far a list of dancers has got. Where it's unclear whether the list goes on, it does, since a
 // needless flag does less harm than a missing one.
@@ -46,7 +42,7 @@ pub fn Cast.add_notes(edit self, notes: Str, is_on_roster: fn(Str) -> Bool) {
     (heading, value) = markup.cut_heading(text)
     word = markup.without_bullet(heading).lower_ascii()
     is_costume = word is "costume" | "costumes"
-    if is_costume { @add_costumes(line, is_plural: word == "costumes") }
+    if is_costume { @outfit.add_line(line, is_plural: word == "costumes") }
 
     is_item = continues_list(state, list_heading, text, is_on_roster)
 
@@ -62,7 +58,10 @@ pub fn Cast.add_notes(edit self, notes: Str, is_on_roster: fn(Str) -> Bool) {
     }
 
     starts_afresh = new_list is not none or (is_costume and value is not none)
-    if not starts_afresh and continues_costume(costume_above, line) { @is_costume_unsure = true }
+    if not starts_afresh and costume_above != "" and costumes.goes_on(costume_above, line) {
+      @outfit.is_unsure = true
+    }
+
     costume_above = if is_costume { line } else { "" }
 
     if new_list.map(list => markup.without_marks(list)) is some(list) {
@@ -139,54 +138,13 @@ fn looks_like_names(line: Str, max_words: Size) -> Bool {
 fn Cast.add_dancers(edit self, list: Str) {
   @lines.push(list)
   for dancer in entries.plain_names(list) {
-    if is_placeholder(dancer.text) { @has_undecided_dancer = true }
+    if undecided.is_placeholder(dancer.text) { @has_undecided_dancer = true }
     if entries.means_everyone(dancer.key) {
       @is_everyone = true
     } else {
       entries.add_new(edit @dancers, dancer)
     }
   }
-}
-
-// Unlike a costume, an entry has to be undecided as a whole, so "Ava?" is still Ava.
-pub fn is_placeholder(entry: Str) -> Bool {
-  key = entries.spelling(entry.replace(".", ""))
-  key is "tba" | "tbc" | "tbd" | "to be decided" or (key.is_empty() and entry.has('?'))
-}
-
-// Remarks count here, since "red (with hat)" isn't "red", and "Costume (Ava): red" isn't
-// everyone's.
-fn Cast.add_costumes(edit self, line: Str, is_plural: Bool) {
-  (heading, value) = markup.cut_heading(line)
-  remark = heading[heading.find_in(markup.opening_brackets) else heading.size..]
-  written = "{remark} {markup.without_marks(value else "")}"
-  if is_undecided(written) { @is_costume_unsure = true }
-  texts = if is_plural {
-    entries.split_plainly(written)
-  } else {
-    [markup.plain_text(written) else return]
-  }
-
-  for text in texts {
-    key = unicode.name_key(text)
-    if not @costumes.any(known => known.key == key) { @costumes.push(Costume { text, key }) }
-  }
-}
-
-fn is_undecided(costume: Str) -> Bool {
-  key = entries.spelling(costume.replace(".", ""))
-  costume.has('?') or unicode.words(key).any(word => words_for_undecided.has(word))
-}
-
-// `above` is the line before this one if that gave a costume, and is empty otherwise.
-fn continues_costume(above: Str, line: Str) -> Bool {
-  if above.is_empty() or line.is_blank() { return false }
-  ending = above.trim().trim_chars(ascii_set("*_"))  // It may be in bold type.
-  entries.ends_in_separator(ending)
-    or (unicode.words(ending).last() is some(word)
-      and word.lower_ascii() is "with" | "|" | "-" | "–" | "—")
-    or markup.indent(line) > markup.indent(above)
-    or (markup.has_bullet(line) and not markup.has_bullet(above))
 }
 
 // The dancers who have to change between two tracks that play one after the other.
@@ -197,23 +155,10 @@ spec fn dances(cast: Cast, key: Text) -> Bool {
     or (is_named(cast.dancers, key) and not (cast.dancers.size == 1 and key == "none"))
 }
 
-// Whether the two have one and the same costume. Unless the notes rule a change out, there may be
-// one.
-pub spec fn keeps_costume(first: Cast, second: Cast) -> Bool {
-  first.costumes.size == 1
-    and second.costumes.size == 1
-    and first.costumes[0].key == second.costumes[0].key
-    and not first.is_costume_unsure
-    and not second.is_costume_unsure
-}
-
 pub spec fn may_have_to_change(first: Cast, second: Cast, key: Text) -> Bool {
-  dances(first, key) and dances(second, key) and not keeps_costume(first, second)
-}
-
-pub fn has_same_costume(first: Cast, second: Cast) -> Bool {
-  is_sure = not (first.is_costume_unsure or second.is_costume_unsure)
-  is_sure and first.costumes is [worn] and second.costumes is [next] and worn.key == next.key
+  dances(first, key)
+    and dances(second, key)
+    and not costumes.keeps_costume(first.outfit, second.outfit)
 }
 
 pub fn quick_change(first: Cast, second: Cast) -> QuickChange? {
@@ -228,7 +173,7 @@ pub fn quick_change(first: Cast, second: Cast) -> QuickChange? {
   }
 
   if first.is_nobody() or second.is_nobody() { return none }
-  if has_same_costume(first, second) { return none }
+  if costumes.has_same_costume(first.outfit, second.outfit) { return none }
   if first.is_everyone and second.is_everyone {
     return QuickChange { dancers: [], is_everyone: true }
   }

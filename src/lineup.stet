@@ -2,6 +2,7 @@
 import ./cast { Cast, QuickChange }
 import ./entries { Name, is_named }
 import ./roster { Roster }
+import ./undecided
 
 // One line of a list of dancers, with the names as she wrote them. `excepted` are those after a
 // "but".
@@ -60,8 +61,8 @@ fn of_lines(team: Roster, lines: [Line]) -> Lineup {
     parts,
     is_in,
     unknown: team.unknown_among(lines.flat_map(line => line.names)),
-    not_on_roster: doubtful.filter(name => not cast.is_placeholder(name.text)),
-    is_undecided: has_only_exceptions or doubtful.any(name => cast.is_placeholder(name.text)),
+    not_on_roster: doubtful.filter(name => not undecided.is_placeholder(name.text)),
+    is_undecided: has_only_exceptions or doubtful.any(name => undecided.is_placeholder(name.text)),
   }
 }
 

@@ -4,6 +4,7 @@ part sheets
 import printf
 import unicode
 import ./cast { Cast, QuickChange }
+import ./costumes
 import ./entries { Name }
 import ./lineup { Lineup }
 import ./names
@@ -268,7 +269,9 @@ fn as_written(found: Lineup) -> Text {
 
 // Whether a dancer on the roster may have to change. The page and her sheet both answer to this.
 spec fn has_to_change(dancer: Size, first: TrackNotes, second: TrackNotes) -> Bool {
-  first.has(dancer) and second.has(dancer) and not cast.keeps_costume(first.cast, second.cast)
+  first.has(dancer)
+    and second.has(dancer)
+    and not costumes.keeps_costume(first.cast.outfit, second.cast.outfit)
 }
 
 // Returns the line that goes between two tracks, or nothing if nobody has to change.
@@ -308,10 +311,10 @@ fn flag(first: TrackNotes, second: TrackNotes, team: [Name]) -> Text {
 }
 
 fn quick_change(first: TrackNotes, second: TrackNotes, team: [Name]) -> QuickChange? {
-  claim result is none or not cast.keeps_costume(first.cast, second.cast)
+  claim result is none or not costumes.keeps_costume(first.cast.outfit, second.cast.outfit)
 
   if first.lineup is some(leaving) and second.lineup is some(entering) {
-    if cast.has_same_costume(first.cast, second.cast) { return none }
+    if costumes.has_same_costume(first.cast.outfit, second.cast.outfit) { return none }
     return lineup.in_both(team, leaving, entering)
   }
 
@@ -319,8 +322,8 @@ fn quick_change(first: TrackNotes, second: TrackNotes, team: [Name]) -> QuickCha
 }
 
 fn costume(notes: TrackNotes) -> Text {
-  if notes.cast.costumes.is_empty() { return "?" }
-  printf.replace_control_chars(notes.cast.costumes.map(worn => worn.text).join(", "))
+  if notes.cast.outfit.costumes.is_empty() { return "?" }
+  printf.replace_control_chars(notes.cast.outfit.costumes.map(worn => worn.text).join(", "))
 }
 
 fn listed(items: [Name], if_empty: Str) -> Text {

@@ -43,7 +43,7 @@ fn turns_of(dancer: Size, notes: [TrackNotes]) -> List<Turn> {
     if not track_notes.has(dancer) { continue }
     is_quick_change = position > 0
       and notes[position - 1].has(dancer)
-      and not cast.has_same_costume(notes[position - 1].cast, track_notes.cast)
+      and not costumes.has_same_costume(notes[position - 1].cast.outfit, track_notes.cast.outfit)
     turns.push(Turn { position, is_quick_change })
   }
 
