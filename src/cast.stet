@@ -1,8 +1,8 @@
 // Who dances in a track and what they wear, as its notes say, and who has to change in a hurry.
-import unicode
 import ./costumes { Outfit }
+import ./dancer_list { DancerList, Line, Role }
 import ./entries { Name, is_named }
-import ./markup
+import ./roster { Roster }
 import ./undecided
 
 pub data Cast {
@@ -23,116 +23,32 @@ pub fn Cast.has_known_dancers(self) -> Bool {
   (@is_everyone or not @dancers.is_empty()) and not @has_undecided_dancer
 }
 
-// How far a list of dancers has got. Where it's unclear whether the list goes on, it does, since a
-// needless flag does less harm than a missing one.
-type ListState =
-  | closed
-  | awaiting_names  // It has no names yet, or its last line ended in a separator.
-  | plain           // It's below its heading, without bullets, and goes on until a blank line.
-  | plain_with_gap  // After that, it goes on with any short line, as it may be double-spaced.
-  | bulleted        // It has bullets or numbers, and goes on until a blank line.
-  | likely_over     // It only goes on with a bullet, or a line that looks like names.
+// Adds what these notes say. They can have anything else in them too. The roster, if there is one,
+// helps to tell a line of names from a sentence.
+pub fn Cast.add_notes(edit self, notes: Str, team: Roster?) {
+  var list = DancerList(), costume_above: Str? = none
+  for written in notes.replace("\r\n", "\n").split_in(ascii_set("\r\n")) {
+    line = Line(written)
+    role = list.follow(line, team)
+    if role is :start(names) { @add_dancers(names) }
+    if role is :item { @add_dancers(line.text) }
 
-// Adds what these notes say. They can have anything else in them too. `is_on_roster` says whether a
-// line has only the roster's names.
-pub fn Cast.add_notes(edit self, notes: Str, is_on_roster: fn(Str) -> Bool) {
-  var state = ListState.closed, list_heading = "", costume_above = ""
-  for line in notes.replace("\r\n", "\n").split_in(ascii_set("\r\n")) {
-    text = markup.without_remarks(line)
-    (heading, value) = markup.cut_heading(text)
-    word = markup.without_bullet(heading).lower_ascii()
-    is_costume = word is "costume" | "costumes"
-    if is_costume { @outfit.add_line(line, is_plural: word == "costumes") }
-
-    is_item = continues_list(state, list_heading, text, is_on_roster)
-
-    // "2027 Dancers" may be a group, and not a heading with a list's number.
-    may_be_group =
-      is_item and value is none and markup.has_open_number(markup.without_plus_or_marks(text))
-    new_list: Str? = if word is "dancer" | "dancers" and not (may_be_group and is_on_roster(text)) {
-      value else ""
-    } else if is_item and not is_costume {
-      none
-    } else {
-      list_within(text)
+    if line.is_costume() {
+      @outfit.add_line(written, is_plural: line.heading is :costumes)
     }
 
-    starts_afresh = new_list is not none or (is_costume and value is not none)
-    if not starts_afresh and costume_above != "" and costumes.goes_on(costume_above, line) {
+    if costume_above is some(above) and continues_costume(above, line, role) {
       @outfit.is_unsure = true
     }
 
-    costume_above = if is_costume { line } else { "" }
-
-    if new_list.map(list => markup.without_marks(list)) is some(list) {
-      @add_dancers(list)
-      list_heading = line
-      state = if list.is_empty() or entries.ends_in_separator(list) {
-        :awaiting_names
-      } else {
-        :likely_over
-      }
-    } else if is_costume {
-      if markup.indent(line) <= markup.indent(list_heading) { state = :closed }
-    } else if markup.without_marks(text).is_empty() {
-      if state is :plain { state = :plain_with_gap }
-      if state is :bulleted { state = :likely_over }
-    } else if is_item {
-      @add_dancers(text)
-      if entries.ends_in_separator(text) {
-        state = :awaiting_names
-      } else if state is :awaiting_names {
-        state = if markup.has_bullet(text) { :bulleted } else { :plain }
-      }
-    } else {
-      state = :closed
-    }
+    costume_above = if line.is_costume() { written } else { none }
   }
 }
 
-// Returns what follows a heading that isn't first on its line, as in "Tango. Dancers: Ava" or "Lead
-// dancer: Ava". "Notes for dancers:" is no such heading.
-fn list_within(line: Str) -> Str? {
-  var rest = line
-  while markup.cut_heading(rest) is (heading, some(value)) {
-    key = entries.spelling(heading)
-    words = unicode.words(key)
-    if words is [.., "dancer" | "dancers"] and words is not [.., "for" | "of" | "to", _] {
-      return value
-    }
-
-    rest = value
-  }
-
-  none
-}
-
-fn continues_list(
-  state: ListState,
-  list_heading: Str,
-  line: Str,
-  is_on_roster: fn(Str) -> Bool,
-) -> Bool {
-  if state is :closed { return false }
-
-  // "- Ava: solo" is an item of the list, unless the heading is an item on the same level. So is
-  // "Front: Ava" or "Ava - enters at 1:30", if it's indented.
-  if line.has(':') and markup.indent(line) > markup.indent(list_heading) { return true }
-  if markup.cut_heading(line).1 is not none {
-    return markup.has_bullet(line) and not markup.has_bullet(list_heading)
-  }
-
-  if markup.has_bullet(line) or state is not :plain_with_gap | :likely_over { return true }
-  max_words = if state is :plain_with_gap { 2 } else { 1 }
-  not line.starts_with("#") and (looks_like_names(line, max_words) or is_on_roster(line))
-}
-
-// A name of more than `max_words` needs its capitals, as "Mary Jo" has and "Enter left" hasn't.
-fn looks_like_names(line: Str, max_words: Size) -> Bool {
-  entries.split_plainly(line).all(entry => {
-    words = unicode.words(entry)
-    words.size <= max_words or words.all(word => not unicode.is_lower(word.char_list()[0]))
-  })
+// A line that starts a list of dancers, or gives another costume, is never more of the one above.
+fn continues_costume(above: Str, line: Line, role: Role) -> Bool {
+  if role is :start(_) or (line.is_costume() and line.value is not none) { return false }
+  costumes.goes_on(above, line.written)
 }
 
 fn Cast.add_dancers(edit self, list: Str) {

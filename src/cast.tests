@@ -1,9 +1,10 @@
+import unicode
 import ./encoding
 import ./markup
 
 fn cast_of(notes: Str) -> Cast {
   var cast = Cast {}
-  cast.add_notes(notes, _ => false)
+  cast.add_notes(notes, none)
   cast
 }
 

@@ -215,10 +215,7 @@ fn read_notes(folder: io.Folder, track: Track, team: Roster?) -> TrackNotes {
       continue
     }
 
-    notes.cast.add_notes(
-      encoding.decode(bytes),
-      line => team is some(known) and known.has_all_of(line),
-    )
+    notes.cast.add_notes(encoding.decode(bytes), team)
   }
 
   if team is some(known) { notes.lineup = lineup.of(known, notes.cast) }

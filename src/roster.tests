@@ -106,7 +106,7 @@ test "a name that's written in notes as it is on the roster is found" {
         for text in ["{written}", "Di = {written}", "{written}: Di\nDi"] {
           roster = parse(text)
           var notes = cast.Cast {}
-          notes.add_notes("Dancers: {written}", line => roster.has_all_of(line))
+          notes.add_notes("Dancers: {written}", roster)
           found = roster.entries(notes.lines[0])
           expect found is [name] and not roster.means_everyone(name)
           expect roster.meant_by(found).keys() == [0]
@@ -156,7 +156,7 @@ test "a group with a number means its own dancers and no others, wherever it's n
 
         for start in ["everyone but ", "everyone except: ", "all but Jo, ", "all but Jo and "] {
           var notes = cast.Cast {}
-          notes.add_notes("Dancers: {start}{written}", line => roster.has_all_of(line))
+          notes.add_notes("Dancers: {start}{written}", roster)
           expect lineup.of(roster, notes).is_in == [false, true, true]
         }
       }
