@@ -40,6 +40,8 @@ pub fn is_just_everyone(key: Str) -> Bool {
     and unicode.words(key.trim_prefix("the ")) is [_] | ["entire" | "full" | "whole", _]
 }
 
+pub fn is_exception(key: Str) -> Bool { key is "but" | "except" }
+
 // Returns the names on one line of a list of dancers, as they're read without a roster.
 pub fn plain_names(line: Str) -> List<Name> {
   split_plainly(with_commas(markup.without_bullet(line))).map(text => Name(text))

@@ -68,8 +68,8 @@ fn of_lines(team: Roster, lines: [Line]) -> Lineup {
 
 fn read_line(team: Roster, text: Str) -> Line {
   var line = Line {}, is_excepting = false
-  for name in team.entries(text) {
-    if roster.is_exception(name) {
+  for name in team.finder.names_in(text) {
+    if entries.is_exception(name.key) {
       is_excepting = true
     } else if is_excepting {
       line.excepted.push(name)

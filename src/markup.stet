@@ -91,16 +91,23 @@ fn number_size(text: Str) -> Size {
 
 pub fn leading_digits(text: Str) -> Str { text[..text.skip(0, ascii_set("0123456789"))] }
 
-// Whether the text starts with a number that no "." or ")" closes. The point of 2.5 doesn't.
+// Whether the text starts with an open number, which is one that no "." or ")" closes. The point of
+// 2.5 doesn't. Only an open number can be part of a name.
 pub fn has_open_number(text: Str) -> Bool {
   number = leading_digits(text)
   after = text.bytes[number.size..]
   not number.is_empty() and (after is ['.', '0'..='9', ..] or after is not ['.' | ')', ..])
 }
 
-// Takes off every list's number, as far as one where `starts_name` is true of the text from there
-// on. It isn't asked about "1." or "1)".
-pub fn without_list_numbers(written: Str, starts_name: fn(Str) -> Bool) -> Str {
+// Takes off the bullets and the list's numbers that the text starts with, however many there are.
+pub fn without_all_numbers(written: Str) -> Str { without_numbers_before(written, _ => false) }
+
+// Stops at the first open number, so "1. 2027 Class" leaves "2027 Class".
+pub fn without_closed_numbers(written: Str) -> Str { without_numbers_before(written, _ => true) }
+
+// Stops at the first open number that starts a name, as `starts_name` says of the text from there
+// on.
+pub fn without_numbers_before(written: Str, starts_name: fn(Str) -> Bool) -> Str {
   var rest = written
   loop {
     bare = without_plus_or_marks(rest)

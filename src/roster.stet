@@ -2,6 +2,7 @@
 import unicode
 import ./entries { Name, is_named }
 import ./markup
+import ./name_finder { NameFinder }
 
 // For each name's key, the names that it leads straight to.
 type Links = Map<Text, List<Name>>
@@ -11,12 +12,9 @@ pub type Roster {
   pub readonly dancers: List<Name> = [],
   holders: Map<Text, List<Size>> = Map(),  // the dancers who go by each name
   groups: Links = Map(),
-  unshared_groups: Links = Map(),              // those whose name no dancer has
-  known: Set<Text> = Set(),                    // the names that lead to a dancer
-  split_names: Map<List<Text>, Name> = Map(),  // those that notes would split, by their parts' keys
-  most_parts: Size = 1,
-  // by each number, the groups' keys and parts that it starts
-  numbered: Map<Text, Set<Text>> = Map(),
+  unshared_groups: Links = Map(),  // those whose name no dancer has
+  known: Set<Text> = Set(),        // the names that lead to a dancer
+  pub readonly finder: NameFinder = NameFinder(),
 }
 
 pub fn parse(text: Str) -> Roster {
@@ -28,21 +26,24 @@ pub fn parse(text: Str) -> Roster {
   var roster = Roster {}, members = List<(Text, Text)>()
   for line in lines.filter(line => line.has(':')) {
     (start, rest) = cut_group(line)
-    members.push((roster.add_group(start) else continue, rest else ""))
+    members.push((roster.finder.add_group(start) else continue, rest else ""))
   }
 
-  for (key, list) in members { roster.groups[key].extend(roster.read_names(list)) }
+  for (key, list) in members {
+    roster.groups.get_or_insert(key, []).extend(roster.finder.read_names(list))
+  }
 
   var positions = Map<Text, Size>(), own_names = List<Name>()
   for line in lines.filter(line => not line.has(':')) {
     (start, rest) = line.cut('=')
-    name = roster.read_name(start) else continue
+    name = roster.finder.read_name(start) else continue
     if name.key.is_empty() { continue }  // A line of marks names nobody.
     dancer = positions.get_or_insert(name.key, roster.dancers.size)
     if dancer == roster.dancers.size { roster.dancers.push(name) }
-    for own in [name] + roster.read_names(rest else "").filter(other => not other.key.is_empty()) {
+    others = roster.finder.read_names(rest else "").filter(other => not other.key.is_empty())
+    for own in [name] + others {
       roster.holders.get_or_insert(own.key, []).push_unique(dancer)
-      roster.note_parts(own)
+      roster.finder.add_name(own)
       own_names.push(own)
     }
   }
@@ -56,109 +57,14 @@ fn cut_group(line: Str) -> (Str, Str?) {
   if markup.cut_heading(line) is (name, some(members)) { (name, members) } else { line.cut(':') }
 }
 
-// Returns the group's key. Its name keeps its numbers, even the one in "Tap - 2027 Class".
-fn Roster.add_group(edit self, written: Str) -> Text? {
-  whole = try named(written, _ => true)
-  parts = split(whole.text).filter_map(part => named(part, _ => true))
-  name = keyed_by(whole, parts)
-  if name.key.is_empty() { return none }
-  for part in parts + [name] {
-    number = markup.leading_digits(part.key)
-    if not number.is_empty() { @numbered.get_or_insert(number, Set()).add(part.key) }
-  }
-
-  if not @groups.has(name.key) { @groups[name.key] = [] }
-  @note_parts(name)
-  @note_parts(Name { text: "all {name.text}", key: "all {name.key}" })
-  name.key
-}
-
-fn Roster.read_names(self, list: Str) -> List<Name> {
-  list.split(',').filter_map(written => @read_name(written))
-}
-
-fn Roster.read_name(self, written: Str) -> Name? {
-  name = try named(written, rest => @starts_with_group(rest))
-  keyed_by(name, @parts_of(name.text))
-}
-
-// Reads the text as one name, whatever is in it, after any list's numbers.
-fn named(written: Str, starts_name: fn(Str) -> Bool) -> Name? {
-  Name.read(markup.without_list_numbers(written, starts_name))
-}
-
-// A name's key comes from what notes would make of it, so "Kick & Pom" is "Kick and Pom".
-fn keyed_by(name: Name, parts: [Name]) -> Name {
-  if parts.is_empty() { name } else { Name { ..name, key: parts.map(part => part.key).join(" ") } }
-}
-
-// Whether the number that the text starts with starts a group's name there.
-fn Roster.starts_with_group(self, text: Str) -> Bool {
-  number = markup.leading_digits(text)
-  if not @numbered.has(number) { return false }
-  parts = @parts_of(text)
-  if parts.is_empty() { return false }
-  (name, _) = @longest_name(parts)
-  @groups.has(name.key) and markup.leading_digits(name.key) == number
-}
-
-fn Roster.note_parts(edit self, name: Name) {
-  keys = @parts_of(name.text).map(part => part.key)
-  if keys.size < 2 { return }
-  @most_parts = max(@most_parts, keys.size)
-  @split_names[keys] = name
-}
-
-// Splits a line of notes, but not within a name on the roster, such as "Ava St. Clair".
-pub fn Roster.entries(self, line: Str) -> List<Name> {
-  var found = List<Name>()
-  for piece in line.split(',') {
-    parts = @parts_of(markup.without_list_numbers(piece, rest => @starts_with_group(rest)))
-    var at = 0
-    while at < parts.size {
-      (name, size) = @longest_name(parts[at..])
-      found.push(name)
-      at += size
-    }
-  }
-
-  found
-}
-
 // Whether a line of notes has nothing but its names, "everyone", "but" and "except".
 pub fn Roster.has_all_of(self, line: Str) -> Bool {
-  @entries(line).all(name => {
-    @has(@without_all(name).key) or entries.is_just_everyone(name.key) or is_exception(name)
+  @finder.names_in(line).all(name => {
+    @has(@without_all(name).key)
+      or entries.is_just_everyone(name.key)
+      or entries.is_exception(name.key)
   })
 }
-
-// Returns the name that those parts start with, and how many of them it has.
-fn Roster.longest_name(self, parts: [Name]) -> (Name, Size) {
-  for size in reverse 2..=min(@most_parts, parts.size) {
-    if @split_names.get(parts[..size].map(part => part.key)) is some(name) { return (name, size) }
-  }
-
-  (parts[0], 1)
-}
-
-// A part only keeps a number at its start if a group's name has that part.
-fn Roster.parts_of(self, line: Str) -> List<Name> {
-  split(line).filter_map(part => named(part, rest => {
-    @numbered.get(markup.leading_digits(rest)) is some(keys) and keys.has(entries.spelling(rest))
-  }))
-}
-
-// Splits a line of notes as usual, but gives each "but" or "except" an entry of its own.
-fn split(line: Str) -> List<Text> {
-  entries.split_keeping_numbers(line).flat_map(entry => {
-    words = unicode.words(entry)
-    words
-      .chunks_by(word => named(word, _ => false) is some(name) and is_exception(name))
-      .map(part => part.join(" "))
-  })
-}
-
-pub fn is_exception(entry: Name) -> Bool { entry.key is "but" | "except" }
 
 // A group can use names from further down, so this waits until every line has been read.
 fn Roster.link_groups(edit self, own_names: [Name]) {
@@ -181,8 +87,8 @@ fn Roster.has(self, key: Str) -> Bool { @holders.has(key) or @groups.has(key) }
 // "all Varsity" is Varsity, unless it's a name itself.
 fn Roster.without_all(self, name: Name) -> Name {
   rest = name.key.strip_prefix("all ") else return name
-  key = named(rest, numbered => @groups.has(numbered))?.key else return name
-  if @has(name.key) or not @groups.has(key) { return name }
+  key = @finder.group_in(rest) else return name
+  if @has(name.key) { return name }
   Name { text: name.text.cut(' ').1 else name.text, key }
 }
 
@@ -224,8 +130,8 @@ pub fn Roster.meant_by(self, names: [Name]) -> Set<Size> {
 // Returns the dancers that a name on the command line means, or none if it's unknown.
 pub fn Roster.look_up(self, written: Str) -> Set<Size>? {
   plain = markup.without_remarks(written)
-  name = try @read_name(plain)
-  if @means_everyone(name) and @entries(plain).size == 1 { return @everyone() }
+  name = try @finder.read_name(plain)
+  if @means_everyone(name) and @finder.names_in(plain).size == 1 { return @everyone() }
   dancers = @meant_by([name])
   if dancers.is_empty() { none } else { dancers }
 }
