@@ -1,14 +1,13 @@
 import unicode
+import ./changes
 import ./encoding
 import ./markup
 
-fn cast_of(notes: Str) -> Cast {
-  var cast = Cast {}
-  cast.add_notes(notes, none)
-  cast
-}
+fn cast_of(notes: Str) -> Cast { read(["{notes}"], none) }
 
-fn dancers(notes: Str) -> Text { cast_of(notes).dancers.map(dancer => dancer.text).join("|") }
+fn dancers(notes: Str) -> Text {
+  cast_of(notes).lineup.by_name.map(dancer => dancer.text).join("|")
+}
 
 test dancers {
   "Lights: blue\r\nDancers: Ava, Bea; Cleo & Di and Mary  Jo.\r\nEnter left" => "Ava|Bea|Cleo|Di|Mary Jo"
@@ -61,7 +60,8 @@ fn with_ava(spelling: Str, place: Size) -> List<Text> {
 }
 
 fn expect_whole_team(notes: Str) {
-  expect cast_of(notes).dancers.map(dancer => dancer.key).sorted() == ["ava lee", "bea", "cleo"]
+  expect cast_of(notes).lineup.by_name.map(dancer => dancer.key).sorted()
+    == ["ava lee", "bea", "cleo"]
   expect flagged("{notes}\nCostume: red", "Dancers: Ava Lee\nCostume: gold") == "Ava Lee"
 }
 
@@ -99,11 +99,11 @@ test "every dancer on the lines below is read, and nobody else" {
 
 test "nothing before or after a list of dancers hides them" (before: Text, after: Text) {
   list = each("Dancers: Bea, Ava", "Dancers:\n\n1. Bea\n\n2. Ava")
-  expect cast_of("{before}\n{list}\n{after}").dancers.any(dancer => dancer.key == "ava")
+  expect cast_of("{before}\n{list}\n{after}").lineup.by_name.any(dancer => dancer.key == "ava")
 }
 
 fn flagged(first: Str, second: Str) -> Text {
-  change = quick_change(cast_of(first), cast_of(second)) else return ""
+  change = changes.quick_change(cast_of(first), cast_of(second), []) else return ""
   if change.is_everyone { "everyone" } else { change.dancers.map(dancer => dancer.text).join("|") }
 }
 
@@ -194,7 +194,7 @@ test "any usual way to say the whole team counts as everyone" {
 
 test "a name or a remark that only has such a word in it isn't everyone" {
   entry = each("Allie", "Ava Fuller", "Ava - full turn", "Team captain", "Ava (all 8 counts)")
-  expect not cast_of("Dancers: {entry}").is_everyone
+  expect not cast_of("Dancers: {entry}").lineup.is_everyone()
 }
 
 test "dancers are read when their line has the costume too" {
@@ -278,7 +278,7 @@ test "what comes after a costume isn't part of it" {
   expect needs_change(notes, "Costume: red\n  Lights: blue")
 }
 
-fn is_known(list: Str) -> Bool { cast_of("Dancers: {list}").has_known_dancers() }
+fn is_known(list: Str) -> Bool { not cast_of("Dancers: {list}").lineup.is_undecided }
 
 test "an undecided entry leaves the dancers unknown, wherever it is in the list" {
   for entry in ["?", "???", "TBA", "tbc", "Tbd.", "T.B.D.", "TBD (ask Kim)", "To be  DECIDED"] {
@@ -333,7 +333,7 @@ test "an indented line with a time is an item of the list, even if it reads like
 
 test "any other colon separates names, and makes a heading" {
   entry = each("Row 1: 7", "Row 1:Bea", "Row:7")
-  expect cast_of("Dancers: {entry}").dancers.size == 2
+  expect cast_of("Dancers: {entry}").lineup.by_name.size == 2
   expect dancers("Dancers:\nAva\n{entry}\nDi") == "Ava"
 }
 
@@ -393,4 +393,23 @@ test "a costume goes on exactly if its end or the next line's margin says so" {
 
 test "a list of dancers that ends in with doesn't take in the next line" {
   expect dancers("Dancers: Ava with\nthe red chair") == "Ava with"
+}
+
+test "a name that's written in notes as it is on the roster is found" {
+  joints = ["", " ", ". ", " & ", " and ", "/", " - ", "-", " but ", " | ", "; ", " J. ", " (x) "]
+  for start in ["", "1. ", "2 ", "- ", "All ", "The whole team ", "1 2 3 4 5 "] {
+    for first in joints {
+      for second in joints {
+        written = "{start}Ava{first}Bea{second}Cleo"
+        for text in ["{written}", "Di = {written}", "{written}: Di\nDi"] {
+          team = roster.parse(text)
+          var lines = List<Text>(), outfit = Outfit {}
+          read_file("Dancers: {written}", team, edit lines, edit outfit)
+          found = team.finder.names_in(lines[0])
+          expect found is [name] and not team.means_everyone(name)
+          expect team.meant_by(found).keys() == [0]
+        }
+      }
+    }
+  }
 }

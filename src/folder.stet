@@ -4,7 +4,6 @@ import io
 import json
 import system
 import ./extensions
-import ./lineup
 import ./names
 import ./renumber
 import ./report { TrackNotes }
@@ -12,6 +11,7 @@ import ./requests
 import ./roster { Roster }
 import ./show { File, Rename, Show, Stamp, Track }
 import ./encoding
+import ./cast
 
 pub const saved_name = ".running-order.json"
 
@@ -207,19 +207,18 @@ fn read_roster(folder: io.Folder, listed: [Text]) -> Roster? {
 
 // One file that can't be read shouldn't cost her the running order, so that's part of the result.
 fn read_notes(folder: io.Folder, track: Track, team: Roster?) -> TrackNotes {
-  var notes = TrackNotes { has_files: not track.notes.is_empty() }
+  var texts = List<Text>(), unread = List<Text>()
   for file in track.notes {
     if not names.is_plain_text(file.name) { continue }
     bytes = folder.read(file.name) catch e {
-      notes.unread.push(e.unquoted())
+      unread.push(e.unquoted())
       continue
     }
 
-    notes.cast.add_notes(encoding.decode(bytes), team)
+    texts.push(encoding.decode(bytes))
   }
 
-  if team is some(known) { notes.lineup = lineup.of(known, notes.cast) }
-  notes
+  TrackNotes { has_files: not track.notes.is_empty(), cast: cast.read(texts, team), unread }
 }
 
 // A copy from a slow phone can stall for longer than the pause, and may yet use the file's name.

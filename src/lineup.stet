@@ -1,5 +1,4 @@
-// Who dances in a track, once its notes have been read against the roster.
-import ./cast { Cast, QuickChange }
+// Who dances in a track, by its list of dancers and the roster if there is one.
 import ./entries { Name, is_named }
 import ./roster { Roster }
 import ./undecided
@@ -11,28 +10,86 @@ data Line { is_everyone: Bool = false, names: List<Name> = [], excepted: List<Na
 // The same line for the Dancers column. `taken_out` are the names that took someone out.
 pub data Part { is_everyone: Bool, names: List<Name>, taken_out: List<Name> }
 
+// `by_name` are those who are only known by their names, and each is flagged as a dancer. Without a
+// roster that's all who are named. With one, it's the names that lead to nobody on it.
 pub data Lineup {
-  parts: List<Part>,
-  is_in: List<Bool>,    // for each dancer on the roster
-  unknown: List<Name>,  // These lead to no dancer, and are flagged as if each were one.
-  not_on_roster: List<Name>,
-  is_undecided: Bool,
+  parts: List<Part> = [],
+  is_in: List<Bool> = [],  // for each dancer on the roster
+  by_name: List<Name> = [],
+  not_on_roster: List<Name> = [],
+  is_nobody: Bool = false,     // The only entry is "none".
+  is_undecided: Bool = false,  // The list doesn't say who dances, or not all of them.
 }
 
 pub fn Lineup.has(self, dancer: Size) -> Bool { @is_in.get(dancer) == true }
 
-// If so, it includes any unknown name.
 pub fn Lineup.is_everyone(self) -> Bool { @parts.any(part => part.is_everyone) }
 
-spec fn Lineup.includes(self, unknown: Name) -> Bool {
-  (any part in @parts { part.is_everyone }) or is_named(@unknown, unknown.key)
+pub fn Lineup.is_whole_team(self) -> Bool { @is_everyone() and @is_in.all(is_in => is_in) }
+
+// Whether it has someone who's only known by her name. Everyone includes any such name.
+pub spec fn Lineup.includes(self, key: Text) -> Bool {
+  (any part in @parts { part.is_everyone }) or is_named(@by_name, key)
 }
 
-fn Lineup.is_whole_team(self) -> Bool { @is_everyone() and @is_in.all(is_in => is_in) }
+// An empty roster counts as none.
+pub spec fn Lineup.has_no_roster(self) -> Bool { @is_in.is_empty() }
 
-pub fn of(team: Roster, performers: Cast) -> Lineup {
-  if performers.is_nobody() { return of_lines(team, []) }
-  of_lines(team, performers.lines.map(text => read_line(team, text)))
+// What a list says by its entries alone, whatever a roster makes of them.
+data PlainList { names: List<Name> = [], is_everyone: Bool = false, has_placeholder: Bool = false }
+
+spec fn dances(list: PlainList, key: Text) -> Bool {
+  list.is_everyone or (is_named(list.names, key) and not (list.names.size == 1 and key == "none"))
+}
+
+// `lines` are those of the track's list of dancers.
+pub fn of(lines: [Text], team: Roster?) -> Lineup {
+  spec listed = read_plainly(lines)
+
+  // Without a roster it has exactly those who are listed, each as the list spells her name.
+  claim if team is none {
+    result.has_no_roster()
+      and (every key: Text { result.includes(key) == dances(listed, key) })
+      and every name in result.by_name { listed.names.has(name) }
+  }
+
+  // A list with no dancer, or an undecided one, never passes for a break.
+  claim if listed.has_placeholder or (listed.names.is_empty() and not listed.is_everyone) {
+    result.is_undecided
+  }
+
+  list = read_plainly(lines)
+  if not list.is_everyone and list.names is [only] and only.key == "none" {
+    is_in = List.filled(team?.dancers.size else 0, false)
+    return Lineup { is_in, is_nobody: true, is_undecided: list.has_placeholder }
+  }
+
+  var found = if team is some(known) {
+    of_lines(known, lines.map(text => read_line(known, text)))
+  } else {
+    whole = Part { is_everyone: list.is_everyone, names: list.names, taken_out: [] }
+    Lineup { parts: [whole], by_name: list.names }
+  }
+
+  if list.has_placeholder or (list.names.is_empty() and not list.is_everyone) {
+    found.is_undecided = true
+  }
+
+  found
+}
+
+fn read_plainly(lines: [Text]) -> PlainList {
+  var list = PlainList {}
+  for name in lines.flat_map(line => entries.plain_names(line)) {
+    if undecided.is_placeholder(name.text) { list.has_placeholder = true }
+    if entries.means_everyone(name.key) {
+      list.is_everyone = true
+    } else {
+      entries.add_new(edit list.names, name)
+    }
+  }
+
+  list
 }
 
 fn of_lines(team: Roster, lines: [Line]) -> Lineup {
@@ -60,7 +117,7 @@ fn of_lines(team: Roster, lines: [Line]) -> Lineup {
   Lineup {
     parts,
     is_in,
-    unknown: team.unknown_among(lines.flat_map(line => line.names)),
+    by_name: team.unknown_among(lines.flat_map(line => line.names)),
     not_on_roster: doubtful.filter(name => not undecided.is_placeholder(name.text)),
     is_undecided: has_only_exceptions or doubtful.any(name => undecided.is_placeholder(name.text)),
   }
@@ -106,56 +163,4 @@ fn dancers_in(team: Roster, line: Line) -> (Set<Size>, List<Name>) {
   }
 
   (named.difference(left_out), taken_out)
-}
-
-// Returns those who are in both tracks. `dancers` are the roster's.
-pub fn in_both(dancers: [Name], first: Lineup, second: Lineup) -> QuickChange? {
-  claim every dancer, name in dancers {
-    if first.has(dancer) and second.has(dancer) {
-      result is some(change) and (change.is_everyone or change.dancers.has(name))
-    }
-  }
-
-  // An unknown name is flagged like a dancer, and everyone includes it.
-  claim every name in first.unknown + second.unknown {
-    if first.includes(name) and second.includes(name) {
-      result is some(change) and (change.is_everyone or is_named(change.dancers, name.key))
-    }
-  }
-
-  // Nobody else is named, and it only says "everyone" if nobody is left out.
-  claim if result is some(change) {
-    every name in change.dancers {
-      (first.includes(name)
-          and second.includes(name)
-          and (first.unknown + second.unknown).has(name))
-        or any dancer, own in dancers { own == name and first.has(dancer) and second.has(dancer) }
-    }
-  }
-
-  claim if result is some(change) and change.is_everyone {
-    not first.is_in.has(false) and not second.is_in.has(false)
-  }
-
-  var names = List<Name>()
-  for dancer, name in dancers {
-    if first.has(dancer) and second.has(dancer) { names.push(name) }
-  }
-
-  if first.is_whole_team() and second.is_whole_team() {
-    return QuickChange { dancers: [], is_everyone: true }
-  }
-
-  names += unknown_in_both(first, second)
-  if names.is_empty() { none } else { QuickChange { dancers: names, is_everyone: false } }
-}
-
-// They're spelled and ordered as in the second track, unless that's everyone.
-fn unknown_in_both(first: Lineup, second: Lineup) -> List<Name> {
-  in_first = Set.of(first.unknown.map(name => name.key))
-  if not second.is_everyone() {
-    return second.unknown.filter(name => first.is_everyone() or in_first.has(name.key))
-  }
-
-  first.unknown + second.unknown.filter(name => first.is_everyone() and not in_first.has(name.key))
 }

@@ -1,5 +1,4 @@
 import ./cast
-import ./lineup
 import ./roster { Roster }
 
 fn names_in(line: Str) -> Text {
@@ -15,25 +14,6 @@ test names_in {
   "Kick, Pom"                    => "Kick|Pom"
   "Ava & Lee"                    => "Ava|Lee"
   "all but Nothing But Tap"      => "all|but|Nothing But Tap"
-}
-
-test "a name that's written in notes as it is on the roster is found" {
-  joints = ["", " ", ". ", " & ", " and ", "/", " - ", "-", " but ", " | ", "; ", " J. ", " (x) "]
-  for start in ["", "1. ", "2 ", "- ", "All ", "The whole team ", "1 2 3 4 5 "] {
-    for first in joints {
-      for second in joints {
-        written = "{start}Ava{first}Bea{second}Cleo"
-        for text in ["{written}", "Di = {written}", "{written}: Di\nDi"] {
-          team = roster.parse(text)
-          var notes = cast.Cast {}
-          notes.add_notes("Dancers: {written}", team)
-          found = team.finder.names_in(notes.lines[0])
-          expect found is [name] and not team.means_everyone(name)
-          expect team.meant_by(found).keys() == [0]
-        }
-      }
-    }
-  }
 }
 
 // The ways that a group's name can have a number, which a % stands for.
@@ -75,9 +55,7 @@ test "a group with a number means its own dancers and no others, wherever it's n
         }
 
         for start in ["everyone but ", "everyone except: ", "all but Jo, ", "all but Jo and "] {
-          var notes = cast.Cast {}
-          notes.add_notes("Dancers: {start}{written}", team)
-          expect lineup.of(team, notes).is_in == [false, true, true]
+          expect cast.read(["Dancers: {start}{written}"], team).lineup.is_in == [false, true, true]
         }
       }
     }

@@ -3,25 +3,19 @@ part sheets
 
 import printf
 import unicode
-import ./cast { Cast, QuickChange }
+import ./cast { Cast }
+import ./changes
 import ./costumes
 import ./entries { Name }
 import ./lineup { Lineup }
 import ./names
 import ./show { Rename, Show, Track }
 
-// What a track's notes say. `unread` has a message for each file that couldn't be read. There's a
-// lineup if there's a roster.
-pub data TrackNotes {
-  has_files: Bool,
-  cast: Cast = Cast {},
-  unread: List<Text> = [],
-  lineup: Lineup? = none,
-}
+// What a track's notes say. `unread` has a message for each file that couldn't be read.
+pub data TrackNotes { has_files: Bool, cast: Cast = Cast {}, unread: List<Text> = [] }
 
 fn TrackNotes.has_unknown_dancers(self) -> Bool {
-  is_undecided = not @cast.has_known_dancers() or @lineup?.is_undecided == true
-  @has_files and @unread.is_empty() and is_undecided
+  @has_files and @unread.is_empty() and @cast.lineup.is_undecided
 }
 
 // How every page starts, whatever its tracks are.
@@ -61,7 +55,10 @@ pub fn running_order(
     invariant every done in 1..position { appears_in(sheet, changeover(done, rows, notes, team)) }
 
     spec earlier = sheet
-    if position > 0 { sheet.add(flag(notes[position - 1], track_notes, team)) }
+    if position > 0 {
+      sheet.add(flag(notes[position - 1].cast, track_notes.cast, team))
+    }
+
     sheet.add(track_lines(position, rows, notes))
 
     prove every done in 1..position { appears_in(sheet, changeover(done, rows, notes, team)) } by {
@@ -91,7 +88,7 @@ spec fn changeover(position: Size, rows: [Text], notes: [TrackNotes], team: [Nam
   require 1 <= position < notes.size
 
   track_lines(position - 1, rows, notes).bytes
-    + flag(notes[position - 1], notes[position], team).bytes
+    + flag(notes[position - 1].cast, notes[position].cast, team).bytes
     + track_lines(position, rows, notes).bytes
 }
 
@@ -129,16 +126,13 @@ fn track_lines(position: Size, rows: [Text], notes: [TrackNotes]) -> Text {
   claim result.starts_with((position + 1).zero_pad(names.width(notes.size)).bytes + "  ")
   claim result.ends_with("\n")
 
-  // Notes that were read never pass for a break, unless they say that nobody dances.
-  claim if notes[position].has_files and notes[position].unread.is_empty() {
-    performers = notes[position].cast
-    if performers.has_undecided_dancer
-        or notes[position].lineup?.is_undecided == true
-        or (performers.dancers.is_empty() and not performers.is_everyone) {
-      result.ends_with(
-        "\n  !! Not checked: dancers unknown\n".bytes + roster_warning(notes[position]).bytes
-      )
-    }
+  // Notes that were read get a warning if they leave the dancers undecided.
+  claim if notes[position].has_files
+      and notes[position].unread.is_empty()
+      and notes[position].cast.lineup.is_undecided {
+    result.ends_with(
+      "\n  !! Not checked: dancers unknown\n".bytes + roster_warning(notes[position]).bytes
+    )
   }
 
   claim result.ends_with(roster_warning(notes[position]))
@@ -151,16 +145,14 @@ fn track_lines(position: Size, rows: [Text], notes: [TrackNotes]) -> Text {
 }
 
 fn roster_warning(notes: TrackNotes) -> Text {
-  claim if notes.lineup is some(found) {
-    every name in found.not_on_roster {
-      result.starts_with("  !! Not on the roster: ")
-        and appears_in(result, printf.replace_control_chars(name.text))
-    }
+  claim every name in notes.cast.lineup.not_on_roster {
+    result.starts_with("  !! Not on the roster: ")
+      and appears_in(result, printf.replace_control_chars(name.text))
   }
 
-  unknown = notes.lineup?.not_on_roster else return ""
+  unknown = notes.cast.lineup.not_on_roster
   if unknown.is_empty() { return "" }
-  list = listed(unknown, "")
+  list = listed(unknown)
   text = "  !! Not on the roster: {list}\n"
   prove every name in unknown { appears_in(text, printf.replace_control_chars(name.text)) } by {
     still_appears(list, printf.replace_control_chars(name.text), text, 24)
@@ -228,18 +220,7 @@ fn left_out_lines(left_out: [Text]) -> Text {
 }
 
 fn row(track: Track, notes: TrackNotes) -> List<Text> {
-  performers = notes.cast
-  dancers = if performers.is_nobody() {
-    "none"
-  } else if notes.lineup is some(found) {
-    as_written(found)
-  } else if performers.is_everyone {
-    "everyone"
-  } else {
-    listed(performers.dancers, "(none listed)")
-  }
-
-  [title(track), costume(notes), dancers]
+  [title(track), costume(notes.cast), dancers_column(notes.cast.lineup)]
 }
 
 fn title(track: Track) -> Text {
@@ -248,40 +229,36 @@ fn title(track: Track) -> Text {
 }
 
 // A name is given once, unless it's needed again to show what someone was taken out of.
-fn as_written(found: Lineup) -> Text {
+fn dancers_column(found: Lineup) -> Text {
+  if found.is_nobody { return "none" }
   if found.parts.any(part => part.is_everyone and part.taken_out.is_empty()) { return "everyone" }
   var texts = List<Text>(), given = Set<Text>()
   for part in found.parts {
-    var own = List<Name>()
-    for name in part.names { entries.add_new(edit own, name) }
     if part.taken_out.is_empty() {
-      for name in own {
-        if given.add(name.key) { texts.push(listed([name], "")) }
+      for name in part.names {
+        if given.add(name.key) { texts.push(printf.replace_control_chars(name.text)) }
       }
     } else {
-      whole = if part.is_everyone { "everyone" } else { listed(own, "") }
-      texts.push("{whole} (not {listed(part.taken_out, "")})")
+      var own = List<Name>()
+      for name in part.names { entries.add_new(edit own, name) }
+      whole = if part.is_everyone { "everyone" } else { listed(own) }
+      texts.push("{whole} (not {listed(part.taken_out)})")
     }
   }
 
   if texts.is_empty() { "(none listed)" } else { texts.join(", ") }
 }
 
-// Whether a dancer on the roster may have to change. The page and her sheet both answer to this.
-spec fn has_to_change(dancer: Size, first: TrackNotes, second: TrackNotes) -> Bool {
-  first.has(dancer)
-    and second.has(dancer)
-    and not costumes.keeps_costume(first.cast.outfit, second.cast.outfit)
-}
-
 // Returns the line that goes between two tracks, or nothing if nobody has to change.
-fn flag(first: TrackNotes, second: TrackNotes, team: [Name]) -> Text {
+fn flag(first: Cast, second: Cast, team: [Name]) -> Text {
   // Without a roster, it names each dancer who may have to change, or else says "everyone".
   claim every key: Text {
-    if first.lineup is none and cast.may_have_to_change(first.cast, second.cast, key) {
+    if first.lineup.has_no_roster()
+        and second.lineup.has_no_roster()
+        and changes.has_to_change_by_name(key, first, second) {
       result.starts_with("  !! Quick change for everyone:")
         or (result.starts_with("  !! Quick change for ")
-          and any dancer in first.cast.dancers + second.cast.dancers {
+          and any dancer in first.lineup.by_name + second.lineup.by_name {
             dancer.key == key and appears_in(result, printf.replace_control_chars(dancer.text))
           })
     }
@@ -289,15 +266,15 @@ fn flag(first: TrackNotes, second: TrackNotes, team: [Name]) -> Text {
 
   // With one, it gives the name that starts her line.
   claim every dancer, name in team {
-    if has_to_change(dancer, first, second) {
+    if changes.has_to_change(dancer, first, second) {
       result.starts_with("  !! Quick change for everyone:")
         or (result.starts_with("  !! Quick change for ")
           and appears_in(result, printf.replace_control_chars(name.text)))
     }
   }
 
-  change = quick_change(first, second, team) else return ""
-  dancers = if change.is_everyone { "everyone" } else { listed(change.dancers, "") }
+  change = changes.quick_change(first, second, team) else return ""
+  dancers = if change.is_everyone { "everyone" } else { listed(change.dancers) }
   text = "  !! Quick change for {dancers}: {costume(first)} -> {costume(second)}\n"
   prove every dancer in change.dancers {
     change.is_everyone or appears_in(text, printf.replace_control_chars(dancer.text))
@@ -310,26 +287,18 @@ fn flag(first: TrackNotes, second: TrackNotes, team: [Name]) -> Text {
   text
 }
 
-fn quick_change(first: TrackNotes, second: TrackNotes, team: [Name]) -> QuickChange? {
-  claim result is none or not costumes.keeps_costume(first.cast.outfit, second.cast.outfit)
-
-  if first.lineup is some(leaving) and second.lineup is some(entering) {
-    if costumes.has_same_costume(first.cast.outfit, second.cast.outfit) { return none }
-    return lineup.in_both(team, leaving, entering)
+fn costume(performers: Cast) -> Text {
+  worn = performers.outfit.costumes
+  if worn.is_empty() {
+    "?"
+  } else {
+    printf.replace_control_chars(worn.map(one => one.text).join(", "))
   }
-
-  cast.quick_change(first.cast, second.cast)
 }
 
-fn costume(notes: TrackNotes) -> Text {
-  if notes.cast.outfit.costumes.is_empty() { return "?" }
-  printf.replace_control_chars(notes.cast.outfit.costumes.map(worn => worn.text).join(", "))
-}
-
-fn listed(items: [Name], if_empty: Str) -> Text {
+fn listed(items: [Name]) -> Text {
   claim every item in items { appears_in(result, printf.replace_control_chars(item.text)) }
 
-  if items.is_empty() { return if_empty }
   var text = ""
   for index, item in items {
     spec earlier = text

@@ -20,7 +20,7 @@ fn TrackNotes.has_warning(self) -> Bool {
   not @unread.is_empty() or @has_unknown_dancers() or not roster_warning(self).is_empty()
 }
 
-fn TrackNotes.has(self, dancer: Size) -> Bool { @lineup is some(found) and found.has(dancer) }
+fn TrackNotes.has(self, dancer: Size) -> Bool { @cast.lineup.has(dancer) }
 
 // One of a dancer's tracks, and whether she has to change just before it.
 data Turn { position: Size, is_quick_change: Bool }
@@ -35,7 +35,11 @@ fn turns_of(dancer: Size, notes: [TrackNotes]) -> List<Turn> {
     turn.position < notes.size
       and turn.is_quick_change
         == (turn.position > 0
-          and has_to_change(dancer, notes[turn.position - 1], notes[turn.position]))
+          and changes.has_to_change(
+            dancer,
+            notes[turn.position - 1].cast,
+            notes[turn.position].cast,
+          ))
   }
 
   var turns = List<Turn>()
@@ -54,9 +58,9 @@ fn sheet(show: Show, notes: [TrackNotes], name: Name, dancer: Size) -> Text {
   turns = turns_of(dancer, notes)
   var text = line(name.text)
   for turn in turns {
-    worn = costume(notes[turn.position])
+    worn = costume(notes[turn.position].cast)
     if turn.is_quick_change {
-      text.add("  !! Quick change: {costume(notes[turn.position - 1])} -> {worn}\n")
+      text.add("  !! Quick change: {costume(notes[turn.position - 1].cast)} -> {worn}\n")
     }
 
     number = names.numbered(turn.position, notes.size, "")
