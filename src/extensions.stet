@@ -1,6 +1,6 @@
 // Finds the tracks that she has renamed without their extension, such as "4b" or "4b Tango". No
 // name says that such a file is a track, so it has to be the very file that was saved as one.
-import ./names { Parts, TrackExtension }
+import ./names { Numbering, Parts, TrackExtension }
 import ./recognize
 import ./show { File, Show, Stamp, Track }
 
@@ -28,7 +28,7 @@ pub fn restore(saved: Show, listed: [File]) -> List<File> {
   claim every index, file in listed {
     every position, track in saved.tracks {
       if is_plainly_track(saved, position, listed, index)
-          and as_track(file, track, saved.tracks.size) is some(restored) {
+          and as_track(file, track, Numbering(saved.tracks.size)) is some(restored) {
         result.has(restored)
       }
     }
@@ -43,7 +43,7 @@ pub fn restore(saved: Show, listed: [File]) -> List<File> {
 
   // Such a file is only a copy or a hard link if another is likelier to be the track.
   known = saved.tracks.map(track => track.file)
-  positions = recognize.pair(known, found, max(found.size, known.size))
+  positions = recognize.pair(known, found, saved.numbering_with(found))
   prove every index, file in listed {
     every position in 0..known.size {
       every at, other in found {
@@ -60,14 +60,14 @@ pub fn restore(saved: Show, listed: [File]) -> List<File> {
     invariant every done in 0..index {
       if positions[done] is some(at)
           and found[done].stamp == known[at].stamp
-          and as_track(found[done], saved.tracks[at], known.size) is some(restored) {
+          and as_track(found[done], saved.tracks[at], saved.numbering()) is some(restored) {
         files.has(restored)
       }
     }
 
     track = saved.tracks[positions[index] else continue]
     if identity(file, has_inodes) != identity(track.file, has_inodes) { continue }
-    files.push(as_track(file, track, known.size) else continue)
+    files.push(as_track(file, track, saved.numbering()) else continue)
   }
 
   files
@@ -83,7 +83,7 @@ fn possible_tracks(saved: Show, listed: [File], has_inodes: Bool) -> List<File> 
   claim if listed.all_distinct(file => file.name) { result.all_distinct(file => file.name) }
   claim every file in listed {
     every track in saved.tracks {
-      if could_be(saved, file, track) and as_track(file, track, saved.tracks.size) is not none {
+      if could_be(saved, file, track) and as_track(file, track, saved.numbering()) is not none {
         any other in result { is_same(other, file) and other.lost_extension is not none }
       }
     }
@@ -99,7 +99,7 @@ fn possible_tracks(saved: Show, listed: [File], has_inodes: Bool) -> List<File> 
 
     invariant every done in listed[..index] {
       every track in saved.tracks {
-        if could_be(saved, done, track) and as_track(done, track, saved.tracks.size) is not none {
+        if could_be(saved, done, track) and as_track(done, track, saved.numbering()) is not none {
           any other in found { is_same(other, done) and other.lost_extension is not none }
         }
       }
@@ -119,7 +119,7 @@ fn possible_tracks(saved: Show, listed: [File], has_inodes: Bool) -> List<File> 
         if file.stamp == track.file.stamp { alike.has(track) }
       }
 
-      if as_any_of(file, alike, saved.tracks.size) is some(restored) { found.push(restored) }
+      if as_any_of(file, alike, saved.numbering()) is some(restored) { found.push(restored) }
     }
   }
 
@@ -164,15 +164,15 @@ fn identity(file: File, has_inodes: Bool) -> Stamp {
 }
 
 // Returns what `as_track` does for the first of them that fits.
-fn as_any_of(file: File, tracks: [Track], track_count: Size) -> File? {
+fn as_any_of(file: File, tracks: [Track], numbering: Numbering) -> File? {
   claim if result is some(restored) {
     is_same(restored, file) and restored.lost_extension is not none
   } else {
-    every track in tracks { as_track(file, track, track_count) is none }
+    every track in tracks { as_track(file, track, numbering) is none }
   }
 
   for track in tracks {
-    if as_track(file, track, track_count) is some(restored) { return restored }
+    if as_track(file, track, numbering) is some(restored) { return restored }
   }
 
   none
@@ -180,7 +180,7 @@ fn as_any_of(file: File, tracks: [Track], track_count: Size) -> File? {
 
 // Returns the file with that track's extension, if its name is a number, alone or with that track's
 // title.
-fn as_track(file: File, track: Track, track_count: Size) -> File? {
+fn as_track(file: File, track: Track, numbering: Numbering) -> File? {
   claim result is none or names.kind_of(file.name) is none
 
   // It takes any number alone, and gives it that track's extension.
@@ -188,7 +188,7 @@ fn as_track(file: File, track: Track, track_count: Size) -> File? {
     restored = File { ..file, lost_extension: lost }
     if has_extension(track, lost)
         and names.kind_of(file.name) is none
-        and names.parse(restored.full_name(), track_count) is Parts { label: some(_), title: "" } {
+        and names.parse(restored.full_name(), numbering) is Parts { label: some(_), title: "" } {
       result == restored
     }
   }
@@ -201,7 +201,7 @@ fn as_track(file: File, track: Track, track_count: Size) -> File? {
 
   if file.name == track.file.name { return restored }
 
-  parts = names.parse(restored.full_name(), track_count)
+  parts = names.parse(restored.full_name(), numbering)
   title = names.title_key(parts.title)
   is_own = title is none or title == names.title_key(track.title)
   if parts.label is not none and is_own { restored } else { none }

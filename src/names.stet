@@ -60,24 +60,34 @@ pub fn is_plain_text(name: Str) -> Bool { extension(name).lower_ascii() is ".md"
 // How many digits the numbers of a show have. They all have as many, so that they sort as text.
 pub fn width(track_count: Size) -> Size { max(2, "{track_count}".size) }
 
-// Splits a name in a show of that many tracks. Four digits are a year, as in "1999.mp3", unless the
+// Which digits at the start of a name are a number. Four are a year, as in "1999.mp3", unless the
 // show is long enough to need them.
-pub fn parse(name: Str, track_count: Size) -> Parts {
-  text = stem(name)
-  split_label(text, max(3, width(track_count))) else Parts { label: none, title: " {text}" }
+pub data Numbering { max_digits: Size }
+
+const max_digits_below_year = 3
+
+pub fn Numbering.new(track_count: Size) -> Numbering {
+  Numbering { max_digits: max(max_digits_below_year, width(track_count)) }
 }
 
-pub fn label_of(name: Str, track_count: Size) -> Label? { parse(name, track_count).label }
+pub fn Numbering.counts_years(self) -> Bool { @max_digits > max_digits_below_year }
+
+pub fn parse(name: Str, numbering: Numbering) -> Parts {
+  text = stem(name)
+  split_label(text, numbering.max_digits) else Parts { label: none, title: " {text}" }
+}
+
+pub fn label_of(name: Str, numbering: Numbering) -> Label? { parse(name, numbering).label }
 
 // Whether a name has a number as a track's would, though it may have no extension.
-pub fn has_number(name: Str, track_count: Size) -> Bool {
+pub fn has_number(name: Str, numbering: Numbering) -> Bool {
   // The last dot of "01.09.2027 rehearsal" doesn't start one.
   ending = extension(name)
   has_extension = not ending.has(' ') and ending.bytes.any(byte => byte.is_letter())
-  label_of(if has_extension { "{name}" } else { "{name}." }, track_count) is not none
+  label_of(if has_extension { "{name}" } else { "{name}." }, numbering) is not none
 }
 
-// A quick test, which doesn't need the size of the show.
+// A quick test, which doesn't need the show's numbering.
 pub fn may_have_number(name: Str) -> Bool { name.skip(0, digits) > 0 }
 
 fn split_label(text: Str, max_digits: Size) -> Parts? {

@@ -1,5 +1,5 @@
 fn split(name: Str) -> Text {
-  parts = parse(name, 20)
+  parts = parse(name, Numbering(20))
   label = parts.label.map(found => "{found.number}{found.suffix}") else "none"
   "{label}|{parts.title}"
 }
@@ -22,8 +22,8 @@ test split {
   "4é.mp3"                   => "none| 4é"
 }
 
-expect parse("1999.mp3", 2000).label == Label { number: 1999 }
-expect parse("99999999999999999999 Tango.mp3", 20).label is none
+expect parse("1999.mp3", Numbering(2000)).label == Label { number: 1999 }
+expect parse("99999999999999999999 Tango.mp3", Numbering(20)).label is none
 
 test kind_of {
   "04 Tango.MP3"      => :track
@@ -48,12 +48,12 @@ test "a numbered or parked name reads back with its number and its title" (
   position: u16,
   later: u16,
 ) {
-  title = parse("{each("", "{number}", "4b", "4.5")}{rest}.mp3", 20).title
+  title = parse("{each("", "{number}", "4b", "4.5")}{rest}.mp3", Numbering(20)).title
   count = Int(position) + 1 + later
   name = "{numbered(position, count, title)}.mp3"
   expected = Parts { label: Label { number: Int(position) + 1 }, title }
-  expect parse(name, count) == expected
-  expect parse(parked(name, 2), count) == expected
+  expect parse(name, Numbering(count)) == expected
+  expect parse(parked(name, 2), Numbering(count)) == expected
 }
 
 test "filename order is the order of the numbers, whatever the titles" {

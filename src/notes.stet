@@ -2,7 +2,7 @@
 // track, unless a new cut of it brings its own. Only the others are matched by name.
 part notes_rules
 
-import ./names
+import ./names { Numbering }
 import ./recognize
 import ./show { File, Show, Track }
 
@@ -39,7 +39,7 @@ pub fn attach(
   positions: [Size?],
   saved: Show,
   found: [File],
-  track_count: Size,
+  numbering: Numbering,
 ) -> List<File> {
   proved require positions.size == tracks.size and every track in tracks { track.notes.is_empty() }
   proved require has_no_repeats(positions)
@@ -65,8 +65,8 @@ pub fn attach(
     Owner { now: tracks[owner], before: positions[owner].map(at => saved.tracks[at].file) }
   })
 
-  statuses = read_statuses(owners, positions, saved, found, track_count)
-  holders = choose_holders(owners, statuses, found, track_count)
+  statuses = read_statuses(owners, positions, saved, found, numbering)
+  holders = choose_holders(owners, statuses, found, numbering)
   hand_out(edit tracks, holders, statuses, found)
 }
 
@@ -75,7 +75,7 @@ fn read_statuses(
   positions: [Size?],
   saved: Show,
   found: [File],
-  track_count: Size,
+  numbering: Numbering,
 ) -> List<Status> {
   proved require has_no_repeats(positions) and owners.size == positions.size
   claim result.size == found.size
@@ -84,7 +84,7 @@ fn read_statuses(
 
   owner_at = owners_by_position(positions)
   known = known_notes(saved)
-  pairs = recognize.pair(known.map(notes => notes.file), found, track_count)
+  pairs = recognize.pair(known.map(notes => notes.file), found, numbering)
   new_cuts = index_by(owners.map(owner => if owner.is_new_cut() { owner.key(:name) } else { none }))
   var statuses = List<Status>()
   for index, file in found {
@@ -92,7 +92,7 @@ fn read_statuses(
 
     cut: Size? = if new_cuts.get(stem_key(file)) is some([only]) { only } else { none }
     status: Status = if pairs[index] is some(at) {
-      status_of(file, known[at], owner_at, owners, cut, track_count)
+      status_of(file, known[at], owner_at, owners, cut, numbering)
     } else {
       status_of_new(cut)
     }
@@ -149,7 +149,7 @@ fn status_of(
   owner_at: Map<Size, Size>,
   owners: [Owner],
   cut: Size?,
-  track_count: Size,
+  numbering: Numbering,
 ) -> Status {
   is_renamed = not known.file.is_known_as(file.name)
   if known.position is some(position) and owner_at.get(position) is some(owner) {
@@ -164,7 +164,7 @@ fn status_of(
   is_rewritten = not file.has_contents_of(known.file)
   if is_renamed or (is_rewritten and cut is not none) { return status_of_new(cut) }
   if known.position is not none {
-    return if title_key(file, track_count) is none { :left_behind } else { :stray }
+    return if title_key(file, numbering) is none { :left_behind } else { :stray }
   }
 
   if known.file.is_left_behind and not is_rewritten { :left_behind } else { :stray }
@@ -179,7 +179,7 @@ fn choose_holders(
   owners: [Owner],
   statuses: [Status],
   found: [File],
-  track_count: Size,
+  numbering: Numbering,
 ) -> List<Size?> {
   proved require statuses.size == found.size
   proved require every index, status in statuses { fits_owner(status, found[index], owners) }
@@ -191,7 +191,7 @@ fn choose_holders(
     if holder is some(owner) {
       owner < owners.size
         and (statuses[index] is :kept(own) | :brought(own) | :following(own) and own == owner
-          or is_only_match(owners, owner, found[index], statuses[index], track_count))
+          or is_only_match(owners, owner, found[index], statuses[index], numbering))
     }
   }
 
@@ -200,7 +200,7 @@ fn choose_holders(
   deal.give(statuses.map(status => if status is :brought(owner) { owner } else { none }), found)
   deal.give(statuses.map(status => if status is :kept(owner) { owner } else { none }), found)
   deal.give(statuses.map(status => if status is :following(owner) { owner } else { none }), found)
-  for way in Match.all { deal.adopt(way, owners, statuses, found, track_count) }
+  for way in Match.all { deal.adopt(way, owners, statuses, found, numbering) }
   deal.holders
 }
 
@@ -232,7 +232,7 @@ fn Deal.adopt(
   owners: [Owner],
   statuses: [Status],
   found: [File],
-  track_count: Size,
+  numbering: Numbering,
 ) {
   proved require statuses.size == found.size and @holders.size == found.size
   claim @holders.size == found.size
@@ -241,13 +241,13 @@ fn Deal.adopt(
       or (statuses[index] is :fresh | :stray
         and holder is some(owner)
         and owner < owners.size
-        and is_only_match(owners, owner, found[index], statuses[index], track_count))
+        and is_only_match(owners, owner, found[index], statuses[index], numbering))
   }
 
   owners_by_key = index_by(owners.map(owner => owner.key(way)))
   for index, file in found {
     if @holders[index] is not none or statuses[index] is not :fresh | :stray { continue }
-    key = notes_key(file, way, track_count) else continue
+    key = notes_key(file, way, numbering) else continue
     matching = owners_by_key.get(key) else continue
     kind = extension_key(file)
     willing = matching.filter(owner => owners[owner].may_adopt(statuses[index], way))
@@ -324,8 +324,8 @@ fn Owner.key(self, way: Match) -> Text? {
   }
 }
 
-fn notes_key(file: File, way: Match, track_count: Size) -> Text? {
-  if way is :title { title_key(file, track_count) } else { stem_key(file) }
+fn notes_key(file: File, way: Match, numbering: Numbering) -> Text? {
+  if way is :title { title_key(file, numbering) } else { stem_key(file) }
 }
 
 // It takes something that she did to bring a track and notes together. A name that the watcher gave
@@ -339,6 +339,6 @@ fn stem_key(file: File) -> Text { names.key(names.stem(file.full_name())) }
 
 fn extension_key(file: File) -> Text { names.key(names.extension(file.name)) }
 
-fn title_key(file: File, track_count: Size) -> Text? {
-  names.title_key(names.parse(file.name, track_count).title)
+fn title_key(file: File, numbering: Numbering) -> Text? {
+  names.title_key(names.parse(file.name, numbering).title)
 }

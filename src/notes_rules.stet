@@ -141,11 +141,11 @@ spec fn is_only_match(
   owner: Int,
   file: File,
   status: Status,
-  track_count: Size,
+  numbering: Numbering,
 ) -> Bool {
   opaque
   any way: Match {
-    notes_key(file, way, track_count) is some(key) and every other, track in owners {
+    notes_key(file, way, numbering) is some(key) and every other, track in owners {
       (track.key(way) == key and track.may_adopt(status, way)) == (other == owner)
     }
   }

@@ -1,4 +1,4 @@
-fn label_of(text: Str) -> Label? { names.parse("{text}.mp3", 9).label }
+fn label_of(text: Str) -> Label? { names.parse("{text}.mp3", names.Numbering(9)).label }
 
 // Applies changes to the show ABCDEF. "C=5" renames a track, "N=2" drops in a new one, "N=" drops
 // it in without a number, and "C=gone" deletes one.

@@ -1,6 +1,6 @@
 // Tells which of the files in the folder are ones that were there before, whatever they're called.
 import system { FileTime }
-import ./names
+import ./names { Numbering }
 import ./show { File, Stamp }
 
 type Clue =
@@ -55,7 +55,7 @@ spec fn is_edit(known: [File], original: File, found: File) -> Bool {
 
 // Returns, for each file that was found, its index in `known`, or none if it's new. A clue only
 // counts if it fits exactly one file on each side.
-pub fn pair(known: [File], found: [File], track_count: Size) -> List<Size?> {
+pub fn pair(known: [File], found: [File], numbering: Numbering) -> List<Size?> {
   claim result.size == found.size
   claim every at in result {
     if at is some(k) { k < known.size }
@@ -84,35 +84,35 @@ pub fn pair(known: [File], found: [File], track_count: Size) -> List<Size?> {
 
   // The surest clue comes first. A copy can have the size, the time and the title of its original,
   // so where inodes last they count for more.
-  inodes = judge_inodes(:contents, known, found, track_count)
-  pairing.follow(:same_file_and_name, known, found, track_count)
-  pairing.follow(:same_file_and_next_name, known, found, track_count)
+  inodes = judge_inodes(known, found, file => contents_mark(file))
+  pairing.follow(:same_file_and_name, known, found, numbering)
+  pairing.follow(:same_file_and_next_name, known, found, numbering)
   if inodes is :kept {
-    pairing.follow(:same_file, known, found, track_count)
-    pairing.follow_edits(known, found, track_count)
+    pairing.follow(:same_file, known, found, numbering)
+    pairing.follow_edits(known, found, numbering)
   }
 
-  pairing.follow(:contents_and_title, known, found, track_count)
-  if inodes is not :dealt_again { pairing.follow(:same_file, known, found, track_count) }
-  pairing.follow(:contents, known, found, track_count)
-  pairing.follow(:next_name, known, found, track_count)
-  pairing.follow(:name, known, found, track_count)
+  pairing.follow(:contents_and_title, known, found, numbering)
+  if inodes is not :dealt_again { pairing.follow(:same_file, known, found, numbering) }
+  pairing.follow(:contents, known, found, numbering)
+  pairing.follow(:next_name, known, found, numbering)
+  pairing.follow(:name, known, found, numbering)
 
   // Hard links share a stamp, so they get another turn once those that kept their names are paired.
-  pairing.follow(:same_file, known, found, track_count)
-  pairing.follow(:title, known, found, track_count)
+  pairing.follow(:same_file, known, found, numbering)
+  pairing.follow(:title, known, found, numbering)
   pairing.of_found
 }
 
 // Whether most of the files that are just as they were have the inodes that they had.
 pub fn keeps_inodes(known: [File], found: [File]) -> Bool {
-  judge_inodes(:name, known, found, 0) is :kept
+  judge_inodes(known, found, file => Mark { text: file.name }) is :kept
 }
 
-// Goes by most of the files that can be told by that clue alone, and that have their size and time.
-fn judge_inodes(clue: Clue, known: [File], found: [File], track_count: Size) -> Inodes {
+// Goes by most of the files that can be told by that mark alone, and that have their size and time.
+fn judge_inodes(known: [File], found: [File], mark: fn(File) -> Mark?) -> Inodes {
   var pairing = Pairing.new(known.size, found.size), votes = 0
-  pairing.follow(clue, known, found, track_count)
+  pairing.match_marks(known.map(mark), found.map(mark))
   for index, file in found {
     at = pairing.of_found[index] else continue
     if not file.has_contents_of(known[at]) { continue }
@@ -140,7 +140,7 @@ spec fn fits(clue: Clue, known: File, found: File) -> Bool {
   }
 }
 
-fn Pairing.follow(edit self, clue: Clue, known: [File], found: [File], track_count: Size) {
+fn Pairing.follow(edit self, clue: Clue, known: [File], found: [File], numbering: Numbering) {
   proved require @of_known.size == known.size and @of_found.size == found.size
   claim @of_known.size == known.size and @of_found.size == found.size
   claim every index, at in old @of_found { at is none or @of_found[index] == at }
@@ -162,14 +162,14 @@ fn Pairing.follow(edit self, clue: Clue, known: [File], found: [File], track_cou
     }
   }
 
-  known_marks = marks(clue, known, @of_known, true, track_count)
-  found_marks = marks(clue, found, @of_found, false, track_count)
+  known_marks = marks(clue, known, @of_known, true, numbering)
+  found_marks = marks(clue, found, @of_found, false, numbering)
   @match_marks(known_marks, found_marks)
 }
 
 // Pairs the files that were edited where they are. One with another's contents wasn't, since a
 // stick may give it the inode that went with its new name.
-fn Pairing.follow_edits(edit self, known: [File], found: [File], track_count: Size) {
+fn Pairing.follow_edits(edit self, known: [File], found: [File], numbering: Numbering) {
   proved require @of_known.size == known.size and @of_found.size == found.size
   claim @of_known.size == known.size and @of_found.size == found.size
   claim every index, at in old @of_found { at is none or @of_found[index] == at }
@@ -180,11 +180,11 @@ fn Pairing.follow_edits(edit self, known: [File], found: [File], track_count: Si
   }
 
   contents = Set.of(known.map(file => (file.stamp.size, file.stamp.modified)))
-  known_marks = marks(:inode_and_name, known, @of_known, true, track_count)
+  known_marks = marks(:inode_and_name, known, @of_known, true, numbering)
   found_marks = List.filled_by(found.size, index => {
     file = found[index]
     if contents.has((file.stamp.size, file.stamp.modified)) { return none }
-    mark_of(:inode_and_name, file, false, track_count)
+    mark_of(:inode_and_name, file, false, numbering)
   })
 
   @match_marks(known_marks, found_marks)
@@ -261,28 +261,24 @@ fn marks(
   files: [File],
   pairs: [Size?],
   is_known: Bool,
-  track_count: Size,
+  numbering: Numbering,
 ) -> List<Mark?> {
   proved require pairs.size == files.size
   claim result.size == files.size
   claim every index, mark in result {
     mark
-      == if pairs[index] is none {
-        mark_of(clue, files[index], is_known, track_count)
-      } else {
-        none
-      }
+      == if pairs[index] is none { mark_of(clue, files[index], is_known, numbering) } else { none }
   }
 
   var all = List<Mark?>()
   for index, file in files {
-    all.push(if pairs[index] is none { mark_of(clue, file, is_known, track_count) } else { none })
+    all.push(if pairs[index] is none { mark_of(clue, file, is_known, numbering) } else { none })
   }
 
   all
 }
 
-fn mark_of(clue: Clue, file: File, is_known: Bool, track_count: Size) -> Mark? {
+fn mark_of(clue: Clue, file: File, is_known: Bool, numbering: Numbering) -> Mark? {
   Stamp { inode, size, modified } = file.stamp
   name: Text = if is_known and clue is :same_file_and_next_name | :next_name {
     try file.next
@@ -292,17 +288,21 @@ fn mark_of(clue: Clue, file: File, is_known: Bool, track_count: Size) -> Mark? {
 
   match clue {
     :same_file_and_name | :same_file_and_next_name => Mark { size, modified, inode, text: name }
-    :contents_and_title => Mark { size, modified, text: try title_key(file, track_count) }
+    :contents_and_title => Mark { size, modified, text: try title_key(file, numbering) }
     :same_file => Mark { size, modified, inode }
     :inode_and_name => Mark { inode, text: name }
-    :contents => Mark { size, modified }
+    :contents => contents_mark(file)
     :next_name | :name => Mark { text: name }
-    :title => Mark { text: try title_key(file, track_count) }
+    :title => Mark { text: try title_key(file, numbering) }
   }
 }
 
+fn contents_mark(file: File) -> Mark {
+  Mark { size: file.stamp.size, modified: file.stamp.modified }
+}
+
 // A track that was saved as a number alone has its title in the name that was planned for it.
-fn title_key(file: File, track_count: Size) -> Text? {
-  names.title_key(names.parse(file.full_name(), track_count).title)
-    else names.title_key(names.parse(try file.next, track_count).title)
+fn title_key(file: File, numbering: Numbering) -> Text? {
+  names.title_key(names.parse(file.full_name(), numbering).title)
+    else names.title_key(names.parse(try file.next, numbering).title)
 }

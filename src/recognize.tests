@@ -3,7 +3,7 @@ fn file(name: Str, inode: Int, written: Int) -> File {
 }
 
 fn paired(known: [File], found: [File]) -> Text {
-  pair(known, found, 9).map(index => index.map(at => "{at}") else "new").join(" ")
+  pair(known, found, Numbering(9)).map(index => index.map(at => "{at}") else "new").join(" ")
 }
 
 test "a renamed file is recognized, even under the name that another had" {
@@ -60,7 +60,7 @@ type Few = Int where 0 <= it <= 2
 test "no file is taken for two" (before: List<(Few, Few, Few)>, now: List<(Few, Few, Few)>) {
   known = before.map(((name, inode, written)) => file("{name} {inode}.mp3", inode, written))
   found = now.map(((name, inode, written)) => file("{name} {written}.mp3", inode, written))
-  indexes = pair(known, found, 9).filter_map(index => index)
+  indexes = pair(known, found, Numbering(9)).filter_map(index => index)
   expect Set.of(indexes).size == indexes.size
 }
 

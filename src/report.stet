@@ -43,9 +43,7 @@ pub fn running_order(
 
   // Each of the others that has a number is named, unless it's a track in the show.
   claim every name in others {
-    if names.has_number(name, show.tracks.size) and not is_track(show, name) {
-      appears_in(result, left_out_line(name))
-    }
+    if is_left_out(show, name) { appears_in(result, left_out_line(name)) }
   }
 
   rows = table_rows(show, notes)
@@ -73,9 +71,7 @@ pub fn running_order(
   ending = footnotes(show, others, unread_roster)
   page = sheet + ending
   prove every name in others {
-    if names.has_number(name, show.tracks.size) and not is_track(show, name) {
-      appears_in(page, left_out_line(name))
-    }
+    if is_left_out(show, name) { appears_in(page, left_out_line(name)) }
   } by {
     still_appears(ending, left_out_line(name), page, sheet.size)
   }
@@ -161,17 +157,16 @@ fn roster_warning(notes: TrackNotes) -> Text {
   text
 }
 
-spec fn is_track(show: Show, name: Text) -> Bool {
-  any track in show.tracks { track.file.name == name }
+spec fn is_left_out(show: Show, name: Text) -> Bool {
+  names.has_number(name, names.Numbering(show.tracks.size))
+    and every track in show.tracks { track.file.name != name }
 }
 
 fn left_out_line(name: Str) -> Text { line("Not in the running order: {name}") }
 
 fn footnotes(show: Show, others: [Text], unread_roster: Text?) -> Text {
   claim every name in others {
-    if names.has_number(name, show.tracks.size) and not is_track(show, name) {
-      appears_in(result, left_out_line(name))
-    }
+    if is_left_out(show, name) { appears_in(result, left_out_line(name)) }
   }
 
   var sheet = ""
@@ -180,7 +175,7 @@ fn footnotes(show: Show, others: [Text], unread_roster: Text?) -> Text {
 
   track_names = Set.of(show.tracks.map(track => track.file.name))
   left_out =
-    others.filter(name => names.has_number(name, show.tracks.size) and not track_names.has(name))
+    others.filter(name => names.has_number(name, show.numbering()) and not track_names.has(name))
   spec start = sheet.size
   lines = left_out_lines(left_out)
   sheet.add(lines)
@@ -197,10 +192,10 @@ fn footnotes(show: Show, others: [Text], unread_roster: Text?) -> Text {
 
 // Notes that never had a number may be about anything, so they aren't worth a warning.
 fn left_over_lines(show: Show) -> Text {
-  track_count = show.most_tracks else show.tracks.size
+  numbering = show.numbering_of_strays()
   show.strays
     .map(stray => stray.name)
-    .filter(name => names.label_of(names.before_set_aside(name), track_count) is not none)
+    .filter(name => names.label_of(names.before_set_aside(name), numbering) is not none)
     .sorted()  // Setting notes aside changes their place.
     .map(name => line("Notes without a track: {name}"))
     .join("")

@@ -27,7 +27,7 @@ spec fn keeps_untouched_order(saved: Show, found: [File], tracks: [Track]) -> Bo
   }
 }
 
-spec fn makes_moves(saved: Show, found: [File], tracks: [Track], count: Size) -> Bool {
+spec fn makes_moves(saved: Show, found: [File], tracks: [Track], numbering: Numbering) -> Bool {
   every i in 0..tracks.size {
     every j in 0..tracks.size {
       if i != j
@@ -36,7 +36,7 @@ spec fn makes_moves(saved: Show, found: [File], tracks: [Track], count: Size) ->
         every from in 0..saved.tracks.size {
           every position in 0..saved.tracks.size {
             if from != position
-                and new_label(saved, from, found, moved, count) is some(typed)
+                and new_label(saved, from, found, moved, numbering) is some(typed)
                 and is_untouched(saved, position, found, other) {
               (i > j) == belongs_after(from + 1, typed, position + 1)
             }
@@ -61,7 +61,13 @@ spec fn is_untouched(saved: Show, position: Int, found: [File], index: Int) -> B
 
 // The label that she typed, if `found[index]` is that track and she has only renamed it, to a label
 // that it didn't have.
-spec fn new_label(saved: Show, position: Int, found: [File], index: Int, count: Size) -> Label? {
+spec fn new_label(
+  saved: Show,
+  position: Int,
+  found: [File],
+  index: Int,
+  numbering: Numbering,
+) -> Label? {
   opaque
   known = saved.tracks.map(track => track.file)
   if not recognize.is_only_renamed(known, position, found, index) { return none }
@@ -69,17 +75,23 @@ spec fn new_label(saved: Show, position: Int, found: [File], index: Int, count: 
     return none
   }
 
-  typed = names.label_of(found[index].full_name(), count)
-  if typed == names.label_of(known[position].full_name(), count) { none } else { typed }
+  typed = names.label_of(found[index].full_name(), numbering)
+  if typed == names.label_of(known[position].full_name(), numbering) { none } else { typed }
 }
 
 // Whether `found[index]` loses nothing by having that title, if it's a track that she only renamed.
-spec fn keeps_title(saved: Show, found: [File], index: Int, title: Str, count: Size) -> Bool {
+spec fn keeps_title(
+  saved: Show,
+  found: [File],
+  index: Int,
+  title: Str,
+  numbering: Numbering,
+) -> Bool {
   every position, known in saved.tracks {
     if recognize.is_only_renamed(saved.tracks.map(track => track.file), position, found, index) {
       (names.bare_title(known.title).is_empty() or not names.bare_title(title).is_empty())
         and if found[index].lost_extension is not none
-            or names.parse(found[index].full_name(), count).title.is_empty() {
+            or names.parse(found[index].full_name(), numbering).title.is_empty() {
               title == known.title
             }
     }
@@ -92,12 +104,12 @@ spec fn is_fair_reading(
   found: [File],
   index: Int,
   request: Request,
-  count: Size,
+  numbering: Numbering,
 ) -> Bool {
   every position in 0..saved.tracks.size {
     stays = request is :stay(number) and number == position + 1
     (stays or not is_untouched(saved, position, found, index))
-      and if new_label(saved, position, found, index, count) is some(typed) {
+      and if new_label(saved, position, found, index, numbering) is some(typed) {
         if typed.number == position + 1 and typed.suffix == "" {
           stays
         } else {
@@ -112,12 +124,15 @@ proof fn requests_give_order(
   found: [File],
   requests: [Request],
   tracks: [Track],
-  count: Size,
+  numbering: Numbering,
 ) {
   require meets(tracks, found, requests)
-  require every index, request in requests { is_fair_reading(saved, found, index, request, count) }
+  require every index, request in requests {
+    is_fair_reading(saved, found, index, request, numbering)
+  }
+
   claim keeps_untouched_order(saved, found, tracks)
-  claim makes_moves(saved, found, tracks, count)
+  claim makes_moves(saved, found, tracks, numbering)
 }
 
 proof fn reordering(arranged: [Entry], entries: [Entry], tracks: [Track]) {

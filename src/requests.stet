@@ -2,7 +2,7 @@
 // Events play no part in that, so what she did while the watcher was off counts just the same.
 part recovery, request_rules
 
-import ./names { Label }
+import ./names { Label, Numbering }
 import ./notes
 import ./order { Entry, Request }
 import ./recognize
@@ -14,14 +14,14 @@ import ./show { File, Show, Track }
 pub fn interpret(saved: Show, files: [File]) -> Show {
   spec heard = of_kind(files, :track)
   spec written = of_kind(files, :notes)
-  spec count = max(heard.size, saved.tracks.size)
+  spec numbers = Numbering(max(heard.size, saved.tracks.size))
 
   // Each track in the folder is in the show once.
   claim is_permutation(result.tracks.map(track => track.file), heard)
 
   // No track plays after one that she asked to have after it.
   claim if heard.all_distinct(file => file.name) {
-    meets(result.tracks, heard, read_requests(saved, heard, count).1)
+    meets(result.tracks, heard, read_requests(saved, heard, numbers).1)
   }
 
   // Two tracks that she didn't touch keep their order, whatever she has done to the others.
@@ -30,7 +30,9 @@ pub fn interpret(saved: Show, files: [File]) -> Show {
   }
 
   // A track that she gave a new number is on the right side of each one that she didn't touch.
-  claim if heard.all_distinct(file => file.name) { makes_moves(saved, heard, result.tracks, count) }
+  claim if heard.all_distinct(file => file.name) {
+    makes_moves(saved, heard, result.tracks, numbers)
+  }
 
   // A track that she didn't touch keeps its title, even while it's parked under another name.
   claim if heard.all_distinct(file => file.name) {
@@ -46,7 +48,8 @@ pub fn interpret(saved: Show, files: [File]) -> Show {
   // No rename removes a title, and one to a number alone leaves it just as it was.
   claim if heard.all_distinct(file => file.name) {
     every track in result.tracks {
-      heard.find(track.file) is some(index) and keeps_title(saved, heard, index, track.title, count)
+      heard.find(track.file) is some(index)
+        and keeps_title(saved, heard, index, track.title, numbers)
     }
   }
 
@@ -55,7 +58,13 @@ pub fn interpret(saved: Show, files: [File]) -> Show {
   claim if heard.all_distinct(file => file.name) and written.all_distinct(file => file.name) {
     every track in result.tracks {
       heard.find(track.file) is some(index)
-        and notes.has_own_notes(track, index, read_requests(saved, heard, count).0, saved, written)
+        and notes.has_own_notes(
+          track,
+          index,
+          read_requests(saved, heard, numbers).0,
+          saved,
+          written,
+        )
     }
   }
 
@@ -67,13 +76,10 @@ pub fn interpret(saved: Show, files: [File]) -> Show {
   }
 
   found = of_kind(files, :track)
-  track_count = max(found.size, saved.tracks.size)
-  (positions, requests) = read_requests(saved, found, track_count)
+  numbering = saved.numbering_with(found)
+  (positions, requests) = read_requests(saved, found, numbering)
   var tracks = List.filled_by(found.size, index => {
-    Track {
-      file: found[index],
-      title: title_of(saved, positions[index], found[index], track_count),
-    }
+    Track { file: found[index], title: title_of(saved, positions[index], found[index], numbering) }
   })
 
   prove every index, track in tracks {
@@ -82,14 +88,14 @@ pub fn interpret(saved: Show, files: [File]) -> Show {
     }
   }
 
-  strays = notes.attach(edit tracks, positions, saved, of_kind(files, :notes), track_count)
+  strays = notes.attach(edit tracks, positions, saved, of_kind(files, :notes), numbering)
   ordered = in_order(tracks, requests)
   prove tracks.map(track => track.file) == found
   proof permutation_map(ordered, tracks, track => track.file)
   prove if found.all_distinct(file => file.name) {
-    keeps_untouched_order(saved, found, ordered) and makes_moves(saved, found, ordered, track_count)
+    keeps_untouched_order(saved, found, ordered) and makes_moves(saved, found, ordered, numbering)
   } by {
-    requests_give_order(saved, found, requests, ordered, track_count)
+    requests_give_order(saved, found, requests, ordered, numbering)
   }
 
   prove every track in ordered { tracks.has(track) }
@@ -97,17 +103,16 @@ pub fn interpret(saved: Show, files: [File]) -> Show {
     if found.all_distinct(file => file.name) { found.find(track.file) == owner }
   }
 
-  most = max(saved.most_tracks else 0, track_count)
-  Show { tracks: ordered, strays, most_tracks: if names.width(most) > 3 { most } else { none } }
+  Show { tracks: ordered, strays, most_tracks: saved.most_tracks_with(found) }
 }
 
 // Returns where each track was saved, or none if it's new, and what she asks for with it.
-fn read_requests(saved: Show, found: [File], track_count: Size) -> (List<Size?>, List<Request>) {
-  claim result.0 == recognize.pair(saved.tracks.map(track => track.file), found, track_count)
+fn read_requests(saved: Show, found: [File], numbering: Numbering) -> (List<Size?>, List<Request>) {
+  claim result.0 == recognize.pair(saved.tracks.map(track => track.file), found, numbering)
   claim notes.has_no_repeats(result.0)
   claim result.0.size == found.size and result.1.size == found.size
   claim every index, request in result.1 {
-    request == request_of(saved, result.0[index], found[index], track_count)
+    request == request_of(saved, result.0[index], found[index], numbering)
   }
 
   claim every request in result.1 {
@@ -115,21 +120,21 @@ fn read_requests(saved: Show, found: [File], track_count: Size) -> (List<Size?>,
   }
 
   claim every index, request in result.1 {
-    is_fair_reading(saved, found, index, request, track_count)
+    is_fair_reading(saved, found, index, request, numbering)
   }
 
-  positions = recognize.pair(saved.tracks.map(track => track.file), found, track_count)
+  positions = recognize.pair(saved.tracks.map(track => track.file), found, numbering)
   var requests = List<Request>()
   for index, file in found {
     invariant requests.size == index
     invariant every done, request in requests {
-      request == request_of(saved, positions[done], found[done], track_count)
-        and is_fair_reading(saved, found, done, request, track_count)
+      request == request_of(saved, positions[done], found[done], numbering)
+        and is_fair_reading(saved, found, done, request, numbering)
         and if request is :move(from, _) { from > 0 }
     }
 
-    request = request_of(saved, positions[index], file, track_count)
-    prove is_fair_reading(saved, found, index, request, track_count)
+    request = request_of(saved, positions[index], file, numbering)
+    prove is_fair_reading(saved, found, index, request, numbering)
     requests.push(request)
   }
 
@@ -165,8 +170,8 @@ fn of_kind(files: [File], kind: names.Kind) -> List<File> {
   files.filter(file => names.kind_of(file.full_name()) == kind)
 }
 
-fn title_of(saved: Show, position: Size?, file: File, track_count: Size) -> names.Title {
-  typed = names.parse(file.full_name(), track_count).title
+fn title_of(saved: Show, position: Size?, file: File, numbering: Numbering) -> names.Title {
+  typed = names.parse(file.full_name(), numbering).title
   known = saved.tracks[position else return typed]
 
   // A separator alone is no title, so it can only take the place of another.
@@ -178,9 +183,9 @@ fn title_of(saved: Show, position: Size?, file: File, track_count: Size) -> name
 
 // What she asks for with a track that's now `file`. `position` is where it was saved, or
 // none if it's new.
-fn request_of(saved: Show, position: Size?, file: File, track_count: Size) -> Request {
+fn request_of(saved: Show, position: Size?, file: File, numbering: Numbering) -> Request {
   spec name = file.name
-  spec typed = names.label_of(file.full_name(), track_count)
+  spec typed = names.label_of(file.full_name(), numbering)
 
   // A new track goes in at its number, or else last.
   claim if position is none {
@@ -197,7 +202,7 @@ fn request_of(saved: Show, position: Size?, file: File, track_count: Size) -> Re
   claim if position is some(at)
       and name != saved.tracks[at].file.name
       and saved.tracks[at].file.next != name {
-    had = names.label_of(saved.tracks[at].file.full_name(), track_count)
+    had = names.label_of(saved.tracks[at].file.full_name(), numbering)
     if typed is some(label) and typed != had and (label.number != at + 1 or label.suffix != "") {
       result == :move(at + 1, label)
     } else {
@@ -205,14 +210,14 @@ fn request_of(saved: Show, position: Size?, file: File, track_count: Size) -> Re
     }
   }
 
-  typed_label = names.label_of(file.full_name(), track_count)
+  typed_label = names.label_of(file.full_name(), numbering)
   at = position else return if typed_label is some(label) { :insert(label) } else { :append }
   (known, number) = (saved.tracks[at].file, at + 1)
   if known.is_known_as(file.name) { return :stay(number) }
 
   // If she only changed the title, or typed over the whole name, she didn't ask for another place.
   label = typed_label else return :stay(number)
-  if label == Label { number } or label == names.label_of(known.full_name(), track_count) {
+  if label == Label { number } or label == names.label_of(known.full_name(), numbering) {
     return :stay(number)
   }
 

@@ -2,7 +2,7 @@
 // between it and what's there now.
 import json { Json }
 import system { FileTime }
-import ./names { Title, TrackExtension }
+import ./names { Numbering, Title, TrackExtension }
 
 // What stays the same about a file when it's renamed. An inode wouldn't do alone, since a new file
 // often gets the number of one that was just deleted.
@@ -35,6 +35,23 @@ pub data Show {
 }
 
 pub Show is Json { is_saved = true }
+
+pub fn Show.numbering(self) -> Numbering { Numbering(@tracks.size) }
+
+// For a folder that now has the tracks that were `found`. Its names may be from before she changed
+// their count, or after.
+pub fn Show.numbering_with(self, found: [File]) -> Numbering {
+  Numbering(max(@tracks.size, found.size))
+}
+
+// Strays are never renumbered, so theirs is that of the show at its longest.
+pub fn Show.numbering_of_strays(self) -> Numbering { Numbering(@most_tracks else @tracks.size) }
+
+// Returns what `most_tracks` becomes, now that those tracks were `found`.
+pub fn Show.most_tracks_with(self, found: [File]) -> Size? {
+  most = max(@most_tracks else 0, max(@tracks.size, found.size))
+  if Numbering(most).counts_years() { most } else { none }
+}
 
 // Returns the name with its extension, even if that was lost. It's the one to split into parts,
 // since "4.5" and "4b Mr. Blue Sky" only seem to have one.
