@@ -164,7 +164,7 @@ fn status_of(
   is_rewritten = not file.has_contents_of(known.file)
   if is_renamed or (is_rewritten and cut is not none) { return status_of_new(cut) }
   if known.position is not none {
-    return if title_key(file, numbering) is none { :left_behind } else { :stray }
+    return if names.title_key(file.title(numbering)) is none { :left_behind } else { :stray }
   }
 
   if known.file.is_left_behind and not is_rewritten { :left_behind } else { :stray }
@@ -325,7 +325,7 @@ fn Owner.key(self, way: Match) -> Text? {
 }
 
 fn notes_key(file: File, way: Match, numbering: Numbering) -> Text? {
-  if way is :title { title_key(file, numbering) } else { stem_key(file) }
+  if way is :title { names.title_key(file.title(numbering)) } else { stem_key(file) }
 }
 
 // It takes something that she did to bring a track and notes together. A name that the watcher gave
@@ -338,7 +338,3 @@ fn Owner.may_adopt(self, status: Status, way: Match) -> Bool {
 fn stem_key(file: File) -> Text { names.key(names.stem(file.full_name())) }
 
 fn extension_key(file: File) -> Text { names.key(names.extension(file.name)) }
-
-fn title_key(file: File, numbering: Numbering) -> Text? {
-  names.title_key(names.parse(file.name, numbering).title)
-}

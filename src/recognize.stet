@@ -3,19 +3,50 @@ import system { FileTime }
 import ./names { Numbering }
 import ./show { File, Stamp }
 
+// What a file that was found can have in common with a known one.
 type Clue =
   | same_file_and_name
   | same_file_and_next_name
-  | contents_and_title
   | same_file
-  | inode_and_name
+  | edit_in_place  // It has the inode and the name, and contents that no known file had.
+  | contents_and_title
   | contents  // A copied folder has new inodes, and so does a USB stick each time it's plugged in.
   | next_name
-  | name   // She edited the file, or saved a new cut over it.
-  | title  // She did that and gave it another number too.
+  | name
+  | title
 
 // What the disk has done with its inodes since the show was saved.
 type Inodes = kept | dealt_again | unknown
+
+type When = always | if_inodes_kept | unless_dealt_again
+
+// The order in which the clues are tried, with the surest first. Each round is named for the files
+// that it finds.
+//
+// A copy can have the size, the time and the title of its original, so inodes count for more if
+// they've been kept, and for less if that's unknown. Hard links share a stamp, so they get a last
+// turn once those that kept their names are paired.
+table Round               | clue: Clue               | when: When {
+  untouched               | :same_file_and_name      | :always
+  renumbered              | :same_file_and_next_name | :always
+  renamed                 | :same_file               | :if_inodes_kept
+  edited                  | :edit_in_place           | :if_inodes_kept
+  copied_with_title       | :contents_and_title      | :always
+  likely_renamed          | :same_file               | :unless_dealt_again
+  copied                  | :contents                | :always
+  renumbered_and_replaced | :next_name               | :always
+  replaced                | :name                    | :always
+  hard_linked             | :same_file               | :always
+  replaced_and_moved      | :title                   | :always
+}
+
+fn Round.applies(self, inodes: Inodes) -> Bool {
+  match @when {
+    :always => true
+    :if_inodes_kept => inodes is :kept
+    :unless_dealt_again => inodes is not :dealt_again
+  }
+}
 
 // What two files have in common if a clue fits them.
 data Mark { size: Int = 0, modified: FileTime? = none, inode: Int = 0, text: Text = "" }
@@ -50,7 +81,7 @@ pub spec fn is_only_renamed(known: [File], at: Int, found: [File], index: Int) -
 
 // Whether `found` has the inode and the name of `original`, and contents that no known file had.
 spec fn is_edit(known: [File], original: File, found: File) -> Bool {
-  fits(:inode_and_name, original, found) and every file in known { not file.has_contents_of(found) }
+  fits(:edit_in_place, original, found) and every file in known { not file.has_contents_of(found) }
 }
 
 // Returns, for each file that was found, its index in `known`, or none if it's new. A clue only
@@ -80,27 +111,12 @@ pub fn pair(known: [File], found: [File], numbering: Numbering) -> List<Size?> {
     }
   }
 
-  var pairing = Pairing.new(known.size, found.size)
-
-  // The surest clue comes first. A copy can have the size, the time and the title of its original,
-  // so where inodes last they count for more.
   inodes = judge_inodes(known, found, file => contents_mark(file))
-  pairing.follow(:same_file_and_name, known, found, numbering)
-  pairing.follow(:same_file_and_next_name, known, found, numbering)
-  if inodes is :kept {
-    pairing.follow(:same_file, known, found, numbering)
-    pairing.follow_edits(known, found, numbering)
+  var pairing = Pairing.new(known.size, found.size)
+  for round in Round.all {
+    if round.applies(inodes) { pairing.follow(round.clue, known, found, numbering) }
   }
 
-  pairing.follow(:contents_and_title, known, found, numbering)
-  if inodes is not :dealt_again { pairing.follow(:same_file, known, found, numbering) }
-  pairing.follow(:contents, known, found, numbering)
-  pairing.follow(:next_name, known, found, numbering)
-  pairing.follow(:name, known, found, numbering)
-
-  // Hard links share a stamp, so they get another turn once those that kept their names are paired.
-  pairing.follow(:same_file, known, found, numbering)
-  pairing.follow(:title, known, found, numbering)
   pairing.of_found
 }
 
@@ -135,7 +151,7 @@ spec fn fits(clue: Clue, known: File, found: File) -> Bool {
     :same_file_and_name => known.stamp == found.stamp and known.name == found.name
     :same_file_and_next_name => known.stamp == found.stamp and known.next == found.name
     :contents_and_title | :same_file | :contents => known.has_contents_of(found)
-    :inode_and_name => known.stamp.inode == found.stamp.inode and known.name == found.name
+    :edit_in_place => known.stamp.inode == found.stamp.inode and known.name == found.name
     else => true
   }
 }
@@ -146,7 +162,9 @@ fn Pairing.follow(edit self, clue: Clue, known: [File], found: [File], numbering
   claim every index, at in old @of_found { at is none or @of_found[index] == at }
   claim every index, at in @of_found {
     if at is some(k) {
-      (old @of_found)[index] == k or fits(clue, known[k], found[index])
+      (old @of_found)[index] == k
+        or (fits(clue, known[k], found[index])
+          and (clue is not :edit_in_place or is_edit(known, known[k], found[index])))
     }
   }
 
@@ -163,31 +181,26 @@ fn Pairing.follow(edit self, clue: Clue, known: [File], found: [File], numbering
   }
 
   known_marks = marks(clue, known, @of_known, true, numbering)
-  found_marks = marks(clue, found, @of_found, false, numbering)
+  var found_marks = marks(clue, found, @of_found, false, numbering)
+  if clue is :edit_in_place { unmark_known_contents(edit found_marks, found, known) }
   @match_marks(known_marks, found_marks)
 }
 
-// Pairs the files that were edited where they are. One with another's contents wasn't, since a
-// stick may give it the inode that went with its new name.
-fn Pairing.follow_edits(edit self, known: [File], found: [File], numbering: Numbering) {
-  proved require @of_known.size == known.size and @of_found.size == found.size
-  claim @of_known.size == known.size and @of_found.size == found.size
-  claim every index, at in old @of_found { at is none or @of_found[index] == at }
-  claim every index, at in @of_found {
-    if at is some(k) {
-      (old @of_found)[index] == k or is_edit(known, known[k], found[index])
-    }
+// A file with another's contents wasn't edited, since a stick may give it the inode that went with
+// its new name.
+fn unmark_known_contents(edit found_marks: List<Mark?>, found: [File], known: [File]) {
+  proved require found_marks.size == found.size
+  claim found_marks.size == found.size
+  claim every index, mark in found_marks {
+    mark is none
+      or (mark == (old found_marks)[index]
+        and every file in known { not file.has_contents_of(found[index]) })
   }
 
   contents = Set.of(known.map(file => (file.stamp.size, file.stamp.modified)))
-  known_marks = marks(:inode_and_name, known, @of_known, true, numbering)
-  found_marks = List.filled_by(found.size, index => {
-    file = found[index]
-    if contents.has((file.stamp.size, file.stamp.modified)) { return none }
-    mark_of(:inode_and_name, file, false, numbering)
-  })
-
-  @match_marks(known_marks, found_marks)
+  for index, file in found {
+    if contents.has((file.stamp.size, file.stamp.modified)) { found_marks[index] = none }
+  }
 }
 
 // Pairs the files whose mark appears once on each side.
@@ -288,21 +301,15 @@ fn mark_of(clue: Clue, file: File, is_known: Bool, numbering: Numbering) -> Mark
 
   match clue {
     :same_file_and_name | :same_file_and_next_name => Mark { size, modified, inode, text: name }
-    :contents_and_title => Mark { size, modified, text: try title_key(file, numbering) }
+    :contents_and_title => Mark { size, modified, text: try names.title_key(file.title(numbering)) }
     :same_file => Mark { size, modified, inode }
-    :inode_and_name => Mark { inode, text: name }
+    :edit_in_place => Mark { inode, text: name }
     :contents => contents_mark(file)
     :next_name | :name => Mark { text: name }
-    :title => Mark { text: try title_key(file, numbering) }
+    :title => Mark { text: try names.title_key(file.title(numbering)) }
   }
 }
 
 fn contents_mark(file: File) -> Mark {
   Mark { size: file.stamp.size, modified: file.stamp.modified }
-}
-
-// A track that was saved as a number alone has its title in the name that was planned for it.
-fn title_key(file: File, numbering: Numbering) -> Text? {
-  names.title_key(names.parse(file.full_name(), numbering).title)
-    else names.title_key(names.parse(try file.next, numbering).title)
 }

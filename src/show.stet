@@ -59,6 +59,17 @@ pub fn File.full_name(self) -> Text {
   if @lost_extension is some(extension) { "{@name}{extension}" } else { @name }
 }
 
+// Returns the title in its name. A track that was saved as a number alone has its title in the name
+// that was planned for it.
+pub fn File.title(self, numbering: Numbering) -> Title {
+  title = names.parse(@full_name(), numbering).title
+  if @next is some(planned) and names.bare_title(title).is_empty() {
+    return names.parse(planned, numbering).title
+  }
+
+  title
+}
+
 // Whether the watcher left the file under this name, or gave it this name itself.
 pub fn File.is_known_as(self, name: Str) -> Bool { @name == name or @next == name }
 
