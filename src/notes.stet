@@ -9,11 +9,15 @@ import ./show { File, Show, Track }
 // Saved notes, and their track's position if they had one.
 data Known { file: File, position: Size? }
 
+// What can tie notes to one track. If it would have two of a kind, those that come first here win.
+type Tie =
+  | brought    // They've arrived with that new cut, under its name.
+  | kept       // They were saved with that track, and she hasn't renamed them.
+  | following  // She has renamed them to the name that their own track has now.
+
 type Status =
-  | kept(owner: Size)       // They were saved with that track, and she hasn't renamed them.
-  | brought(owner: Size)    // They've arrived with that new cut, under its name.
-  | following(owner: Size)  // She has renamed them to the name that their own track has now.
-  | fresh                   // She has just made or renamed them.
+  | tied(Tie, owner: Size)
+  | fresh  // She has just made or renamed them.
   | stray
   | left_behind  // Their track has gone, and a bare number doesn't show what replaces it.
 
@@ -23,6 +27,13 @@ data Owner { now: Track, before: File? }
 // A track that she has edited counts too, since nothing tells that from a cut saved over it.
 fn Owner.is_new_cut(self) -> Bool {
   not (@before is some(file) and file.has_contents_of(@now.file))
+}
+
+// Whether she has renamed its notes, which were saved as `known`, to the name that it has now.
+fn Owner.is_followed_by(self, notes: File, known: File) -> Bool {
+  not @is_new_cut()
+    and @key(:name) == stem_key(notes)
+    and extension_key(known) == extension_key(notes)
 }
 
 // The ways that notes can match a track, with the surest first.
@@ -92,9 +103,15 @@ fn read_statuses(
 
     cut: Size? = if new_cuts.get(stem_key(file)) is some([only]) { only } else { none }
     status: Status = if pairs[index] is some(at) {
-      status_of(file, known[at], owner_at, owners, cut, numbering)
+      owner: Size? = if known[at].position is some(position) {
+        owner_at.get(position)
+      } else {
+        none
+      }
+
+      status_of_known(file, known[at], owner, cut, owners, numbering)
     } else {
-      status_of_new(cut)
+      status_of_arriving(cut)
     }
 
     prove is_fair_status(status, index, positions, saved, found)
@@ -142,36 +159,44 @@ fn known_notes(saved: Show) -> List<Known> {
   known + saved.strays.map(file => Known { file, position: none })
 }
 
-// `cut` is the new cut that has the notes' name, if just one has.
-fn status_of(
+// For notes that were saved as `known`. `owner` is their track, if it's still there, and `cut` is
+// the new cut that has their name, if just one has.
+fn status_of_known(
   file: File,
   known: Known,
-  owner_at: Map<Size, Size>,
-  owners: [Owner],
+  owner: Size?,
   cut: Size?,
+  owners: [Owner],
   numbering: Numbering,
 ) -> Status {
   is_renamed = not known.file.is_known_as(file.name)
-  if known.position is some(position) and owner_at.get(position) is some(owner) {
-    if not is_renamed { return :kept(owner) }
-    is_following = not owners[owner].is_new_cut()
-      and owners[owner].key(:name) == stem_key(file)
-      and extension_key(known.file) == extension_key(file)
-    if is_following { return :following(owner) }
+  match (is_renamed, owner) {
+    (false, some(own)) => :tied(:kept, own)
+    (false, none) => status_of_left_over(file, known, cut, numbering)
+    (true, some(own)) if owners[own].is_followed_by(file, known.file) => :tied(:following, own)
+    (true, _) => status_of_arriving(cut)
   }
-
-  // New notes can have the name of old ones that no track has any more.
-  is_rewritten = not file.has_contents_of(known.file)
-  if is_renamed or (is_rewritten and cut is not none) { return status_of_new(cut) }
-  if known.position is not none {
-    return if names.title_key(file.title(numbering)) is none { :left_behind } else { :stray }
-  }
-
-  if known.file.is_left_behind and not is_rewritten { :left_behind } else { :stray }
 }
 
-fn status_of_new(cut: Size?) -> Status {
-  if cut is some(owner) { :brought(owner) } else { :fresh }
+// For notes that she has just made, or has given a name for some other track.
+fn status_of_arriving(cut: Size?) -> Status {
+  if cut is some(owner) { :tied(:brought, owner) } else { :fresh }
+}
+
+// For notes that have the name that they were saved with, and no track.
+fn status_of_left_over(file: File, known: Known, cut: Size?, numbering: Numbering) -> Status {
+  // A new cut's notes can have the name of old ones that no track has any more.
+  is_rewritten = not file.has_contents_of(known.file)
+  if is_rewritten and cut is not none { return status_of_arriving(cut) }
+
+  has_just_lost_track = known.position is not none
+  is_left_behind = if has_just_lost_track {
+    names.title_key(file.title(numbering)) is none
+  } else {
+    known.file.is_left_behind and not is_rewritten
+  }
+
+  if is_left_behind { :left_behind } else { :stray }
 }
 
 // Returns the track that gets each file of notes, or none if it's left over.
@@ -190,39 +215,43 @@ fn choose_holders(
   claim every index, holder in result {
     if holder is some(owner) {
       owner < owners.size
-        and (statuses[index] is :kept(own) | :brought(own) | :following(own) and own == owner
+        and (statuses[index] is :tied(_, own) and own == owner
           or is_only_match(owners, owner, found[index], statuses[index], numbering))
     }
   }
 
-  // Those who come first get the place, if a track would have two of a kind.
   var deal = Deal { holders: List.filled_by(found.size, _ => none), kinds: Set() }
-  deal.give(statuses.map(status => if status is :brought(owner) { owner } else { none }), found)
-  deal.give(statuses.map(status => if status is :kept(owner) { owner } else { none }), found)
-  deal.give(statuses.map(status => if status is :following(owner) { owner } else { none }), found)
+  for tie in Tie.all { deal.give(tie, statuses, found) }
   for way in Match.all { deal.adopt(way, owners, statuses, found, numbering) }
   deal.holders
 }
 
-// Gives each file to the track that it's meant for, if any, unless that has one of its kind.
-fn Deal.give(edit self, meant_for: [Size?], found: [File]) {
-  proved require @is_tallied(found) and meant_for.size == found.size
-  proved require every index, holder in @holders { holder is none or meant_for[index] is none }
+// Gives each file with that tie to its track, unless that has one of its kind.
+fn Deal.give(edit self, tie: Tie, statuses: [Status], found: [File]) {
+  proved require @is_tallied(found) and statuses.size == found.size
+  proved require every index, holder in @holders {
+    holder is none or statuses[index].owner_by(tie) is none
+  }
+
   claim @is_tallied(found)
   claim every index, holder in @holders {
     holder == (old @holders)[index]
-      or ((old @holders)[index] is none and holder == meant_for[index])
+      or ((old @holders)[index] is none and holder == statuses[index].owner_by(tie))
   }
 
   claim every index, file in found {
-    if meant_for[index] is some(owner) { @kinds.has((owner, extension_key(file))) }
+    if statuses[index].owner_by(tie) is some(owner) { @kinds.has((owner, extension_key(file))) }
   }
 
   for index, file in found {
-    if meant_for[index] is some(owner) and @kinds.add((owner, extension_key(file))) {
+    if statuses[index].owner_by(tie) is some(owner) and @kinds.add((owner, extension_key(file))) {
       @holders[index] = owner
     }
   }
+}
+
+fn Status.owner_by(self, tie: Tie) -> Size? {
+  if self is :tied(own, owner) and own == tie { owner } else { none }
 }
 
 // Gives away the loose notes that match exactly one track in this way.

@@ -73,14 +73,14 @@ spec fn is_fair_status(
   found: [File],
 ) -> Bool {
   0 <= index < found.size
-    and (if status is :kept(owner) {
+    and (if status is :tied(:kept, owner) {
       owner < positions.size
         and positions[owner] is some(position)
         and was_saved_with(saved, position, found[index])
     })
     and every rightful, place in positions {
       if place is some(position) and is_untouched(saved, position, found, index) {
-        status is :kept(owner) and owner == rightful
+        status is :tied(:kept, owner) and owner == rightful
       }
     }
 }
@@ -89,11 +89,12 @@ spec fn is_fair_status(
 // by the one new cut that has it.
 spec fn fits_owner(status: Status, file: File, owners: [Owner]) -> Bool {
   match status {
-    :kept(owner) => owner < owners.size
-    :brought(owner) => owner < owners.size and every other, track in owners {
+    :tied(:kept, owner) => owner < owners.size
+    :tied(:brought, owner) => owner < owners.size and every other, track in owners {
       (track.is_new_cut() and stem_key(track.now.file) == stem_key(file)) == (other == owner)
     }
-    :following(owner) => owner < owners.size and stem_key(owners[owner].now.file) == stem_key(file)
+    :tied(:following, owner) =>
+      owner < owners.size and stem_key(owners[owner].now.file) == stem_key(file)
     :fresh | :stray | :left_behind => true
   }
 }
@@ -102,10 +103,10 @@ spec fn fits_owner(status: Status, file: File, owners: [Owner]) -> Bool {
 spec fn honors(holders: [Size?], statuses: [Status], found: [File]) -> Bool {
   holders.size == found.size and statuses.size == found.size and every index, holder in holders {
     match statuses[index] {
-      :kept(owner) =>
+      :tied(:kept, owner) =>
         holder == owner or (holder is none and has_twin(index, owner, holders, statuses, found))
       :left_behind => holder is none
-      :brought(_) | :following(_) | :fresh | :stray => true
+      :tied(:brought | :following, _) | :fresh | :stray => true
     }
   }
 }
@@ -123,7 +124,7 @@ spec fn has_twin(
     and holders.size == found.size
     and any other, twin in found {
       holders[other] == owner
-        and (statuses[other] == :kept(owner) or statuses[other] == :brought(owner))
+        and (statuses[other] == :tied(:kept, owner) or statuses[other] == :tied(:brought, owner))
         and extension_key(twin) == extension_key(found[index])
     }
 }
