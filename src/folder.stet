@@ -6,12 +6,9 @@ import system
 import ./extensions
 import ./names
 import ./renumber
-import ./report { TrackNotes }
+import ./report
 import ./requests
-import ./roster { Roster }
-import ./show { File, Rename, Show, Stamp, Track }
-import ./encoding
-import ./cast
+import ./show { File, Rename, Show, Stamp }
 
 pub const saved_name = ".running-order.json"
 
@@ -28,18 +25,6 @@ pub Trouble is Shown {
       :breaks_link(link) => "{link.name} is a link to {link.target}, and renumbering would change what it leads to. Put a copy in its place"
       :damaged_memory =>
         "{saved_name} is damaged. Delete it to start again from the numbers in the names"
-    }
-  }
-}
-
-pub type SheetsError = no_roster | unread_roster(io.Error) | unknown_name(Text)
-
-pub SheetsError is Shown {
-  fn text(self) -> LogLine {
-    match self {
-      :no_roster => "the folder has no Roster.txt"
-      :unread_roster(reason) => "Roster.txt can't be read: {reason}"
-      :unknown_name(name) => "{name} isn't on the roster"
     }
   }
 }
@@ -142,83 +127,6 @@ pub fn settle(folder: io.Folder) -> Settled {
 pub fn preview(folder: io.Folder) -> Show {
   contents = read_at_rest(folder)
   requests.interpret(contents.saved, contents.files)
-}
-
-// Returns what `print` shows of a folder that has just settled. It reads the show again, since the
-// new names can put a track's notes in another order.
-pub fn settled_page(folder: io.Folder) -> Text {
-  claim if succeeds {
-    last preview returned show and last running_order(_, show) returned page and page == result
-  }
-
-  show = preview(folder)
-  if not report.is_numbered(show) { fail Trouble.changed_meanwhile }
-  running_order(folder, show)
-}
-
-pub fn running_order(folder: io.Folder, show: Show) -> Text {
-  // These aren't read with the show, since one that's changing mustn't hold up a renumbering.
-  listed = folder.list_names()
-  others = listed.filter(name => {
-    names.may_have_number(name)
-      and names.kind_of(name) is none
-      and folder.stat(name) is some(stat)
-      and stat.kind is not :folder
-  })
-
-  var unread_roster: Text? = none
-  team = read_roster(folder, listed) catch e {
-    unread_roster = e.unquoted()
-    none
-  }
-
-  notes = show.tracks.map(track => read_notes(folder, track, team))
-  report.running_order(show, notes, others, team?.dancers else [], unread_roster)
-}
-
-// Returns the sheets of the dancers that the name means, or else of all of them.
-pub fn sheets(folder: io.Folder, name: Text?) -> Text {
-  claim never uses files except [files.read]
-
-  found = read_roster(folder, folder.list_names()) catch e { fail SheetsError.unread_roster(e) }
-  team = found else fail SheetsError.no_roster
-  chosen = if name is some(typed) {
-    team.look_up(typed) else fail SheetsError.unknown_name(typed)
-  } else {
-    team.everyone()
-  }
-
-  show = preview(folder)
-  report.sheets(
-    show,
-    show.tracks.map(track => read_notes(folder, track, found)),
-    team.dancers,
-    chosen,
-  )
-}
-
-// Returns none if none of those names is a roster's. Part of a roster would give wrong answers, so
-// it fails if any can't be read.
-fn read_roster(folder: io.Folder, listed: [Text]) -> Roster? {
-  parts = listed.filter(name => names.is_roster(name))
-  if parts.is_empty() { return none }
-  roster.parse(parts.map(name => encoding.decode(folder.read(name))).join("\n"))
-}
-
-// One file that can't be read shouldn't cost her the running order, so that's part of the result.
-fn read_notes(folder: io.Folder, track: Track, team: Roster?) -> TrackNotes {
-  var texts = List<Text>(), unread = List<Text>()
-  for file in track.notes {
-    if not names.is_plain_text(file.name) { continue }
-    bytes = folder.read(file.name) catch e {
-      unread.push(e.unquoted())
-      continue
-    }
-
-    texts.push(encoding.decode(bytes))
-  }
-
-  TrackNotes { has_files: not track.notes.is_empty(), cast: cast.read(texts, team), unread }
 }
 
 // A copy from a slow phone can stall for longer than the pause, and may yet use the file's name.

@@ -4,6 +4,7 @@ import io
 import sockets
 import tasks
 import ./folder
+import ./printouts
 import ./report
 import ./saved_page
 import ./watcher
@@ -98,10 +99,10 @@ fn run(command: Command) {
     }
     :print(place) => {
       opened = io.Folder.open_to_read(place.path())
-      io.write_stdout(folder.running_order(opened, folder.preview(opened)))
+      io.write_stdout(printouts.running_order(opened, folder.preview(opened)))
     }
     :sheets(place, name) =>
-      io.write_stdout(folder.sheets(io.Folder.open_to_read(place.path()), name))
+      io.write_stdout(printouts.sheets(io.Folder.open_to_read(place.path()), name))
   }
 }
 

@@ -4,8 +4,8 @@ import codec
 import io
 import sha256
 import system
-import ./folder
 import ./names { page_name }
+import ./printouts
 
 // This is apart from the saved show, so that deleting a damaged one doesn't make the page hers.
 pub const checksums_name = ".running-order.pages"
@@ -37,12 +37,12 @@ pub fn Outcome.announcement(self) -> Text {
 pub fn update(opened: io.Folder) -> Outcome {
   // Unless it says otherwise, the file was found to hold the folder's page, or has been given it.
   claim if result is not :not_saved(_) {
-    last folder.settled_page returned page
+    last printouts.settled_page returned page
       and last keep(_, page) returned is_written
       and is_written == (result is :written)
   }
 
-  is_written = keep(opened, folder.settled_page(opened)) catch e {
+  is_written = keep(opened, printouts.settled_page(opened)) catch e {
     return :not_saved(NotSaved { reason: "{e}" })
   }
 

@@ -4,6 +4,7 @@ import io
 import sim
 import tasks
 import server/scenarios { CommandResult, kill, main_host, power_loss, read_file, run_command }
+import ./folder
 import ./main
 import ./scenes { contents, drop_in, listing, on_machine, remove, rename, symbolic_link, write }
 

@@ -8,6 +8,7 @@ import tasks
 import unix
 import ./folder
 import ./names
+import ./printouts
 import ./report
 import ./saved_page { NotSaved, Outcome }
 import ./show { Show, Stamp }
@@ -148,7 +149,7 @@ fn Watcher.try_to_settle(self) -> (Show, Text, Text, Outcome) {
   if not file_details.metadata_of(opened).is_same_file(@locked) { fail io.error(@path, :changed) }
 
   settled = folder.settle(opened)
-  order = folder.running_order(opened, settled.show)
+  order = printouts.running_order(opened, settled.show)
   outcome: Outcome = if @saves_page { saved_page.update(opened) } else { :untouched }
   (settled.show, report.renames(settled.renames), order, outcome)
 }
