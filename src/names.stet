@@ -57,8 +57,10 @@ pub fn kind_of(name: Str) -> Kind? {
 // Other notes travel with their track too, but aren't read.
 pub fn is_plain_text(name: Str) -> Bool { extension(name).lower_ascii() is ".md" | ".txt" }
 
+pub const min_width = 2
+
 // How many digits the numbers of a show have. They all have as many, so that they sort as text.
-pub fn width(track_count: Size) -> Size { max(2, "{track_count}".size) }
+pub fn width(track_count: Size) -> Size { max(min_width, "{track_count}".size) }
 
 // Which digits at the start of a name are a number. Four are a year, as in "1999.mp3", unless the
 // show is long enough to need them.

@@ -21,6 +21,9 @@ fn TrackNotes.has_unknown_dancers(self) -> Bool {
 // How every page starts, whatever its tracks are.
 pub const page_start = "Running order\n#   "
 
+const flag_start = "  !! Quick change for "
+const roster_warning_start = "  !! Not on the roster: "
+
 pub fn renames(made: [Rename]) -> Text {
   made.map(rename => line("Renamed {rename.from} -> {rename.to}")).join("")
 }
@@ -47,36 +50,41 @@ pub fn running_order(
   }
 
   rows = table_rows(show, notes)
-  var sheet = "Running order\n{"#".pad_end(names.width(notes.size))}  {rows[0]}\n"
+  var body = heading(rows[0], notes.size)
   for position, track_notes in notes {
-    invariant position == 0 or sheet.ends_with(track_lines(position - 1, rows, notes))
-    invariant every done in 1..position { appears_in(sheet, changeover(done, rows, notes, team)) }
+    invariant position == 0 or body.ends_with(track_lines(position - 1, rows, notes))
+    invariant every done in 1..position { appears_in(body, changeover(done, rows, notes, team)) }
 
-    spec earlier = sheet
+    spec earlier = body
     if position > 0 {
-      sheet.add(flag(notes[position - 1].cast, track_notes.cast, team))
+      body.add(flag(notes[position - 1].cast, track_notes.cast, team))
     }
 
-    sheet.add(track_lines(position, rows, notes))
+    body.add(track_lines(position, rows, notes))
 
-    prove every done in 1..position { appears_in(sheet, changeover(done, rows, notes, team)) } by {
-      still_appears(earlier, changeover(done, rows, notes, team), sheet, 0)
+    prove every done in 1..position { appears_in(body, changeover(done, rows, notes, team)) } by {
+      still_appears(earlier, changeover(done, rows, notes, team), body, 0)
     }
 
-    prove if position > 0 { appears_in(sheet, changeover(position, rows, notes, team)) } by {
-      ending_appears(sheet, changeover(position, rows, notes, team))
+    prove if position > 0 { appears_in(body, changeover(position, rows, notes, team)) } by {
+      ending_appears(body, changeover(position, rows, notes, team))
     }
   }
 
   ending = footnotes(show, others, unread_roster)
-  page = sheet + ending
+  page = body + ending
   prove every name in others {
     if is_left_out(show, name) { appears_in(page, left_out_line(name)) }
   } by {
-    still_appears(ending, left_out_line(name), page, sheet.size)
+    still_appears(ending, left_out_line(name), page, body.size)
   }
 
   page
+}
+
+// `page_start` has room below its "#" for the narrowest numbers.
+fn heading(columns: Str, track_count: Size) -> Text {
+  "{page_start}{" ".repeat(names.width(track_count) - names.min_width)}{columns}\n"
 }
 
 // What the page has to say about the track at that position and the one before it.
@@ -149,9 +157,9 @@ fn roster_warning(notes: TrackNotes) -> Text {
   unknown = notes.cast.lineup.not_on_roster
   if unknown.is_empty() { return "" }
   list = listed(unknown)
-  text = "  !! Not on the roster: {list}\n"
+  text = "{roster_warning_start}{list}\n"
   prove every name in unknown { appears_in(text, printf.replace_control_chars(name.text)) } by {
-    still_appears(list, printf.replace_control_chars(name.text), text, 24)
+    still_appears(list, printf.replace_control_chars(name.text), text, roster_warning_start.size)
   }
 
   text
@@ -169,25 +177,25 @@ fn footnotes(show: Show, others: [Text], unread_roster: Text?) -> Text {
     if is_left_out(show, name) { appears_in(result, left_out_line(name)) }
   }
 
-  var sheet = ""
-  if unread_roster is some(reason) { sheet.add(line("The roster can't be read: {reason}")) }
-  sheet.add(left_over_lines(show))
+  var text = ""
+  if unread_roster is some(reason) { text.add(line("The roster can't be read: {reason}")) }
+  text.add(left_over_lines(show))
 
   track_names = Set.of(show.tracks.map(track => track.file.name))
   left_out =
     others.filter(name => names.has_number(name, show.numbering()) and not track_names.has(name))
-  spec start = sheet.size
+  spec start = text.size
   lines = left_out_lines(left_out)
-  sheet.add(lines)
+  text.add(lines)
   if not is_numbered(show) {
-    sheet.add("The files haven't been renumbered to this order yet.\n")
+    text.add("The files haven't been renumbered to this order yet.\n")
   }
 
-  prove every name in left_out { appears_in(sheet, left_out_line(name)) } by {
-    still_appears(lines, left_out_line(name), sheet, start)
+  prove every name in left_out { appears_in(text, left_out_line(name)) } by {
+    still_appears(lines, left_out_line(name), text, start)
   }
 
-  sheet
+  text
 }
 
 // Notes that never had a number may be about anything, so they aren't worth a warning.
@@ -270,12 +278,12 @@ fn flag(first: Cast, second: Cast, team: [Name]) -> Text {
 
   change = changes.quick_change(first, second, team) else return ""
   dancers = if change.is_everyone { "everyone" } else { listed(change.dancers) }
-  text = "  !! Quick change for {dancers}: {costume(first)} -> {costume(second)}\n"
+  text = "{flag_start}{dancers}: {costume(first)} -> {costume(second)}\n"
   prove every dancer in change.dancers {
     change.is_everyone or appears_in(text, printf.replace_control_chars(dancer.text))
   } by {
     if not change.is_everyone {
-      still_appears(dancers, printf.replace_control_chars(dancer.text), text, 22)
+      still_appears(dancers, printf.replace_control_chars(dancer.text), text, flag_start.size)
     }
   }
 

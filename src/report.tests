@@ -69,3 +69,12 @@ test is_listed {
   "unused 80s Medley.txt"           => false
   "unused 01.09.2027 rehearsal.txt" => false
 }
+
+test "the heading lines up with the rows, however wide their numbers are" {
+  count = each(1, 99, 100, 1000)
+  var saved = Show {}, listing = Listing(List.filled_by(count, at => "{at + 1} A.mp3").join(", "))
+  run(edit saved, edit listing, none)
+  page = running_order(saved, saved.tracks.map(_ => TrackNotes { has_files: false }), [], [], none)
+  lines = page.lines()
+  expect page.starts_with(page_start) and lines[1].find('T') == lines[2].find('A')
+}

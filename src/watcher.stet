@@ -11,7 +11,7 @@ import ./names
 import ./printouts
 import ./report
 import ./saved_page { NotSaved, Outcome }
-import ./show { Show, Stamp }
+import ./show { Stamp }
 
 // No event says that a folder above has moved, or that an empty folder which is held open has been
 // removed. So the watcher looks this often.
@@ -25,10 +25,13 @@ type Watcher {
   due: MonotonicTime?,               // when to settle the folder, or none if nothing has happened
   track_stamps: Set<Stamp> = Set(),  // as they were last settled
   bare_tracks: Set<Text> = Set(),    // the names without an extension that those have now
-  last_order: Text = "",
+  last_page: Text = "",
   last_complaint: Text = "",
   last_not_saved: NotSaved? = none,
 }
+
+// What came of settling the folder. `outcome` says whether the page was saved.
+data Progress { settled: folder.Settled, page: Text, outcome: Outcome }
 
 // Runs until the task is canceled, or fails if the folder goes away. `locked` is that folder, and
 // the caller holds its lock.
@@ -59,7 +62,7 @@ pub fn watch(path: Path, locked: io.Folder, pause: Duration, saves_page: Bool) {
     if changes.any(change => change.kind is :watch_ended) { fail io.error(path, :missing) }
     for change in changes {
       if is_activity(change) or watcher.follows_bare_track(locked, change) { watcher.start_pause() }
-      if is_to_roster(change) { watcher.last_order = "" }  // So it's printed even if it's the same.
+      if is_to_roster(change) { watcher.last_page = "" }  // So it's printed even if it's the same.
       if watcher.due is none and may_change_page(change) { watcher.start_pause() }
     }
   }
@@ -112,7 +115,7 @@ fn Watcher.start_pause(edit self) { @due = Clock.monotonic() + @pause }
 
 // A failure to renumber doesn't end the watch. It's tried again after each pause.
 fn Watcher.settle(edit self) {
-  (show, renames, order, outcome) = @try_to_settle() catch e {
+  Progress { settled, page, outcome } = @try_to_settle() catch e {
     complaint = "{e}"
     if e is not folder.Trouble(:changed_meanwhile) and complaint != @last_complaint {
       Log.line("running-order: can't renumber yet: {e}")
@@ -123,11 +126,12 @@ fn Watcher.settle(edit self) {
   }
 
   (@due, @last_complaint) = (none, "")
-  (@track_stamps, @bare_tracks) = (Set.of(show.tracks.map(track => track.file.stamp)), Set())
-  news = renames + outcome.announcement()
-  if order != @last_order or not news.is_empty() {
-    io.write_stdout("{news}{order}\n")
-    @last_order = order
+  @track_stamps = Set.of(settled.show.tracks.map(track => track.file.stamp))
+  @bare_tracks = Set()
+  news = report.renames(settled.renames) + outcome.announcement()
+  if page != @last_page or not news.is_empty() {
+    io.write_stdout("{news}{page}\n")
+    @last_page = page
   }
 
   if outcome is :not_saved(why) {
@@ -138,9 +142,7 @@ fn Watcher.settle(edit self) {
   }
 }
 
-// Returns the settled show, the report of the renames, the running order, and whether that was
-// saved.
-fn Watcher.try_to_settle(self) -> (Show, Text, Text, Outcome) {
+fn Watcher.try_to_settle(self) -> Progress {
   claim before saved_page.update(_) { @saves_page and folder.settle returned _ }
 
   // Once a sync has failed, so do all later ones on that handle. So each try opens its own, and
@@ -149,7 +151,7 @@ fn Watcher.try_to_settle(self) -> (Show, Text, Text, Outcome) {
   if not file_details.metadata_of(opened).is_same_file(@locked) { fail io.error(@path, :changed) }
 
   settled = folder.settle(opened)
-  order = printouts.running_order(opened, settled.show)
+  page = printouts.running_order(opened, settled.show)
   outcome: Outcome = if @saves_page { saved_page.update(opened) } else { :untouched }
-  (settled.show, report.renames(settled.renames), order, outcome)
+  Progress { settled, page, outcome }
 }
