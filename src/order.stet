@@ -2,11 +2,14 @@
 // that was last settled, and they count from 1.
 import ./names { Label }
 
+// The number that a track had when the folder was last settled.
+pub type SettledNumber = Int where it >= 1
+
 pub type Request =
-  | stay(number: Int)           // She left the track where it was.
-  | move(from: Int, to: Label)  // She gave it another label.
-  | insert(at: Label)           // It's new, and has a label.
-  | append                      // It's new, and has none.
+  | stay(number: Int)                     // She left the track where it was.
+  | move(from: SettledNumber, to: Label)  // She gave it another label.
+  | insert(at: Label)                     // It's new, and has a label.
+  | append                                // It's new, and has none.
 
 // `index` says which of the caller's tracks this is.
 pub data Entry { index: Size, request: Request }
@@ -52,13 +55,6 @@ spec fn number_seen(request: Request) -> Int? {
   }
 }
 
-// Whether she'd object to hearing `first` anywhere before `second`.
-spec fn is_out_of_order(first: Request, second: Request) -> Bool {
-  later = number_seen(second) else return false
-  earlier = number_seen(first) else return true
-  earlier > later
-}
-
 spec fn suffix_seen(request: Request) -> [u8] {
   if request is :move(_, label) | :insert(label) { label.suffix.bytes } else { [] }
 }
@@ -90,37 +86,10 @@ pub fn arrange(entries: [Entry]) -> List<Entry> {
   // No track is lost or played twice.
   claim is_permutation(result, entries)
 
-  // Tracks that she didn't touch keep their order.
+  // Every request is met. So untouched tracks keep their order, a lower number plays before a
+  // higher one, 4b plays after 4, and new tracks without a number come last.
   claim every j in 0..result.size {
-    every i in 0..j {
-      if result[i].request is :stay(first) and result[j].request is :stay(second) {
-        first <= second
-      }
-    }
-  }
-
-  // A lower number always plays before a higher one, and new tracks without a number come last.
-  claim every j in 0..result.size {
-    every i in 0..j { not is_out_of_order(result[i].request, result[j].request) }
-  }
-
-  // 4b comes after the track that was left at 4.
-  claim every j in 0..result.size {
-    every i in 0..j {
-      if result[i].request is :move(_, label) | :insert(label)
-          and result[j].request is :stay(number) {
-        label.suffix.is_empty() or label.number < number
-      }
-    }
-  }
-
-  // Every request is met, as long as moves come from real numbers.
-  claim if every entry in entries {
-    if entry.request is :move(from, _) { from > 0 }
-  } {
-    every j in 0..result.size {
-      every i in 0..j { not must_precede(result[j].request, result[i].request) }
-    }
+    every i in 0..j { not must_precede(result[j].request, result[i].request) }
   }
 
   entries.sorted_by(entry => place_of(entry.request))

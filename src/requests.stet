@@ -115,10 +115,6 @@ fn read_requests(saved: Show, found: [File], numbering: Numbering) -> (List<Size
     request == request_of(saved, result.0[index], found[index], numbering)
   }
 
-  claim every request in result.1 {
-    if request is :move(from, _) { from > 0 }
-  }
-
   claim every index, request in result.1 {
     is_fair_reading(saved, found, index, request, numbering)
   }
@@ -130,7 +126,6 @@ fn read_requests(saved: Show, found: [File], numbering: Numbering) -> (List<Size
     invariant every done, request in requests {
       request == request_of(saved, positions[done], found[done], numbering)
         and is_fair_reading(saved, found, done, request, numbering)
-        and if request is :move(from, _) { from > 0 }
     }
 
     request = request_of(saved, positions[index], file, numbering)
@@ -143,10 +138,6 @@ fn read_requests(saved: Show, found: [File], numbering: Numbering) -> (List<Size
 
 fn in_order(tracks: [Track], requests: [Request]) -> List<Track> {
   proved require requests.size == tracks.size
-  proved require every request in requests {
-    if request is :move(from, _) { from > 0 }
-  }
-
   claim is_permutation(result, tracks)
   claim if tracks.all_distinct(track => track.file.name) {
     meets(result, tracks.map(track => track.file), requests)
