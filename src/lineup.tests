@@ -2,27 +2,12 @@
 import file_details
 import io
 import server/scenarios { CommandResult, run_command }
-import ./main
-import ./scenes { contents, drop_in, listing, on_machine, remove, rename, symbolic_link, write }
+import ./scenes {
+  contents, drop_in, expect_output, listing, on_machine, remove, rename, symbolic_link, with_roster,
+  write,
+}
 
 with scenarios
-
-// Each track is a title and its notes, which it doesn't have if they're empty.
-fn with_show(team: Str, tracks: [(Str, Text)], scene: fn()) {
-  scenarios.run(main.main, autostart: false, () => {
-    write("Roster.txt", team)
-    for position, (title, notes) in tracks {
-      drop_in("0{position + 1} {title}.mp3")
-      if not notes.is_empty() { write("0{position + 1} {title}.txt", notes) }
-    }
-
-    scene()
-  })
-}
-
-fn expect_output(command: Str, output: Str) {
-  expect run_command(command) == CommandResult { stdout: "{output}\n" }
-}
 
 fn with_spring_show(scene: fn()) {
   team = "# Spring show\nSeniors: Varsity, Cleo\nVarsity: Bea, Ava\n\nAva Lee = Ava, Avie\nBea\nCleo\nZoë = Zoe\nDi\n"
@@ -34,7 +19,7 @@ fn with_spring_show(scene: fn()) {
     ("Sting", ""),
   ]
 
-  with_show(team, tracks, scene)
+  with_roster(team, tracks, scene)
 }
 
 test "a change is flagged through groups and nicknames, in roster order" {
@@ -77,7 +62,7 @@ test "unknown names are warned of, and still flagged" {
     04  Finale   white    everyone
     05  Raffle   ?        none
     """
-  with_show(team, tracks, () => expect_output("print show", page))
+  with_roster(team, tracks, () => expect_output("print show", page))
 }
 
 fn with_exceptions(scene: fn()) {
@@ -90,7 +75,7 @@ fn with_exceptions(scene: fn()) {
     ("Bows", "Dancers: everyone\nCostume: blue\n"),
   ]
 
-  with_show(team, tracks, scene)
+  with_roster(team, tracks, scene)
 }
 
 test "but and except take dancers out, unless the name is unknown or shared" {
@@ -129,7 +114,7 @@ const sample = """
 fn between(first: Str, second: Str) -> Text {
   var page = ""
   tracks = [("A", "Dancers: {first}"), ("B", "Dancers: {second}")]
-  with_show(sample, tracks, () => { page = run_command("print show").stdout })
+  with_roster(sample, tracks, () => { page = run_command("print show").stdout })
 
   part = page.cut_text("01  A      ?        ").1 else panic("{page}")
   part.cut_text("\n02  B").0.replace("\n  !! ", " | ").trim_suffix(": ? -> ?")
@@ -193,13 +178,13 @@ test "a name that notes would split is flagged beside her nickname" {
       !! Quick change for Ava St. Clair: ? -> ?
     02  B      ?        Ava
     """
-  with_show("Ava St. Clair = Ava\nBea", tracks, () => expect_output("print show", page))
+  with_roster("Ava St. Clair = Ava\nBea", tracks, () => expect_output("print show", page))
 }
 
 test "several rosters are read as one, in filename order and each in its own encoding" {
   var utf16: List<u8> = [0xff, 0xfe]
   for unit in "Zoë\r\nDuo: Zoë".to_utf16() { utf16.put_le16(unit) }
-  with_show("\u{feff}Bea", [("A", "Dancers: Duo, Bea"), ("B", "Dancers: everyone")], () => {
+  with_roster("\u{feff}Bea", [("A", "Dancers: Duo, Bea"), ("B", "Dancers: everyone")], () => {
     on_machine(() => io.save("show/ROSTER.TXT", utf16))
     on_machine(() => io.save("show/roster.txt", concat(["Duo: Chlo", [0xe9], "\nChlo", [0xe9]])))
     page = run_command("print show").stdout
@@ -223,7 +208,7 @@ fn add_unreadable_roster(obstacle: Obstacle) {
 
 test "a roster that can't be read is named below the usual page, and stops no renumbering" {
   obstacle = each(Obstacle.all)
-  with_show("Ava Lee = Ava", [("A", "Dancers: Ava, Jo"), ("B", "Dancers: all but Ava")], () => {
+  with_roster("Ava Lee = Ava", [("A", "Dancers: Ava, Jo"), ("B", "Dancers: all but Ava")], () => {
     add_unreadable_roster(obstacle)
     page = run_command("print show")
     expect page.exit_code == 0 and page.stdout.lines().size == 6
@@ -298,7 +283,7 @@ test "a shared name gets both sheets, and they say which tracks are in doubt" {
 // Returns whose sheets that name gets, or else the error.
 fn sheets_for(name: Str) -> Text {
   var outcome = CommandResult {}
-  with_show(sample, [], () => { outcome = run_command("sheets show '{name}'") })
+  with_roster(sample, [], () => { outcome = run_command("sheets show '{name}'") })
   if outcome.exit_code == 0 {
     return outcome.stdout.replace("\n(no tracks)\n", "").replace("\n", "|")
   }
@@ -355,7 +340,7 @@ test "sheets follow the order that she has asked for, cite every warning and cha
 
     May be incomplete: see 03, 05
     """
-  with_show(sample, tracks, () => {
+  with_roster(sample, tracks, () => {
     rename("03 C.mp3", "1b.mp3")
     rename("03 C.txt", "1b.txt")
     symbolic_link("../elsewhere", "05 E.md")
@@ -384,7 +369,7 @@ test "notes that were set aside are named on the page and below the sheets" {
     ("Opening", "Dancers: Ava, Jo\nCostume: red\n"),
     ("Tango", "Dancers: Ava\nCostume: black\n"),
   ]
-  with_show("Ava\n", tracks, () => {
+  with_roster("Ava\n", tracks, () => {
     drop_in("02 Tango.wav, 07 Gone.txt, unused (2) 05 Pom.md, unused ideas.txt")
     expect_output(
       "settle show",
@@ -415,14 +400,14 @@ test "a line of the roster's names isn't taken for a sentence" {
       !! Quick change for Ava, Di: black -> gold
     03  Pom      gold     Di, Varsity (not Cleo)
     """
-  with_show(team, tracks, () => expect_output("print show", page))
+  with_roster(team, tracks, () => expect_output("print show", page))
 }
 
 // Returns what the page says of a track with those notes, below the headings.
 fn row_for(notes: Str) -> Text {
   team = "Ava\nBea\nDi\nMaria de la Cruz = la Cruz\nAva St. Clair\nHip hop: Ava, Bea\nnew kids:"
   var page = ""
-  with_show(team, [("A", "{notes}")], () => { page = run_command("print show").stdout })
+  with_roster(team, [("A", "{notes}")], () => { page = run_command("print show").stdout })
   page.lines()[2..].join("\n")
 }
 
@@ -482,7 +467,7 @@ test "groups that differ by a leading number are read and shown apart" {
       !! Quick change: black -> gold
     04  Finale (gold)
     """
-  with_show(team, tracks, () => {
+  with_roster(team, tracks, () => {
     expect_output("print show", page)
     expect_output("sheets show '10 and Under'", sheet)
   })
@@ -490,7 +475,7 @@ test "groups that differ by a leading number are read and shown apart" {
 
 test "a group such as 2027 Dancers isn't taken for the heading of another list" {
   notes = "Dancers:\n{each("", "- ", "1. ")}2027 Dancers\n\n2 Dancers\n- Fay"
-  with_show("Eve\nFay\n2027 Dancers: Eve", [("A", notes)], () => {
+  with_roster("Eve\nFay\n2027 Dancers: Eve", [("A", notes)], () => {
     expect run_command("print show").stdout.ends_with("  2027 Dancers, Fay\n")
   })
 }

@@ -4,22 +4,12 @@ import io
 import json
 import server/scenarios { CommandResult, main_host, run_command }
 import ./scenes {
-  contents, drop_in, duplicate, hard_link, listing, on_machine, origins, remove, rename, sound,
-  symbolic_link, visible_names, write,
+  contents, drop_in, duplicate, hard_link, listing, on_machine, origins, remove, rename,
+  settle_show, sound, symbolic_link, visible_names, with_folder, with_settled, write,
 }
 import ./show { Show }
 
 with scenarios
-
-fn with_settled(names: Str, scene: fn()) {
-  scenarios.run(main, autostart: false, () => {
-    drop_in(names)
-    settle()
-    scene()
-  })
-}
-
-fn settle() { expect run_command("settle show").exit_code == 0 }
 
 test "a track that's renamed to 1b is inserted, and a second run does nothing" {
   with_settled("01 A.mp3, 02 B.mp3, 03 C.mp3, cover.jpg", () => {
@@ -35,7 +25,7 @@ test "tracks that have only numbers are swapped and shifted without loss" {
   with_settled("01.mp3, 02.mp3, 03.mp3", () => {
     for (from, to) in [("01.mp3", "x"), ("03.mp3", "01.mp3"), ("x", "03.mp3")] { rename(from, to) }
     drop_in("0.mp3")
-    settle()
+    settle_show()
     expect listing() == "01.mp3, 02.mp3, 03.mp3, 04.mp3"
     expect origins() == "0.mp3, 03.mp3, 02.mp3, 01.mp3"
   })
@@ -44,9 +34,9 @@ test "tracks that have only numbers are swapped and shifted without loss" {
 test "she can undo a move by giving a track the name that it had" {
   with_settled("01 A.mp3, 02 B.mp3, 03 C.mp3", () => {
     rename("03 C.mp3", "01 C.mp3")
-    settle()
+    settle_show()
     rename("02 A.mp3", "01 A.mp3")
-    settle()
+    settle_show()
     expect listing() == "01 A.mp3, 02 C.mp3, 03 B.mp3"
   })
 }
@@ -60,7 +50,7 @@ test "a damaged memory stops the renumbering until it's deleted" {
     expect listing() == "01 A.mp3, 5 B.mp3"
 
     remove(folder.saved_name)
-    settle()
+    settle_show()
     expect listing() == "01 A.mp3, 02 B.mp3"
   })
 }
@@ -156,7 +146,7 @@ test "the page flags exactly those who have to change, between the right two tra
       if act.costume is some(worn) { write("0{index + 1} T{index}.md", "Costume: {worn.name}") }
     }
 
-    settle()
+    settle_show()
     rename("05 T4.mp3", "2b T4.mp3")
     var expected = List<Text>()
     playing = [0, 1, 4, 2, 3]
@@ -201,10 +191,7 @@ test "print shows the order that she has asked for, and renames nothing" {
 
 test "notes that can't be read are named in the running order" {
   with_settled("01 A.mp3, 01 A.txt", () => {
-    main_host().run_function(() => {
-      file_details.chmod("show/01 A.txt", 0) catch e { panic("{e}") }
-    })
-
+    on_machine(() => file_details.chmod("show/01 A.txt", 0))
     page = run_command("print show").stdout
     expect page.contains("!! Not checked: show/01 A.txt") and page.count("Not checked") == 1
   })
@@ -224,7 +211,7 @@ test "names that differ only in case don't collide on a disk that ignores it" {
   with_settled("01 tango.mp3, 02 Tango.mp3, 02 TANGO.txt", () => {
     main_host().edit_disk((edit disk) => { disk.ignores_case = true })
     rename("02 Tango.mp3", "0 Tango.mp3")
-    settle()
+    settle_show()
     expect listing() == "01 Tango.mp3, 01 Tango.txt, 02 tango.mp3"
     expect origins() == "02 Tango.mp3, 02 TANGO.txt, 01 tango.mp3"
   })
@@ -233,7 +220,7 @@ test "names that differ only in case don't collide on a disk that ignores it" {
 test "a reprise that's a link to another track isn't left playing a different one" {
   with_settled("01.mp3, 02.mp3", () => {
     symbolic_link("01.mp3", "03 Reprise.mp3")
-    settle()
+    settle_show()
     rename("02.mp3", "0.mp3")
     refusal = run_command("settle show")
     expect sound("03 Reprise.mp3") == "01.mp3"
@@ -245,9 +232,9 @@ test "no renumbering changes what a link plays, and only one that would is refus
   (way, target) = (each("", "./", "../show/", "HERE/"), each("01.mp3", "02.mp3", "03.mp3"))
   moved = each("02.mp3", "03.mp3", "04 Reprise.mp3")
   with_settled("01.mp3, 02.mp3, 03.mp3", () => {
-    here = main_host().run_function(() => io.real_path("show") catch e { panic("{e}") })
+    here = on_machine(() => io.real_path("show"))
     symbolic_link(way.replace("HERE", here) + target, "04 Reprise.mp3")
-    settle()
+    settle_show()
     rename(moved, "1b{moved[2..]}")
     before = listing()
 
@@ -265,7 +252,7 @@ test "no renumbering changes what a link plays, and only one that would is refus
 test "a link out of the folder is renumbered, even if its target has a track's name" {
   with_settled("01.mp3, 02.mp3", () => {
     symbolic_link(each("../music/01.mp3", "old/01.mp3"), "0 Link.mp3")
-    settle()
+    settle_show()
     expect listing() == "01 Link.mp3, 02.mp3, 03.mp3"
   })
 }
@@ -282,7 +269,7 @@ test "a track that's renamed to just a number keeps its title, its extension and
     page = run_command("print show").stdout
     expect page.contains("\n04  Tango ") and page.contains("haven't been renumbered")
     expect not page.contains("without a track")
-    settle()
+    settle_show()
     stems = ["01 Opening", "02 Waltz", "03 Duet", "04 Tango", "05 Finale"]
     expect listing() == stems.map(stem => "{stem}.mp3, {stem}.txt").join(", ")
     expect contents("04 Tango.mp3") == "02 Tango.mp3" and contents("04 Tango.txt") == "02 Tango.txt"
@@ -303,7 +290,7 @@ test "notes that she renames to the same number come along" {
   with_settled("01 A.mp3, 02 B.mp3, 02 B.txt", () => {
     rename("02 B.mp3", name)
     rename("02 B.txt", "{name}.txt")
-    settle()
+    settle_show()
     expect listing() == "01 B.mp3, 01 B.txt, 02 A.mp3"
   })
 }
@@ -324,7 +311,7 @@ test "a new file or a copy with no extension is never renamed, whatever becomes 
   with_settled("01 A.mp3, 02 B.mp3", () => {
     if is_copy { duplicate("02 B.mp3", name) } else { write(name, "02 B.mp3") }
     if fate != "02 B.mp3" { rename("02 B.mp3", fate) }
-    settle()
+    settle_show()
     expect visible_names().has(name)
     expect visible_names().count(each_name => each_name.ends_with(".mp3"))
       == if fate == "B.bak" { 1 } else { 2 }
@@ -343,18 +330,17 @@ test "a hard link with no extension isn't taken for its track, even once that ha
 test "a link that has lost its extension stops a renumbering, unless it's no track" {
   with_settled("01.mp3, 02.mp3", () => {
     symbolic_link("01.mp3", "03 Reprise.mp3")
-    settle()
+    settle_show()
     rename("02.mp3", "0.mp3")
     rename("03 Reprise.mp3", "5")
     expect run_command("settle show").stderr.contains("is a link to")
     rename("5", "5 Reprise.webm")
-    settle()
+    settle_show()
   })
 }
 
 test "a numbered file that's left out is named on the page" {
-  scenarios.run(main, autostart: false, () => {
-    drop_in("01 Opening.mp3, 02 Tango.mp3, 02b Salsa.webm, 03 Bows.mkv, 07 Gone.txt")
+  with_folder("01 Opening.mp3, 02 Tango.mp3, 02b Salsa.webm, 03 Bows.mkv, 07 Gone.txt", () => {
     drop_in("cover.jpg, 2027 budget.xlsx, 80s mix.webm, .04 hidden.webm")
     on_machine(() => io.make_folders("show/05 old"))
     drop_in("05 old/01 Old.webm")
@@ -382,8 +368,7 @@ test "a number that never was a track is named before and after a renumbering, a
     Not in the running order: 4b
 
     """
-  scenarios.run(main, autostart: false, () => {
-    drop_in("1 Opening.mp3, 3b.mp3, 4b")
+  with_folder("1 Opening.mp3, 3b.mp3, 4b", () => {
     expect run_command("print show").stdout
       == "{page}The files haven't been renumbered to this order yet.\n"
     expect run_command("settle show").stdout
@@ -446,8 +431,7 @@ test "the page names exactly the numbered files that are neither tracks nor note
 
 // Prints a new show, whose tracks have those notes.
 fn expect_page(tracks: Str, notes: [(Str, Str)], page: Str) {
-  scenarios.run(main, autostart: false, () => {
-    drop_in(tracks)
+  with_folder(tracks, () => {
     for (name, text) in notes { write(name, text) }
     expect run_command("print show") == CommandResult { stdout: "Running order\n{page}\n" }
   })
@@ -551,8 +535,7 @@ test "a track with notes has a warning exactly if they leave its dancers unknown
 test "the roster is never taken for the notes of a track with its name" {
   roster_name = each("roster.txt", "Roster.txt", "ROSTER.TXT")
   track = each("1 Roster.mp3", "Roster.mp3")
-  scenarios.run(main, autostart: false, () => {
-    drop_in(track)
+  with_folder(track, () => {
     write(roster_name, "Ava\n")
     expect run_command("settle show")
       == CommandResult { stdout: "Renamed {track} -> 01 Roster.mp3\n" }
@@ -564,7 +547,7 @@ test "notes that she renames to the roster leave their track" {
   with_settled("01 Roster.mp3, 01 Roster.txt, 02 B.mp3", () => {
     rename("01 Roster.txt", "Roster.txt")
     rename("02 B.mp3", "0 B.mp3")
-    settle()
+    settle_show()
     expect listing() == "01 B.mp3, 02 Roster.mp3, Roster.txt"
   })
 }
@@ -587,15 +570,14 @@ test "a roster that's a link to a track's notes doesn't stop a renumbering" {
   with_settled("01 A.mp3, 01 A.txt", () => {
     symbolic_link("01 A.txt", "Roster.txt")
     drop_in("0 B.mp3")
-    settle()
+    settle_show()
     expect listing() == "01 B.mp3, 02 A.mp3, 02 A.txt, Roster.txt"
   })
 }
 
 test "a page in the folder is never taken for the notes of a track with its name" {
   (track, remark) = (each("1 Running order.mp3", "Running order.mp3"), each("", "Dancers: Ava\n"))
-  scenarios.run(main, autostart: false, () => {
-    drop_in(track)
+  with_folder(track, () => {
     page = run_command("print show").stdout
     write("Running order.txt", page + remark)
     expect run_command("print show").stdout == page
@@ -609,7 +591,7 @@ test "her own notes under the page's name still go with their track" {
   text = each("", "Dancers: Ava\n", "Running order\n# Act one\nDancers: Ava\n")
   with_settled("01 Running order.mp3", () => {
     write("Running order.txt", text)
-    settle()
+    settle_show()
     expect listing() == "01 Running order.mp3, 01 Running order.txt"
     expect contents("01 Running order.txt") == text
   })
@@ -619,7 +601,7 @@ test "a file with the page's name that can't be read is left alone, and stops no
   with_settled("01 Running order.mp3", () => {
     drop_in("0 B.mp3, Running order.txt")
     on_machine(() => file_details.chmod("show/Running order.txt", 0))
-    settle()
+    settle_show()
     expect listing() == "01 B.mp3, 02 Running order.mp3, Running order.txt"
   })
 }
@@ -678,7 +660,7 @@ test "notes that arrive with a new cut are its notes, and the deleted track's ar
     drop_in("{stem}.mp3")
     write("{stem}.txt", "Dancers: Ava\nCostume: gold\n")
     expect run_command("print show").stdout.contains("  Tango  gold     Ava\n")
-    settle()
+    settle_show()
 
     (number, old_notes) = if stem == "Tango" {
       ("02", "unused 02 Tango.txt")

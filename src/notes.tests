@@ -1,29 +1,18 @@
 import ./listings { Crash, Listing, name_of, run }
-import ./renumber
-import ./requests
-
-fn settle(edit show: Show, edit listing: Listing) {
-  show = requests.interpret(show, listing.sorted_files())
-  for _ in 0..2 {
-    show = renumber.plan_step(show, [])
-    for rename in show.renames() { listing.rename(rename.from, rename.to) }
-    show.finish_renames()
-  }
-}
 
 // Settles a folder, makes the changes and settles it again. "a>b" renames a file, "+a" writes one,
 // "-a" deletes one, and "pause" settles in between.
 fn after(start: Str, changes: Str) -> Text {
   var listing = Listing(start), show = Show {}
-  settle(edit show, edit listing)
+  run(edit show, edit listing, none)
   for change in changes.split_text(", ") {
     if change.cut('>') is (from, some(to)) { listing.rename(from, to) }
     if change.strip_prefix("+") is some(name) { listing.write(name) }
     if change.strip_prefix("-") is some(name) { listing.remove(name) }
-    if change == "pause" { settle(edit show, edit listing) }
+    if change == "pause" { run(edit show, edit listing, none) }
   }
 
-  settle(edit show, edit listing)
+  run(edit show, edit listing, none)
   listing.names()
 }
 
@@ -81,9 +70,9 @@ test "notes that could be for either of two tracks are left alone" {
 
 test "a track never gets two files that need one name, even if the saved show says so" {
   var listing = Listing("01 A.mp3, 01 A.txt, other.txt"), show = Show {}
-  settle(edit show, edit listing)
+  run(edit show, edit listing, none)
   show.tracks[0].notes.push(show.strays.remove(0))
-  settle(edit show, edit listing)
+  run(edit show, edit listing, none)
   expect listing.names() == "01 A.mp3, 01 A.txt, other.txt"
 }
 

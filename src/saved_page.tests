@@ -1,23 +1,17 @@
 // These tests run the real main on a simulated machine, with `--save`.
 import file_details
 import io
-import sim
 import tasks
 import server/scenarios { CommandResult, kill, main_host, power_loss, read_file, run_command }
 import ./folder
-import ./main
-import ./scenes { contents, drop_in, listing, on_machine, remove, rename, symbolic_link, write }
+import ./scenes {
+  contents, drop_in, during, listing, on_machine, remove, rename, symbolic_link, with_folder,
+  with_settled, write,
+}
 
 with scenarios
 
 const saved = "Saved Running order.txt\n"
-
-fn with_folder(names: Str, scene: fn()) {
-  scenarios.run(main.main, autostart: false, () => {
-    drop_in(names)
-    scene()
-  })
-}
 
 fn with_saved_page(scene: fn()) {
   with_folder("01 A.mp3, 02 B.mp3", () => {
@@ -233,15 +227,8 @@ test "whatever fails, the file is the old page or the new, and the next run repl
   })
 }
 
-const operation_count = 160
-
-// Does something just before one of a run's file operations, and tries that for each of them.
 fn during_a_save<R>(act: concurrent fn() -> R) -> R {
-  operation = each(1..=operation_count)
-  (_, acted) =
-    sim.pause_at_file_operation(operation, 1m, () => run_command("settle show --save"), _ => act())
-  if operation == operation_count { expect acted is none }  // So none was left out.
-  acted else act()
+  during(160, () => run_command("settle show --save"), act).1
 }
 
 test "a page that was saved outlasts a power cut, even if a run that was killed wrote it" {
@@ -290,8 +277,7 @@ test "an order that she asks for during a run isn't saved until it has settled" 
 }
 
 test "two runs at once save the page once, and print is never disturbed" {
-  with_folder("01 A.mp3", () => {
-    expect run_command("settle show").exit_code == 0
+  with_settled("01 A.mp3", () => {
     commands: List<Text> = ["settle show --save", "settle show --save", "print show"]
     results = simulate(only: [], () => tasks.map(commands, command => run_command(command)))
     expect results[0].stdout + results[1].stdout == saved

@@ -1,8 +1,57 @@
 // Plays the coach on a simulated machine. The show is in the folder "show".
 import file_details
 import io
+import sim
 import system
-import server/scenarios { main_host, read_file, wait, write_file }
+import server/scenarios { CommandResult, main_host, run_command, wait }
+import ./main
+
+// Starts a machine with no files and nothing running.
+pub fn with_machine(scene: fn()) { scenarios.run(main.main, autostart: false, scene) }
+
+// The names have a comma and a space between them.
+pub fn with_folder(names: Str, scene: fn()) {
+  with_machine(() => {
+    drop_in(names)
+    scene()
+  })
+}
+
+pub fn with_settled(names: Str, scene: fn()) {
+  with_folder(names, () => {
+    settle_show()
+    scene()
+  })
+}
+
+// A folder with that roster. Each track is a title and its notes, which it doesn't have if they're
+// empty.
+pub fn with_roster(team: Str, tracks: [(Str, Text)], scene: fn()) {
+  with_machine(() => {
+    write("Roster.txt", team)
+    for position, (title, notes) in tracks {
+      drop_in("0{position + 1} {title}.mp3")
+      if not notes.is_empty() { write("0{position + 1} {title}.txt", notes) }
+    }
+
+    scene()
+  })
+}
+
+pub fn settle_show() { expect run_command("settle show").exit_code == 0 }
+
+pub fn expect_output(command: Str, output: Str) {
+  expect run_command(command) == CommandResult { stdout: "{output}\n" }
+}
+
+// Acts just before one of the file operations of `run`, and tries that for each of them. There are
+// fewer than `limit`, so it also tries acting afterwards. Returns the results of both.
+pub fn during<A, B>(limit: Size, run: concurrent fn() -> A, act: concurrent fn() -> B) -> (A, B) {
+  operation = each(1..=limit)
+  (outcome, acted) = sim.pause_at_file_operation(operation, 1m, run, _ => act())
+  if operation == limit { expect acted is none }  // So none was left out.
+  (outcome, acted else act())
+}
 
 pub fn on_machine<R: Owned>(act: fn() -> R fails io.Error) -> R {
   main_host().run_function(() => act() catch e { panic("the coach failed: {e}") })

@@ -1,7 +1,6 @@
 // Compares the page and the sheets with a slow, plain reading of the roster's rules.
 import server/scenarios { CommandResult, run_command }
-import ./main
-import ./scenes { drop_in, write }
+import ./scenes { drop_in, with_machine, write }
 
 with scenarios
 
@@ -182,7 +181,7 @@ test "the page and the sheets are as the plain rules say" (
   asked: Word,
 ) {
   team = Team { entries: entries.filter_map(entry => entry) }
-  scenarios.run(main.main, autostart: false, () => {
+  with_machine(() => {
     write("Roster.txt", team.entries.map(entry => entry.text()).join("\n"))
     for index, act in acts {
       drop_in("0{index + 1} T{index}.mp3")

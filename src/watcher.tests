@@ -1,10 +1,11 @@
 import file_details
 import io
-import sim
 import tasks
-import server/scenarios { HostProcess, main_host, run_command, set_disk_fault, start_command, wait }
-import ./main
-import ./scenes { contents, drop_in, listing, on_machine, origins, remove, rename, write }
+import server/scenarios { HostProcess, run_command, set_disk_fault, start_command, wait }
+import ./scenes {
+  contents, drop_in, during, listing, on_machine, origins, remove, rename, with_folder,
+  with_machine, write,
+}
 
 with scenarios
 
@@ -13,8 +14,7 @@ const three_tracks = "01 A.mp3, 02 B.mp3, 03 C.mp3"
 fn watching(names: Str, scene: fn(HostProcess)) { watching_by("watch show", names, scene) }
 
 fn watching_by(command: Str, names: Str, scene: fn(HostProcess)) {
-  scenarios.run(main.main, autostart: false, () => {
-    drop_in(names)
+  with_folder(names, () => {
     process = start_command(command)
     wait(1m)
     scene(process)
@@ -170,7 +170,7 @@ test "numbered files that keep coming and going don't put a renumbering off, or 
 
 test "an obstacle is reported once, and the request is met when it has gone" {
   watching(three_tracks, process => {
-    main_host().run_function(() => io.make_folders("show/02 C.mp3") catch e { panic("{e}") })
+    on_machine(() => io.make_folders("show/02 C.mp3"))
     rename("03 C.mp3", "1b C.mp3")
     wait(2m)
     expect listing() == "01 A.mp3, 02 B.mp3, 02 C.mp3, 1b C.mp3"
@@ -196,11 +196,7 @@ test "whatever fails while it watches, her request is met once" {
 test "a signal doesn't leave the folder half renumbered" {
   watching("01.mp3, 02.mp3", process => {
     drop_in("0.mp3")
-    operation = each(1..=100)
-    (_, signaled) =
-      sim.pause_at_file_operation(operation, 1m, () => wait(11s), _ => { process.signal(:term) })
-    if operation == 100 { expect signaled is none }  // So none was left out.
-    if signaled is none { process.signal(:term) }
+    _ = during(100, () => wait(11s), () => { process.signal(:term) })
     expect process.wait_for_exit(1m) == 143
     expect listing() is "0.mp3, 01.mp3, 02.mp3" | "01.mp3, 02.mp3, 03.mp3"
   })
@@ -217,7 +213,7 @@ test "nothing else may renumber a folder that's being watched, but it can be pri
 
 test "the watch ends when the folder is moved away" {
   watching(three_tracks, process => {
-    main_host().run_function(() => io.rename("show", "old") catch e { panic("{e}") })
+    on_machine(() => io.rename("show", "old"))
     expect process.wait_for_exit(1m) == 1
   })
 }
@@ -256,7 +252,7 @@ fn depart(departure: Departure) {
 
 test "however the path stops leading to the watched folder, the watch ends" {
   (departure, is_replaced) = (each(Departure.all), each(false, true))
-  scenarios.run(main.main, autostart: false, () => {
+  with_machine(() => {
     on_machine(() => {
       io.make_folders("top/show")
       file_details.make_symlink("top", "way")
