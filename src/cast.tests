@@ -192,7 +192,7 @@ test "any usual way to say the whole team counts as everyone" {
   }
 }
 
-test "a name or a remark that only has such a word in it isn't everyone" {
+test "a name or a remark that only has full, team or all in it isn't everyone" {
   entry = each("Allie", "Ava Fuller", "Ava - full turn", "Team captain", "Ava (all 8 counts)")
   expect not cast_of("Dancers: {entry}").lineup.is_everyone()
 }
@@ -288,7 +288,7 @@ test "an undecided entry leaves the dancers unknown, wherever it is in the list"
   }
 }
 
-test "a name that only has such a mark or word in it is a dancer" {
+test "a name that only has a question mark or TBD in it is a dancer" {
   expect is_known(each("Ava?", "? Ava", "Ava (TBD)", "Ava TBD", "Tbata", "Ava\nCostume: TBD"))
 }
 
@@ -331,7 +331,7 @@ test "an indented line with a time is an item of the list, even if it reads like
   expect dancers("Dancers: Ava\n  Bea - enters at 1:30") == "Ava|Bea|enters at 1:30"
 }
 
-test "any other colon separates names, and makes a heading" {
+test "a colon that isn't part of a time separates names, and makes a heading" {
   entry = each("Row 1: 7", "Row 1:Bea", "Row:7")
   expect cast_of("Dancers: {entry}").lineup.by_name.size == 2
   expect dancers("Dancers:\nAva\n{entry}\nDi") == "Ava"

@@ -24,7 +24,7 @@ test "hard links that are both in the show are told apart" {
   expect listing.names() == "01 A.mp3, 02 C.wav, 03 B.mp3"
 }
 
-test "a track that's also edited in that pause is left alone" {
+test "a track that's edited and loses its extension in one pause is left alone" {
   var listing = Listing("01 A.mp3, 02 B.mp3"), saved = Show {}
   run(edit saved, edit listing, none)
   listing.rename("01 A.mp3", "3 A")
@@ -45,7 +45,7 @@ test "a copy from an earlier pause isn't taken for a track that she deletes, eve
   expect listing.names() == "01 B.mp3, 4b"
 }
 
-test "such a copy doesn't hide the track, even if she gives the track its name" {
+test "a copy from an earlier pause doesn't hide its track, even if she gives the track its name" {
   name = each("3", "4b")
   var listing = Listing("01 A.mp3, 02 B.mp3"), saved = Show {}
   listing.files["4b"] = Stamp { ..listing.files["01 A.mp3"], inode: 9 }

@@ -31,7 +31,7 @@ test "whatever fails, the next run finishes with the order that she asked for" {
   })
 }
 
-test "that holds on a disk that renames by making a link, as NFS does" {
+test "whatever fails on a disk that renames by making a link, as NFS does, the next run finishes" {
   with_request("01 C.mp3", () => {
     main_host().edit_disk((edit disk) => { disk.supports_new_renames = false })
     _ = simulate(() => run_command("settle show"))
@@ -67,7 +67,7 @@ test "a track that was renamed to just a number outlasts whatever fails, on eith
   })
 }
 
-test "it outlasts a kill at any point, even if she renames it again" {
+test "a track that was renamed to just a number outlasts any kill, even if she renames it again" {
   is_renamed_again = each(false, true)
   with_request("1", () => {
     _ = during_a_run(() => kill())
@@ -77,7 +77,7 @@ test "it outlasts a kill at any point, even if she renames it again" {
   })
 }
 
-test "what she does after a crash counts too" {
+test "a rename and an edit that she makes after a crash both count" {
   with_request("01 C.mp3", () => {
     _ = during_a_run(() => kill())
     rename(name_now("02.mp3"), "0 B.mp3")

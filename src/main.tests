@@ -41,7 +41,7 @@ test "she can undo a move by giving a track the name that it had" {
   })
 }
 
-test "a damaged memory stops the renumbering until it's deleted" {
+test "a damaged saved show stops the renumbering until it's deleted" {
   with_settled("01 A.mp3", () => {
     drop_in("5 B.mp3")
     write(folder.saved_name, "\{")
@@ -55,7 +55,7 @@ test "a damaged memory stops the renumbering until it's deleted" {
   })
 }
 
-test "a memory with a slash in a name is damaged too" {
+test "a saved show with a slash in a name is refused as damaged" {
   with_settled("01 A.mp3", () => {
     write(folder.saved_name, contents(folder.saved_name).replace("01 A.mp3", "01 A/B.mp3"))
     rename("01 A.mp3", "2 A.mp3")
@@ -66,7 +66,7 @@ test "a memory with a slash in a name is damaged too" {
 
 type Field = name | next | title | notes | stray
 
-test "whatever text the memory holds, it's refused as damaged exactly if no name could have that" {
+test "a saved show is refused as damaged exactly if it holds text that no name could have" {
   text =
     each("", ".", "..", "/", "../x.mp3", "x/y.txt", "\u{0}", "01 A.mp3", "02.mp3", "1.5~", "é\n")
   field = each(Field.all)
@@ -276,7 +276,7 @@ test "a track that's renamed to just a number keeps its title, its extension and
   })
 }
 
-test "so does one whose title has a dot, or that only loses its extension" {
+test "a track whose title has a dot gets that title and its extension back" {
   name = each("2", "02", "02 - Mr. Blue Sky", "1b Mr. Blue Sky", "1.5 Mr. Blue Sky")
   with_settled("01 A.mp3, 02 - Mr. Blue Sky.WAV, 02 - Mr. Blue Sky.txt", () => {
     rename("02 - Mr. Blue Sky.WAV", name)
@@ -285,7 +285,7 @@ test "so does one whose title has a dot, or that only loses its extension" {
   })
 }
 
-test "notes that she renames to the same number come along" {
+test "notes that she renames to the same bare number as their track come along" {
   name = each("0b", "0.5")
   with_settled("01 A.mp3, 02 B.mp3, 02 B.txt", () => {
     rename("02 B.mp3", name)
@@ -295,7 +295,7 @@ test "notes that she renames to the same number come along" {
   })
 }
 
-test "any other name that isn't a track's takes it out, and a later number doesn't bring it back" {
+test "a name that's neither a track's nor a number takes a track out, and no later number brings it back" {
   name = each("01 A.mp3.bak", "01 A.webm", "1b Z", "1.bak", "A", "1999", ".1b")
   with_settled("01 A.mp3, 02 B.mp3", () => {
     rename("01 A.mp3", name)
@@ -675,7 +675,7 @@ test "notes that arrive with a new cut are its notes, and the deleted track's ar
   })
 }
 
-test "so are new notes for an untitled cut, under the name of those that she deleted" {
+test "an untitled new cut gets its new notes, under the name of those that she deleted" {
   with_settled("01.wav, 02.wav, 02.txt, 03.wav", () => {
     remove("02.wav")
     remove("02.txt")

@@ -27,14 +27,14 @@ test "notes follow their track, and not the name that it had" {
   expect after("01 A.mp3, 01 A.txt", "+01 A.wav") == "01 A.wav, 02 A.mp3, 02 A.txt"
 }
 
-test "she may rename, edit or write the notes in the same pause" {
+test "notes come along if she renames, edits or writes them in the pause in which she moves their track" {
   change = each("02 B.txt>0 Z.txt", "+02 B.txt", "-02 B.txt, +Z.txt")
   expect after("01 A.mp3, 02 B.mp3, 02 B.txt", "{change}, 02 B.mp3>0 Z.mp3")
     == "01 Z.mp3, 01 Z.txt, 02 A.mp3"
   expect after("01.mp3, 02.mp3", "+02.txt, 02.mp3>0.mp3") == "01.mp3, 01.txt, 02.mp3"
 }
 
-test "she may rename the notes first, or give them to another track" {
+test "she may rename notes before their track, or give them to another track" {
   start = "01.mp3, 02.mp3, 02.txt"
   expect after(start, "02.txt>0.txt, pause, 02.mp3>0.mp3") == "01.mp3, 01.txt, 02.mp3"
   expect after(start, "02.txt>01.txt") == "01.mp3, 01.txt, 02.mp3"
@@ -56,7 +56,7 @@ test "a deleted track's notes never pass to the track that gets its number" {
     == "01.mp3, 01.txt, unused (2) 01.txt, unused 01.txt"
 }
 
-test "nor do they pass to one that gets its number in a later pause, unless she edits or renames them" {
+test "a deleted track's notes only pass to a later track with its number if she edits or renames them" {
   start = "01.mp3, 02.mp3, 03.mp3, 03.txt"
   expect after(start, "-03.mp3, pause, pause, 01.mp3>03.mp3") == "01.mp3, 02.mp3, 03.txt"
   expect after(start, "-03.mp3, pause, +03.mp3") == "01.mp3, 02.mp3, 03.mp3, unused 03.txt"

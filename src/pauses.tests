@@ -271,7 +271,9 @@ test "several changes in a pause give the order that she meant, and notes stay w
 }
 
 // Drawn lists are mostly short, and some mistakes need several changes to meet on one number.
-test "that holds in busy pauses too" (seed: Int) {
+test "in busy pauses, the order is the one that she meant and notes stay with their tracks" (
+  seed: Int,
+) {
   var rng = random.new(seed)
   for _ in 0..10 {
     start = List.filled_by(5, _ => (TitleKind.all[rng.below(3)], rng.below(2) == 0))

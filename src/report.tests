@@ -39,7 +39,7 @@ test "whatever notes a renumbering sets aside, the page and the sheets name them
   }
 }
 
-test "that holds when the show gets too short for numbers of that length" {
+test "set-aside notes are still named when the show gets too short for numbers as long as theirs" {
   var listing = Listing(List.filled_by(1001, at => "{(at + 1).zero_pad(4)}.mp3").join(", "))
   var saved = Show {}, set_aside = Set<Int>()
   number = each("0002", "1000")

@@ -183,7 +183,7 @@ test "a subfolder, a link or a read-only page is left as it is" {
   })
 }
 
-test "print and sheets don't take the option" {
+test "print and sheets don't take --save" {
   with_folder("01 A.mp3, Roster.txt", () => {
     expect run_command(each("print show --save", "sheets show --save")).exit_code == 2
     expect listing() == "01 A.mp3, Roster.txt"
@@ -217,7 +217,7 @@ fn expect_recovery() {
   expect contents(page_name) == run_command("print show").stdout
 }
 
-test "whatever fails, the file is the old page or the new, and the next run replaces it" {
+test "whatever fails, the saved page is the old one or the new, and the next run replaces it" {
   with_page_due((earlier, due) => {
     main_host().edit_disk((edit disk) => { disk.supports_new_renames = each(true, false) })
     outcome = simulate(() => run_command("settle show --save"))
@@ -241,7 +241,7 @@ test "a page that was saved outlasts a power cut, even if a run that was killed 
   })
 }
 
-test "a file that she saves under that name during a run is kept, if there was no page" {
+test "a file that she saves under the page's name during a run is kept, if there was no page" {
   with_folder("01 A.mp3", () => {
     during_a_save(() => on_machine(() => {
       // Her editor doesn't take turns with another save, as `write` does.

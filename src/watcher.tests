@@ -21,7 +21,7 @@ fn watching_by(command: Str, names: Str, scene: fn(HostProcess)) {
   })
 }
 
-test "it renumbers after a pause, prints the new order once, and then leaves the folder alone" {
+test "the watcher renumbers after a pause, prints the new order once, and then leaves the folder alone" {
   watching(three_tracks, process => {
     first_order = process.stdout()
     expect first_order.starts_with("Running order\n")
@@ -60,7 +60,7 @@ test "each change starts the pause again, so a slow swap is still a swap" {
   })
 }
 
-test "so does each rename of a track that has lost its extension" {
+test "each rename of a track that has lost its extension starts the pause again" {
   watching(three_tracks, _ => {
     for (from, to) in [("01 A.mp3", "2"), ("2", "2.5"), ("2.5", "x"), ("x", "3b"), ("3b", "2b")] {
       rename(from, to)
@@ -182,7 +182,7 @@ test "an obstacle is reported once, and the request is met when it has gone" {
   })
 }
 
-test "whatever fails while it watches, her request is met once" {
+test "whatever fails during a watch, her request is met once" {
   watching("01.mp3, 01.txt, 02.mp3, 03.mp3", process => {
     rename("01.mp3", "2b.mp3")
     simulate(() => wait(25s))
@@ -407,7 +407,7 @@ test "a full disk is reported once, and the page is saved when the folder next s
   })
 }
 
-test "whatever fails while it saves, the page is right once the folder has settled again" {
+test "whatever fails during watch --save, the page is right once the folder has settled again" {
   saving(process => {
     rename("01 A.mp3", "2b A.mp3")
     simulate(() => wait(25s))
