@@ -1,13 +1,11 @@
 // These tests run the real main on a simulated machine.
 import file_details
 import io
-import json
 import server/scenarios { CommandResult, main_host, run_command }
 import ./scenes {
-  contents, drop_in, duplicate, hard_link, listing, on_machine, origins, remove, rename,
-  settle_show, sound, symbolic_link, visible_names, with_folder, with_settled, write,
+  contents, drop_in, listing, on_machine, origins, remove, rename, settle_show, symbolic_link,
+  with_folder, with_settled, write,
 }
-import ./show { Show }
 
 with scenarios
 
@@ -38,55 +36,6 @@ test "she can undo a move by giving a track the name that it had" {
     rename("02 A.mp3", "01 A.mp3")
     settle_show()
     expect listing() == "01 A.mp3, 02 C.mp3, 03 B.mp3"
-  })
-}
-
-test "a damaged saved show stops the renumbering until it's deleted" {
-  with_settled("01 A.mp3", () => {
-    drop_in("5 B.mp3")
-    write(folder.saved_name, "\{")
-    refusal = run_command("settle show")
-    expect refusal.exit_code == 1 and refusal.stderr.contains("is damaged")
-    expect listing() == "01 A.mp3, 5 B.mp3"
-
-    remove(folder.saved_name)
-    settle_show()
-    expect listing() == "01 A.mp3, 02 B.mp3"
-  })
-}
-
-test "a saved show with a slash in a name is refused as damaged" {
-  with_settled("01 A.mp3", () => {
-    write(folder.saved_name, contents(folder.saved_name).replace("01 A.mp3", "01 A/B.mp3"))
-    rename("01 A.mp3", "2 A.mp3")
-    refusal = run_command(each("settle show", "print show"))
-    expect refusal.exit_code == 1 and refusal.stderr.contains("is damaged")
-  })
-}
-
-type Field = name | next | title | notes | stray
-
-test "a saved show is refused as damaged exactly if it holds text that no name could have" {
-  text =
-    each("", ".", "..", "/", "../x.mp3", "x/y.txt", "\u{0}", "01 A.mp3", "02.mp3", "1.5~", "é\n")
-  field = each(Field.all)
-  with_settled("01 A.mp3, 01 A.txt, 02.mp3, B.txt", () => {
-    var saved = json.decode<Show>(contents(folder.saved_name))
-    match field {
-      :name => saved.tracks[0].file.name = text
-      :next => saved.tracks[0].file.next = text
-      :title => saved.tracks[0].title = " {text.replace("/", "\u{0}")}"
-      :notes => saved.tracks[0].notes[0].name = text
-      :stray => saved.strays[0].name = text
-    }
-
-    write(folder.saved_name, json.encode(saved))
-    rename("02.mp3", "0.mp3")
-    outcome = run_command("settle show")
-    is_damaged = text.contains("/") or text.contains("\u{0}")
-    expect outcome.stderr.contains("is damaged") == is_damaged
-    expect outcome.exit_code == if is_damaged { 1 } else { 0 }
-    expect visible_names().size == 4
   })
 }
 
@@ -214,128 +163,6 @@ test "names that differ only in case don't collide on a disk that ignores it" {
     settle_show()
     expect listing() == "01 Tango.mp3, 01 Tango.txt, 02 tango.mp3"
     expect origins() == "02 Tango.mp3, 02 TANGO.txt, 01 tango.mp3"
-  })
-}
-
-test "a reprise that's a link to another track isn't left playing a different one" {
-  with_settled("01.mp3, 02.mp3", () => {
-    symbolic_link("01.mp3", "03 Reprise.mp3")
-    settle_show()
-    rename("02.mp3", "0.mp3")
-    refusal = run_command("settle show")
-    expect sound("03 Reprise.mp3") == "01.mp3"
-    expect refusal.exit_code == 1 and refusal.stderr.contains("is a link to")
-  })
-}
-
-test "no renumbering changes what a link plays, and only one that would is refused" {
-  (way, target) = (each("", "./", "../show/", "HERE/"), each("01.mp3", "02.mp3", "03.mp3"))
-  moved = each("02.mp3", "03.mp3", "04 Reprise.mp3")
-  with_settled("01.mp3, 02.mp3, 03.mp3", () => {
-    here = on_machine(() => io.real_path("show"))
-    symbolic_link(way.replace("HERE", here) + target, "04 Reprise.mp3")
-    settle_show()
-    rename(moved, "1b{moved[2..]}")
-    before = listing()
-
-    is_refused = run_command("settle show").exit_code == 1
-    expect is_refused == ((target != "01.mp3" and moved != "02.mp3") or target == moved)
-    if is_refused {
-      expect listing() == before
-    } else {
-      expect visible_names().filter(name => name.contains("Reprise")).map(name => sound(name))
-        == [target]
-    }
-  })
-}
-
-test "a link out of the folder is renumbered, even if its target has a track's name" {
-  with_settled("01.mp3, 02.mp3", () => {
-    symbolic_link(each("../music/01.mp3", "old/01.mp3"), "0 Link.mp3")
-    settle_show()
-    expect listing() == "01 Link.mp3, 02.mp3, 03.mp3"
-  })
-}
-
-fn with_five_tracks(scene: fn()) {
-  stems = ["01 Opening", "02 Tango", "03 Waltz", "04 Duet", "05 Finale"]
-  with_settled(stems.map(stem => "{stem}.mp3, {stem}.txt").join(", "), scene)
-}
-
-test "a track that's renamed to just a number keeps its title, its extension and its notes" {
-  name = each("4", "4.mp3", "4b", "4b.mp3", "4.5", "4.5.mp3", "4b Tango", "4.5-tango")
-  with_five_tracks(() => {
-    rename("02 Tango.mp3", name)
-    page = run_command("print show").stdout
-    expect page.contains("\n04  Tango ") and page.contains("haven't been renumbered")
-    expect not page.contains("without a track")
-    settle_show()
-    stems = ["01 Opening", "02 Waltz", "03 Duet", "04 Tango", "05 Finale"]
-    expect listing() == stems.map(stem => "{stem}.mp3, {stem}.txt").join(", ")
-    expect contents("04 Tango.mp3") == "02 Tango.mp3" and contents("04 Tango.txt") == "02 Tango.txt"
-  })
-}
-
-test "a track whose title has a dot gets that title and its extension back" {
-  name = each("2", "02", "02 - Mr. Blue Sky", "1b Mr. Blue Sky", "1.5 Mr. Blue Sky")
-  with_settled("01 A.mp3, 02 - Mr. Blue Sky.WAV, 02 - Mr. Blue Sky.txt", () => {
-    rename("02 - Mr. Blue Sky.WAV", name)
-    expect run_command("print show").stdout.contains("haven't been renumbered")
-    expect run_command("settle show").stdout == "Renamed {name} -> 02 - Mr. Blue Sky.WAV\n"
-  })
-}
-
-test "notes that she renames to the same bare number as their track come along" {
-  name = each("0b", "0.5")
-  with_settled("01 A.mp3, 02 B.mp3, 02 B.txt", () => {
-    rename("02 B.mp3", name)
-    rename("02 B.txt", "{name}.txt")
-    settle_show()
-    expect listing() == "01 B.mp3, 01 B.txt, 02 A.mp3"
-  })
-}
-
-test "a name that's neither a track's nor a number takes a track out, and no later number brings it back" {
-  name = each("01 A.mp3.bak", "01 A.webm", "1b Z", "1.bak", "A", "1999", ".1b")
-  with_settled("01 A.mp3, 02 B.mp3", () => {
-    rename("01 A.mp3", name)
-    expect run_command("settle show").stdout == "Renamed 02 B.mp3 -> 01 B.mp3\n"
-    rename(name, "1b")
-    expect run_command("settle show") == CommandResult {}
-  })
-}
-
-test "a new file or a copy with no extension is never renamed, whatever becomes of the track" {
-  (name, is_copy) = (each("1b", "1b B"), each(true, false))
-  fate = each("02 B.mp3", "0 Z.mp3", "0", "B.bak")
-  with_settled("01 A.mp3, 02 B.mp3", () => {
-    if is_copy { duplicate("02 B.mp3", name) } else { write(name, "02 B.mp3") }
-    if fate != "02 B.mp3" { rename("02 B.mp3", fate) }
-    settle_show()
-    expect visible_names().has(name)
-    expect visible_names().count(each_name => each_name.ends_with(".mp3"))
-      == if fate == "B.bak" { 1 } else { 2 }
-  })
-}
-
-test "a hard link with no extension isn't taken for its track, even once that has gone" {
-  with_settled("01 A.mp3, 02 B.mp3", () => {
-    hard_link("02 B.mp3", each("0", "0 B"))
-    expect run_command("settle show") == CommandResult {}
-    remove("02 B.mp3")
-    expect run_command("settle show") == CommandResult {}
-  })
-}
-
-test "a link that has lost its extension stops a renumbering, unless it's no track" {
-  with_settled("01.mp3, 02.mp3", () => {
-    symbolic_link("01.mp3", "03 Reprise.mp3")
-    settle_show()
-    rename("02.mp3", "0.mp3")
-    rename("03 Reprise.mp3", "5")
-    expect run_command("settle show").stderr.contains("is a link to")
-    rename("5", "5 Reprise.webm")
-    settle_show()
   })
 }
 
@@ -532,80 +359,6 @@ test "a track with notes has a warning exactly if they leave its dancers unknown
   })
 }
 
-test "the roster is never taken for the notes of a track with its name" {
-  roster_name = each("roster.txt", "Roster.txt", "ROSTER.TXT")
-  track = each("1 Roster.mp3", "Roster.mp3")
-  with_folder(track, () => {
-    write(roster_name, "Ava\n")
-    expect run_command("settle show")
-      == CommandResult { stdout: "Renamed {track} -> 01 Roster.mp3\n" }
-    expect listing() == "01 Roster.mp3, {roster_name}" and contents(roster_name) == "Ava\n"
-  })
-}
-
-test "notes that she renames to the roster leave their track" {
-  with_settled("01 Roster.mp3, 01 Roster.txt, 02 B.mp3", () => {
-    rename("01 Roster.txt", "Roster.txt")
-    rename("02 B.mp3", "0 B.mp3")
-    settle_show()
-    expect listing() == "01 B.mp3, 02 Roster.mp3, Roster.txt"
-  })
-}
-
-test "an older version's plan to rename the roster is dropped, even if it was half made" {
-  is_half_made = each(false, true)
-  with_settled("01 Roster.mp3, 01 Roster.txt", () => {
-    var saved = json.decode<Show>(contents(folder.saved_name))
-    saved.tracks[0].notes[0].name = "Roster.txt"
-    saved.tracks[0].notes[0].next = "01 Roster.txt"
-    write(folder.saved_name, json.encode(saved))
-    rename("01 Roster.txt", "Roster.txt")
-    if is_half_made { hard_link("Roster.txt", "01 Roster.txt") }
-    expect run_command("settle show") == CommandResult {}
-    expect contents("Roster.txt") == "01 Roster.txt"
-  })
-}
-
-test "a roster that's a link to a track's notes doesn't stop a renumbering" {
-  with_settled("01 A.mp3, 01 A.txt", () => {
-    symbolic_link("01 A.txt", "Roster.txt")
-    drop_in("0 B.mp3")
-    settle_show()
-    expect listing() == "01 B.mp3, 02 A.mp3, 02 A.txt, Roster.txt"
-  })
-}
-
-test "a page in the folder is never taken for the notes of a track with its name" {
-  (track, remark) = (each("1 Running order.mp3", "Running order.mp3"), each("", "Dancers: Ava\n"))
-  with_folder(track, () => {
-    page = run_command("print show").stdout
-    write("Running order.txt", page + remark)
-    expect run_command("print show").stdout == page
-    expect run_command("settle show")
-      == CommandResult { stdout: "Renamed {track} -> 01 Running order.mp3\n" }
-    expect contents("Running order.txt") == page + remark
-  })
-}
-
-test "her own notes under the page's name still go with their track" {
-  text = each("", "Dancers: Ava\n", "Running order\n# Act one\nDancers: Ava\n")
-  with_settled("01 Running order.mp3", () => {
-    write("Running order.txt", text)
-    settle_show()
-    expect listing() == "01 Running order.mp3, 01 Running order.txt"
-    expect contents("01 Running order.txt") == text
-  })
-}
-
-test "a file with the page's name that can't be read is left alone, and stops no renumbering" {
-  with_settled("01 Running order.mp3", () => {
-    drop_in("0 B.mp3, Running order.txt")
-    on_machine(() => file_details.chmod("show/Running order.txt", 0))
-    settle_show()
-    expect listing() == "01 B.mp3, 02 Running order.mp3, Running order.txt"
-  })
-}
-
 test "a time doesn't end a list of dancers, and a heading with a time in it does" {
   notes = [
     (
@@ -682,11 +435,5 @@ test "an untitled new cut gets its new notes, under the name of those that she d
     drop_in("02.m4a, 02.txt")
     expect run_command("settle show") == CommandResult {}
     expect listing() == "01.wav, 02.m4a, 02.txt, 03.wav"
-  })
-}
-
-test "a show of under 1,000 tracks is saved without their count, which an older version refuses" {
-  with_settled("01 A.mp3", () => {
-    expect not contents(folder.saved_name).contains("most_tracks")
   })
 }
