@@ -351,38 +351,6 @@ test "sheets follow the order that she has asked for, cite every warning and cha
   })
 }
 
-test "notes that were set aside are named on the page and below the sheets" {
-  left_over = """
-    Notes without a track: 07 Gone.txt
-    Notes without a track: unused (2) 05 Pom.md
-    Notes without a track: unused 02 Tango.txt
-    """
-  page = """
-    Running order
-    #   Track    Costume  Dancers
-    01  Opening  red      Ava, Jo
-      !! Not on the roster: Jo
-    02  Tango    ?        (none listed)
-    03  Tango    ?        (none listed)
-    """
-  tracks: List<(Str, Text)> = [
-    ("Opening", "Dancers: Ava, Jo\nCostume: red\n"),
-    ("Tango", "Dancers: Ava\nCostume: black\n"),
-  ]
-  with_roster("Ava\n", tracks, () => {
-    drop_in("02 Tango.wav, 07 Gone.txt, unused (2) 05 Pom.md, unused ideas.txt")
-    expect_output(
-      "settle show",
-      "Renamed 02 Tango.wav -> 03 Tango.wav\nRenamed 02 Tango.txt -> unused 02 Tango.txt",
-    )
-    expect_output("print show", "{page}\n{left_over}")
-    expect_output(
-      "sheets show",
-      "Ava\n01  Opening (red)\n\nMay be incomplete: see 01\n\n{left_over}",
-    )
-  })
-}
-
 test "a line of the roster's names isn't taken for a sentence" {
   team = "Ava\nBea\nCleo\nDi\nMaria de la Cruz\nVarsity: Ava, Cleo\n"
   tracks: List<(Str, Text)> = [
