@@ -1,26 +1,10 @@
-// These tests run the real main on a simulated machine, in a folder with a roster.
-import file_details
+// The page that the real main prints in a folder with a roster.
 import io
-import server/scenarios { CommandResult, run_command }
-import ./scenes {
-  contents, drop_in, expect_output, listing, on_machine, remove, rename, symbolic_link, with_roster,
-  write,
-}
+import server/scenarios { run_command }
+import ./scenes { drop_in, expect_output, on_machine, with_roster }
+import ./teams { Obstacle, add_unreadable_roster, sample, with_exceptions, with_spring_show }
 
 with scenarios
-
-fn with_spring_show(scene: fn()) {
-  team = "# Spring show\nSeniors: Varsity, Cleo\nVarsity: Bea, Ava\n\nAva Lee = Ava, Avie\nBea\nCleo\nZoë = Zoe\nDi\n"
-  tracks: List<(Str, Text)> = [
-    ("Opening", "Dancers: Seniors\nCostume: red\n"),
-    ("Solo", "Dancers: avie\nCostume: white\n"),
-    ("Tango", "Dancers: Zoe, Varsity\nCostume: white\n"),
-    ("Waltz", "Dancers: Zoë, Bea, Ava Lee\n"),
-    ("Sting", ""),
-  ]
-
-  with_roster(team, tracks, scene)
-}
 
 test "a change is flagged through groups and nicknames, in roster order" {
   page = """
@@ -65,19 +49,6 @@ test "unknown names are warned of, and still flagged" {
   with_roster(team, tracks, () => expect_output("print show", page))
 }
 
-fn with_exceptions(scene: fn()) {
-  team = "Ava Lee = Ava\nAva Kim = Ava\nBea\nCleo\nDi\nVarsity: Ava Lee, Bea, Cleo\n"
-  tracks: List<(Str, Text)> = [
-    ("Opening", "Dancers: everyone but Bea and Di\nCostume: red\n"),
-    ("Kick", "Dancers: all Varsity\nCostume: black\n"),
-    ("Pom", "Dancers: Varsity except Cleo, Ava\nCostume: white\n"),
-    ("Finale", "Dancers: everyone except Clio\nCostume: gold\n"),
-    ("Bows", "Dancers: everyone\nCostume: blue\n"),
-  ]
-
-  with_roster(team, tracks, scene)
-}
-
 test "but and except take dancers out, unless the name is unknown or shared" {
   page = """
     Running order
@@ -95,19 +66,6 @@ test "but and except take dancers out, unless the name is unknown or shared" {
     """
   with_exceptions(() => expect_output("print show", page))
 }
-
-const sample = """
-  Ava Lee = Ava, Avie
-  Ava Kim = Ava
-  Bea
-  Cleo
-  Varsity: Ava Lee, Bea
-  All Stars: Cleo
-  Guests: Jo, Flo
-  Pom: Bea, TBD
-  Hip Hop: Bea, ?
-  Duo: Ava, Bea
-  """
 
 // Returns what the page says of two tracks with those dancers, from the first's Dancers column to
 // the flag. A bar is between the lines.
@@ -192,20 +150,6 @@ test "several rosters are read as one, in filename order and each in its own enc
   })
 }
 
-type Obstacle = denied | link | subfolder
-
-// Adds a second roster, which can't be read.
-fn add_unreadable_roster(obstacle: Obstacle) {
-  match obstacle {
-    :denied => {
-      write("roster.txt", "Bea")
-      on_machine(() => file_details.chmod("show/roster.txt", 0))
-    }
-    :link => symbolic_link("../elsewhere", "roster.txt")
-    :subfolder => on_machine(() => io.make_folders("show/roster.txt"))
-  }
-}
-
 test "a roster that can't be read is named below the usual page, and stops no renumbering" {
   obstacle = each(Obstacle.all)
   with_roster("Ava Lee = Ava", [("A", "Dancers: Ava, Jo"), ("B", "Dancers: all but Ava")], () => {
@@ -223,131 +167,6 @@ test "a roster that can't be read is named below the usual page, and stops no re
 
     drop_in("C.mp3")
     expect_output("settle show", "Renamed C.mp3 -> 03 C.mp3")
-  })
-}
-
-test "each dancer's sheet has her tracks and her changes" {
-  sheets = """
-    Ava Lee
-    01  Opening (red)
-      !! Quick change: red -> white
-    02  Solo (white)
-    03  Tango (white)
-      !! Quick change: white -> ?
-    04  Waltz (?)
-
-    Bea
-    01  Opening (red)
-    03  Tango (white)
-      !! Quick change: white -> ?
-    04  Waltz (?)
-
-    Cleo
-    01  Opening (red)
-
-    Zoë
-    03  Tango (white)
-      !! Quick change: white -> ?
-    04  Waltz (?)
-
-    Di
-    (no tracks)
-    """
-  with_spring_show(() => expect_output("sheets show", sheets))
-}
-
-test "a shared name gets both sheets, and they say which tracks are in doubt" {
-  sheets = """
-    Ava Lee
-    01  Opening (red)
-      !! Quick change: red -> black
-    02  Kick (black)
-      !! Quick change: black -> white
-    03  Pom (white)
-      !! Quick change: white -> gold
-    04  Finale (gold)
-      !! Quick change: gold -> blue
-    05  Bows (blue)
-
-    Ava Kim
-    01  Opening (red)
-    04  Finale (gold)
-      !! Quick change: gold -> blue
-    05  Bows (blue)
-
-    May be incomplete: see 04
-    """
-  with_exceptions(() => expect_output("sheets show ava", sheets))
-}
-
-// Returns whose sheets that name gets, or else the error.
-fn sheets_for(name: Str) -> Text {
-  var outcome = CommandResult {}
-  with_roster(sample, [], () => { outcome = run_command("sheets show '{name}'") })
-  if outcome.exit_code == 0 {
-    return outcome.stdout.replace("\n(no tracks)\n", "").replace("\n", "|")
-  }
-
-  expect outcome.exit_code == 1 and outcome.stdout == ""
-  outcome.stderr.trim()
-}
-
-test sheets_for {
-  "AVIE (solo)" => "Ava Lee"
-  "Duo"         => "Ava Lee|Ava Kim|Bea"
-  "all Varsity" => "Ava Lee|Bea"
-  "All Stars"   => "Cleo"
-  "everyone"    => "Ava Lee|Ava Kim|Bea|Cleo"
-  "Eve"         => "running-order: \"Eve\" isn't on the roster"
-  "Zoë"         => "running-order: \"Zoë\" isn't on the roster"
-  "Guests"      => "running-order: \"Guests\" isn't on the roster"
-  "all but Bea" => "running-order: \"all but Bea\" isn't on the roster"
-  ""            => "running-order: \"\" isn't on the roster"
-}
-
-test "there are no sheets for an unknown name, or without a roster that can be read" {
-  obstacle = each(Obstacle.all)
-  with_spring_show(() => {
-    expect_refusal("sheets show Eve", "Eve")
-    remove("Roster.txt")
-    expect_refusal("sheets show", "Roster.txt")
-    add_unreadable_roster(obstacle)
-    expect_refusal("sheets show", "Roster.txt")
-    write("Roster.txt", "Bea")
-    expect_refusal("sheets show Bea", "roster.txt")
-  })
-}
-
-fn expect_refusal(command: Str, cause: Str) {
-  refusal = run_command(command)
-  expect refusal.exit_code == 1 and refusal.stdout == "" and refusal.stderr.contains(cause)
-}
-
-test "sheets follow the order that she has asked for, cite every warning and change nothing" {
-  tracks: List<(Str, Text)> = [
-    ("A", "Dancers: Bea\nCostumes: red, gold"),
-    ("B", "Dancers: TBD"),
-    ("C", "Dancers: Bea\nCostume: red"),
-    ("D", ""),
-    ("E", "Dancers: Cleo"),
-  ]
-
-  sheet = """
-    Bea
-    01  A (red, gold)
-      !! Quick change: red, gold -> red
-    02  (untitled) (red)
-
-    May be incomplete: see 03, 05
-    """
-  with_roster(sample, tracks, () => {
-    rename("03 C.mp3", "1b.mp3")
-    rename("03 C.txt", "1b.txt")
-    symbolic_link("../elsewhere", "05 E.md")
-    before = listing()
-    expect_output("sheets show Bea", sheet)
-    expect listing() == before and contents("Roster.txt") == sample
-    expect not on_machine(() => io.exists("show/.running-order.json"))
   })
 }
 
