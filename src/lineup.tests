@@ -266,3 +266,39 @@ test "a group such as 2027 Dancers isn't taken for the heading of another list" 
     expect run_command("print show").stdout.ends_with("  2027 Dancers, Fay\n")
   })
 }
+
+test "names with a full stop, an ampersand, a year or a time are read whole in one show" {
+  team = """
+    Ava St. Clair = Ava
+    Bea
+    Cleo
+    Di
+    Eve
+    Fay
+    Kick & Pom: Ava, Bea, Cleo
+    2027 Dancers: Cleo, Di
+    4:30 Class: Di, Fay
+    """
+  tracks: List<(Str, Text)> = [
+    ("Opening", "Dancers: Ava St. Clair & Bea\nCostume: red\n"),
+    ("Kick", "Dancers: Kick & Pom except Bea\nCostume: black\n"),
+    ("Tap", "Dancers:\n2027 Dancers\n3 Eve\nCostume: gold\n"),
+    ("Finale", "Dancers: everyone but 4:30 Class\nCostume: white\n"),
+  ]
+
+  page = """
+    Running order
+    #   Track    Costume  Dancers
+    01  Opening  red      Ava St. Clair, Bea
+      !! Quick change for Ava St. Clair: red -> black
+    02  Kick     black    Kick & Pom (not Bea)
+      !! Quick change for Cleo: black -> gold
+    03  Tap      gold     2027 Dancers, Eve
+      !! Quick change for Cleo, Eve: gold -> white
+    04  Finale   white    everyone (not 4:30 Class)
+    """
+  with_roster(team, tracks, () => {
+    expect_output("print show", page)
+    expect_output("sheets show '4:30 Class'", "Di\n03  Tap (gold)\n\nFay\n(no tracks)")
+  })
+}

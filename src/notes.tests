@@ -163,6 +163,12 @@ test "new notes never displace those of a track that she has left alone or only 
   expect after("01.mp3, 01.txt", "01.mp3>5.mp3, +01.m4a, +01.txt") == "01.m4a, 02.mp3, 02.txt"
 }
 
+test "notes saved over those of a track that's still there stay with it, and not with a new cut" {
+  start = "01.wav, 02.wav, 02.txt"
+  expect after(start, "+02.m4a, +02.txt") == "01.wav, 02.m4a, 03.txt, 03.wav"
+  expect after(start, "02.wav>0.wav, +02.m4a, +02.txt") == "01.txt, 01.wav, 02.wav, 03.m4a"
+}
+
 test "notes that were left over before a new cut came don't displace those that it takes over" {
   expect after("01 A.mp3, 01 A.txt, 5 A.txt", "-01 A.mp3, +5 A.mp3")
     == "01 A.mp3, 01 A.txt, 5 A.txt"

@@ -15,6 +15,10 @@ fn expect_page(tracks: Str, notes: [(Str, Str)], page: Str) {
   })
 }
 
+fn tracks_of(notes: [(Str, Str)]) -> Text {
+  notes.map(((name, _)) => name.replace(".txt", ".mp3")).join(", ")
+}
+
 test "the running order flags quick changes, and says what it couldn't check" {
   with_settled(
     "01 Opening.mp3, 02 Tango.mp3, 03 Duet.mp3, 04.mp3, 05 Finale.mp3, 05 Finale.pdf",
@@ -121,6 +125,33 @@ test "nobody dances if the only entry is none" {
   expect_page("01 Opening.mp3, 02 Speech.mp3, 03 Raffle.mp3, 04 Tango.mp3", notes, page)
 }
 
+test "dancers are read from numbered, indented and shared lines, up to a sentence or a heading" {
+  notes = [
+    (
+      "01 Opening.txt",
+      "## Dancers (3):\n\n1. Ava (solo)\n2. Bea\n\n3. Cleo\n\nEnter from the left\n**Costume:** red\n",
+    ),
+    (
+      "02 Tango.txt",
+      "Lead dancer: AVA\nNotes for dancers: smile\nDancers: Di & Cleo?\nCostume: black\n",
+    ),
+    ("03 Pom.txt", "Dancers:\n  Front: Di\n  Back: Bea\nLights: blue\nEve\nCostume: gold\n"),
+    ("04 Finale.txt", "Dancers: the whole team but Di\nCostume: white\n"),
+  ]
+
+  page = """
+    #   Track    Costume  Dancers
+    01  Opening  red      Ava, Bea, Cleo
+      !! Quick change for AVA, Cleo?: red -> black
+    02  Tango    black    AVA, Di, Cleo?
+      !! Quick change for Di: black -> gold
+    03  Pom      gold     Front, Di, Back, Bea
+      !! Quick change for Front, Di, Back, Bea: gold -> white
+    04  Finale   white    everyone
+    """
+  expect_page(tracks_of(notes), notes, page)
+}
+
 test "a time doesn't end a list of dancers, and a heading with a time in it does" {
   notes = [
     (
@@ -137,6 +168,36 @@ test "a time doesn't end a list of dancers, and a heading with a time in it does
     02  Tango    black    Ava, Bea, Cleo, Di
     """
   expect_page("01 Opening.mp3, 02 Tango.mp3", notes, page)
+}
+
+test "a change is flagged unless both tracks have one costume, decided and with the same remarks" {
+  notes = [
+    ("01 Opening.txt", "Dancers: Ava\nCostume: red, gold\n"),
+    ("02 Tango.txt", "Dancers: Ava\nCostume: Red, Gold\n"),
+    ("03 Waltz.txt", "Dancers: Bea\nCostumes: red, gold\n"),
+    ("04 Pom.txt", "Dancers: Bea\nCostumes: red, gold\n"),
+    ("05 Kick.txt", "Dancers: Cleo TBD\nCostume: blue, hat TBD\n"),
+    ("06 Jazz.txt", "Dancers: Cleo TBD\nCostume: blue, hat TBD\n"),
+    ("07 Tap.txt", "Dancers: Di, T.B.D.\nCostume: green (with hat)\n"),
+    ("08 Finale.txt", "Dancers: Di\nCostume: green\n"),
+  ]
+
+  page = """
+    #   Track    Costume           Dancers
+    01  Opening  red, gold         Ava
+    02  Tango    Red, Gold         Ava
+    03  Waltz    red, gold         Bea
+      !! Quick change for Bea: red, gold -> red, gold
+    04  Pom      red, gold         Bea
+    05  Kick     blue, hat TBD     Cleo TBD
+      !! Quick change for Cleo TBD: blue, hat TBD -> blue, hat TBD
+    06  Jazz     blue, hat TBD     Cleo TBD
+    07  Tap      green (with hat)  Di, T.B.D
+      !! Not checked: dancers unknown
+      !! Quick change for Di: green (with hat) -> green
+    08  Finale   green             Di
+    """
+  expect_page(tracks_of(notes), notes, page)
 }
 
 test "a costume that goes on to another line is flagged, even if that line has a colon" {
@@ -165,7 +226,7 @@ test "a costume that goes on to another line is flagged, even if that line has a
     07  Tap      green           Di
     08  Finale   green           Di
     """
-  expect_page(notes.map(((name, _)) => name.replace(".txt", ".mp3")).join(", "), notes, page)
+  expect_page(tracks_of(notes), notes, page)
 }
 
 test "notes that can't be read are named in the running order" {

@@ -148,6 +148,17 @@ test "her own file, or a page that she has edited, is never replaced" {
   })
 }
 
+test "the first renumbering stands although she has a file with the page's name" {
+  with_folder("0.mp3, 01.mp3, 01.txt", () => {
+    write(page_name, "Doors at 7\n")
+    outcome = run_command("settle show --save")
+    expect outcome.stdout
+      == "Renamed 0.mp3 -> 01.mp3\nRenamed 01.mp3 -> 02.mp3\nRenamed 01.txt -> 02.txt\n"
+    expect outcome.exit_code == 1 and outcome.stderr.contains("Running order.txt")
+    expect contents(page_name) == "Doors at 7\n"
+  })
+}
+
 test "a page that's up to date is taken over, even if its checksum is lost" {
   is_damaged = each(false, true)
   with_saved_page(() => {
