@@ -90,7 +90,7 @@ fn in_both(dancers: [Name], first: Lineup, second: Lineup) -> QuickChange? {
 
 // They're spelled and ordered as in the second track, unless that's everyone.
 fn by_name_in_both(first: Lineup, second: Lineup) -> List<Name> {
-  in_first = Set.of(first.by_name.map(name => name.key))
+  in_first = Set.of(first.by_name.map(name => name.key[..]))
   if not second.is_everyone() {
     return second.by_name.filter(name => first.is_everyone() or in_first.has(name.key))
   }

@@ -5,22 +5,24 @@ import ./markup
 // A dancer or a group. Two spellings with the same `key` are the same name.
 pub data Name { text: Text, key: Text }
 
-fn Name.new(text: Str) -> Name { Name { text, key: spelling(text) } }
+fn Name.new(take text: Text) -> Name { Name { key: spelling(text), text } }
 
 // Reads all that's written as one name. Returns none if it has nothing but marks.
 pub fn Name.read(written: Str) -> Name? { Name(try markup.plain_text(written)) }
 
 // Only the letters and digits of a name say who it is, so "Ava?" is Ava and D’Arcy is D'Arcy.
 pub fn spelling(name: Str) -> Text {
-  words = unicode.split_where(name, char => unicode.category(char).label[0] is not 'L' | 'M' | 'N')
-  unicode.name_key(words.filter(word => not word.is_empty()).join(" "))
+  var words =
+    unicode.split_where(name, char => unicode.category(char).label[0] is not 'L' | 'M' | 'N')
+  words.retain(word => not word.is_empty())
+  unicode.name_key(words.join(" "))
 }
 
 pub spec fn is_named(dancers: [Name], key: Text) -> Bool {
   any dancer in dancers { dancer.key == key }
 }
 
-pub fn add_new(edit names: List<Name>, name: Name) {
+pub fn add_new(edit names: List<Name>, take name: Name) {
   if not names.any(known => known.key == name.key) { names.push(name) }
 }
 

@@ -59,33 +59,31 @@ pub fn of(lines: [Text], team: Roster?) -> Lineup {
   }
 
   list = read_plainly(lines)
+  is_undecided = list.has_placeholder or (list.names.is_empty() and not list.is_everyone)
   if not list.is_everyone and list.names is [only] and only.key == "none" {
     is_in = List.filled(team?.dancers.size else 0, false)
-    return Lineup { is_in, is_nobody: true, is_undecided: list.has_placeholder }
+    return Lineup { is_in, is_nobody: true, is_undecided }
   }
 
-  var found = if team is some(known) {
-    of_lines(known, lines.map(text => read_line(known, text)))
-  } else {
-    whole = Part { is_everyone: list.is_everyone, names: list.names, taken_out: [] }
-    Lineup { parts: [whole], by_name: list.names }
+  if team is some(known) {
+    found = of_lines(known, lines.map(text => read_line(known, text)))
+    return Lineup { ..found, is_undecided: is_undecided or found.is_undecided }
   }
 
-  if list.has_placeholder or (list.names.is_empty() and not list.is_everyone) {
-    found.is_undecided = true
-  }
-
-  found
+  whole = Part { is_everyone: list.is_everyone, names: list.names, taken_out: [] }
+  Lineup { parts: [whole], by_name: list.names, is_undecided }
 }
 
 fn read_plainly(lines: [Text]) -> PlainList {
   var list = PlainList {}
-  for name in lines.flat_map(line => entries.plain_names(line)) {
-    if undecided.is_placeholder(name.text) { list.has_placeholder = true }
-    if entries.means_everyone(name.key) {
-      list.is_everyone = true
-    } else {
-      entries.add_new(edit list.names, name)
+  for line in lines {
+    for name in take entries.plain_names(line) {
+      if undecided.is_placeholder(name.text) { list.has_placeholder = true }
+      if entries.means_everyone(name.key) {
+        list.is_everyone = true
+      } else {
+        entries.add_new(edit list.names, name)
+      }
     }
   }
 

@@ -235,21 +235,21 @@ fn title(track: Track) -> Text {
 fn dancers_column(found: Lineup) -> Text {
   if found.is_nobody { return "none" }
   if found.parts.any(part => part.is_everyone and part.taken_out.is_empty()) { return "everyone" }
-  var texts = List<Text>(), given = Set<Text>()
+  var column = "", given = Set<Str>()
   for part in found.parts {
     if part.taken_out.is_empty() {
       for name in part.names {
-        if given.add(name.key) { texts.push(printf.replace_control_chars(name.text)) }
+        if given.add(name.key) { column.add(", {name.text}") }
       }
     } else {
       var own = List<Name>()
       for name in part.names { entries.add_new(edit own, name) }
       whole = if part.is_everyone { "everyone" } else { listed(own) }
-      texts.push("{whole} (not {listed(part.taken_out)})")
+      column.add(", {whole} (not {listed(part.taken_out)})")
     }
   }
 
-  if texts.is_empty() { "(none listed)" } else { texts.join(", ") }
+  printf.replace_control_chars(column.strip_prefix(", ") else "(none listed)")
 }
 
 // Returns the line that goes between two tracks, or nothing if nobody has to change.
