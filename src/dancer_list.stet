@@ -4,7 +4,7 @@ import ./entries
 import ./markup
 import ./roster { Roster }
 
-// The word before a line's colon, or its only word.
+// What's before a line's colon, or else all of the line.
 pub type Heading = dancers | costume | costumes | other
 
 // A line of notes. `text` is without its remarks, and `value` is what follows its colon.
@@ -43,8 +43,7 @@ type State =
   | bulleted        // It has bullets or numbers, and goes on until a blank line.
   | likely_over     // It only goes on with a bullet, or a line that looks like names.
 
-// `heading` is the line that started the list.
-pub type DancerList { state: State = :closed, heading: Text = "" }
+pub type DancerList { state: State = :closed, first_line: Text = "" }
 
 pub fn DancerList.new() -> DancerList { DancerList {} }
 
@@ -52,7 +51,7 @@ pub fn DancerList.new() -> DancerList { DancerList {} }
 pub fn DancerList.follow(edit self, line: Line, team: Roster?) -> Role {
   role = @role_of(line, team)
   @state = @state_after(line, role)
-  if role is :start(_) { @heading = line.written }
+  if role is :start(_) { @first_line = line.written }
   role
 }
 
@@ -98,7 +97,7 @@ fn DancerList.goes_on_with(self, line: Line, team: Roster?) -> Bool {
   text = line.text
   if text.has(':') and @is_indented(text) { return true }
   if line.value is not none {
-    return markup.has_bullet(text) and not markup.has_bullet(@heading)
+    return markup.has_bullet(text) and not markup.has_bullet(@first_line)
   }
 
   if markup.has_bullet(text) or @state is not :plain_with_gap | :likely_over { return true }
@@ -106,7 +105,9 @@ fn DancerList.goes_on_with(self, line: Line, team: Roster?) -> Bool {
   not text.starts_with("#") and (looks_like_names(text, max_words) or is_on_roster(text, team))
 }
 
-fn DancerList.is_indented(self, line: Str) -> Bool { markup.indent(line) > markup.indent(@heading) }
+fn DancerList.is_indented(self, line: Str) -> Bool {
+  markup.indent(line) > markup.indent(@first_line)
+}
 
 // "2027 Dancers" may be a group, and not a heading with a list's number.
 fn is_numbered_group(line: Line, team: Roster?) -> Bool {
