@@ -1,6 +1,8 @@
 # Notes
 
 ## Rules that must always hold
+The limits in README.md say where the program still falls short of 4, 7, 8 and 11.
+
 1. Renumbering never overwrites or loses one of my files.
 2. Tracks that I didn't touch stay in the same order, and one that I did goes where I asked.
 3. Once the folder has settled, its numbers run from one without gaps, in filename order.
@@ -17,8 +19,8 @@
 11. Leaving out one group never takes out a dancer because another group has its name with a different
     number.
 12. The roster is never renamed or changed.
-13. After `settle --save` succeeds, `Running order.txt` holds what `print` shows. It's never half a
-    page, even after a crash.
+13. After `settle --save` succeeds, `Running order.txt` holds what `print` shows for the folder's path as
+    it was typed. It's never half a page, even after a crash.
 
 ## Other rules
 Names
@@ -41,9 +43,10 @@ Names
   makes or renames it in the very pause in which she deletes, edits or renames the track.
 - A track that loses its number, or only gets a new title, keeps its place.
 - If several tracks ask for one number, new ones come first, then those that moved up, the track that
-  had it, and those that moved down. New tracks without a number go last, in filename order.
-- A new file takes the place of a track that was deleted in the same pause, if it has that track's name
-  or title. It takes each kind of notes that it doesn't bring itself. A number of its own still moves it.
+  had it, and those that moved down. New tracks without a number are in filename order.
+- A new file takes the place of a track that was deleted in the same pause, if it has that track's name,
+  its title, or its size and time. It takes each kind of notes that it doesn't bring itself. A number of
+  its own still moves it.
 - A file that she edits and renames in one pause is only the same track if it keeps a title of its
   own. Otherwise it's new, and its notes are left over.
 - A copy of a track is a new track, even if she edits or renames the original in the same pause.
@@ -58,9 +61,8 @@ Notes
 - Notes that she renames along with their track stay with it, even if another track has that name too.
 - Other new or renamed notes go to the one track that has their name, or else had it, or else has their
   title. If two tracks fit, neither gets them. A track has at most one file of each kind.
-- A deleted track's notes stay in the folder, and a new cut with the same title picks them up. If they
-  would pass for another track's, they're renamed to `unused 04 Tango.txt`. A track that she renames
-  to their very name, title and all, picks them up too. If they have no title, no track gets them
+- A deleted track's notes stay in the folder, and a new cut with the same title picks them up. So does a
+  track that she renames to their very name, title and all. If they have no title, no track gets them
   until she renames or edits them.
 - Left-over notes get a `Notes without a track` line, in filename order, if they have a number, even
   after `unused `, `unused (2) ` and so on. Here `1999` is a number if the show has ever had 1,000 tracks.
@@ -68,11 +70,12 @@ Notes
   its notes if it has none.
 
 Dancers and costumes
-- Dancers are separated by commas, semicolons, colons, full stops, tabs, symbols such as `&`, `/` and
-  `|`, a dash between spaces, "and" or "or", or listed on the lines below `Dancers:`, with bullets,
-  numbers or neither. Case, punctuation and remarks in brackets don't count, even in `Dancers (6):`.
+- Dancers are separated by commas, semicolons, colons, tabs, `&`, `/`, most symbols such as `|` and `+`,
+  a full stop that ends a word, one dash between spaces, "and" or "or", or listed on the lines below
+  `Dancers:`, with bullets, numbers or neither.
+- Case doesn't count in a name, and other punctuation counts as a space. Nor do remarks count, even in
+  `Dancers (6):`. A remark runs from a bracket to the first one that closes.
 - "Ava" and "Ava Lee" are two dancers unless the roster says otherwise, and so are "Zoe" and "Zoë".
-  Names in brackets, as in `Seniors (Ava, Bea)`, aren't read.
 - An entry that starts with "all", "everyone" or "everybody", or with a phrase such as "the whole
   team", counts as everyone, unless it's a name on the roster. So does "all seniors" if the roster has
   no such group, and "everyone but Ava" if there's no roster.
@@ -86,18 +89,16 @@ Dancers and costumes
 - If either of two tracks names no costume, or several, the dancers that they share are flagged.
   `Costumes: red, gold` names two and `Costume: red, gold` one. They're flagged too if a costume
   goes on to another line, or has "?", "TBA", "TBC", "TBD" or "to be decided" anywhere in it.
-- A costume goes on if it ends in `,`, `;`, `:`, `&`, `/`, `+`, a lone `|` or dash, "and" or "with", or
-  if the next line is indented further or has a bullet while the costume's has none. That holds even if
-  the next line has a colon, unless it's blank, starts a list of dancers or gives another costume. Only
-  the costume's first line is shown.
-- The running order shows "(none listed)" for a track that lists no dancers, and flags nobody beside
-  it. If it has no notes at all, it counts as a break and gets no warning.
+- The separators that make a costume go on are `,`, `;`, `:`, `&`, `/`, `+` and a lone `|` or dash. It
+  can go on to a line with a colon, but not to one that's blank, starts a list of dancers or gives
+  another costume. Only the costume's first line is shown.
+- The running order shows "(none listed)" for a track that lists no dancers, and flags nobody beside it.
 - An entry among the dancers is undecided if it's just "?", "TBA", "TBC", "TBD" or "to be decided".
   Here too, case, punctuation and remarks don't count, so `T.B.D.` and `???` are, and `Ava?` is Ava.
   Such an entry is flagged like a name, and so is "none" if it isn't the only one. So a real dancer
   isn't flagged for being next to `Dancers: TBD`.
-- A track whose notes couldn't be read gets a `Not checked` line that says why, and none for its
-  dancers.
+- A track whose notes couldn't be read gets a `Not checked` line with their path, as the folder's was
+  typed, and the reason. It gets none for its dancers.
 - Notes are read as UTF-8, or as UTF-16 if they say so. A line that's neither is read as Windows-1252.
 
 With a roster
@@ -113,17 +114,17 @@ With a roster
   is unknown.
 - A group's name can have a time in it, as in `4:30 Class: Ava`, if another colon follows. So
   `Row 1:7, 8` is the group Row 1.
-- A line of notes that has only the roster's names, with or without "but" or "except", is never taken
-  for a sentence. "everyone" or "the whole team" counts as such a name, if no words follow it.
+- A line of the roster's names can also have "but" and "except", or "everyone" or "the whole team" with
+  no words after it, and not be taken for a sentence.
 - A name means every dancer that it leads to, through any number of groups, even in a circle. It's
   shared if two dancers have it, or a dancer and a group.
 - A group's name means just that group, with or without "all" before it. `All Stars` only means
   `Stars` if it's no name itself.
-- A name on the roster that notes would split, such as `Ava St. Clair` or `Kick & Pom`, is read whole.
+- A name on the roster that notes would split, such as `Ava St. Clair` or `Kick & Pom`, is read whole,
+  unless all of it is a word that separates names.
 - A number that starts a group's name is part of it, unless `.` or `)` follows the number. That name is
   read and shown whole in notes, in other groups and after `sheets`. So is `2.5 Class`, `Tap - 2027 Class`
-  or `1 Varsity`. Other numbers before a name are a list's, and one in brackets is a remark. So
-  `1. Class`, `2. Class` and `Class (2027)` are one group.
+  or `1 Varsity`. Other numbers before a name are a list's, so `1. Class` and `2. Class` are one group.
 - A name is unknown if it leads to no dancer, as an empty group does. It's flagged like a dancer, and
   everyone includes it. A track that uses it, even through a group or after "but", gets a `Not on the
   roster` line. An undecided entry gets `Not checked` instead, and a lone "none" gets neither.
@@ -139,8 +140,8 @@ With a roster
 Sheets
 - `May be incomplete` lists every track with a `Not checked` or `Not on the roster` line, whoever's
   sheets are printed. A blank line comes between it and the `Notes without a track` lines.
-- NAME is one name, as notes would have it, so it can be a nickname, a group or "everyone". With no
-  readable roster, or an unknown NAME, `sheets` only prints an error and exits with 1.
+- The name after `sheets` is read as in notes, so it can be a nickname or "everyone". With no readable
+  roster, or an unknown name, `sheets` only prints an error and exits with 1.
 
 The saved page
 - A page that's up to date isn't written again, and none is while the folder can't be renumbered.
@@ -149,9 +150,9 @@ The saved page
 - The file is only replaced if it holds, byte for byte, the page that `--save` last wrote or found
   there, or the one before. Anything else with that name is hers, as a link or a subfolder is. So is an
   outdated page once the checksums are gone.
-- If the page isn't saved, one line on standard error says why, and `settle` exits with 1. `watch` says
-  so once for each new reason, and tries again when the folder next settles. Nor is it saved if she has
-  asked for another order in the instant since the renumbering.
+- If the page isn't saved, the renumbering stands, and one line on standard error says why. `settle`
+  exits with 1. `watch` says so once for each new reason, and tries again when the folder next settles.
+  Nor is it saved if she has asked for another order in the instant since the renumbering.
 - With or without `--save`, a file called exactly `Running order.txt` is never a track's notes if it
   starts with the page's heading or can't be read.
 
@@ -164,8 +165,8 @@ Renumbering
 - Nothing is renumbered while a new cut, or a download such as `Tango.mp3.part`, is open for writing,
   a subfolder has a name that's needed, a name would exceed 255 bytes, or `.running-order.json` is
   damaged. `settle` says so and exits with 1. `watch` says so once, and tries again after each pause.
-- The same goes for a renumbering that would change what a symbolic link to another file in the
-  folder leads to. A link that gets there by way of another link, outside the show, isn't noticed.
+- The same goes for a renumbering that would change what a track or notes lead to, if they're a symbolic
+  link straight to another file in the folder.
 - Ctrl-C, SIGTERM and SIGHUP let a renumbering finish. The watcher exits with 1 if its folder, or
   one above it, is moved or removed.
 - On a network disk the watcher only hears of changes that are made on this machine.
