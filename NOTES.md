@@ -30,7 +30,7 @@ Names
 - A numbered backup, unfinished download or symbolic link that's neither a track nor notes is named on
   the page too. `watch` prints the page one pause after any such numbered file comes or goes.
 - A number ends at a space, `-`, `_`, `.`, `)` or the extension, and what follows it is kept as it is.
-  `3rd Act` and `80s Medley` have no number. Nor has `1999`, in a show of under 1,000 tracks.
+  `3rd Act` and `80s Medley` have no number.
 - Settled numbers have two digits, or as many as the last one needs.
 - A track that's renamed to a number alone keeps its separator along with its title. A separator after
   the number, as in `4 - .mp3`, isn't a new title.
@@ -65,7 +65,8 @@ Notes
   track that she renames to their very name, title and all. If they have no title, no track gets them
   until she renames or edits them.
 - Left-over notes get a `Notes without a track` line, in filename order, if they have a number, even
-  after `unused `, `unused (2) ` and so on. Here `1999` is a number if the show has ever had 1,000 tracks.
+  after `unused `, `unused (2) ` and so on. Here `1999` is a number if the show has ever had 1,000
+  tracks.
 - If two tracks share a title, and she deletes one and gives the other its number, the other gets
   its notes if it has none.
 
@@ -80,10 +81,8 @@ Dancers and costumes
   team", counts as everyone, unless it's a name on the roster. So does "all seniors" if the roster has
   no such group, and "everyone but Ava" if there's no roster.
 - A list of dancers may start in the middle of a line, as in `Lead dancer: Ava`, but a costume can't.
-- A list of dancers ends at the next heading with a colon, such as `Lights: blue`, unless that's
-  indented below it. After a blank line, or after names on the `Dancers:` line itself, it also ends
-  at a line without a bullet that reads like a sentence or starts with `#`. A short remark such as
-  `Blackout` can be taken for a dancer.
+- A line that starts with `#` ends a list wherever a sentence would. A short remark such as `Blackout`
+  can be taken for a dancer.
 - A colon between two digits is part of a time: it neither ends a list nor separates names. An indented
   line with a time is always part of the list above it.
 - If either of two tracks names no costume, or several, the dancers that they share are flagged.
@@ -123,8 +122,9 @@ With a roster
 - A name on the roster that notes would split, such as `Ava St. Clair` or `Kick & Pom`, is read whole,
   unless all of it is a word that separates names.
 - A number that starts a group's name is part of it, unless `.` or `)` follows the number. That name is
-  read and shown whole in notes, in other groups and after `sheets`. So is `2.5 Class`, `Tap - 2027 Class`
-  or `1 Varsity`. Other numbers before a name are a list's, so `1. Class` and `2. Class` are one group.
+  read and shown whole in notes, in other groups and after `sheets`. So is `2.5 Class`,
+  `Tap - 2027 Class` or `1 Varsity`. Other numbers before a name are a list's, so `1. Class` and
+  `2. Class` are one group.
 - A name is unknown if it leads to no dancer, as an empty group does. It's flagged like a dancer, and
   everyone includes it. A track that uses it, even through a group or after "but", gets a `Not on the
   roster` line. An undecided entry gets `Not checked` instead, and a lone "none" gets neither.
