@@ -113,7 +113,28 @@ pub fn pair(known: [File], found: [File], numbering: Numbering) -> List<Size?> {
 
   inodes = judge_inodes(known, found, file => contents_mark(file))
   var pairing = Pairing.new(known.size, found.size)
-  for round in Round.all {
+  for done, round in Round.all {
+    // An untouched file is paired in one of the first two rounds, by the name that it has.
+    invariant every index in 0..found.size {
+      every at in 0..known.size {
+        if is_untouched(known, at, found, index) {
+          has_had_turn = done > Int(Round.renumbered)
+            or (done > Int(Round.untouched) and known[at].name == found[index].name)
+          pairing.of_found[index] == at or (not has_had_turn and pairing.are_free(at, index))
+        }
+      }
+    }
+
+    // One that was only renamed is paired by its contents at the latest.
+    invariant every index in 0..found.size {
+      every at in 0..known.size {
+        if is_only_renamed(known, at, found, index) {
+          pairing.of_found[index] == at
+            or (done <= Int(Round.copied) and pairing.are_free(at, index))
+        }
+      }
+    }
+
     if round.applies(inodes) { pairing.follow(round.clue, known, found, numbering) }
   }
 
@@ -143,6 +164,10 @@ fn Pairing.new(known_count: Size, found_count: Size) -> Pairing {
     of_known: List.filled_by(known_count, _ => none),
     of_found: List.filled_by(found_count, _ => none),
   }
+}
+
+spec fn Pairing.are_free(self, at: Int, index: Int) -> Bool {
+  @of_known.get(at) is some(none) and @of_found.get(index) is some(none)
 }
 
 // What a clue shows about two files. For the clues that aren't listed, nothing is claimed.

@@ -73,8 +73,9 @@ proof fn untouched_order_is_saved_order(plan: Show, now: [File], found: [File], 
 
   claim tracks.map(track => track.file) == now
 
-  // Both lists have the same files, and both are sorted by where those were saved.
   spec played = tracks.map(track => track.file)
+
+  // Both lists have the same files, and both are sorted by where those were saved.
   prove every j in 0..played.size {
     every i in 0..j { (now.find(played[i]) else 0) <= (now.find(played[j]) else 0) }
   }

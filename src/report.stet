@@ -55,16 +55,13 @@ pub fn running_order(
     invariant position == 0 or body.ends_with(track_lines(position - 1, rows, notes))
     invariant every done in 1..position { appears_in(body, changeover(done, rows, notes, team)) }
 
-    spec earlier = body
     if position > 0 {
       body.add(flag(notes[position - 1].cast, track_notes.cast, team))
     }
 
     body.add(track_lines(position, rows, notes))
 
-    prove every done in 1..position { appears_in(body, changeover(done, rows, notes, team)) } by {
-      still_appears(earlier, changeover(done, rows, notes, team), body, 0)
-    }
+    prove every done in 1..position { appears_in(body, changeover(done, rows, notes, team)) }
 
     prove if position > 0 { appears_in(body, changeover(position, rows, notes, team)) } by {
       ending_appears(body, changeover(position, rows, notes, team))

@@ -91,7 +91,6 @@ pub fn interpret(saved: Show, files: [File]) -> Show {
   strays = notes.attach(edit tracks, positions, saved, of_kind(files, :notes), numbering)
   ordered = in_order(tracks, requests)
   prove tracks.map(track => track.file) == found
-  proof permutation_map(ordered, tracks, track => track.file)
   prove if found.all_distinct(file => file.name) {
     keeps_untouched_order(saved, found, ordered) and makes_moves(saved, found, ordered, numbering)
   } by {
@@ -151,7 +150,6 @@ fn in_order(tracks: [Track], requests: [Request]) -> List<Track> {
 
   var ordered = List<Track>()
   for entry in arranged { ordered.push(tracks[entry.index]) }
-  prove ordered == arranged.map(entry => tracks[entry.index])
   proof reordering(arranged, entries, tracks)
 
   ordered
