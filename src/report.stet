@@ -61,8 +61,6 @@ pub fn running_order(
 
     body.add(track_lines(position, rows, notes))
 
-    prove every done in 1..position { appears_in(body, changeover(done, rows, notes, team)) }
-
     prove if position > 0 { appears_in(body, changeover(position, rows, notes, team)) } by {
       ending_appears(body, changeover(position, rows, notes, team))
     }

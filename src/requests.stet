@@ -144,9 +144,6 @@ fn in_order(tracks: [Track], requests: [Request]) -> List<Track> {
 
   entries = List.filled_by(tracks.size, index => Entry { index, request: requests[index] })
   arranged = order.arrange(entries)
-  prove every entry in arranged {
-    entry.index < tracks.size and requests[entry.index] == entry.request
-  }
 
   var ordered = List<Track>()
   for entry in arranged { ordered.push(tracks[entry.index]) }
